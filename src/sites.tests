@@ -1,0 +1,65 @@
+const ten_day_trial = Rules { proving_days: 10, repair_days: 3 }
+
+fn history(events: [(Day, Action)], rules: Rules = ten_day_trial) -> History {
+  History.new(events.map(((on, action)) => Event { on, action }), rules)
+}
+
+test "a site counts from the day after its proving period" {
+  site = history([(100, :opened)])
+  expect site.credit_on(each(99, 100, 109)) == :nothing
+  expect site.credit_on(each(110, 9000)) == :full
+}
+
+test "with no proving period, a site counts on the day that it opens" {
+  site = history([(100, :opened)], Rules { proving_days: 0, repair_days: 0 })
+  expect site.credit_on(99) == :nothing and site.credit_on(100) == :full
+}
+
+test "a site that's switched on just for a deadline never earns anything" {
+  site = history([(100, :opened), (109, each(Action.failed, Action.closed))])
+  expect site.credit_on(each(95..125)) == :nothing
+}
+
+test "any failure during the proving period starts it again" {
+  restored = each(109, 110)
+  site = history([(100, :opened), (109, :failed), (restored, :restored)])
+  expect site.credit_on(restored + 9) == :nothing and site.credit_on(restored + 10) == :full
+}
+
+test "a proven site earns nothing while it's down, and counts at once after a prompt repair" {
+  site = history([(100, :opened), (110, :failed), (113, :restored)])
+  expect site.credit_on(each(110..113)) == :nothing
+  expect site.credit_on(113) == :full
+}
+
+test "after a long outage, a site has to prove itself again" {
+  site = history([(100, :opened), (200, :failed), (204, :restored)])
+  expect site.credit_on(213) == :nothing and site.credit_on(214) == :full
+}
+
+test "after any closure, a site has to prove itself again" {
+  site = history([(100, :opened), (200, :closed), (200, :opened)])
+  expect site.credit_on(209) == :nothing and site.credit_on(210) == :full
+}
+
+test "sharing discounts a site without interrupting its proving period" {
+  site = history([(100, :opened), (105, :shared), (120, :unshared)])
+  expect site.credit_on(109) == :nothing
+  expect site.credit_on(each(110, 119)) == :discounted
+  expect site.credit_on(120) == :full
+}
+
+test "events may be listed in any order of dates" {
+  site = history([(120, :failed), (100, :opened)])
+  expect site.credit_on(119) == :full and site.credit_on(120) == :nothing
+}
+
+test "an event that can't have happened is refused" {
+  early = each(Action.failed, Action.restored, Action.closed, Action.unshared)
+  expect history([(1, early)]) fails ImpossibleEvent { event: Event { on: 1, .. } }
+
+  repeated = each(Action.opened, Action.restored, Action.shared)
+  expect history([(1, :opened), (1, :shared), (2, repeated)]) fails ImpossibleEvent {
+    event: Event { on: 2, .. },
+  }
+}
