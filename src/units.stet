@@ -6,3 +6,24 @@ pub type Day = time.DayNumber
 
 // The length of a period. The upper limit is the length of the calendar, from year 0 to 9999.
 pub type Days = Int where 0 <= it <= 3_652_425
+
+pub type Hundredths = Decimal(2)
+pub type Percent = Hundredths where 0 <= it <= 100
+
+// Four places hold any percentage of a whole number of people exactly.
+pub type People = Decimal(4)
+
+// The most people whose count fits in `People`. It limits the sum of a license's districts too.
+pub const max_population = 922_337_203_685_477
+
+pub type Population = Int where 0 <= it <= max_population
+
+pub fn share_of(population: Population, percent: Percent) -> People {
+  claim result.units == population * percent.units
+
+  People.units(population * percent.units)
+}
+
+expect share_of(3, 50) == 1.5
+expect share_of(1, 0.01) == 0.0001
+expect share_of(max_population, 100) == 922_337_203_685_477
