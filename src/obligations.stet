@@ -1,0 +1,147 @@
+// Finds where an obligation fell short, and follows each shortfall through notice and cure.
+import ./timeline { Timeline }
+import ./units { Day, Days, People }
+
+// The target holds from the day that it's due until the next one replaces it.
+pub data Milestone { due: Day, required: People }
+
+pub data Sanctions {
+  notice_days: Days,    // From the first day of a shortfall to its warning.
+  cure_days: Days,      // From the warning to the last day on which it can be cured.
+  term_cut_days: Days,  // What the license loses if it isn't.
+}
+
+// The milestones are in order of date.
+pub data Obligation { milestones: List<Milestone>, sanctions: Sanctions }
+
+// An unbroken run of days below one milestone's target. It can outlast the next milestone's date.
+pub data Shortfall { milestone: Milestone, began: Day, cured_on: Day? }
+
+pub fn Shortfall.is_open_on(self, day: Int) -> Bool {
+  @began <= day and (@cured_on is not some(cured) or day < cured)
+}
+
+pub fn Shortfall.warning_day(self, sanctions: Sanctions) -> Int { @began + sanctions.notice_days }
+
+pub fn Shortfall.last_cure_day(self, sanctions: Sanctions) -> Int {
+  @warning_day(sanctions) + sanctions.cure_days
+}
+
+pub fn Shortfall.is_warned_by(self, day: Day, sanctions: Sanctions) -> Bool {
+  @warning_day(sanctions) <= day and @is_open_on(@warning_day(sanctions))
+}
+
+pub fn Shortfall.is_sanctioned_by(self, day: Day, sanctions: Sanctions) -> Bool {
+  @last_cure_day(sanctions) <= day and @is_open_on(@last_cure_day(sanctions))
+}
+
+// The target was due, and was missed on every day of the shortfall but not on the days around it.
+pub spec fn Shortfall.is_true_of(self, timeline: Timeline) -> Bool {
+  required = @milestone.required
+  @began >= @milestone.due
+    and (@began == @milestone.due or not timeline.is_short(@began - 1, required))
+    and (every day: Day {
+      if @is_open_on(day) { timeline.is_short(day, required) }
+    })
+    and if @cured_on is some(cured) { cured > @began and not timeline.is_short(cured, required) }
+}
+
+// Returns the shortfalls that begin before the next milestone is due.
+fn Milestone.shortfalls(self, timeline: Timeline, next_due: Day?) -> List<Shortfall> {
+  claim every found in result {
+    found.milestone == self and found.is_true_of(timeline) and is_before(found.began, next_due)
+  }
+
+  claim every j in 0..result.size {
+    every i in 0..j { result[i].began < result[j].began }
+  }
+
+  claim every day: Day {
+    if day >= @due and is_before(day, next_due) and timeline.is_short(day, @required) {
+      any found in result { found.is_open_on(day) }
+    }
+  }
+
+  var shortfalls = List<Shortfall>(), from = @due
+  loop {
+    invariant from == @due or (from > @due and not timeline.is_short(from, @required))
+    invariant every found in shortfalls {
+      found.milestone == self
+        and found.is_true_of(timeline)
+        and is_before(found.began, next_due)
+        and found.began < from
+    }
+
+    invariant every j in 0..shortfalls.size {
+      every i in 0..j { shortfalls[i].began < shortfalls[j].began }
+    }
+
+    invariant every day: Day {
+      if @due <= day < from and timeline.is_short(day, @required) {
+        any found in shortfalls { found.is_open_on(day) }
+      }
+    }
+
+    began = timeline.first_day(from, @required, is_short: true) else break
+    if not is_before(began, next_due) { break }
+    cured_on = timeline.first_day(began, @required, is_short: false)
+    shortfalls.push(Shortfall { milestone: self, began, cured_on })
+    from = cured_on else break
+  }
+
+  shortfalls
+}
+
+fn is_before(day: Day, limit: Day?) -> Bool { limit is not some(end) or day < end }
+
+// Returns every shortfall, oldest first. Only the milestone in force can start one, so an outage
+// that drops below several past targets is still a single shortfall.
+pub fn Obligation.shortfalls(self, timeline: Timeline) -> List<Shortfall> {
+  claim every found in result {
+    @milestones.has(found.milestone) and found.is_true_of(timeline)
+  }
+
+  // No day below the target in force goes unnoticed.
+  claim every index, milestone in @milestones {
+    every day: Day {
+      if @is_in_force(index, day) and timeline.is_short(day, milestone.required) {
+        any found in result { found.milestone == milestone and found.is_open_on(day) }
+      }
+    }
+  }
+
+  var shortfalls = List<Shortfall>()
+  for index, milestone in @milestones {
+    shortfalls.append(milestone.shortfalls(timeline, @milestones.get(index + 1)?.due))
+  }
+
+  shortfalls
+}
+
+spec fn Obligation.is_in_force(self, index: Int, day: Int) -> Bool {
+  0 <= index < @milestones.size
+    and @milestones[index].due <= day
+    and (index + 1 == @milestones.size or day < @milestones[index + 1].due)
+}
+
+// Nobody is sanctioned without a warning and then a whole cure period, or if the target was met on
+// any day of the notice or cure periods.
+pub proof fn sanctions_are_earned(
+  shortfall: Shortfall,
+  timeline: Timeline,
+  sanctions: Sanctions,
+  day: Day,
+) {
+  require shortfall.is_true_of(timeline), shortfall.is_sanctioned_by(day, sanctions)
+
+  claim any warned: Day {
+    warned == day - sanctions.cure_days and shortfall.is_warned_by(warned, sanctions)
+  }
+
+  claim shortfall.milestone.due + sanctions.notice_days + sanctions.cure_days <= day
+  claim every each: Day {
+    if 0 <= each - shortfall.began <= sanctions.notice_days + sanctions.cure_days {
+      timeline.on(each) < shortfall.milestone.required
+    }
+  }
+}
