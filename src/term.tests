@@ -1,0 +1,18 @@
+fn end_after(cuts: [(Day, Days)]) -> Day {
+  last_day(1000, cuts.map(((on, days)) => Cut { on, days }))
+}
+
+test "cuts add up" {
+  expect end_after([]) == 1000
+  expect end_after([(10, 100), (10, 100), (500, 50)]) == 750
+}
+
+test "a cut that's longer than what's left ends the license that day" {
+  expect end_after([(900, 365)]) == 900
+  expect end_after([(900, 365), (900, 365)]) == 900
+}
+
+test "a cut after the license has ended does nothing, however it's listed" {
+  expect end_after([(1001, 365)]) == 1000
+  expect end_after([(950, 300), (10, 100)]) == 900
+}
