@@ -1,0 +1,33 @@
+// Chooses the districts that would close an obligation's gap.
+import ./units { People }
+
+// A district that isn't fully credited, with what a proven, unshared site there would add.
+pub data Opening { district: Size, is_unserved: Bool, gain: People }
+
+// Takes unserved districts, largest first, until the gap is closed. If they aren't enough, it goes
+// on to those that have only shared sites. Ties keep their order.
+pub fn districts_to_close(gap: People, openings: [Opening]) -> List<Opening> {
+  // They close the gap if it can be closed, and wouldn't without the last of them.
+  claim if total_gain(openings) >= gap.units { total_gain(result) >= gap.units }
+  claim result.is_empty() or total_gain(result[..result.size - 1]) < gap.units
+
+  // None is invented or used twice.
+  claim every chosen in result {
+    result.count(each => each == chosen) <= openings.count(each => each == chosen)
+  }
+
+  var ranked = openings.sorted_by(opening => (not opening.is_unserved, -opening.gain.units))
+  var count = 0, gained: People = 0
+  while gained < gap and count < ranked.size {
+    invariant 0 <= count <= ranked.size and gained.units == total_gain(ranked[..count])
+    invariant count == 0 or total_gain(ranked[..count - 1]) < gap.units
+
+    gained += ranked[count].gain
+    count += 1
+  }
+
+  ranked.truncate(count)
+  ranked
+}
+
+spec fn total_gain(openings: [Opening]) -> Int { openings.sum(opening => opening.gain.units) }
