@@ -13,7 +13,7 @@ pub type Percent = Hundredths where 0 <= it <= 100
 // Four places hold any percentage of a whole number of people exactly.
 pub type People = Decimal(4)
 
-// The most people whose count fits in `People`. It limits the sum of a license's districts too.
+// The most people whose count fits in `People`. It limits the sum of an obligation's districts too.
 pub const max_population = 922_337_203_685_477
 
 pub type Population = Int where 0 <= it <= max_population

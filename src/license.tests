@@ -1,0 +1,70 @@
+const valley: Str = embed "../examples/valley.json"
+
+// Reads the example with one piece of its text replaced.
+fn edited(from: Str, to: Str) -> License {
+  expect valley.contains(from)
+  License.new(Dossier.from_json(valley.replace(from, to)))
+}
+
+fn refusal(from: Str, to: Str) -> Text {
+  _ = edited(from, to) catch e { return "{e}" }
+  "accepted"
+}
+
+test "a percentage is of the obligation's own districts" {
+  license = License.new(Dossier.from_json(valley))
+  expect license.obligations[0].milestones.map(each => each.required) == [140_000, 195_000]
+  expect license.obligations[1].milestones.map(each => each.required) == [10_000, 15_000]
+}
+
+test "a district that's named twice in a list counts once" {
+  expect edited(`["Ashby"]`, `["Ashby", " ASHBY"]`).reach[2] == Set.of([2])
+  expect edited(`"Dunmoor"]`, `"Dunmoor", "Ashby"]`).obligations[1].milestones[1].required == 15_000
+}
+
+test "milestones may be listed in any order" {
+  license =
+    edited(`"2027-12-31", "target": {"percent": 97.5}`, `"2024-12-31", "target": {"percent": 1}`)
+  expect license.obligations[0].milestones.map(each => each.required) == [2000, 140_000]
+}
+
+test "ids have to be distinct and known" {
+  expect refusal(`"id": "Harbor"`, `"id": "central "`) == `district "central " is listed twice`
+  expect refusal(`"rural"`, `"national"`) == `obligation "national" is listed twice`
+  expect refusal(`"rooftop"`, `"tower"`) == `site "tower" is listed twice`
+  expect refusal(`["Ashby"]`, `["Asby"]`) == `site "ashby-mast" names an unknown district, "Asby"`
+  expect refusal(`"Dunmoor"]`, `"Dun"]`) == `obligation "rural" names an unknown district, "Dun"`
+}
+
+test "milestones have to be reachable, rising and inside the term" {
+  expect edited("2026-11-30", "2025-12-31") fails :bad_milestone("rural", _, :same_date)
+  expect edited("2026-11-30", "2040-01-01") fails :bad_milestone("rural", _, :after_term)
+  expect edited("10000", "20001") fails :bad_milestone("rural", _, :unreachable)
+  expect edited("10000", "15001") fails :bad_milestone("rural", _, :lowered)
+  expect refusal("2026-11-30", "2039-12-31") == "accepted"
+  expect refusal("10000", "15000") == "accepted"
+}
+
+test "an obligation needs people and a milestone" {
+  expect edited(`"all"`, `{"districts": []}`) fails :nobody_in_scope("national")
+
+  var given = Dossier.from_json(valley)
+  given.license.obligations[1].milestones.clear()
+  expect License.new(given) fails :no_milestones("rural")
+}
+
+test "a population too large to count is refused" {
+  expect edited("120000", "{max_population}") fails :too_many_people
+}
+
+test "an impossible history names its site" {
+  expect refusal(`"failed"`, `"closed"`)
+    == `site "tower" can't be restored on 2026-03-15, given its history until then`
+}
+
+test "a misspelled field or a number out of range is refused where it's read" {
+  expect refusal("repair_days", "repair_day").contains("repair_day")
+  expect refusal("120000", "-1").contains("districts[0].population")
+  expect refusal("97.5", each("100.01", "97.555")).contains("milestones[1].target")
+  expect refusal(`"cure_days": 120`, `"cure_days": -1`).contains("cure_days")
+}
