@@ -51,10 +51,17 @@ spec fn serving(sites: [Site], district: Int, credit: Credit) -> Int {
   sites.count(site => site.credit == credit and site.serves.has(district))
 }
 
+spec fn worth(district: District, credit: Credit, obligation: Int, shared_percent: Percent) -> Int {
+  if not district.obligations.has(obligation) { return 0 }
+  match credit {
+    :full => district.population * 10_000
+    :discounted => district.population * shared_percent.units
+    :nothing => 0
+  }
+}
+
 spec fn contribution(tally: Tally, obligation: Int, shared_percent: Percent) -> Int {
-  if not tally.district.obligations.has(obligation) { return 0 }
-  if tally.full > 0 { return tally.district.population * 10_000 }
-  if tally.discounted > 0 { tally.district.population * shared_percent.units } else { 0 }
+  worth(tally.district, tally.credit(), obligation, shared_percent)
 }
 
 // Starts with no site earning anything. `reach` has the districts that each site serves.
@@ -157,17 +164,25 @@ spec fn best_credit(sites: [Site], district: Int) -> Credit {
   :nothing
 }
 
-pub fn Coverage.credited(self, obligation: Size) -> People {
-  // Each of the obligation's districts is counted once, and no other district is counted.
-  claim result.units == range_list(0, @tallies.size).sum(index => {
-    district = @tallies[index].district
-    if not district.obligations.has(obligation) { return 0 }
-    match best_credit(@sites, index) {
-      :full => district.population * 10_000
-      :discounted => district.population * @shared_percent.units
-      :nothing => 0
-    }
+// Each of the obligation's districts is counted once, and no other district is counted. The answer
+// is in the units of `People`.
+pub spec fn people_reached(
+  districts: [District],
+  sites: [Site],
+  obligation: Int,
+  shared_percent: Percent,
+) -> Int {
+  range_list(0, districts.size).sum(index => {
+    worth(districts[index], best_credit(sites, index), obligation, shared_percent)
   })
+}
 
-  @totals[obligation]
+pub fn Coverage.credited(self, obligation: Size) -> People {
+  claim result.units == people_reached(@districts(), @sites, obligation, @shared_percent)
+
+  total = @totals[obligation]
+  prove every index, tally in @tallies { tally.credit() == best_credit(@sites, index) }
+  prove total.units == range_list(0, @tallies.size)
+    .sum(index => contribution(@tallies[index], obligation, @shared_percent))
+  total
 }

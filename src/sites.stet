@@ -41,8 +41,13 @@ fn State.allows(self, action: Action) -> Bool {
   }
 }
 
+// This is none if no trial is under way or complete, or if it would outlast the calendar.
+pub fn State.proven_from(self, rules: Rules) -> Day? {
+  Day.of((try @trial_began) + rules.proving_days)
+}
+
 fn State.is_proven(self, day: Day, rules: Rules) -> Bool {
-  @trial_began is some(began) and began + rules.proving_days <= day
+  @proven_from(rules) is some(first) and first <= day
 }
 
 fn State.after(self, event: Event, rules: Rules) -> State {
@@ -179,4 +184,22 @@ pub fn History.credit_on(self, day: Day) -> Credit {
   state = @state_on(day)
   if state.power is not :running or not state.is_proven(day, @rules) { return :nothing }
   if state.is_shared { :discounted } else { :full }
+}
+
+// Returns the days on which the site's credit may change: those of its events, and those on which a
+// proving period would end.
+pub fn History.turning_days(self) -> List<Day> {
+  claim every day: Day {
+    if @credit_on(day) is not :nothing {
+      any turn in result { turn <= day }
+    }
+  }
+
+  claim every day: Day, later: Day {
+    if day < later and @credit_on(day) != @credit_on(later) {
+      any turn in result { day < turn <= later }
+    }
+  }
+
+  @events.map(event => event.on) + @states.filter_map(state => state.proven_from(@rules))
 }
