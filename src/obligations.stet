@@ -1,4 +1,5 @@
 // Finds where an obligation fell short, and follows each shortfall through notice and cure.
+import ./term { Cut }
 import ./timeline { Timeline }
 import ./units { Day, Days, People }
 
@@ -13,6 +14,13 @@ pub data Sanctions {
 
 // The milestones are in order of date.
 pub data Obligation { milestones: List<Milestone>, sanctions: Sanctions }
+
+pub type Standing =
+  | pending  // No milestone is due yet.
+  | met
+  | short      // Below the target, with no warning yet.
+  | in_cure    // Warned, and the cure period is running.
+  | in_breach  // The term has been cut for a shortfall that's still open.
 
 // An unbroken run of days below one milestone's target. It can outlast the next milestone's date.
 pub data Shortfall { milestone: Milestone, began: Day, cured_on: Day? }
@@ -144,4 +152,63 @@ pub proof fn sanctions_are_earned(
       timeline.on(each) < shortfall.milestone.required
     }
   }
+}
+
+// Returns the cuts that have been earned by this day, one for each shortfall that outlasted its
+// cure period.
+pub fn Obligation.cuts_by(self, day: Day, timeline: Timeline) -> List<Cut> {
+  spec allowance = @sanctions.notice_days + @sanctions.cure_days
+
+  // Each cut ends a full notice and cure period of days below a target that was due.
+  claim every cut in result {
+    cut.on <= day
+      and cut.days == @sanctions.term_cut_days
+      and any milestone in @milestones { milestone.is_missed(timeline, cut.on - allowance, cut.on) }
+  }
+
+  // Nobody misses the target in force for that long without a cut.
+  claim every index, milestone in @milestones {
+    every from: Day {
+      if @is_in_force(index, from)
+          and from + allowance <= day
+          and milestone.is_missed(timeline, from, from + allowance) {
+        any cut in result { milestone.due + allowance <= cut.on <= from + allowance }
+      }
+    }
+  }
+
+  @shortfalls(timeline)
+    .filter(shortfall => shortfall.is_sanctioned_by(day, @sanctions))
+    .map(shortfall => Cut {
+      on: shortfall.last_cure_day(@sanctions),
+      days: @sanctions.term_cut_days,
+    })
+}
+
+spec fn Milestone.is_missed(self, timeline: Timeline, first: Int, last: Int) -> Bool {
+  @due <= first and every day: Day {
+    if first <= day <= last { timeline.is_short(day, @required) }
+  }
+}
+
+pub fn Obligation.milestone_on(self, day: Day) -> Milestone? {
+  @milestones.last_where(milestone => milestone.due <= day)
+}
+
+pub fn Obligation.milestone_after(self, day: Day) -> Milestone? {
+  @milestones.first_where(milestone => milestone.due > day)
+}
+
+// With several shortfalls open, the one that has gone furthest decides.
+pub fn Obligation.standing_on(self, day: Day, timeline: Timeline) -> Standing {
+  claim (result is :pending) == @milestones.all(milestone => milestone.due > day)
+  claim (result is :met)
+    == (@milestone_on(day) is some(latest) and timeline.on(day) >= latest.required)
+
+  milestone = @milestone_on(day) else return :pending
+  if not timeline.is_short(day, milestone.required) { return :met }
+
+  open = @shortfalls(timeline).filter(shortfall => shortfall.is_open_on(day))
+  if open.any(shortfall => shortfall.is_sanctioned_by(day, @sanctions)) { return :in_breach }
+  if open.any(shortfall => shortfall.is_warned_by(day, @sanctions)) { :in_cure } else { :short }
 }
