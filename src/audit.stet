@@ -1,0 +1,135 @@
+// The library's entry point: audits a license as of one day.
+import time { Date }
+import ./coverage { Coverage }
+import ./gap { Opening, districts_to_close }
+import ./license { License }
+import ./obligations { Milestone, Sanctions, Shortfall }
+import ./replay
+import ./report { Report }
+import ./term
+import ./timeline { Timeline }
+import ./units { Day, People }
+
+// Events after the day are ignored, and so is everything after the license has ended.
+pub fn audit(license: License, on: Date) -> Report {
+  asked = on.day_number()
+  timelines = replay.timelines(license)
+  var cuts = List<term.Cut>()
+  for index, obligation in license.obligations {
+    cuts.append(obligation.cuts_by(asked, timelines[index]))
+  }
+
+  ends = term.last_day(license.granted_until, cuts)
+  day = min(asked, ends)
+  view = View { license, day, ends, covered: replay.coverage_on(license, day) }
+  Report {
+    on: date_of(day),
+    term: report.Term {
+      granted_until: date_of(license.granted_until),
+      ends: date_of(ends),
+      has_ended: asked > ends,
+    },
+    obligations: List.filled_by(timelines.size, index => view.obligation(index, timelines[index])),
+    sites: List.filled_by(license.histories.size, index => view.site(index)),
+  }
+}
+
+// The license as it stands on the report's day.
+type View { license: read License, day: Day, ends: Day, covered: Coverage }
+
+fn View.obligation(self, index: Size, timeline: Timeline) -> report.Obligation {
+  obligation = @license.obligations[index]
+  credited = @covered.credited(index)
+  openings = @openings(index)
+  next = obligation.milestone_after(@day)
+  report.Obligation {
+    id: @license.obligation_ids[index],
+    standing: obligation.standing_on(@day, timeline),
+    population: @license.districts.sum(district => {
+      if district.obligations.has(index) { district.population } else { 0 }
+    }),
+    credited,
+    current: obligation.milestone_on(@day).map(milestone => @goal(milestone, credited, openings)),
+    next: if next is some(milestone) and milestone.due <= @ends {
+      @goal(milestone, credited, openings)
+    } else {
+      none
+    },
+    shortfalls: obligation.shortfalls(timeline)
+      .filter(shortfall => shortfall.began <= @day)
+      .map(shortfall => @shortfall(shortfall, obligation.sanctions)),
+  }
+}
+
+// Returns the obligation's districts that have anything left to gain.
+fn View.openings(self, obligation: Size) -> List<Opening> {
+  var openings = List<Opening>()
+  for index, district in @license.districts {
+    if not district.obligations.has(obligation) { continue }
+    credit = @covered.credit_of(index)
+    gain = district.credited(:full, @license.shared_percent)
+      - district.credited(credit, @license.shared_percent)
+    if gain > 0 {
+      openings.push(Opening { district: index, is_unserved: credit is :nothing, gain })
+    }
+  }
+
+  openings
+}
+
+fn View.goal(self, milestone: Milestone, credited: People, openings: [Opening]) -> report.Goal {
+  missing: People = if credited < milestone.required { milestone.required - credited } else { 0 }
+  districts = districts_to_close(missing, openings).map(opening => {
+    id = @license.district_ids[opening.district]
+    report.District { id, is_unserved: opening.is_unserved, gain: opening.gain }
+  })
+
+  report.Goal { due: date_of(milestone.due), required: milestone.required, gap: missing, districts }
+}
+
+fn View.shortfall(self, shortfall: Shortfall, sanctions: Sanctions) -> report.Shortfall {
+  stage: report.Stage = if shortfall.is_sanctioned_by(@day, sanctions) {
+    :sanctioned
+  } else if shortfall.is_warned_by(@day, sanctions) {
+    :warned
+  } else {
+    :in_notice
+  }
+
+  is_open = shortfall.is_open_on(@day)
+  has_dates = is_open or stage is not :in_notice
+  report.Shortfall {
+    milestone: date_of(shortfall.milestone.due),
+    began: date_of(shortfall.began),
+    stage,
+    warning_on: if has_dates { @date_in_term(shortfall.warning_day(sanctions)) } else { none },
+    cure_by: if has_dates { @date_in_term(shortfall.last_cure_day(sanctions)) } else { none },
+    cured_on: if is_open { none } else { shortfall.cured_on.map(date_of) },
+    term_cut_days: if stage is :sanctioned { sanctions.term_cut_days } else { 0 },
+  }
+}
+
+fn View.site(self, index: Size) -> report.Site {
+  history = @license.histories[index]
+  state = history.state_on(@day)
+  status: report.Status = match (history.credit_on(@day), state.power) {
+    (:full, _) => :credited
+    (:discounted, _) => :shared
+    (:nothing, :running) => :proving
+    (:nothing, :down(_)) => :down
+    (:nothing, :off) => :off
+  }
+
+  var site = report.Site { id: @license.site_ids[index], status }
+  if status is :proving and state.proven_from(history.rules) is some(first) {
+    site.counts_from = @date_in_term(first)
+  }
+
+  site
+}
+
+fn View.date_in_term(self, day: Int) -> Date? {
+  if day <= @ends { date_of(day) } else { none }
+}
+
+fn date_of(day: Day) -> Date { Date.from_day_number(day) }
