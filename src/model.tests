@@ -1,0 +1,342 @@
+// Compares whole reports with a slow model, which lives through each day in turn and counts down
+// every period. It shares only the types of the dossier and the report with the real code.
+import random
+import time { Date }
+import ./audit { audit }
+import ./dossier { Dossier }
+import ./license { License }
+import ./report { Report }
+import ./sites { Action }
+import ./obligations { Sanctions, Standing }
+import ./units { People }
+
+fn date(day: Int) -> Date {
+  Date.of(2028, 2, 1)?.plus_days(day) else panic("it's in the calendar")
+}
+
+data Mast {
+  is_on: Bool = false,
+  is_down: Bool = false,
+  is_shared: Bool = false,
+  days_run: Int = 0,
+  days_down: Int = 0,
+}
+
+fn Mast.apply(edit self, action: Action, terms: dossier.Terms) {
+  match action {
+    :opened => {
+      @is_on = true
+      @days_run = 0
+    }
+    :failed => {
+      @is_on = false
+      @is_down = true
+      @days_down = 0
+    }
+    :restored => {
+      if @days_run < terms.proving_days or @days_down > terms.repair_days { @days_run = 0 }
+      @is_on = true
+      @is_down = false
+    }
+    :closed => {
+      @is_on = false
+      @is_down = false
+    }
+    :shared => @is_shared = true
+    :unshared => @is_shared = false
+  }
+}
+
+// A shortfall, and the day on which it began.
+data Case { required: People, began: Int, row: report.Shortfall }
+
+data Model { given: Dossier, masts: List<Mast>, cases: List<List<Case>>, ends: Int, today: Int }
+
+// The hundredths of a percent that a district is credited with, or none if it's unserved.
+fn Model.rate(self, district: dossier.District) -> Int? {
+  var rates = List<Int>()
+  for index, mast in @masts {
+    if not mast.is_on or mast.days_run < @given.license.proving_days { continue }
+    if not @given.sites[index].serves.has(district.id) { continue }
+    rates.push(if mast.is_shared { @given.license.shared_credit_percent.units } else { 10_000 })
+  }
+
+  rates.max()
+}
+
+fn Model.scope(self, obligation: dossier.Obligation) -> List<dossier.District> {
+  @given.districts.filter(
+    district => obligation.scope is not :districts(ids) or ids.has(district.id)
+  )
+}
+
+fn Model.credited(self, obligation: dossier.Obligation) -> People {
+  People.units(@scope(obligation).sum(district => district.population * (@rate(district) else 0)))
+}
+
+fn Model.required(self, obligation: dossier.Obligation, milestone: dossier.Milestone) -> People {
+  People.units(match milestone.target {
+    :people(count) => count * 10_000
+    :percent(percent) => @scope(obligation).sum(district => district.population) * percent.units
+  })
+}
+
+fn Model.in_force(self, obligation: dossier.Obligation) -> dossier.Milestone? {
+  obligation.milestones.filter(each => each.due <= date(@today)).max_by(each => each.due)
+}
+
+fn Model.enforce(edit self, index: Int) {
+  obligation = @given.license.obligations[index]
+  credited = @credited(obligation)
+  for edit case in @cases[index] {
+    if case.row.cured_on is none and credited >= case.required { case.row.cured_on = date(@today) }
+  }
+
+  if @in_force(obligation) is some(milestone) {
+    required = @required(obligation, milestone)
+    is_known =
+      @cases[index].any(case => case.row.milestone == milestone.due and case.row.cured_on is none)
+    if credited < required and not is_known {
+      row = report.Shortfall {
+        milestone: milestone.due,
+        began: date(@today),
+        stage: :in_notice,
+        warning_on: none,
+        cure_by: none,
+        cured_on: none,
+        term_cut_days: 0,
+      }
+
+      @cases[index].push(Case { required, began: @today, row })
+    }
+  }
+
+  sanctions = obligation.sanctions
+  for edit case in @cases[index] {
+    if case.row.cured_on is not none { continue }
+    age = @today - case.began
+    if age == sanctions.notice_days { case.row.stage = :warned }
+    if age == sanctions.notice_days + sanctions.cure_days {
+      case.row.stage = :sanctioned
+      case.row.term_cut_days = sanctions.term_cut_days
+      @ends = max(@ends - sanctions.term_cut_days, @today)
+    }
+  }
+}
+
+fn Model.live_one_day(edit self) {
+  @today += 1
+  for index, edit mast in @masts {
+    if mast.is_on { mast.days_run += 1 } else { mast.days_down += 1 }
+    for event in @given.sites[index].history {
+      if event.on == date(@today) { mast.apply(event.event, @given.license) }
+    }
+  }
+
+  for index in 0..@cases.size { @enforce(index) }
+}
+
+fn Model.in_term(self, day: Int) -> Date? {
+  if day <= @ends { date(day) } else { none }
+}
+
+fn Model.goal(self, obligation: dossier.Obligation, milestone: dossier.Milestone) -> report.Goal {
+  required = @required(obligation, milestone)
+  gap = max(required.units - @credited(obligation).units, 0)
+  var left = @scope(obligation).map(district => {
+    gain = People.units(district.population * (10_000 - (@rate(district) else 0)))
+    report.District { id: district.id, is_unserved: @rate(district) is none, gain }
+  })
+
+  left.retain(district => district.gain > 0)
+  var districts = List<report.District>()
+  while districts.sum(district => district.gain.units) < gap {
+    best = left.find_min_by(district => (not district.is_unserved, -district.gain.units))
+      else panic("every gap can be closed")
+    districts.push(left.remove(best))
+  }
+
+  report.Goal { due: milestone.due, required, gap: People.units(gap), districts }
+}
+
+fn Model.obligation(self, index: Int) -> report.Obligation {
+  obligation = @given.license.obligations[index]
+  open = @cases[index].filter(case => case.row.cured_on is none).map(case => case.row.stage)
+  var standing: Standing = if @in_force(obligation) is none { :pending } else { :met }
+  if open.has(:in_notice) { standing = :short }
+  if open.has(:warned) { standing = :in_cure }
+  if open.has(:sanctioned) { standing = :in_breach }
+
+  coming = obligation.milestones.filter(each => date(@today) < each.due <= date(@ends))
+  report.Obligation {
+    id: obligation.id,
+    standing,
+    population: @scope(obligation).sum(district => district.population),
+    credited: @credited(obligation),
+    current: @in_force(obligation).map(milestone => @goal(obligation, milestone)),
+    next: coming.min_by(each => each.due).map(milestone => @goal(obligation, milestone)),
+    shortfalls: @cases[index].map(case => {
+      if case.row.stage is :in_notice and case.row.cured_on is not none { return case.row }
+      warning = case.began + obligation.sanctions.notice_days
+      cure_by = @in_term(warning + obligation.sanctions.cure_days)
+      report.Shortfall { ..case.row, warning_on: @in_term(warning), cure_by }
+    }),
+  }
+}
+
+fn Model.site(self, index: Int) -> report.Site {
+  id = @given.sites[index].id
+  mast = @masts[index]
+  days_left = @given.license.proving_days - mast.days_run
+  if not mast.is_on {
+    return report.Site { id, status: if mast.is_down { :down } else { :off } }
+  }
+
+  if days_left > 0 {
+    return report.Site { id, status: :proving, counts_from: @in_term(@today + days_left) }
+  }
+
+  report.Site { id, status: if mast.is_shared { :shared } else { :credited } }
+}
+
+const granted_days = 50
+
+fn expected_report(given: Dossier, day: Int) -> Report {
+  var model = Model {
+    given,
+    masts: List.filled(given.sites.size, Mast {}),
+    cases: List.filled(given.license.obligations.size, List<Case>()),
+    ends: granted_days,
+    today: -1,
+  }
+
+  while model.today < min(day, model.ends) { model.live_one_day() }
+
+  Report {
+    on: date(model.today),
+    term: report.Term {
+      granted_until: date(granted_days),
+      ends: date(model.ends),
+      has_ended: day > model.ends,
+    },
+    obligations: List.filled_by(model.cases.size, index => model.obligation(index)),
+    sites: List.filled_by(model.masts.size, index => model.site(index)),
+  }
+}
+
+// Everything in these worlds is small, so that periods, deadlines and events often coincide.
+fn random_site(edit rng: random.Rng, id: Str, names: [Text], terms: dossier.Terms) -> dossier.Site {
+  var mast = Mast {}, history = List<dossier.Event>(), day = 0
+  for _ in 0..rng.below(12) {
+    day += rng.below(if mast.is_on { 12 } else { 5 })
+    var choices: List<Action> = [if mast.is_shared { :unshared } else { :shared }]
+    if mast.is_on or mast.is_down { choices.push(:closed) }
+    choices.grow_by(
+      3,
+      if mast.is_on { :failed } else if mast.is_down { :restored } else { :opened },
+    )
+    action = choices[rng.below(choices.size)]
+    mast.apply(action, terms)
+    history.push(dossier.Event { on: date(day), event: action })
+  }
+
+  dossier.Site {
+    id,
+    serves: List.filled_by(rng.below(4), _ => names[rng.below(names.size)]),
+    history,
+  }
+}
+
+fn random_obligation(edit rng: random.Rng, id: Str, names: [Text]) -> dossier.Obligation {
+  var milestones = List<dossier.Milestone>(), day = -1, percent = 0
+  for _ in 0..=rng.below(3) {
+    day += 1 + rng.below(16)
+    percent = min(percent + 25 * rng.below(3), 100)
+    target = dossier.Target.percent(units.Hundredths.units(percent * 100))
+    milestones.push(dossier.Milestone { due: date(day), target })
+  }
+
+  rng.shuffle(edit milestones)
+  dossier.Obligation {
+    id,
+    scope: if rng.below(2) == 0 {
+      :all
+    } else {
+      :districts([names[0], names[rng.below(names.size)]])
+    },
+    milestones,
+    sanctions: Sanctions {
+      notice_days: rng.below(4),
+      cure_days: rng.below(8),
+      term_cut_days: rng.below(12),
+    },
+  }
+}
+
+fn random_dossier(seed: u64) -> Dossier {
+  var rng = random.new(seed)
+  names: List<Text> = List.filled_by(1 + rng.below(4), index => "district {index}")
+  terms = dossier.Terms {
+    ends: date(granted_days),
+    proving_days: rng.below(6),
+    repair_days: rng.below(4),
+    shared_credit_percent: units.Hundredths.units([0, 3333, 5000, 10_000][rng.below(4)]),
+    obligations: List.filled_by(
+      1 + rng.below(3),
+      index => random_obligation(edit rng, "duty {index}", names),
+    ),
+  }
+
+  // Every scope has the first district, so that one is never empty.
+  districts = List.filled_by(names.size, index => {
+    dossier.District { id: names[index], population: rng.below(4) + if index == 0 { 1 } else { 0 } }
+  })
+
+  sites = List.filled_by(rng.below(7), index => random_site(edit rng, "site {index}", names, terms))
+  Dossier { license: terms, districts, sites }
+}
+
+type AuditDay = Int where 0 <= it <= 60
+
+test "a report matches the model's" (seed: u64, day: AuditDay) {
+  given = random_dossier(seed)
+  expect audit(License.new(given), date(day)) == expected_report(given, day)
+}
+
+test "later events never change a report" (seed: u64, day: AuditDay) {
+  given = random_dossier(seed)
+  var known = copy given
+  for edit site in known.sites { site.history.retain(event => event.on <= date(day)) }
+  expect audit(License.new(given), date(day)) == audit(License.new(known), date(day))
+}
+
+test "serving the suggested districts does close the gap" (seed: u64, day: AuditDay) {
+  given = random_dossier(seed)
+  found = audit(License.new(given), date(day))
+  for index, obligation in found.obligations {
+    goal = obligation.current else continue
+    var built = copy given
+    built.sites.push(dossier.Site {
+      id: "new site",
+      serves: goal.districts.map(district => district.id),
+      history: [dossier.Event { on: date(-10), event: :opened }],
+    })
+
+    expect audit(License.new(built), found.on).obligations[index].standing == :met
+  }
+}
+
+test "the random worlds reach every standing and status, and the model agrees there" {
+  var standings = Set<Standing>(), statuses = Set<report.Status>(), ended_early = 0
+  for seed in 0..300 {
+    given = random_dossier(u64(seed))
+    found = audit(License.new(given), date(seed % 50))
+    expect found == expected_report(given, seed % 50)
+    for obligation in found.obligations { standings.add(obligation.standing) }
+    for site in found.sites { statuses.add(site.status) }
+    if found.term.has_ended { ended_early += 1 }
+  }
+
+  expect standings.size == Standing.all.size and statuses.size == report.Status.all.size
+  expect ended_early > 0
+}
