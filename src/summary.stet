@@ -1,0 +1,79 @@
+// Writes a report for a person to read.
+import printf
+import time { Date }
+import ./obligations { Standing }
+import ./report { Goal, Report, Shortfall }
+import ./units { People }
+
+pub fn summary(found: Report) -> Text {
+  var out = "As of {found.on}\n{term_line(found.term)}\n"
+  for obligation in found.obligations {
+    out.add("\n{safe(obligation.id)}: {standing_text(obligation.standing)}\n")
+    out.add(
+      "  Credited: {figure(obligation.credited)} of {obligation.population.with_commas()} people\n"
+    )
+    if obligation.current is some(goal) { out.add(goal_lines("Required since", goal)) }
+    if obligation.next is some(goal) { out.add(goal_lines("Required from", goal)) }
+    for shortfall in obligation.shortfalls { out.add("  {shortfall_line(shortfall)}\n") }
+  }
+
+  lacking = found.sites.filter(site => site.status is not :credited)
+  if not lacking.is_empty() { out.add("\nSites without full credit\n") }
+  for site in lacking {
+    from = if site.counts_from is some(date) { ", counts from {date}" } else { "" }
+    out.add("  {safe(site.id)}: {site.status}{from}\n")
+  }
+
+  out
+}
+
+// An id can't be allowed to start a line of its own, which could pass for a finding.
+fn safe(id: Str) -> Text { printf.replace_control_chars(id) }
+
+fn figure(people: People) -> Text { people.text().without_trailing_zeros().with_commas() }
+
+table standing_text(standing: Standing) -> Str {
+  :pending   => "not yet due"
+  :met       => "met"
+  :short     => "short, not yet warned"
+  :in_cure   => "warned, in its cure period"
+  :in_breach => "in breach"
+}
+
+fn term_line(term: report.Term) -> Text {
+  verb = if term.has_ended { "ended" } else { "ends" }
+  change = if term.ends < term.granted_until { ", shortened from {term.granted_until}" } else { "" }
+  "The license {verb} on {term.ends}{change}"
+}
+
+fn goal_lines(label: Str, goal: Goal) -> Text {
+  heading = "  {label} {goal.due}: {figure(goal.required)}"
+  if goal.gap == 0 { return "{heading}\n" }
+
+  var out = "{heading}, a gap of {figure(goal.gap)}, which these districts would close:\n"
+  for district in goal.districts {
+    service = if district.is_unserved { "unserved" } else { "shared sites only" }
+    out.add("    {safe(district.id)} +{figure(district.gain)} ({service})\n")
+  }
+
+  out
+}
+
+fn shortfall_line(shortfall: Shortfall) -> Text {
+  is_open = shortfall.cured_on is none
+  warning = when(shortfall.warning_on)
+  deadline = when(shortfall.cure_by)
+  cut = shortfall.term_cut_days.with_noun("day", "days")
+  progress: Text = match shortfall.stage {
+    :in_notice => if is_open { "warning due {warning}" } else { "no warning" }
+    :warned => "warned {warning}, cure period ending {deadline}"
+    :sanctioned => "warned {warning}, term cut by {cut} {deadline}"
+  }
+
+  cure = if shortfall.cured_on is some(date) { ", cured on {date}" } else { "" }
+  "Shortfall from {shortfall.began} (milestone {shortfall.milestone}): {progress}{cure}"
+}
+
+fn when(date: Date?) -> Text {
+  if date is some(day) { "on {day}" } else { "after the term" }
+}
