@@ -1,0 +1,78 @@
+#!/usr/bin/env python3
+"""Audits a large country, and checks the figures against a count made here."""
+import datetime
+import json
+import os
+import random
+import subprocess
+import time
+
+DISTRICTS, SITES, REGIONS = 100_000, 50_000, 50
+rng = random.Random(1)
+
+
+def date(day):
+    return str(datetime.date(2000, 1, 1) + datetime.timedelta(day))
+
+
+def obligation(name, scope):
+    return {
+        "id": name,
+        "scope": scope,
+        "milestones": [{"due": date(700 * n), "target": {"percent": 9 * n}} for n in range(1, 11)],
+        "sanctions": {"notice_days": 30, "cure_days": 180, "term_cut_days": 1},
+    }
+
+
+populations = [rng.randrange(20_000) for _ in range(DISTRICTS)]
+percents = [0] * DISTRICTS
+sites = []
+for number in range(SITES):
+    day = rng.randrange(5000)
+    history = [{"on": date(day), "event": "opened"}]
+    for event in ["failed", "restored"] * 9:
+        day += rng.randrange(200)
+        history.append({"on": date(day), "event": event})
+
+    # Every history is over long before the audit, so its last event decides the site's credit.
+    last, percent = rng.choice([("closed", 0), ("shared", 50), (None, 100), (None, 100)])
+    if last:
+        history.append({"on": date(day), "event": last})
+    serves = rng.sample(range(DISTRICTS), 10)
+    for district in serves:
+        percents[district] = max(percents[district], percent)
+    sites.append({"id": f"s{number}", "serves": [f"d{d}" for d in serves], "history": history})
+
+regions = [range(first, DISTRICTS, REGIONS) for first in range(REGIONS)]
+obligations = [obligation("national", "all")] + [
+    obligation(f"region {n}", {"districts": [f"d{d}" for d in region]})
+    for n, region in enumerate(regions)
+]
+dossier = json.dumps({
+    "license": {
+        "ends": "2059-12-31",
+        "proving_days": 90,
+        "repair_days": 14,
+        "shared_credit_percent": 50,
+        "obligations": obligations,
+    },
+    "districts": [{"id": f"d{d}", "population": p} for d, p in enumerate(populations)],
+    "sites": sites,
+})
+with open("large.json", "w") as file:
+    file.write(dossier)
+
+began = time.monotonic()
+output = subprocess.check_output([os.environ["PROGRAM"], "large.json", "--on", "2030-01-01", "--json"])
+print(f"audited {len(dossier) // 10**6} MB in {time.monotonic() - began:.1f} s")
+
+report = json.loads(output)
+assert report["on"] == "2030-01-01", report["term"]
+assert len(report["obligations"]) == len(obligations)
+for found, scope in zip(report["obligations"], [range(DISTRICTS)] + regions):
+    hundredths = sum(populations[d] * percents[d] for d in scope)
+    is_met = hundredths >= 90 * sum(populations[d] for d in scope)
+    assert found["credited"] * 100 == hundredths, found["id"]
+    assert (found["standing"] == "met") == is_met, found["id"]
+    goal = found["current"]
+    assert sum(district["gain"] for district in goal["districts"]) >= goal["gap"], found["id"]
