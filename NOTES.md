@@ -9,8 +9,9 @@
 3. **What if a milestone falls due while an earlier one is still unmet?** We give each its own
    warning, cure period and cut. Otherwise, never building would cost less than building late.
 4. **How long does a cure have to last?** We assume that one day at the target is enough, and that
-   a relapse is a new shortfall with new periods. An operator who keeps relapsing is never cut,
-   though the report lists every shortfall.
+   a relapse is a new shortfall with new periods. So an operator who reaches the target for one
+   day in each cure period, by a prompt repair or by pausing a site's sharing, is never cut, though
+   the report lists every shortfall.
 
 ## Rules that must always hold
 1. A district's people count once, however many transmitters reach them. If only shared sites
@@ -22,3 +23,26 @@
 5. A term is shortened only after a warning and a whole cure period, with no day at the target.
 6. A cut never lengthens the term, or ends it before the day of the cut.
 7. The districts that a report suggests really would close the gap.
+
+## Other rules
+- A day counts as whatever a site is at its end. Events of one day happen in the order listed, and a
+  failure during the proving period restarts it even if it's repaired that day.
+- Events and milestones may be listed in any order of dates. Events after the report's day don't
+  affect it, but they still have to be possible.
+- Several shared sites in a district earn the discounted credit once. One unshared site earns it all.
+- Nothing is rounded. Percentages have up to two decimal places, and credited people up to four.
+- Only the milestone in force can start a shortfall. One that has begun is cured by reaching its own
+  milestone's target, even after the next has fallen due.
+- Warnings follow from the dates alone, with no record of a letter having been sent.
+- A shortfall earns at most one cut, and a later cure doesn't give the days back.
+- Cuts from all obligations add up. One that's longer than what's left ends the license that day.
+- A report for a day after the license has ended describes its last day.
+- Suggested districts are the unserved ones, largest first, with ties in the dossier's order. Those
+  with only shared sites follow if that isn't enough. A district whose site is still proving is unserved.
+- Ids are compared without regard to case or outer spaces. A district that's named twice in a scope
+  or in a site's list counts once.
+- A dossier is refused for an unknown field, a repeated or unknown id, or an impossible event, such
+  as restoring a site that hasn't failed.
+- It's also refused for an obligation with no people or no milestones, or with more people than can
+  be counted exactly (some 922 trillion), and for a milestone that shares a date with another, falls
+  after the term, lowers the target or asks for more people than there are.
