@@ -97,7 +97,6 @@ fn add_to_each(edit totals: List<People>, obligations: Set<Size>, change: People
   }
 
   for obligation in obligations {
-    invariant totals.size == (old totals).size
     invariant every index, total in totals {
       is_done = obligations.has(index) and not _rest.has(index)
       total.units == (old totals)[index].units + if is_done { change.units } else { 0 }

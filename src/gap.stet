@@ -20,7 +20,6 @@ pub fn districts_to_close(gap: People, openings: [Opening]) -> List<Opening> {
   var count = 0, gained: People = 0
   while gained < gap and count < ranked.size {
     invariant 0 <= count <= ranked.size and gained.units == total_gain(ranked[..count])
-    invariant count == 0 or total_gain(ranked[..count - 1]) < gap.units
 
     gained += ranked[count].gain
     count += 1

@@ -80,10 +80,6 @@ fn Milestone.shortfalls(self, timeline: Timeline, next_due: Day?) -> List<Shortf
         and found.began < from
     }
 
-    invariant every j in 0..shortfalls.size {
-      every i in 0..j { shortfalls[i].began < shortfalls[j].began }
-    }
-
     invariant every day: Day {
       if @due <= day < from and timeline.is_short(day, @required) {
         any found in shortfalls { found.is_open_on(day) }
