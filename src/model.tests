@@ -14,6 +14,14 @@ fn date(day: Int) -> Date {
   Date.of(2028, 2, 1)?.plus_days(day) else panic("it's in the calendar")
 }
 
+fn is_named(id: Str, ids: [dossier.Id]) -> Bool {
+  ids.any(each => each.trim().equals_no_case_ascii(id))
+}
+
+fn in_scope(districts: [dossier.District], scope: dossier.Scope) -> List<dossier.District> {
+  districts.filter(district => scope is not :districts(ids) or is_named(district.id, ids))
+}
+
 data Mast {
   is_on: Bool = false,
   is_down: Bool = false,
@@ -57,7 +65,7 @@ fn Model.rate(self, district: dossier.District) -> Int? {
   var rates = List<Int>()
   for index, mast in @masts {
     if not mast.is_on or mast.days_run < @given.license.proving_days { continue }
-    if not @given.sites[index].serves.has(district.id) { continue }
+    if not is_named(district.id, @given.sites[index].serves) { continue }
     rates.push(if mast.is_shared { @given.license.shared_credit_percent.units } else { 10_000 })
   }
 
@@ -65,9 +73,7 @@ fn Model.rate(self, district: dossier.District) -> Int? {
 }
 
 fn Model.scope(self, obligation: dossier.Obligation) -> List<dossier.District> {
-  @given.districts.filter(
-    district => obligation.scope is not :districts(ids) or ids.has(district.id)
-  )
+  in_scope(@given.districts, obligation.scope)
 }
 
 fn Model.credited(self, obligation: dossier.Obligation) -> People {
@@ -224,8 +230,28 @@ fn expected_report(given: Dossier, day: Int) -> Report {
   }
 }
 
+// Names one of the districts, though not always as it's spelled in their list.
+fn random_name(edit rng: random.Rng, districts: [dossier.District]) -> dossier.Id {
+  id = districts[rng.below(districts.size)].id
+  if rng.below(4) == 0 { " {id.upper_ascii()} " } else { id }
+}
+
+// Mixes up the dates. Each day's events stay in their order, since that has a meaning.
+fn out_of_order(edit rng: random.Rng, take history: List<dossier.Event>) -> List<dossier.Event> {
+  var dates = history.map(event => event.on)
+  rng.shuffle(edit dates)
+  dates.map(
+    on => history.remove(history.find_where(event => event.on == on) else panic("it's left"))
+  )
+}
+
 // Everything in these worlds is small, so that periods, deadlines and events often coincide.
-fn random_site(edit rng: random.Rng, id: Str, names: [Text], terms: dossier.Terms) -> dossier.Site {
+fn random_site(
+  edit rng: random.Rng,
+  id: Str,
+  districts: [dossier.District],
+  terms: dossier.Terms,
+) -> dossier.Site {
   var mast = Mast {}, history = List<dossier.Event>(), day = 0
   for _ in 0..rng.below(12) {
     day += rng.below(if mast.is_on { 12 } else { 5 })
@@ -242,28 +268,45 @@ fn random_site(edit rng: random.Rng, id: Str, names: [Text], terms: dossier.Term
 
   dossier.Site {
     id,
-    serves: List.filled_by(rng.below(4), _ => names[rng.below(names.size)]),
-    history,
+    serves: List.filled_by(rng.below(4), _ => random_name(edit rng, districts)),
+    history: if rng.below(2) == 0 { history } else { out_of_order(edit rng, history) },
   }
 }
 
-fn random_obligation(edit rng: random.Rng, id: Str, names: [Text]) -> dossier.Obligation {
+// It has at least one district with people, since a dossier is refused otherwise.
+fn random_scope(edit rng: random.Rng, districts: [dossier.District]) -> dossier.Scope {
+  if rng.below(3) == 0 { return :all }
+  var ids = List.filled_by(rng.below(3), _ => random_name(edit rng, districts))
+  ids.push(random_name(edit rng, districts.filter(district => district.population > 0)))
+  :districts(ids)
+}
+
+fn random_obligation(
+  edit rng: random.Rng,
+  id: Str,
+  districts: [dossier.District],
+) -> dossier.Obligation {
+  scope = random_scope(edit rng, districts)
+  population = in_scope(districts, scope).sum(district => district.population)
   var milestones = List<dossier.Milestone>(), day = -1, percent = 0
   for _ in 0..=rng.below(3) {
-    day += 1 + rng.below(16)
+    day += 1 + rng.below(17)
     percent = min(percent + 25 * rng.below(3), 100)
-    target = dossier.Target.percent(units.Hundredths.units(percent * 100))
+    var target = dossier.Target.percent(units.Hundredths.units(percent * 100))
+    if rng.below(3) == 0 {
+      // Both are rounded up, so that no target is below the one before it.
+      people = (population * percent).ceil_div(100)
+      percent = (people * 100).ceil_div(population)
+      target = :people(people)
+    }
+
     milestones.push(dossier.Milestone { due: date(day), target })
   }
 
   rng.shuffle(edit milestones)
   dossier.Obligation {
     id,
-    scope: if rng.below(2) == 0 {
-      :all
-    } else {
-      :districts([names[0], names[rng.below(names.size)]])
-    },
+    scope,
     milestones,
     sanctions: Sanctions {
       notice_days: rng.below(4),
@@ -275,7 +318,12 @@ fn random_obligation(edit rng: random.Rng, id: Str, names: [Text]) -> dossier.Ob
 
 fn random_dossier(seed: u64) -> Dossier {
   var rng = random.new(seed)
-  names: List<Text> = List.filled_by(1 + rng.below(4), index => "district {index}")
+  var districts = List.filled_by(1 + rng.below(5), index => {
+    dossier.District { id: "district {index}", population: rng.below(4) }
+  })
+
+  // Somebody has to live somewhere.
+  districts[rng.below(districts.size)].population += 1
   terms = dossier.Terms {
     ends: date(granted_days),
     proving_days: rng.below(6),
@@ -283,16 +331,12 @@ fn random_dossier(seed: u64) -> Dossier {
     shared_credit_percent: units.Hundredths.units([0, 3333, 5000, 10_000][rng.below(4)]),
     obligations: List.filled_by(
       1 + rng.below(3),
-      index => random_obligation(edit rng, "duty {index}", names),
+      index => random_obligation(edit rng, "duty {index}", districts),
     ),
   }
 
-  // Every scope has the first district, so that one is never empty.
-  districts = List.filled_by(names.size, index => {
-    dossier.District { id: names[index], population: rng.below(4) + if index == 0 { 1 } else { 0 } }
-  })
-
-  sites = List.filled_by(rng.below(7), index => random_site(edit rng, "site {index}", names, terms))
+  sites =
+    List.filled_by(rng.below(7), index => random_site(edit rng, "site {index}", districts, terms))
   Dossier { license: terms, districts, sites }
 }
 
@@ -339,4 +383,24 @@ test "the random worlds reach every standing and status, and the model agrees th
 
   expect standings.size == Standing.all.size and statuses.size == report.Status.all.size
   expect ended_early > 0
+}
+
+fn are_apart(given: Dossier, a: dossier.Obligation, b: dossier.Obligation) -> Bool {
+  in_scope(in_scope(given.districts, a.scope), b.scope).is_empty()
+}
+
+test "the random worlds have separate obligations, targets in people and unsorted histories" {
+  worlds = List.filled_by(300, seed => random_dossier(u64(seed)))
+  expect worlds.count(given => {
+    duties = given.license.obligations
+    duties.any(a => duties.any(b => are_apart(given, a, b)))
+  }) >= 20
+
+  expect worlds.count(given => {
+    given.license.obligations.any(duty => duty.milestones.any(each => each.target is :people(_)))
+  }) >= 20
+
+  expect worlds.count(given => {
+    given.sites.any(site => not site.history.map(event => event.on).is_sorted())
+  }) >= 20
 }
