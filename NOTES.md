@@ -12,6 +12,10 @@
    a relapse is a new shortfall with new periods. So an operator who reaches the target for one
    day in each cure period, by a prompt repair or by pausing a site's sharing, is never cut, though
    the report lists every shortfall.
+5. **Should a relapse be cut again, when staying short isn't?** We assume so, since it's a new
+   shortfall. So an operator who cures a breach and then relapses loses more of the term than one
+   who never cured it, and a site that's added to the past can end a license sooner. One cut for each
+   milestone would prevent that, but then nothing would deter a second lapse.
 
 ## Rules that must always hold
 1. A district's people count once, however many transmitters reach them. If only shared sites

@@ -354,19 +354,53 @@ test "later events never change a report" (seed: u64, day: AuditDay) {
   expect audit(License.new(given), date(day)) == audit(License.new(known), date(day))
 }
 
-test "serving the suggested districts does close the gap" (seed: u64, day: AuditDay) {
-  given = random_dossier(seed)
+// Adds a site that was proved long ago, and has been running ever since.
+fn with_site(take given: Dossier, serves: List<dossier.Id>) -> Dossier {
+  history = [dossier.Event { on: date(-10), event: :opened }]
+  given.sites.push(dossier.Site { id: "new site", serves, history })
+  given
+}
+
+// A new site changes the past cuts too, and can even end the license sooner (NOTES.md, question 5).
+// Without them, two reports for one day within the term describe that same day.
+fn without_cuts(take given: Dossier) -> Dossier {
+  for edit obligation in given.license.obligations { obligation.sanctions.term_cut_days = 0 }
+  given
+}
+
+fn check_suggestions(given: Dossier, day: Int) {
   found = audit(License.new(given), date(day))
   for index, obligation in found.obligations {
-    goal = obligation.current else continue
-    var built = copy given
-    built.sites.push(dossier.Site {
-      id: "new site",
-      serves: goal.districts.map(district => district.id),
-      history: [dossier.Event { on: date(-10), event: :opened }],
-    })
+    for goal in [obligation.current, obligation.next].filter_map(each => each) {
+      built = with_site(without_cuts(given), goal.districts.map(district => district.id))
+      after = audit(License.new(built), found.on).obligations[index]
+      gained = goal.districts.sum(district => district.gain.units)
+      expect after.credited.units == obligation.credited.units + gained
+      expect after.credited >= goal.required
+      expect after.standing == if obligation.current is none { :pending } else { :met }
+    }
+  }
+}
 
-    expect audit(License.new(built), found.on).obligations[index].standing == :met
+test "serving the suggested districts closes the gap, now or at the next milestone" (
+  seed: u64,
+  day: AuditDay,
+) {
+  check_suggestions(random_dossier(seed), day)
+}
+
+test "they close it even where serving them earlier would have ended the license sooner" {
+  check_suggestions(random_dossier(1179), 49)
+}
+
+test "serving every other district changes nothing in an obligation" (seed: u64, day: AuditDay) {
+  given = without_cuts(random_dossier(seed))
+  found = audit(License.new(given), date(day))
+  for index, obligation in given.license.obligations {
+    own = in_scope(given.districts, obligation.scope)
+    others = given.districts.filter(district => not own.has(district))
+    built = with_site(given, others.map(district => district.id))
+    expect audit(License.new(built), date(day)).obligations[index] == found.obligations[index]
   }
 }
 

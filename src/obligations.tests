@@ -76,3 +76,9 @@ test "never building costs one cut for each milestone" {
 test "one outage costs one cut, however many past targets it misses" {
   expect obligation.cuts_by(9000, timeline_of([(0, 80), (500, 0)])).map(cut => cut.on) == [525]
 }
+
+test "a relapse after a late cure is cut again, where staying short isn't" {
+  expect obligation.cuts_by(199, timeline_of([])).map(cut => cut.on) == [125]
+  expect obligation.cuts_by(199, timeline_of([(130, 50), (140, 0)])).map(cut => cut.on)
+    == [125, 165]
+}
