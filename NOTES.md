@@ -5,7 +5,8 @@
    after its proving period, so one that's switched on at the deadline misses that deadline, and
    can only cure the shortfall. This way, a later event never changes an earlier finding.
 2. **Does a proven site have to prove itself again after a failure?** The license decides, by
-   `repair_days`. After a longer outage, or any closure, it does.
+   `repair_days`. After a longer outage, or any closure, it does. Each outage is timed by itself, so
+   a site that's down for years stays proven if it's restored for a moment every `repair_days`.
 3. **What if a milestone falls due while an earlier one is still unmet?** We give each its own
    warning, cure period and cut. Otherwise, never building would cost less than building late.
 4. **How long does a cure have to last?** We assume that one day at the target is enough, and that
@@ -21,6 +22,7 @@
 1. A district's people count once, however many transmitters reach them. If only shared sites
    reach them, they count at the discount.
 2. A site earns nothing until it has run for the whole proving period, and nothing while it's off.
+   After a closure or a long outage, its earlier proving periods count for nothing.
 3. Only an obligation's own districts count toward it, so surplus city coverage never cures a
    rural obligation.
 4. No shortfall goes unnoticed, whether it starts at a deadline or years afterward.

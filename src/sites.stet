@@ -68,14 +68,29 @@ fn State.after(self, event: Event, rules: Rules) -> State {
   }
 }
 
-// The event at `start` switched the site on, and none of the first `count` events cut its proving
-// period short.
-spec fn began_trial(events: [Event], start: Int, count: Int, rules: Rules) -> Bool {
+// The event at `at` undoes a proving period that began on that day: it's a closure or a new
+// opening, a failure before the period is over, or the end of an outage that lasted too long.
+spec fn voids_trial(events: [Event], at: Int, began: Day, rules: Rules) -> Bool {
+  0 <= at < events.size and match events[at].action {
+    :closed | :opened => true
+    :failed => events[at].on < began + rules.proving_days
+    :restored => not is_prompt_repair(events, at, rules)
+    :shared | :unshared => false
+  }
+}
+
+spec fn is_prompt_repair(events: [Event], at: Int, rules: Rules) -> Bool {
+  0 <= at < events.size and any failure in 0..at {
+    events[failure].action is :failed and events[at].on - events[failure].on <= rules.repair_days
+  }
+}
+
+// The event at `start` switched the site on, and none of the first `count` has voided the proving
+// period that it began.
+spec fn trial_stands(events: [Event], start: Int, count: Int, rules: Rules) -> Bool {
   0 <= start < count <= events.size
     and events[start].action.is_start
-    and every later in start + 1..count {
-      if events[later].action.is_stop { events[later].on >= events[start].on + rules.proving_days }
-    }
+    and every later in start + 1..count { not voids_trial(events, later, events[start].on, rules) }
 }
 
 // The event at `start` switched the site on, and none of the first `count` has stopped it since.
@@ -94,17 +109,36 @@ spec fn shared_since(events: [Event], start: Int, count: Int) -> Bool {
 
 // The first `count` events bear out the state.
 spec fn State.follows_from(self, events: [Event], count: Int, rules: Rules) -> Bool {
+  0 <= count <= events.size
+    and @has_oldest_trial(events, count, rules)
+    and (@power is :running) == (any start in 0..count { runs_since(events, start, count) })
+    and (every start in 0..count {
+      if runs_since(events, start, count) { trial_stands(events, start, count, rules) }
+    })
+    and @is_shared == (any start in 0..count { shared_since(events, start, count) })
+    and (if @power is :off { @trial_began is none })
+    and if @power is :down(since) { is_latest_failure(events, count, since) }
+}
+
+// The state has the first day of the oldest proving period that still stands, if any does.
+spec fn State.has_oldest_trial(self, events: [Event], count: Int, rules: Rules) -> Bool {
   (if @trial_began is some(began) {
     any start in 0..count {
-      began_trial(events, start, count, rules) and events[start].on == began
+      trial_stands(events, start, count, rules) and events[start].on == began
     }
   })
-    and (@power is :running) == (any start in 0..count { runs_since(events, start, count) })
-    and @is_shared == (any start in 0..count { shared_since(events, start, count) })
     and every start in 0..count {
-      if runs_since(events, start, count) {
+      if trial_stands(events, start, count, rules) {
         @trial_began is some(began) and began <= events[start].on
       }
+    }
+}
+
+spec fn is_latest_failure(events: [Event], count: Int, day: Day) -> Bool {
+  0 <= count <= events.size
+    and (any at in 0..count { events[at].action is :failed and events[at].on == day })
+    and every at in 0..count {
+      if events[at].action is :failed { events[at].on <= day }
     }
 }
 
@@ -120,11 +154,14 @@ pub type History {
   }
   claim every i in 0..@events.size { @states[i].follows_from(@events, i + 1, @rules) }
 
+// These are the listed events in order of date, with those of one day as they were listed.
+pub spec fn is_by_date(events: [Event], listed: [Event]) -> Bool {
+  events.sorted((a, b) => a.on < b.on) and keeps_ties(events, listed, (a, b) => a.on < b.on)
+}
+
 // Events may come in any order, but those of one day are taken as they're listed.
 pub fn History.new(events: [Event], rules: Rules) -> History fails ImpossibleEvent {
-  claim if succeeds {
-    is_permutation(result.events, events) and result.rules == rules
-  }
+  claim if succeeds { is_by_date(result.events, events) and result.rules == rules }
 
   in_order = events.sorted_by(event => event.on)
   var states = List<State>(), state = State {}
@@ -156,23 +193,25 @@ pub fn History.state_on(self, day: Day) -> State {
 
 pub fn History.credit_on(self, day: Day) -> Credit {
   spec count = @count_by(day)
-
-  // A site earns nothing unless it has completed a proving period, and is running.
-  claim if result is not :nothing {
-    any start in 0..count {
-      began_trial(@events, start, @events.size, @rules)
-        and @events[start].on + @rules.proving_days <= day
-    }
+  spec is_running = any start in 0..count { runs_since(@events, start, count) }
+  spec is_proven = any start in 0..count {
+    trial_stands(@events, start, count, @rules) and @events[start].on + @rules.proving_days <= day
   }
 
-  claim if result is not :nothing {
-    any start in 0..count { runs_since(@events, start, count) }
-  }
+  // A site counts just when it's running, and has completed a proving period that still stands.
+  claim (result is not :nothing) == (is_running and is_proven)
 
   // One that has been running for the whole period always counts.
   claim every start in 0..count {
     if runs_since(@events, start, count) and @events[start].on + @rules.proving_days <= day {
       result is not :nothing
+    }
+  }
+
+  // One that's opened just for a deadline doesn't, however long it ran before it was closed.
+  claim every at in 0..count {
+    if @events[at].action is :opened and day < @events[at].on + @rules.proving_days {
+      result is :nothing
     }
   }
 

@@ -42,6 +42,18 @@ test "after any closure, a site has to prove itself again" {
   expect site.credit_on(209) == :nothing and site.credit_on(210) == :full
 }
 
+test "a site that was proven years ago earns nothing by coming back for a deadline" {
+  (stop, start) = each((Action.closed, Action.opened), (Action.failed, Action.restored))
+  site = history([(100, :opened), (200, stop), (2000, start), (2009, :closed)])
+  expect site.credit_on(each(1999..2020)) == :nothing
+}
+
+test "each outage is timed by itself, and a day counts as what the site is at its end" {
+  site =
+    history([(100, :opened), (200, :failed), (203, :restored), (203, :failed), (206, :restored)])
+  expect site.credit_on(203) == :nothing and site.credit_on(206) == :full
+}
+
 test "sharing discounts a site without interrupting its proving period" {
   site = history([(100, :opened), (105, :shared), (120, :unshared)])
   expect site.credit_on(109) == :nothing
@@ -61,5 +73,40 @@ test "an event that can't have happened is refused" {
   repeated = each(Action.opened, Action.restored, Action.shared)
   expect history([(1, :opened), (1, :shared), (2, repeated)]) fails ImpossibleEvent {
     event: Event { on: 2, .. },
+  }
+}
+
+// A site that's off is in stage 0, one that's running in 1, and one that's down in 2.
+table stage_after(stage: Int, action: Action) -> Int? {
+  0      | :opened              => 1
+  1      | :failed              => 2
+  2      | :restored            => 1
+  1 or 2 | :closed              => 0
+  _      | :shared or :unshared => stage
+  _      | _                    => none
+}
+
+fn is_possible(actions: [Action]) -> Bool {
+  var stage = 0, shares = 0
+  for action in actions {
+    stage = stage_after(stage, action) else return false
+    if action is :shared { shares += 1 }
+    if action is :unshared { shares -= 1 }
+    if not (0 <= shares <= 1) { return false }
+  }
+
+  true
+}
+
+fn is_accepted(actions: [Action]) -> Bool {
+  _ = history(actions.map(action => (Day(1), action))) catch _ { return false }
+  true
+}
+
+test "every history of up to five events is accepted just if it could have happened" {
+  var histories: List<List<Action>> = [[]]
+  for _ in 0..5 {
+    histories = histories.flat_map(before => Action.all.map(action => before + [action]))
+    for actions in histories { expect is_accepted(actions) == is_possible(actions) }
   }
 }
