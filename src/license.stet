@@ -3,7 +3,7 @@ import time { Date }
 import unicode
 import ./coverage
 import ./dossier { Dossier }
-import ./obligations { Milestone, Obligation }
+import ./obligations { Milestone, Obligation, is_rising }
 import ./sites { Action, History }
 import ./units { Day, Percent, Population, max_population, share_of }
 
@@ -85,7 +85,7 @@ pub fn License.new(given: Dossier) -> License fails Problem {
 
     if population == 0 { fail :nobody_in_scope(obligation.id) }
     milestones = checked_milestones(obligation, population, terms.ends)
-    checked.push(Obligation { milestones, sanctions: obligation.sanctions })
+    checked.push(Obligation.new(milestones, obligation.sanctions))
   }
 
   rules = sites.Rules { proving_days: terms.proving_days, repair_days: terms.repair_days }
@@ -133,6 +133,8 @@ fn checked_milestones(
   population: Population,
   ends: Date,
 ) -> List<Milestone> fails Problem {
+  claim if succeeds { is_rising(result) }
+
   if obligation.milestones.is_empty() { fail :no_milestones(obligation.id) }
 
   var milestones = List<Milestone>()

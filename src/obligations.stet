@@ -12,8 +12,23 @@ pub data Sanctions {
   term_cut_days: Days,  // What the license loses if it isn't.
 }
 
-// The milestones are in order of date.
-pub data Obligation { milestones: List<Milestone>, sanctions: Sanctions }
+pub type Obligation { pub readonly milestones: List<Milestone>, pub readonly sanctions: Sanctions }
+  claim is_rising(@milestones)
+
+// Each milestone is due after those before it, and asks for at least as many people.
+pub spec fn is_rising(milestones: [Milestone]) -> Bool {
+  every j in 0..milestones.size {
+    every i in 0..j {
+      milestones[i].due < milestones[j].due and milestones[i].required <= milestones[j].required
+    }
+  }
+}
+
+pub fn Obligation.new(take milestones: List<Milestone>, sanctions: Sanctions) -> Obligation {
+  proved require is_rising(milestones)
+
+  Obligation { milestones, sanctions }
+}
 
 pub type Standing =
   | pending  // No milestone is due yet.
@@ -188,10 +203,19 @@ spec fn Milestone.is_missed(self, timeline: Timeline, first: Int, last: Int) -> 
 }
 
 pub fn Obligation.milestone_on(self, day: Day) -> Milestone? {
+  claim (result is none) == @milestones.all(milestone => milestone.due > day)
+  claim if result is some(latest) { @milestones.has(latest) and latest.due <= day }
+  claim every index, milestone in @milestones { @is_in_force(index, day) == (result == milestone) }
+
   @milestones.last_where(milestone => milestone.due <= day)
 }
 
 pub fn Obligation.milestone_after(self, day: Day) -> Milestone? {
+  claim if result is some(next) { @milestones.has(next) and next.due > day }
+  claim every milestone in @milestones {
+    if milestone.due > day { result is some(next) and next.due <= milestone.due }
+  }
+
   @milestones.first_where(milestone => milestone.due > day)
 }
 
@@ -200,6 +224,11 @@ pub fn Obligation.standing_on(self, day: Day, timeline: Timeline) -> Standing {
   claim (result is :pending) == @milestones.all(milestone => milestone.due > day)
   claim (result is :met)
     == (@milestone_on(day) is some(latest) and timeline.on(day) >= latest.required)
+
+  // An obligation is never called met while any target that has fallen due is missed.
+  claim every milestone in @milestones {
+    if result is :met and milestone.due <= day { timeline.on(day) >= milestone.required }
+  }
 
   milestone = @milestone_on(day) else return :pending
   if not timeline.is_short(day, milestone.required) { return :met }
