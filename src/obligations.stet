@@ -116,8 +116,17 @@ fn is_before(day: Day, limit: Day?) -> Bool { limit is not some(end) or day < en
 // Returns every shortfall, oldest first. Only the milestone in force can start one, so an outage
 // that drops below several past targets is still a single shortfall.
 pub fn Obligation.shortfalls(self, timeline: Timeline) -> List<Shortfall> {
-  claim every found in result {
-    @milestones.has(found.milestone) and found.is_true_of(timeline)
+  claim every found in result { @has_shortfall(found, timeline) }
+
+  // None is listed twice, and none is left out.
+  claim every j in 0..result.size {
+    every i in 0..j { result[i].began < result[j].began }
+  }
+
+  claim every first: Day, last: Day {
+    if @falls_short(timeline, first, last) {
+      any found in result { found.began == first and found.is_open_on(last) }
+    }
   }
 
   // No day below the target in force goes unnoticed.
@@ -131,6 +140,14 @@ pub fn Obligation.shortfalls(self, timeline: Timeline) -> List<Shortfall> {
 
   var shortfalls = List<Shortfall>()
   for index, milestone in @milestones {
+    invariant every found in shortfalls {
+      index == @milestones.size or found.began < @milestones[index].due
+    }
+
+    invariant every j in 0..shortfalls.size {
+      every i in 0..j { shortfalls[i].began < shortfalls[j].began }
+    }
+
     shortfalls.append(milestone.shortfalls(timeline, @milestones.get(index + 1)?.due))
   }
 
@@ -141,6 +158,26 @@ spec fn Obligation.is_in_force(self, index: Int, day: Int) -> Bool {
   0 <= index < @milestones.size
     and @milestones[index].due <= day
     and (index + 1 == @milestones.size or day < @milestones[index + 1].due)
+}
+
+pub spec fn Obligation.has_shortfall(self, shortfall: Shortfall, timeline: Timeline) -> Bool {
+  shortfall.is_true_of(timeline) and any index, milestone in @milestones {
+    milestone == shortfall.milestone and @is_in_force(index, shortfall.began)
+  }
+}
+
+// A run of days below the target in force begins on the first day, and hasn't ended by the last.
+pub spec fn Obligation.falls_short(self, timeline: Timeline, first: Int, last: Int) -> Bool {
+  first <= last and any index, milestone in @milestones {
+    @is_in_force(index, first)
+      and (first == milestone.due or not timeline.is_short(first - 1, milestone.required))
+      and milestone.is_missed(timeline, first, last)
+  }
+}
+
+// A shortfall's cure period ends on this day, and it hasn't been cured.
+pub spec fn Obligation.earns_cut(self, timeline: Timeline, day: Int) -> Bool {
+  @falls_short(timeline, day - @sanctions.notice_days - @sanctions.cure_days, day)
 }
 
 // Nobody is sanctioned without a warning and then a whole cure period, or if the target was met on
@@ -170,6 +207,18 @@ pub proof fn sanctions_are_earned(
 pub fn Obligation.cuts_by(self, day: Day, timeline: Timeline) -> List<Cut> {
   spec allowance = @sanctions.notice_days + @sanctions.cure_days
 
+  // Each shortfall that outlasts its cure period is cut just once, on that period's last day.
+  claim every cut in result { @earns_cut(timeline, cut.on) }
+  claim every on: Day {
+    if on <= day and @earns_cut(timeline, on) {
+      any cut in result { cut.on == on }
+    }
+  }
+
+  claim every j in 0..result.size {
+    every i in 0..j { result[i].on < result[j].on }
+  }
+
   // Each cut ends a full notice and cure period of days below a target that was due.
   claim every cut in result {
     cut.on <= day
@@ -194,6 +243,30 @@ pub fn Obligation.cuts_by(self, day: Day, timeline: Timeline) -> List<Cut> {
       on: shortfall.last_cure_day(@sanctions),
       days: @sanctions.term_cut_days,
     })
+}
+
+// Nobody is cut twice for one lapse: between two cuts, either the target was reached or a new
+// milestone fell due.
+pub proof fn no_lapse_is_cut_twice(
+  obligation: Obligation,
+  timeline: Timeline,
+  first: Day,
+  second: Day,
+) {
+  require first < second,
+    obligation.earns_cut(timeline, first),
+    obligation.earns_cut(timeline, second)
+
+  spec allowance = obligation.sanctions.notice_days + obligation.sanctions.cure_days
+
+  claim every index, milestone in obligation.milestones {
+    if obligation.is_in_force(index, first - allowance)
+        and obligation.is_in_force(index, second - allowance) {
+      any day: Day {
+        first < day < second and timeline.on(day) >= milestone.required
+      }
+    }
+  }
 }
 
 spec fn Milestone.is_missed(self, timeline: Timeline, first: Int, last: Int) -> Bool {
