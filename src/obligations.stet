@@ -292,8 +292,22 @@ pub fn Obligation.milestone_after(self, day: Day) -> Milestone? {
   @milestones.first_where(milestone => milestone.due > day)
 }
 
+// A shortfall is open on the day, and began at least that many days before it.
+spec fn Obligation.is_short_for(self, timeline: Timeline, day: Day, days: Int) -> Bool {
+  any began: Day { began + days <= day and @falls_short(timeline, began, day) }
+}
+
 // With several shortfalls open, the one that has gone furthest decides.
+pub spec fn Obligation.standing_earned(self, timeline: Timeline, day: Day) -> Standing {
+  notice = @sanctions.notice_days
+  if @is_short_for(timeline, day, notice + @sanctions.cure_days) { return :in_breach }
+  if @is_short_for(timeline, day, notice) { return :in_cure }
+  if @is_short_for(timeline, day, 0) { return :short }
+  if @milestones.any(milestone => milestone.due <= day) { :met } else { :pending }
+}
+
 pub fn Obligation.standing_on(self, day: Day, timeline: Timeline) -> Standing {
+  claim result == @standing_earned(timeline, day)
   claim (result is :pending) == @milestones.all(milestone => milestone.due > day)
   claim (result is :met)
     == (@milestone_on(day) is some(latest) and timeline.on(day) >= latest.required)
