@@ -1,6 +1,7 @@
 // What an auditor supplies. Build a Dossier in code, or read one from JSON.
 import json { Json }
 import time { Date }
+import unicode
 import ./obligations { Sanctions }
 import ./sites { Action }
 import ./units { Days, Percent, Population }
@@ -36,6 +37,22 @@ pub data Site is Json { id: Id, serves: List<Id>, history: List<Event> }
 pub data Event is Json { on: Date, event: Action }
 
 pub type Id = Text where not it.is_blank(), "can't be blank"
+
+// Ids are compared without regard to case or outer spaces.
+pub spec fn is_named(id: Str, ids: [Id]) -> Bool {
+  any each in ids { unicode.name_key(each) == unicode.name_key(id) }
+}
+
+// No two of the ids name the same thing.
+pub spec fn are_distinct(ids: [Text]) -> Bool {
+  every j in 0..ids.size {
+    every i in 0..j { unicode.name_key(ids[i]) != unicode.name_key(ids[j]) }
+  }
+}
+
+pub spec fn Scope.includes(self, id: Str) -> Bool {
+  self is not :districts(ids) or is_named(id, ids)
+}
 
 // An unknown field is refused, since a misspelled one would otherwise change a verdict unnoticed.
 pub fn Dossier.from_json(source: [u8]) -> Dossier fails json.Error {

@@ -2,7 +2,7 @@
 import time { Date }
 import unicode
 import ./coverage
-import ./dossier { Dossier }
+import ./dossier { Dossier, are_distinct, is_named }
 import ./obligations { Milestone, Obligation, is_rising }
 import ./sites { Action, History }
 import ./units { Day, Percent, Population, max_population, share_of }
@@ -54,9 +54,43 @@ pub type License {
   pub readonly reach: List<Set<Size>>,
   pub readonly histories: List<History>,
 }
-  claim @reach.size == @histories.size
+  claim @district_ids.size == @districts.size and @obligation_ids.size == @obligations.size
+  claim @site_ids.size == @histories.size and @reach.size == @histories.size
+  claim are_distinct(@district_ids)
+
+// Each district has the dossier's people, and counts toward just the obligations that include it.
+spec fn License.has_districts_of(self, given: Dossier) -> Bool {
+  @districts.size == given.districts.size and every index, district in given.districts {
+    @district_ids[index] == district.id
+      and @districts[index].population == district.population
+      and every position, obligation in given.license.obligations {
+        @districts[index].obligations.has(position) == obligation.scope.includes(district.id)
+      }
+  }
+}
+
+// Each site has the dossier's history, and reaches just the districts that it names.
+spec fn License.has_sites_of(self, given: Dossier) -> Bool {
+  @histories.size == given.sites.size and every position, site in given.sites {
+    @site_ids[position] == site.id
+      and is_history_of(@histories[position], site, given.license)
+      and every index, district in given.districts {
+        @reach[position].has(index) == is_named(district.id, site.serves)
+      }
+  }
+}
+
+spec fn is_history_of(history: History, site: dossier.Site, terms: dossier.Terms) -> Bool {
+  listed = site.history.map(each => sites.Event { on: each.on.day_number(), action: each.event })
+  sites.is_by_date(history.events, listed)
+    and history.rules.proving_days == terms.proving_days
+    and history.rules.repair_days == terms.repair_days
+}
 
 pub fn License.new(given: Dossier) -> License fails Problem {
+  claim if succeeds { result.has_districts_of(given) }
+  claim if succeeds { result.has_sites_of(given) }
+
   terms = given.license
   district_ids: List<Text> = given.districts.map(district => district.id)
   obligation_ids: List<Text> = terms.obligations.map(obligation => obligation.id)
@@ -71,24 +105,27 @@ pub fn License.new(given: Dossier) -> License fails Problem {
 
   var checked = List<Obligation>()
   for index, obligation in terms.obligations {
+    invariant checked.size == index and districts.size == given.districts.size
+    invariant every at, district in districts {
+      district.population == given.districts[at].population
+        and every position, each in terms.obligations {
+          district.obligations.has(position)
+            == (position < index and each.scope.includes(district_ids[at]))
+        }
+    }
+
     members = match obligation.scope {
       :all => Set.of(List.filled_by(districts.size, district => Size(district)))
       :districts(ids) => directory.find_all(ids, :obligation, obligation.id)
     }
 
-    var population: Population = 0
-    for member in members {
-      districts[member].obligations.add(index)
-      population =
-        Population.of(population + districts[member].population) else fail :too_many_people
-    }
-
+    prove every at, id in district_ids { members.has(at) == obligation.scope.includes(id) }
+    population = enroll(edit districts, members, index)
     if population == 0 { fail :nobody_in_scope(obligation.id) }
     milestones = checked_milestones(obligation, population, terms.ends)
     checked.push(Obligation.new(milestones, obligation.sanctions))
   }
 
-  rules = sites.Rules { proving_days: terms.proving_days, repair_days: terms.repair_days }
   License {
     granted_until: terms.ends.day_number(),
     shared_percent: terms.shared_credit_percent,
@@ -98,15 +135,66 @@ pub fn License.new(given: Dossier) -> License fails Problem {
     obligations: checked,
     site_ids,
     reach: given.sites.map(site => directory.find_all(site.serves, :site, site.id)),
-    histories: given.sites.map(site => checked_history(site, rules)),
+    histories: given.sites.map(site => checked_history(site, terms)),
+  }
+}
+
+// Has these districts count toward the obligation, and returns how many people they have.
+fn enroll(
+  edit districts: List<coverage.District>,
+  members: Set<Size>,
+  obligation: Size,
+) -> Population fails Problem {
+  claim districts.size == (old districts).size
+  claim if succeeds {
+    every index, district in districts {
+      is_enrolled(district, (old districts)[index], obligation, members.has(index))
+    }
+  }
+
+  var population: Population = 0
+  for member in members {
+    invariant districts.size == (old districts).size
+    invariant every index, district in districts {
+      is_enrolled(
+        district,
+        (old districts)[index],
+        obligation,
+        members.has(index) and not _rest.has(index),
+      )
+    }
+
+    districts[member].obligations.add(obligation)
+    population = Population.of(population + districts[member].population) else fail :too_many_people
+  }
+
+  population
+}
+
+// The district is as it was, except that a member has gained the obligation.
+spec fn is_enrolled(
+  district: coverage.District,
+  was: coverage.District,
+  obligation: Int,
+  is_member: Bool,
+) -> Bool {
+  district.population == was.population and every each: Size {
+    district.obligations.has(each)
+      == (was.obligations.has(each) or (is_member and each == obligation))
   }
 }
 
 // Finds things by id, ignoring case and outer spaces, so that "Ashby" and "ashby " can't be counted
 // as two districts.
-type Directory { positions: Map<Text, Size> }
+type Directory { ids: [Text], positions: Map<Text, Size> }
+  claim every position, id in @ids { @positions.get(unicode.name_key(id)) == position }
+  claim every key, position in @positions {
+    position < @ids.size and unicode.name_key(@ids[position]) == key
+  }
 
 fn Directory.new(kind: Kind, ids: [Text]) -> Directory fails Problem {
+  claim if succeeds { result.ids == ids and are_distinct(ids) }
+
   var positions = Map<Text, Size>()
   for position, id in ids {
     key = unicode.name_key(id)
@@ -114,11 +202,15 @@ fn Directory.new(kind: Kind, ids: [Text]) -> Directory fails Problem {
     positions[key] = position
   }
 
-  Directory { positions }
+  Directory { ids, positions }
 }
 
 // Looks up the districts that a site or an obligation names.
 fn Directory.find_all(self, ids: [dossier.Id], kind: Kind, owner: Str) -> Set<Size> fails Problem {
+  claim if succeeds {
+    every position, id in @ids { result.has(position) == is_named(id, ids) }
+  }
+
   var found = Set<Size>()
   for id in ids {
     position = @positions.get(unicode.name_key(id)) else fail :unknown_district(kind, owner, id)
@@ -163,7 +255,10 @@ fn flaw_of(milestone: Milestone, previous: Milestone?, population: Population, e
   if milestone.required < before.required { :lowered } else { none }
 }
 
-fn checked_history(site: dossier.Site, rules: sites.Rules) -> History fails Problem {
+fn checked_history(site: dossier.Site, terms: dossier.Terms) -> History fails Problem {
+  claim if succeeds { is_history_of(result, site, terms) }
+
+  rules = sites.Rules { proving_days: terms.proving_days, repair_days: terms.repair_days }
   events = site.history.map(each => sites.Event { on: each.on.day_number(), action: each.event })
   History.new(events, rules) catch e {
     fail :impossible_event(site.id, Date.from_day_number(e.event.on), e.event.action)
