@@ -54,6 +54,18 @@ pub spec fn Scope.includes(self, id: Str) -> Bool {
   self is not :districts(ids) or is_named(id, ids)
 }
 
+pub spec fn Dossier.people_in(self, scope: Scope) -> Int {
+  @districts.sum(district => if scope.includes(district.id) { district.population } else { 0 })
+}
+
+// The answer is in the units of `People`.
+pub spec fn Target.required_of(self, population: Int) -> Int {
+  match self {
+    :percent(percent) => population * percent.units
+    :people(count) => count * 10_000
+  }
+}
+
 // An unknown field is refused, since a misspelled one would otherwise change a verdict unnoticed.
 pub fn Dossier.from_json(source: [u8]) -> Dossier fails json.Error {
   json.decode_strict<Dossier>(source)

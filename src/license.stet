@@ -58,6 +58,32 @@ pub type License {
   claim @site_ids.size == @histories.size and @reach.size == @histories.size
   claim are_distinct(@district_ids)
 
+  // Every target can be met.
+  claim every index, obligation in @obligations {
+    are_reachable(obligation.milestones, population_of(@districts, index))
+  }
+
+pub spec fn population_of(districts: [coverage.District], obligation: Int) -> Int {
+  districts.sum(district => if district.obligations.has(obligation) {
+    district.population
+  } else {
+    0
+  })
+}
+
+spec fn are_reachable(milestones: [Milestone], population: Int) -> Bool {
+  every milestone in milestones { milestone.required.units <= population * 10_000 }
+}
+
+// The license says what the dossier says, with positions in place of ids.
+pub spec fn License.is_drawn_from(self, given: Dossier) -> Bool {
+  @granted_until == given.license.ends.day_number()
+    and @shared_percent == given.license.shared_credit_percent
+    and @has_districts_of(given)
+    and @has_obligations_of(given)
+    and @has_sites_of(given)
+}
+
 // Each district has the dossier's people, and counts toward just the obligations that include it.
 spec fn License.has_districts_of(self, given: Dossier) -> Bool {
   @districts.size == given.districts.size and every index, district in given.districts {
@@ -67,6 +93,39 @@ spec fn License.has_districts_of(self, given: Dossier) -> Bool {
         @districts[index].obligations.has(position) == obligation.scope.includes(district.id)
       }
   }
+}
+
+// Each obligation has the dossier's sanctions and milestones, with percentages of its own people.
+spec fn License.has_obligations_of(self, given: Dossier) -> Bool {
+  @obligations.size == given.license.obligations.size
+    and every position, obligation in given.license.obligations {
+      @obligation_ids[position] == obligation.id
+        and is_obligation_of(@obligations[position], obligation, given.people_in(obligation.scope))
+    }
+}
+
+spec fn is_obligation_of(checked: Obligation, given: dossier.Obligation, population: Int) -> Bool {
+  checked.sanctions == given.sanctions
+    and are_milestones_of(checked.milestones, given.milestones, population)
+}
+
+spec fn are_milestones_of(
+  checked: [Milestone],
+  listed: [dossier.Milestone],
+  population: Int,
+) -> Bool {
+  checked.size == listed.size
+    and (every given in listed {
+      any each in checked { is_milestone_of(each, given, population) }
+    })
+    and every each in checked {
+      any given in listed { is_milestone_of(each, given, population) }
+    }
+}
+
+spec fn is_milestone_of(checked: Milestone, given: dossier.Milestone, population: Int) -> Bool {
+  checked.due == given.due.day_number()
+    and checked.required.units == given.target.required_of(population)
 }
 
 // Each site has the dossier's history, and reaches just the districts that it names.
@@ -88,8 +147,7 @@ spec fn is_history_of(history: History, site: dossier.Site, terms: dossier.Terms
 }
 
 pub fn License.new(given: Dossier) -> License fails Problem {
-  claim if succeeds { result.has_districts_of(given) }
-  claim if succeeds { result.has_sites_of(given) }
+  claim if succeeds { result.is_drawn_from(given) }
 
   terms = given.license
   district_ids: List<Text> = given.districts.map(district => district.id)
@@ -114,6 +172,12 @@ pub fn License.new(given: Dossier) -> License fails Problem {
         }
     }
 
+    invariant every position, each in checked {
+      people = given.people_in(terms.obligations[position].scope)
+      is_obligation_of(each, terms.obligations[position], people)
+        and are_reachable(each.milestones, people)
+    }
+
     members = match obligation.scope {
       :all => Set.of(List.filled_by(districts.size, district => Size(district)))
       :districts(ids) => directory.find_all(ids, :obligation, obligation.id)
@@ -121,9 +185,14 @@ pub fn License.new(given: Dossier) -> License fails Problem {
 
     prove every at, id in district_ids { members.has(at) == obligation.scope.includes(id) }
     population = enroll(edit districts, members, index)
+    prove population == given.people_in(obligation.scope)
     if population == 0 { fail :nobody_in_scope(obligation.id) }
     milestones = checked_milestones(obligation, population, terms.ends)
     checked.push(Obligation.new(milestones, obligation.sanctions))
+  }
+
+  prove every position, each in terms.obligations {
+    population_of(districts, position) == given.people_in(each.scope)
   }
 
   License {
@@ -145,6 +214,7 @@ fn enroll(
   members: Set<Size>,
   obligation: Size,
 ) -> Population fails Problem {
+  proved require every district in districts { not district.obligations.has(obligation) }
   claim districts.size == (old districts).size
   claim if succeeds {
     every index, district in districts {
@@ -152,8 +222,11 @@ fn enroll(
     }
   }
 
+  claim if succeeds { result == population_of(districts, obligation) }
+
   var population: Population = 0
   for member in members {
+    invariant population == population_of(districts, obligation)
     invariant districts.size == (old districts).size
     invariant every index, district in districts {
       is_enrolled(
@@ -225,7 +298,8 @@ fn checked_milestones(
   population: Population,
   ends: Date,
 ) -> List<Milestone> fails Problem {
-  claim if succeeds { is_rising(result) }
+  claim if succeeds { is_rising(result) and are_reachable(result, population) }
+  claim if succeeds { are_milestones_of(result, obligation.milestones, population) }
 
   if obligation.milestones.is_empty() { fail :no_milestones(obligation.id) }
 
