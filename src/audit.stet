@@ -1,10 +1,13 @@
 // The library's entry point: audits a license as of one day.
+part proofs/audit
+
 import time { Date }
+import ./accuracy { credit_on, gain_on, is_right_goal, people_if_served }
 import ./coverage { Coverage }
-import ./gap { Opening, districts_to_close }
-import ./license { License }
+import ./gap { Opening, districts_to_close, total_gain }
+import ./license { License, population_of }
 import ./obligations { Milestone, Sanctions, Shortfall }
-import ./replay
+import ./replay { people_on, sites_on }
 import ./report { Report }
 import ./term
 import ./timeline { Timeline }
@@ -36,6 +39,9 @@ pub fn audit(license: License, on: Date) -> Report {
 
 // The license as it stands on the report's day.
 type View { license: read License, day: Day, ends: Day, covered: Coverage }
+  claim identical(@covered.sites, sites_on(@license, @day))
+  claim identical(@covered.districts(), @license.districts)
+  claim @covered.shared_percent == @license.shared_percent
 
 fn View.obligation(self, index: Size, timeline: Timeline) -> report.Obligation {
   obligation = @license.obligations[index]
@@ -49,9 +55,9 @@ fn View.obligation(self, index: Size, timeline: Timeline) -> report.Obligation {
       if district.obligations.has(index) { district.population } else { 0 }
     }),
     credited,
-    current: obligation.milestone_on(@day).map(milestone => @goal(milestone, credited, openings)),
+    current: obligation.milestone_on(@day).map(milestone => @goal(index, milestone, openings)),
     next: if next is some(milestone) and milestone.due <= @ends {
-      @goal(milestone, credited, openings)
+      @goal(index, milestone, openings)
     } else {
       none
     },
@@ -61,10 +67,36 @@ fn View.obligation(self, index: Size, timeline: Timeline) -> report.Obligation {
   }
 }
 
+// Each is a different district, with what it has to gain for the obligation.
+spec fn are_openings(openings: [Opening], license: License, obligation: Int, day: Day) -> Bool {
+  openings.all_distinct(each => each.district) and every each in openings {
+    each.district < license.districts.size
+      and each.gain > 0
+      and each.gain.units == gain_on(license, obligation, each.district, day)
+      and each.is_unserved == (credit_on(license, each.district, day) is :nothing)
+  }
+}
+
+// Together they have all that the obligation lacks.
+spec fn View.are_all_openings(self, openings: [Opening], obligation: Int) -> Bool {
+  are_openings(openings, @license, obligation, @day)
+    and people_on(@license, obligation, @day) + total_gain(openings)
+      == population_of(@license.districts, obligation) * 10_000
+}
+
 // Returns the obligation's districts that have anything left to gain.
 fn View.openings(self, obligation: Size) -> List<Opening> {
+  claim @are_all_openings(result, obligation) by {
+    gains_make_up_the_rest(@license, obligation, @day)
+  }
+
   var openings = List<Opening>()
   for index, district in @license.districts {
+    invariant are_openings(openings, @license, obligation, @day)
+    invariant every each in openings { each.district < index }
+    invariant total_gain(openings)
+      == range_list(0, index).sum(at => gain_on(@license, obligation, at, @day))
+
     if not district.obligations.has(obligation) { continue }
     credit = @covered.credit_of(index)
     gain = district.credited(:full, @license.shared_percent)
@@ -77,13 +109,21 @@ fn View.openings(self, obligation: Size) -> List<Opening> {
   openings
 }
 
-fn View.goal(self, milestone: Milestone, credited: People, openings: [Opening]) -> report.Goal {
+fn View.goal(self, obligation: Size, milestone: Milestone, openings: [Opening]) -> report.Goal {
+  proved require obligation < @license.obligations.size
+    and @license.obligations[obligation].milestones.has(milestone)
+  proved require @are_all_openings(openings, obligation)
+  claim is_right_goal(result, milestone, @license, obligation, @day)
+
+  credited = @covered.credited(obligation)
   missing: People = if credited < milestone.required { milestone.required - credited } else { 0 }
-  districts = districts_to_close(missing, openings).map(opening => {
+  chosen = districts_to_close(missing, openings)
+  districts = chosen.map(opening => {
     id = @license.district_ids[opening.district]
     report.District { id, is_unserved: opening.is_unserved, gain: opening.gain }
   })
 
+  proof serving_adds_the_gains(chosen, districts, @license, obligation, @day)
   report.Goal { due: date_of(milestone.due), required: milestone.required, gap: missing, districts }
 }
 
@@ -132,4 +172,8 @@ fn View.date_in_term(self, day: Int) -> Date? {
   if day <= @ends { date_of(day) } else { none }
 }
 
-fn date_of(day: Day) -> Date { Date.from_day_number(day) }
+fn date_of(day: Day) -> Date {
+  claim result.day_number() == day by { time.date_round_trip_from_day(day) }
+
+  Date.from_day_number(day)
+}

@@ -51,7 +51,12 @@ spec fn serving(sites: [Site], district: Int, credit: Credit) -> Int {
   sites.count(site => site.credit == credit and site.serves.has(district))
 }
 
-spec fn worth(district: District, credit: Credit, obligation: Int, shared_percent: Percent) -> Int {
+pub spec fn worth(
+  district: District,
+  credit: Credit,
+  obligation: Int,
+  shared_percent: Percent,
+) -> Int {
   if not district.obligations.has(obligation) { return 0 }
   match credit {
     :full => district.population * 10_000
@@ -154,7 +159,7 @@ pub fn Coverage.credit_of(self, district: Size) -> Credit {
   @tallies[district].credit()
 }
 
-spec fn best_credit(sites: [Site], district: Int) -> Credit {
+pub spec fn best_credit(sites: [Site], district: Int) -> Credit {
   if sites.any(site => site.credit is :full and site.serves.has(district)) { return :full }
   if sites.any(site => site.credit is :discounted and site.serves.has(district)) {
     return :discounted

@@ -16,6 +16,22 @@ pub fn districts_to_close(gap: People, openings: [Opening]) -> List<Opening> {
     result.count(each => each == chosen) <= openings.count(each => each == chosen)
   }
 
+  claim every chosen in result { openings.has(chosen) }
+  claim if openings.all_distinct(each => each.district) {
+    result.all_distinct(each => each.district)
+  }
+
+  // None that's left out is unserved where a chosen one isn't, or else has more to gain.
+  claim every other in openings {
+    result.has(other) or every chosen in result {
+      if chosen.is_unserved == other.is_unserved {
+        chosen.gain >= other.gain
+      } else {
+        chosen.is_unserved
+      }
+    }
+  }
+
   var ranked = openings.sorted_by(opening => (not opening.is_unserved, -opening.gain.units))
   var count = 0, gained: People = 0
   while gained < gap and count < ranked.size {
@@ -29,4 +45,4 @@ pub fn districts_to_close(gap: People, openings: [Opening]) -> List<Opening> {
   ranked
 }
 
-spec fn total_gain(openings: [Opening]) -> Int { openings.sum(opening => opening.gain.units) }
+pub spec fn total_gain(openings: [Opening]) -> Int { openings.sum(opening => opening.gain.units) }

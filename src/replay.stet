@@ -5,7 +5,7 @@ import ./sites { History }
 import ./timeline { Timeline }
 import ./units { Day }
 
-spec fn sites_on(license: License, day: Day) -> [coverage.Site] {
+pub spec fn sites_on(license: License, day: Day) -> [coverage.Site] {
   range_list(0, license.histories.size).map(site => {
     coverage.Site { serves: license.reach[site], credit: license.histories[site].credit_on(day) }
   })
