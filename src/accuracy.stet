@@ -1,11 +1,88 @@
 // Says what it means for a report to be right about a license. Only claims use these definitions.
+import time { Date }
 import ./coverage { best_credit, worth }
-import ./license { License }
-import ./obligations { Milestone }
+import ./license { License, population_of }
+import ./obligations { Milestone, Obligation }
 import ./replay { people_on, sites_on }
 import ./report
 import ./sites { Credit }
+import ./timeline { Timeline }
 import ./units { Day }
+
+// `timeline` has the obligation's people on every day, and `ends` is the license's last day.
+pub spec fn is_right_obligation(
+  found: report.Obligation,
+  license: License,
+  index: Int,
+  timeline: Timeline,
+  day: Day,
+  ends: Day,
+) -> Bool {
+  obligation = license.obligations.get(index) else return false
+  found.id == license.obligation_ids[index]
+    and found.population == population_of(license.districts, index)
+    and found.credited.units == people_on(license, index, day)
+    and found.standing == obligation.standing_earned(timeline, day)
+    and match obligation.milestone_on(day) {
+      some(milestone) =>
+        found.current is some(goal) and is_right_goal(goal, milestone, license, index, day)
+      none => found.current is none
+    }
+    and match obligation.milestone_after(day) {
+      some(milestone) if milestone.due <= ends =>
+        found.next is some(goal) and is_right_goal(goal, milestone, license, index, day)
+      else => found.next is none
+    }
+    and are_right_shortfalls(found.shortfalls, obligation, timeline, day, ends)
+}
+
+// Every shortfall that has begun is listed once, oldest first.
+pub spec fn are_right_shortfalls(
+  rows: [report.Shortfall],
+  obligation: Obligation,
+  timeline: Timeline,
+  day: Day,
+  ends: Day,
+) -> Bool {
+  (every row in rows { is_right_shortfall(row, obligation, timeline, day, ends) })
+    and (every j in 0..rows.size {
+      every i in 0..j { rows[i].began.day_number() < rows[j].began.day_number() }
+    })
+    and every began: Day {
+      if began <= day and obligation.falls_short(timeline, began, began) {
+        any row in rows { row.began.day_number() == began }
+      }
+    }
+}
+
+pub spec fn is_right_shortfall(
+  row: report.Shortfall,
+  obligation: Obligation,
+  timeline: Timeline,
+  day: Day,
+  ends: Day,
+) -> Bool {
+  began = row.began.day_number()
+  warning = began + obligation.sanctions.notice_days
+  deadline = warning + obligation.sanctions.cure_days
+
+  // This is its last day so far.
+  last = if row.cured_on is some(cured) { cured.day_number() - 1 } else { day }
+  has_dates = row.cured_on is none or warning <= last
+  obligation.falls_short(timeline, began, last)
+    and (row.cured_on is none
+      or (last < day and not obligation.falls_short(timeline, began, last + 1)))
+    and obligation.milestone_on(began)?.due == row.milestone.day_number()
+    and (row.stage is :in_notice) == (last < warning)
+    and (row.stage is :sanctioned) == (deadline <= last)
+    and row.term_cut_days == (if deadline <= last { obligation.sanctions.term_cut_days } else { 0 })
+    and is_dated(row.warning_on, warning, has_dates and warning <= ends)
+    and is_dated(row.cure_by, deadline, has_dates and deadline <= ends)
+}
+
+spec fn is_dated(date: Date?, day: Int, is_given: Bool) -> Bool {
+  if date is some(given) { is_given and given.day_number() == day } else { not is_given }
+}
 
 pub spec fn credit_on(license: License, district: Int, day: Day) -> Credit {
   best_credit(sites_on(license, day), district)

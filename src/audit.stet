@@ -2,11 +2,14 @@
 part proofs/audit
 
 import time { Date }
-import ./accuracy { credit_on, gain_on, is_right_goal, people_if_served }
+import ./accuracy {
+  are_right_shortfalls, credit_on, gain_on, is_right_goal, is_right_obligation, is_right_shortfall,
+  people_if_served,
+}
 import ./coverage { Coverage }
 import ./gap { Opening, districts_to_close, total_gain }
 import ./license { License, population_of }
-import ./obligations { Milestone, Sanctions, Shortfall }
+import ./obligations { Milestone, Obligation, Shortfall }
 import ./replay { people_on, sites_on }
 import ./report { Report }
 import ./term
@@ -44,6 +47,8 @@ type View { license: read License, day: Day, ends: Day, covered: Coverage }
   claim @covered.shared_percent == @license.shared_percent
 
 fn View.obligation(self, index: Size, timeline: Timeline) -> report.Obligation {
+  claim is_right_obligation(result, @license, index, timeline, @day, @ends)
+
   obligation = @license.obligations[index]
   credited = @covered.credited(index)
   openings = @openings(index)
@@ -61,9 +66,7 @@ fn View.obligation(self, index: Size, timeline: Timeline) -> report.Obligation {
     } else {
       none
     },
-    shortfalls: obligation.shortfalls(timeline)
-      .filter(shortfall => shortfall.began <= @day)
-      .map(shortfall => @shortfall(shortfall, obligation.sanctions)),
+    shortfalls: @shortfalls(obligation, timeline),
   }
 }
 
@@ -127,7 +130,23 @@ fn View.goal(self, obligation: Size, milestone: Milestone, openings: [Opening]) 
   report.Goal { due: date_of(milestone.due), required: milestone.required, gap: missing, districts }
 }
 
-fn View.shortfall(self, shortfall: Shortfall, sanctions: Sanctions) -> report.Shortfall {
+fn View.shortfalls(self, obligation: Obligation, timeline: Timeline) -> List<report.Shortfall> {
+  claim are_right_shortfalls(result, obligation, timeline, @day, @ends)
+
+  obligation.shortfalls(timeline)
+    .filter(shortfall => shortfall.began <= @day)
+    .map(shortfall => @shortfall(shortfall, obligation))
+}
+
+fn View.shortfall(self, shortfall: Shortfall, obligation: Obligation) -> report.Shortfall {
+  claim result.began.day_number() == shortfall.began
+  claim every timeline: Timeline {
+    if obligation.has_shortfall(shortfall, timeline) and shortfall.began <= @day {
+      is_right_shortfall(result, obligation, timeline, @day, @ends)
+    }
+  }
+
+  sanctions = obligation.sanctions
   stage: report.Stage = if shortfall.is_sanctioned_by(@day, sanctions) {
     :sanctioned
   } else if shortfall.is_warned_by(@day, sanctions) {
