@@ -4,10 +4,51 @@ import ./coverage { best_credit, worth }
 import ./license { License, population_of }
 import ./obligations { Milestone, Obligation }
 import ./replay { people_on, sites_on }
-import ./report
+import ./report { Report }
 import ./sites { Credit }
 import ./timeline { Timeline }
 import ./units { Day }
+
+// `timelines` has each obligation's people on every day.
+pub spec fn is_right_report(
+  found: Report,
+  license: License,
+  timelines: [Timeline],
+  asked: Day,
+) -> Bool {
+  day = found.on.day_number()
+  ends = found.term.ends.day_number()
+  found.term.granted_until.day_number() == license.granted_until
+    and is_last_day(ends, license, timelines, asked)
+    and found.term.has_ended == (asked > ends)
+    and day == min(asked, ends)
+    and found.obligations.size == license.obligations.size == timelines.size
+    and (every index, each in found.obligations {
+      is_right_obligation(each, license, index, timelines[index], day, ends)
+    })
+    and found.sites.size == license.histories.size
+    and every index, each in found.sites { is_right_site(each, license, index, day) }
+}
+
+// The license lasts for exactly as long as the cuts earned by the day that was asked for allow.
+pub spec fn is_last_day(ends: Day, license: License, timelines: [Timeline], asked: Day) -> Bool {
+  ends <= license.granted_until - cost_before(license.obligations, timelines, min(ends, asked + 1))
+    and ends + 1
+      > license.granted_until
+        - cost_before(license.obligations, timelines, min(ends + 1, asked + 1))
+}
+
+pub spec fn cost_before(obligations: [Obligation], timelines: [Timeline], day: Int) -> Int {
+  range_list(0, min(obligations.size, timelines.size))
+    .sum(index => obligations[index].cost_before(timelines[index], day))
+}
+
+pub spec fn is_right_site(found: report.Site, license: License, index: Int, day: Day) -> Bool {
+  history = license.histories.get(index) else return false
+  found.id == license.site_ids[index]
+    and (found.status is :credited) == (history.credit_on(day) is :full)
+    and (found.status is :shared) == (history.credit_on(day) is :discounted)
+}
 
 // `timeline` has the obligation's people on every day, and `ends` is the license's last day.
 pub spec fn is_right_obligation(

@@ -3,8 +3,8 @@ part proofs/audit
 
 import time { Date }
 import ./accuracy {
-  are_right_shortfalls, credit_on, gain_on, is_right_goal, is_right_obligation, is_right_shortfall,
-  people_if_served,
+  are_right_shortfalls, cost_before, credit_on, is_last_day, is_right_report, is_right_site,
+  gain_on, is_right_goal, is_right_obligation, is_right_shortfall, people_if_served,
 }
 import ./coverage { Coverage }
 import ./gap { Opening, districts_to_close, total_gain }
@@ -18,14 +18,11 @@ import ./units { Day, People }
 
 // Events after the day are ignored, and so is everything after the license has ended.
 pub fn audit(license: License, on: Date) -> Report {
+  claim is_right_report(result, license, replay.timelines(license), on.day_number())
+
   asked = on.day_number()
   timelines = replay.timelines(license)
-  var cuts = List<term.Cut>()
-  for index, obligation in license.obligations {
-    cuts.append(obligation.cuts_by(asked, timelines[index]))
-  }
-
-  ends = term.last_day(license.granted_until, cuts)
+  ends = last_day(license, timelines, asked)
   day = min(asked, ends)
   view = View { license, day, ends, covered: replay.coverage_on(license, day) }
   Report {
@@ -38,6 +35,32 @@ pub fn audit(license: License, on: Date) -> Report {
     obligations: List.filled_by(timelines.size, index => view.obligation(index, timelines[index])),
     sites: List.filled_by(license.histories.size, index => view.site(index)),
   }
+}
+
+// Returns the license's last day, once the cuts of all its obligations are taken off.
+fn last_day(license: License, timelines: [Timeline], asked: Day) -> Day {
+  proved require timelines.size == license.obligations.size
+  claim is_last_day(result, license, timelines, asked)
+
+  var cuts = List<term.Cut>()
+  for index, obligation in license.obligations {
+    invariant every limit: Int {
+      term.days_lost_before(cuts, limit)
+        == cost_before(license.obligations[..index], timelines, min(limit, asked + 1))
+    }
+
+    earned = obligation.cuts_by(asked, timelines[index])
+    prove every limit: Int {
+      term.days_lost_before(earned, limit)
+        == obligation.cost_before(timelines[index], min(limit, asked + 1))
+    } by {
+      obligations.cuts_add_up(obligation, earned, timelines[index], asked, limit)
+    }
+
+    cuts.append(earned)
+  }
+
+  term.last_day(license.granted_until, cuts)
 }
 
 // The license as it stands on the report's day.
@@ -169,6 +192,8 @@ fn View.shortfall(self, shortfall: Shortfall, obligation: Obligation) -> report.
 }
 
 fn View.site(self, index: Size) -> report.Site {
+  claim is_right_site(result, @license, index, @day)
+
   history = @license.histories[index]
   state = history.state_on(@day)
   status: report.Status = match (history.credit_on(@day), state.power) {

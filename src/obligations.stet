@@ -1,7 +1,7 @@
 // Finds where an obligation fell short, and follows each shortfall through notice and cure.
-import ./term { Cut }
+import ./term { Cut, days_lost_before }
 import ./timeline { Timeline }
-import ./units { Day, Days, People }
+import ./units { Day, Days, People, earliest_day }
 
 // The target holds from the day that it's due until the next one replaces it.
 pub data Milestone { due: Day, required: People }
@@ -180,6 +180,12 @@ pub spec fn Obligation.earns_cut(self, timeline: Timeline, day: Int) -> Bool {
   @falls_short(timeline, day - @sanctions.notice_days - @sanctions.cure_days, day)
 }
 
+// What the obligation has cost the term before this day, found by trying every day there is.
+pub spec fn Obligation.cost_before(self, timeline: Timeline, day: Int) -> Int {
+  range_list(earliest_day, day)
+    .sum(each => if @earns_cut(timeline, each) { @sanctions.term_cut_days } else { 0 })
+}
+
 // Nobody is sanctioned without a warning and then a whole cure period, or if the target was met on
 // any day of the notice or cure periods.
 pub proof fn sanctions_are_earned(
@@ -202,22 +208,28 @@ pub proof fn sanctions_are_earned(
   }
 }
 
+// Each shortfall that has outlasted its cure period by this day is cut just once, on that period's
+// last day.
+pub spec fn Obligation.has_cuts(self, cuts: [Cut], timeline: Timeline, day: Day) -> Bool {
+  (every cut in cuts {
+    cut.on <= day and cut.days == @sanctions.term_cut_days and @earns_cut(timeline, cut.on)
+  })
+    and (every on: Day {
+      if on <= day and @earns_cut(timeline, on) {
+        any cut in cuts { cut.on == on }
+      }
+    })
+    and every j in 0..cuts.size {
+      every i in 0..j { cuts[i].on < cuts[j].on }
+    }
+}
+
 // Returns the cuts that have been earned by this day, one for each shortfall that outlasted its
 // cure period.
 pub fn Obligation.cuts_by(self, day: Day, timeline: Timeline) -> List<Cut> {
   spec allowance = @sanctions.notice_days + @sanctions.cure_days
 
-  // Each shortfall that outlasts its cure period is cut just once, on that period's last day.
-  claim every cut in result { @earns_cut(timeline, cut.on) }
-  claim every on: Day {
-    if on <= day and @earns_cut(timeline, on) {
-      any cut in result { cut.on == on }
-    }
-  }
-
-  claim every j in 0..result.size {
-    every i in 0..j { result[i].on < result[j].on }
-  }
+  claim @has_cuts(result, timeline, day)
 
   // Each cut ends a full notice and cure period of days below a target that was due.
   claim every cut in result {
@@ -243,6 +255,28 @@ pub fn Obligation.cuts_by(self, day: Day, timeline: Timeline) -> List<Cut> {
       on: shortfall.last_cure_day(@sanctions),
       days: @sanctions.term_cut_days,
     })
+}
+
+pub proof fn cuts_add_up(
+  obligation: Obligation,
+  cuts: [Cut],
+  timeline: Timeline,
+  day: Day,
+  limit: Int,
+) {
+  require obligation.has_cuts(cuts, timeline, day)
+  claim days_lost_before(cuts, limit) == obligation.cost_before(timeline, min(limit, day + 1))
+  decreases limit - earliest_day
+
+  if limit > earliest_day {
+    cuts_add_up(obligation, cuts, timeline, day, limit - 1)
+    prove days_lost_before(cuts, limit)
+      == days_lost_before(cuts, limit - 1)
+        + cuts.sum(cut => if cut.on == limit - 1 { cut.days } else { 0 })
+    if cuts.find_where(cut => cut.on == limit - 1) is some(at) {
+      sum_differs_at(cuts, at, cut => if cut.on == limit - 1 { cut.days } else { 0 }, _ => 0)
+    }
+  }
 }
 
 // Nobody is cut twice for one lapse: between two cuts, either the target was reached or a new

@@ -4,6 +4,9 @@ import time
 // A date, as the number of days since 1970-01-01.
 pub type Day = time.DayNumber
 
+// This is 0000-01-01, where the calendar begins.
+pub const earliest_day = -719_528
+
 // The length of a period. The upper limit is the length of the calendar, from year 0 to 9999.
 pub type Days = Int where 0 <= it <= 3_652_425
 
