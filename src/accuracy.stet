@@ -64,6 +64,9 @@ pub spec fn is_right_obligation(
     and found.population == population_of(license.districts, index)
     and found.credited.units == people_on(license, index, day)
     and found.standing == obligation.standing_earned(timeline, day)
+    and (every milestone in obligation.milestones {
+      if found.standing is :met and milestone.due <= day { timeline.on(day) >= milestone.required }
+    })
     and match obligation.milestone_on(day) {
       some(milestone) =>
         found.current is some(goal) and is_right_goal(goal, milestone, license, index, day)
@@ -85,6 +88,7 @@ pub spec fn are_right_shortfalls(
   day: Day,
   ends: Day,
 ) -> Bool {
+  opaque
   (every row in rows { is_right_shortfall(row, obligation, timeline, day, ends) })
     and (every j in 0..rows.size {
       every i in 0..j { rows[i].began.day_number() < rows[j].began.day_number() }
@@ -159,6 +163,7 @@ pub spec fn is_right_goal(
   obligation: Int,
   day: Day,
 ) -> Bool {
+  opaque
   credited = people_on(license, obligation, day)
   served = people_if_served(license, obligation, day, goal.districts)
   goal.due.day_number() == milestone.due

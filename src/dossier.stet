@@ -40,6 +40,7 @@ pub type Id = Text where not it.is_blank(), "can't be blank"
 
 // Ids are compared without regard to case or outer spaces.
 pub spec fn is_named(id: Str, ids: [Id]) -> Bool {
+  opaque
   any each in ids { unicode.name_key(each) == unicode.name_key(id) }
 }
 

@@ -85,7 +85,7 @@ pub spec fn License.is_drawn_from(self, given: Dossier) -> Bool {
 }
 
 // Each district has the dossier's people, and counts toward just the obligations that include it.
-spec fn License.has_districts_of(self, given: Dossier) -> Bool {
+pub spec fn License.has_districts_of(self, given: Dossier) -> Bool {
   @districts.size == given.districts.size and every index, district in given.districts {
     @district_ids[index] == district.id
       and @districts[index].population == district.population
@@ -129,7 +129,7 @@ spec fn is_milestone_of(checked: Milestone, given: dossier.Milestone, population
 }
 
 // Each site has the dossier's history, and reaches just the districts that it names.
-spec fn License.has_sites_of(self, given: Dossier) -> Bool {
+pub spec fn License.has_sites_of(self, given: Dossier) -> Bool {
   @histories.size == given.sites.size and every position, site in given.sites {
     @site_ids[position] == site.id
       and is_history_of(@histories[position], site, given.license)
@@ -140,6 +140,7 @@ spec fn License.has_sites_of(self, given: Dossier) -> Bool {
 }
 
 spec fn is_history_of(history: History, site: dossier.Site, terms: dossier.Terms) -> Bool {
+  opaque
   listed = site.history.map(each => sites.Event { on: each.on.day_number(), action: each.event })
   sites.is_by_date(history.events, listed)
     and history.rules.proving_days == terms.proving_days

@@ -1,0 +1,79 @@
+// Lemmas for the claims in ../guarantees.stet.
+part of guarantees
+
+proof fn sites_serve_what_is_listed(
+  given: Dossier,
+  license: License,
+  at: Size,
+  day: Day,
+  credit: Credit,
+) {
+  require license.has_sites_of(given), at < given.districts.size
+  claim replay.sites_on(license, day).any(site => site.credit == credit and site.serves.has(at))
+    == is_served(given, license, given.districts[at].id, credit, day)
+
+  sites = replay.sites_on(license, day)
+  prove every position, site in given.sites {
+    sites[position].credit == license.histories[position].credit_on(day)
+      and sites[position].serves.has(at) == is_named(given.districts[at].id, site.serves)
+  }
+}
+
+proof fn districts_are_worth_what_is_listed(
+  given: Dossier,
+  license: License,
+  index: Size,
+  at: Size,
+  day: Day,
+) {
+  require license.is_drawn_from(given),
+    index < given.license.obligations.size,
+    at < given.districts.size
+
+  spec scope = given.license.obligations[index].scope
+
+  claim worth(license.districts[at], credit_on(license, at, day), index, license.shared_percent)
+    == credited_for(given, license, given.districts[at], scope, day)
+
+  sites_serve_what_is_listed(given, license, at, day, :full)
+  sites_serve_what_is_listed(given, license, at, day, :discounted)
+}
+
+proof fn populations_are_as_listed(given: Dossier, license: License, index: Size) {
+  require license.has_districts_of(given), index < given.license.obligations.size
+  claim population_of(license.districts, index)
+    == given.people_in(given.license.obligations[index].scope)
+}
+
+proof fn costs_come_from_cuts(
+  duties: [obligations.Obligation],
+  lines: [Timeline],
+  limit: Int,
+  asked: Day,
+) {
+  require duties.size == lines.size, limit <= asked + 1
+  claim cost_before(duties, lines, limit) >= 0
+  claim cost_before(duties, lines, limit) == 0 or any index, duty in duties {
+    any day: Day { day < limit and duty.earns_cut(lines[index], day) }
+  }
+}
+
+proof fn cuts_are_for_neglect(given: Dossier, license: License, lines: [Timeline], index: Size) {
+  require license.is_drawn_from(given),
+    is_replay(lines, license),
+    index < given.license.obligations.size
+
+  spec obligation = given.license.obligations[index]
+
+  claim every last: Day {
+    if license.obligations[index].earns_cut(lines[index], last) {
+      is_neglected(given, license, obligation, last)
+    }
+  }
+
+  prove every day: Day {
+    people_on(license, index, day) == credited_in(given, license, obligation.scope, day)
+  } by {
+    each_day_follows_the_dossier(given, license, index, day)
+  }
+}
