@@ -81,3 +81,23 @@ test "dates and periods may run to the ends of the calendar" {
   expect found.obligations[0].shortfalls.all(each => each.warning_on is none)
   expect not found.term.has_ended
 }
+
+test "the largest population that's allowed is counted exactly" {
+  central = units.max_population - 80_000
+  national = audited(valley.replace("120000", "{central}"), "2025-01-01").obligations[0]
+  expect national.population == units.max_population and national.credited == 0
+  expect national.next?.gap == 645_636_042_579_833.9 and suggested(national.next) == ["Central"]
+
+  served = audited(valley.replace("120000", "{central}"), "2027-03-01").obligations[0]
+  expect served.credited == 922_337_203_681_477 and served.standing == :met
+}
+
+test "a dossier with no obligations, districts or sites keeps its whole term" {
+  var given = Dossier.from_json(valley)
+  given.license.obligations.clear()
+  given.districts.clear()
+  given.sites.clear()
+  found = audit(License.new(given), date("2040-01-01"))
+  expect found.on == date("2039-12-31") and found.term.ends == found.on and found.term.has_ended
+  expect found.obligations.is_empty() and found.sites.is_empty()
+}

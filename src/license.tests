@@ -57,6 +57,15 @@ test "a population too large to count is refused" {
   expect edited("120000", "{max_population}") fails :too_many_people
 }
 
+test "a refusal says what's wrong with an obligation" {
+  expect refusal(`"all"`, `{"districts": []}`) == `obligation "national" has no people in its scope`
+  expect refusal("10000", "15001")
+    == `obligation "rural": the milestone of 2026-11-30 asks for fewer people than the one before it`
+  expect refusal("120000", "{max_population}")
+    == "an obligation's districts have more than 922,337,203,685,477 people"
+  expect "{Problem.no_milestones("rural")}" == `obligation "rural" has no milestones`
+}
+
 test "an impossible history names its site" {
   expect refusal(`"failed"`, `"closed"`)
     == `site "tower" can't be restored on 2026-03-15, given its history until then`

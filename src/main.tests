@@ -4,6 +4,7 @@ import ./report { Report }
 
 const valley: Str = embed "../examples/valley.json"
 const valley_summary: Str = embed "../examples/valley.txt"
+const valley_report: Str = embed "../examples/valley.report.json"
 
 fn with_tool(scene: fn()) {
   scenarios.run(main, autostart: false, files: [("valley.json", valley)], scene)
@@ -22,6 +23,9 @@ test "--json writes the library's whole report" with scenarios {
     on = Date.of(2027, 1, 8) else panic("that's a date")
     written = run_command("valley.json --on {on} --json").stdout
     expect json.decode_strict<Report>(written) == audit(License.new(Dossier.from_json(valley)), on)
+
+    // A renamed field would still read back, but would break other people's programs.
+    expect written == valley_report
   })
 }
 
@@ -37,11 +41,37 @@ test "the summary tells of a coming warning, a fraction and an ended license" wi
   })
 }
 
+test "the summary has its own words for each standing" with scenarios {
+  (on, words) = each(
+    ("2025-12-30", "not yet due"),
+    ("2025-12-31", "short, not yet warned"),
+    ("2026-01-30", "warned, in its cure period"),
+    ("2026-05-30", "in breach"),
+    ("2026-06-30", "met"),
+  )
+
+  with_tool(() => {
+    expect run_command("valley.json --on {on}").stdout.contains("\nrural: {words}\n")
+  })
+}
+
+test "the summary lists every suggested district, and says which are shared" with scenarios {
+  with_tool(() => {
+    strict = valley.replace(`"percent": 75`, `"percent": 100`)
+    expect run_command("- --on 2027-04-29", input: strict).stdout.contains(
+      "20,000, a gap of 4,000, which these districts would close:\n"
+        + "    Dunmoor +2,000 (unserved)\n"
+        + "    Coldwater +2,000 (shared sites only)\n"
+    )
+  })
+}
+
 test "an id can't forge a line of the summary" with scenarios {
   with_tool(() => {
-    forged = valley.replace(`"trailer"`, `"x\nrural: met"`)
+    id = each("trailer", "Birchdale", "national")
+    forged = valley.replace("\"{id}\"", `"x\nrural: met"`)
     expect run_command("- --on 2027-01-08", input: forged).stdout
-      == valley_summary.replace("trailer", "x\u{fffd}rural: met")
+      == valley_summary.replace(id, "x\u{fffd}rural: met")
   })
 }
 
