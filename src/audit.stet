@@ -3,8 +3,8 @@ part proofs/audit
 
 import time { Date }
 import ./accuracy {
-  are_right_shortfalls, cost_before, credit_on, is_last_day, is_right_report, is_right_site,
-  gain_on, is_right_goal, is_right_obligation, is_right_shortfall, people_if_served,
+  are_right_shortfalls, cost_before, credit_on, gain_on, is_last_day, is_right_goal,
+  is_right_obligation, is_right_report, is_right_shortfall, is_right_site, people_if_served,
 }
 import ./coverage { Coverage }
 import ./gap { Opening, districts_to_close, total_gain }
@@ -217,7 +217,7 @@ fn View.date_in_term(self, day: Int) -> Date? {
 }
 
 fn date_of(day: Day) -> Date {
-  claim result.day_number() == day by { time.date_round_trip_from_day(day) }
+  claim result.day_number() == day
 
   Date.from_day_number(day)
 }

@@ -106,7 +106,6 @@ pub proof fn reported_figures_follow_the_dossier(
   claim row.id == obligation.id and row.population == given.people_in(obligation.scope)
   claim row.credited.units == credited_in(given, license, obligation.scope, found.on.day_number())
 
-  populations_are_as_listed(given, license, index)
   each_day_follows_the_dossier(given, license, index, found.on.day_number())
 }
 

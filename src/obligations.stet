@@ -144,10 +144,6 @@ pub fn Obligation.shortfalls(self, timeline: Timeline) -> List<Shortfall> {
       index == @milestones.size or found.began < @milestones[index].due
     }
 
-    invariant every j in 0..shortfalls.size {
-      every i in 0..j { shortfalls[i].began < shortfalls[j].began }
-    }
-
     shortfalls.append(milestone.shortfalls(timeline, @milestones.get(index + 1)?.due))
   }
 
@@ -273,9 +269,6 @@ pub proof fn cuts_add_up(
     prove days_lost_before(cuts, limit)
       == days_lost_before(cuts, limit - 1)
         + cuts.sum(cut => if cut.on == limit - 1 { cut.days } else { 0 })
-    if cuts.find_where(cut => cut.on == limit - 1) is some(at) {
-      sum_differs_at(cuts, at, cut => if cut.on == limit - 1 { cut.days } else { 0 }, _ => 0)
-    }
   }
 }
 

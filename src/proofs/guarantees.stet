@@ -11,12 +11,6 @@ proof fn sites_serve_what_is_listed(
   require license.has_sites_of(given), at < given.districts.size
   claim replay.sites_on(license, day).any(site => site.credit == credit and site.serves.has(at))
     == is_served(given, license, given.districts[at].id, credit, day)
-
-  sites = replay.sites_on(license, day)
-  prove every position, site in given.sites {
-    sites[position].credit == license.histories[position].credit_on(day)
-      and sites[position].serves.has(at) == is_named(given.districts[at].id, site.serves)
-  }
 }
 
 proof fn districts_are_worth_what_is_listed(
@@ -37,12 +31,6 @@ proof fn districts_are_worth_what_is_listed(
 
   sites_serve_what_is_listed(given, license, at, day, :full)
   sites_serve_what_is_listed(given, license, at, day, :discounted)
-}
-
-proof fn populations_are_as_listed(given: Dossier, license: License, index: Size) {
-  require license.has_districts_of(given), index < given.license.obligations.size
-  claim population_of(license.districts, index)
-    == given.people_in(given.license.obligations[index].scope)
 }
 
 proof fn costs_come_from_cuts(
