@@ -27,8 +27,9 @@
    rural obligation.
 4. No shortfall goes unnoticed, whether it starts at a deadline or years afterward.
 5. A term is shortened only after a warning and a whole cure period, with no day at the target.
+   A shortfall earns at most one cut.
 6. A cut never lengthens the term, or ends it before the day of the cut.
-7. The districts that a report suggests really would close the gap.
+7. The districts that a report suggests really would close the gap, now or at the next milestone.
 
 ## Other rules
 - A day counts as whatever a site is at its end. Events of one day happen in the order listed, and a
@@ -40,7 +41,7 @@
 - Only the milestone in force can start a shortfall. One that has begun is cured by reaching its own
   milestone's target, even after the next has fallen due.
 - Warnings follow from the dates alone, with no record of a letter having been sent.
-- A shortfall earns at most one cut, and a later cure doesn't give the days back.
+- A later cure doesn't give back the days of a cut.
 - Cuts from all obligations add up. One that's longer than what's left ends the license that day.
 - A report for a day after the license has ended describes its last day.
 - Suggested districts are the unserved ones, largest first, with ties in the dossier's order. Those

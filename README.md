@@ -33,9 +33,10 @@ Sites without full credit
   birchdale-mast: proving, counts from 2027-03-01
 ```
 
-`--json` writes the report as JSON, in the shape of src/report.stet, and a file of `-` is standard
-input. The exit code is 0 for any report, 1 for a dossier that's refused, 2 for a bad option or an
-unreadable file, and 3 if the output couldn't be written.
+`--json` writes the report as JSON, in the shape of src/report.stet
+([an example](examples/valley.report.json)), and a file of `-` is standard input. The exit code is
+0 for any report, 1 for a dossier that's refused, 2 for a bad option or an unreadable file, and 3 if
+the output couldn't be written.
 
 ## The library
 From a module in src/:
@@ -75,26 +76,44 @@ An obligation's standing is `pending`, `met`, `short`, `in_cure` or `in_breach`.
 finer rules, and the questions that the specification leaves open.
 
 ## What's proved
-- A site earns nothing unless it's running and has completed a proving period. One that has been
-  running for the whole period always counts, at the discount just when it's shared.
-- On every day, an obligation is credited with each of its own districts once, at the best credit of
-  the sites that serve it, and with no other district.
-- Every day below the target in force is part of a shortfall, and every day of a shortfall is below
-  that shortfall's target.
-- Each cut comes at the end of a whole notice and cure period with no day at the target. Missing the
-  target in force for that long always earns a cut.
-- The license lasts exactly as long as the cuts made so far allow. So it's never lengthened, and a
-  cut never ends it in the past.
-- Given the districts with something to gain, the ones that are chosen close the gap if it can be
-  closed, and none is used twice.
+These hold for every `Dossier` that `License.new` accepts, and every `Report` that `audit` returns.
+src/accuracy.stet says what a right report is, and src/guarantees.stet follows one back to its
+dossier.
+
+- **The dossier.** The audit uses its populations, scopes, histories, periods and milestones as they
+  were given, with each percentage taken of the obligation's own people. No two districts share an
+  id. An obligation's milestones have different dates, and targets that never fall and can be met.
+- **Sites.** A site counts just when it's running and has completed a proving period, with no
+  closure since, and no outage longer than `repair_days`. So one that's reopened for a deadline gets
+  nothing for its past. Its credit is discounted just when it's shared.
+- **Figures.** On every day, an obligation is credited with each of its own districts once, at the
+  best credit of the sites that serve it, and with no other district.
+- **Standing.** An obligation is `met` only if its own districts reach every target that has fallen
+  due, so city coverage never cures a rural one. It's `short`, `in_cure` or `in_breach` by how long
+  its oldest open shortfall has lasted, and `pending` until a milestone is due.
+- **Shortfalls.** Each one that has begun is listed once, with the right stage, dates and cut.
+- **The term.** A shortfall is cut just once, and just if it lasts through its whole notice and cure
+  period. The license lasts exactly as long as the cuts made so far allow. So it's never lengthened,
+  a cut never ends it in the past, and it's never shortened without such a shortfall.
+- **Suggested districts.** For the milestone in force and for the next, a proven, unshared site in
+  each of them would add just the gains that are shown, and would reach the target. Without the last
+  of them it wouldn't. That's measured against the coverage on the report's day, so it allows
+  neither for the proving period nor for later failures.
+
+The proofs start at a `Dossier` and stop at a `Report`. They take std's `unicode.name_key` as the
+meaning of "the same id", and say nothing of a call that panics or runs out of memory.
 
 ## What's only tested
-- Reading and checking a dossier, linking its ids, and turning percentages into targets.
-- When an outage or a closure makes a proven site prove itself again.
-- That a shortfall earns only one cut, and which of `short`, `in_cure` and `in_breach` applies.
-- Finding and ranking the districts with something to gain.
-- Putting the proved parts together into a report, and printing it.
+- Reading a dossier from JSON, and printing a report as a summary or as JSON.
+- That a sensible dossier is accepted, and that others are refused for the reasons in NOTES.md.
+- The order of the suggested districts. The function that chooses them is proved to prefer unserved
+  and then larger ones, but its ties, and the order in the report, are only tested.
+- Whether a site without credit is shown as `off`, `down` or `proving`, and the day it would count.
+- That events after a report's day don't change it.
 
-Whole reports are compared with a separate day-by-day model, on random dossiers. A script audits
-100,000 districts and 50,000 sites with a million events, which takes about a second and 200 MB.
-Indexes and arithmetic that aren't proved safe are checked at run time.
+Whole reports are compared with a separate day-by-day model, on random dossiers that include
+separate scopes, both kinds of target and unsorted histories. A script audits 100,000 districts and
+50,000 sites with a million events, which takes one or two seconds and 200 MB.
+
+Indexes and arithmetic that aren't proved safe are checked at run time, as is the order in which a
+timeline's days are recorded.
