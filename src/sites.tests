@@ -48,10 +48,29 @@ test "a site that was proven years ago earns nothing by coming back for a deadli
   expect site.credit_on(each(1999..2020)) == :nothing
 }
 
-test "each outage is timed by itself, and a day counts as what the site is at its end" {
+test "a restoration that doesn't last the day doesn't end an outage" {
   site =
     history([(100, :opened), (200, :failed), (203, :restored), (203, :failed), (206, :restored)])
-  expect site.credit_on(203) == :nothing and site.credit_on(206) == :full
+  expect site.credit_on(each(203, 206, 215)) == :nothing
+  expect site.credit_on(216) == :full
+}
+
+test "one that lasts the day does, and the next outage is timed by itself" {
+  site =
+    history([(100, :opened), (200, :failed), (203, :restored), (204, :failed), (207, :restored)])
+  expect site.credit_on(each(203, 207)) == :full
+}
+
+test "a site may fail again on the day of a repair, if the whole outage is short" {
+  again = each(200, 201, 203)
+  site = history([
+    (100, :opened),
+    (200, :failed),
+    (again, :restored),
+    (again, :failed),
+    (203, :restored),
+  ])
+  expect site.credit_on(203) == :full
 }
 
 test "sharing discounts a site without interrupting its proving period" {
