@@ -39,7 +39,6 @@ fn Mast.apply(edit self, action: Action, terms: dossier.Terms) {
     :failed => {
       @is_on = false
       @is_down = true
-      @days_down = 0
     }
     :restored => {
       if @days_run < terms.proving_days or @days_down > terms.repair_days { @days_run = 0 }
@@ -133,7 +132,8 @@ fn Model.enforce(edit self, index: Int) {
 fn Model.live_one_day(edit self) {
   @today += 1
   for index, edit mast in @masts {
-    if mast.is_on { mast.days_run += 1 } else { mast.days_down += 1 }
+    if mast.is_on { mast.days_run += 1 }
+    mast.days_down = if mast.is_on { 0 } else { mast.days_down + 1 }
     for event in @given.sites[index].history {
       if event.on == date(@today) { mast.apply(event.event, @given.license) }
     }

@@ -1,4 +1,6 @@
 // Follows one transmitter through its operating history, and says what it earns on each day.
+part proofs/sites
+
 import ./units { Day, Days }
 
 pub table Action | is_start: Bool | is_stop: Bool {
@@ -81,7 +83,15 @@ spec fn voids_trial(events: [Event], at: Int, began: Day, rules: Rules) -> Bool 
 
 spec fn is_prompt_repair(events: [Event], at: Int, rules: Rules) -> Bool {
   0 <= at < events.size and any failure in 0..at {
-    events[failure].action is :failed and events[at].on - events[failure].on <= rules.repair_days
+    begins_outage(events, failure) and events[at].on - events[failure].on <= rules.repair_days
+  }
+}
+
+// The site fails, having been running since an earlier day. If it only came back that day, the
+// failure is part of the outage before.
+spec fn begins_outage(events: [Event], at: Int) -> Bool {
+  0 <= at < events.size and events[at].action is :failed and any start in 0..at {
+    runs_since(events, start, at) and events[start].on < events[at].on
   }
 }
 
@@ -223,6 +233,36 @@ pub fn History.credit_on(self, day: Day) -> Credit {
   state = @state_on(day)
   if state.power is not :running or not state.is_proven(day, @rules) { return :nothing }
   if state.is_shared { :discounted } else { :full }
+}
+
+// The site is running at the end of the day.
+spec fn History.runs_on(self, day: Day) -> Bool {
+  count = @count_by(day)
+  any start in 0..count { runs_since(@events, start, count) }
+}
+
+// The site has been out for more than `repair_days` days in a row, up to and including this one.
+spec fn History.is_long_out(self, last: Day) -> Bool {
+  every day: Day {
+    if last - @rules.repair_days <= day <= last { not @runs_on(day) }
+  }
+}
+
+// Whatever its events were, a site that has been out for that long earns nothing until a whole new
+// proving period has gone by.
+pub proof fn long_outages_void_credit(history: History, last: Day, day: Day) {
+  require history.is_long_out(last), last < day <= last + history.rules.proving_days
+  claim history.credit_on(day) is :nothing
+
+  count = history.count_by(day)
+  prove every start in 0..count {
+    if trial_stands(history.events, start, count, history.rules)
+        and history.events[start].on <= last {
+      not history.runs_on(day)
+    }
+  } by {
+    no_restart_keeps_the_trial(history, last, start, count)
+  }
 }
 
 // Returns the days on which the site's credit may change: those of its events, and those on which a
