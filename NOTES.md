@@ -5,8 +5,10 @@
    after its proving period, so one that's switched on at the deadline misses that deadline, and
    can only cure the shortfall. This way, a later event never changes an earlier finding.
 2. **Does a proven site have to prove itself again after a failure?** The license decides, by
-   `repair_days`. After a longer outage, or any closure, it does. Each outage is timed by itself, so
-   a site that's down for years stays proven if it's restored for a moment every `repair_days`.
+   `repair_days`. After a longer outage, or any closure, it does. An outage ends once the site has
+   been running at the end of a day. So a site stays proven if it runs for one day after every
+   `repair_days` out. Limiting the days out in a year would prevent that, but needs a new term in
+   the license.
 3. **What if a milestone falls due while an earlier one is still unmet?** We give each its own
    warning, cure period and cut. Otherwise, never building would cost less than building late.
 4. **How long does a cure have to last?** We assume that one day at the target is enough, and that
@@ -34,6 +36,7 @@
 ## Other rules
 - A day counts as whatever a site is at its end. Events of one day happen in the order listed, and a
   failure during the proving period restarts it even if it's repaired that day.
+- A site that's restored and fails again on one day is still in the same outage.
 - Events and milestones may be listed in any order of dates. Events after the report's day don't
   affect it, but they still have to be possible.
 - Several shared sites in a district earn the discounted credit once. One unshared site earns it all.

@@ -85,7 +85,8 @@ dossier.
   id. An obligation's milestones have different dates, and targets that never fall and can be met.
 - **Sites.** A site counts just when it's running and has completed a proving period, with no
   closure since, and no outage longer than `repair_days`. So one that's reopened for a deadline gets
-  nothing for its past. Its credit is discounted just when it's shared.
+  nothing for its past, and nor does one that was out at the end of more than `repair_days` days in
+  a row, whatever happened within them. Its credit is discounted just when it's shared.
 - **Figures.** On every day, an obligation is credited with each of its own districts once, at the
   best credit of the sites that serve it, and with no other district.
 - **Standing.** An obligation is `met` only if its own districts reach every target that has fallen

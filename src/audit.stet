@@ -199,8 +199,8 @@ fn View.site(self, index: Size) -> report.Site {
   status: report.Status = match (history.credit_on(@day), state.power) {
     (:full, _) => :credited
     (:discounted, _) => :shared
-    (:nothing, :running) => :proving
-    (:nothing, :down(_)) => :down
+    (:nothing, :running(_)) => :proving
+    (:nothing, :down) => :down
     (:nothing, :off) => :off
   }
 

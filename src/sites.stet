@@ -22,12 +22,13 @@ pub data Rules {
 // What a site earns for each district that it serves.
 pub type Credit = nothing | discounted | full
 
-pub type Power = off | running | down(since: Day)
+pub type Power = off | running(since: Day) | down
 
 pub data State {
   power: Power = :off,
   is_shared: Bool = false,
-  trial_began: Day? = none,  // The first day of the run that proved the site, or is proving it.
+  trial_began: Day? = none,   // The first day of the run that proved the site, or is proving it.
+  outage_began: Day? = none,  // The first day of its latest outage.
 }
 
 pub data ImpossibleEvent { event: Event }
@@ -35,8 +36,8 @@ pub data ImpossibleEvent { event: Event }
 fn State.allows(self, action: Action) -> Bool {
   match action {
     :opened => @power is :off
-    :failed => @power is :running
-    :restored => @power is :down(_)
+    :failed => @power is :running(_)
+    :restored => @power is :down
     :closed => @power is not :off
     :shared => not @is_shared
     :unshared => @is_shared
@@ -54,15 +55,19 @@ fn State.is_proven(self, day: Day, rules: Rules) -> Bool {
 
 fn State.after(self, event: Event, rules: Rules) -> State {
   match event.action {
-    :opened => State { ..self, power: :running, trial_began: event.on }
+    :opened => State { ..self, power: :running(event.on), trial_began: event.on }
     :failed => {
       trial_began = if @is_proven(event.on, rules) { @trial_began } else { none }
-      State { ..self, power: :down(event.on), trial_began }
+
+      // An outage isn't over until the site has been running at the end of a day.
+      is_new = @power is :running(since) and since < event.on
+      outage_began = if is_new { event.on } else { @outage_began }
+      State { ..self, power: :down, trial_began, outage_began }
     }
     :restored => {
-      is_prompt = @power is :down(since) and event.on - since <= rules.repair_days
+      is_prompt = @outage_began is some(began) and event.on - began <= rules.repair_days
       trial_began = if is_prompt { @trial_began else event.on } else { event.on }
-      State { ..self, power: :running, trial_began }
+      State { ..self, power: :running(event.on), trial_began }
     }
     :closed => State { ..self, power: :off, trial_began: none }
     :shared => State { ..self, is_shared: true }
@@ -121,13 +126,15 @@ spec fn shared_since(events: [Event], start: Int, count: Int) -> Bool {
 spec fn State.follows_from(self, events: [Event], count: Int, rules: Rules) -> Bool {
   0 <= count <= events.size
     and @has_oldest_trial(events, count, rules)
-    and (@power is :running) == (any start in 0..count { runs_since(events, start, count) })
+    and (@power is :running(_)) == (any start in 0..count { runs_since(events, start, count) })
     and (every start in 0..count {
-      if runs_since(events, start, count) { trial_stands(events, start, count, rules) }
+      if runs_since(events, start, count) {
+        @power == :running(events[start].on) and trial_stands(events, start, count, rules)
+      }
     })
     and @is_shared == (any start in 0..count { shared_since(events, start, count) })
     and (if @power is :off { @trial_began is none })
-    and if @power is :down(since) { is_latest_failure(events, count, since) }
+    and @has_latest_outage(events, count)
 }
 
 // The state has the first day of the oldest proving period that still stands, if any does.
@@ -144,11 +151,12 @@ spec fn State.has_oldest_trial(self, events: [Event], count: Int, rules: Rules) 
     }
 }
 
-spec fn is_latest_failure(events: [Event], count: Int, day: Day) -> Bool {
-  0 <= count <= events.size
-    and (any at in 0..count { events[at].action is :failed and events[at].on == day })
+spec fn State.has_latest_outage(self, events: [Event], count: Int) -> Bool {
+  (if @outage_began is some(began) {
+    any at in 0..count { begins_outage(events, at) and events[at].on == began }
+  })
     and every at in 0..count {
-      if events[at].action is :failed { events[at].on <= day }
+      if begins_outage(events, at) { @outage_began is some(began) and events[at].on <= began }
     }
 }
 
@@ -231,7 +239,7 @@ pub fn History.credit_on(self, day: Day) -> Credit {
   }
 
   state = @state_on(day)
-  if state.power is not :running or not state.is_proven(day, @rules) { return :nothing }
+  if state.power is not :running(_) or not state.is_proven(day, @rules) { return :nothing }
   if state.is_shared { :discounted } else { :full }
 }
 
