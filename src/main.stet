@@ -2,11 +2,9 @@
 import cli
 import io
 import json
+import rollout { Dossier, License, audit }
 import system
 import time { Date }
-import ./audit { audit }
-import ./dossier { Dossier }
-import ./license { License }
 import ./summary { summary }
 
 // Reports how a license's coverage obligations stand, from a dossier in JSON.
@@ -32,7 +30,7 @@ fn main() -> u8 {
     return match e {
       io.Error(reason) => report_error(2, "{reason}")
       json.Error(reason) => report_error(1, "{reason}")
-      license.Problem(problem) => report_error(1, "{problem}")
+      rollout.Problem(problem) => report_error(1, "{problem}")
     }
   }
 

@@ -1,6 +1,6 @@
 // These tests run the real main on a simulated machine.
+import rollout { Report }
 import server/scenarios { CommandResult, run_command }
-import ./report { Report }
 
 const valley: Str = embed "../examples/valley.json"
 const valley_summary: Str = embed "../examples/valley.txt"

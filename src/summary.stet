@@ -1,9 +1,7 @@
 // Writes a report for a person to read.
 import printf
+import rollout { Goal, People, Report, Shortfall, Standing, Term }
 import time { Date }
-import ./obligations { Standing }
-import ./report { Goal, Report, Shortfall }
-import ./units { People }
 
 pub fn summary(found: Report) -> Text {
   var out = "As of {found.on}\n{term_line(found.term)}\n"
@@ -40,7 +38,7 @@ table standing_text(standing: Standing) -> Str {
   :in_breach => "in breach"
 }
 
-fn term_line(term: report.Term) -> Text {
+fn term_line(term: Term) -> Text {
   verb = if term.has_ended { "ended" } else { "ends" }
   change = if term.ends < term.granted_until { ", shortened from {term.granted_until}" } else { "" }
   "The license {verb} on {term.ends}{change}"
