@@ -39,13 +39,12 @@ Sites without full credit
 the output couldn't be written.
 
 ## The library
-From a module in src/:
+In another Stet project, run `stet add DIR acme/rollout` with this folder and a scope of your own.
+rollout.stet lists what it offers.
 
 ```stet
+import acme/rollout { Dossier, License, audit }
 import time { Date }
-import ./audit { audit }
-import ./dossier { Dossier }
-import ./license { License }
 
 pub fn is_in_breach(source: Str, on: Date) -> Bool {
   checked = License.new(Dossier.from_json(source))

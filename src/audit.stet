@@ -1,4 +1,4 @@
-// The library's entry point: audits a license as of one day.
+// Audits a license as of one day.
 part proofs/audit
 
 import time { Date }

@@ -3,8 +3,8 @@
 part proofs/guarantees
 
 import time { Date }
+import ../rollout { audit }
 import ./accuracy { cost_before, credit_on, is_right_report }
-import ./audit { audit }
 import ./coverage { worth }
 import ./dossier { District, Dossier, Obligation, Scope, is_named }
 import ./license { License, population_of }

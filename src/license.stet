@@ -44,15 +44,15 @@ pub Problem is Shown {
 
 // Each list of ids is in the same order as the lists that follow it.
 pub type License {
-  pub readonly granted_until: Day,
-  pub readonly shared_percent: Percent,
-  pub readonly district_ids: List<Text>,
-  pub readonly districts: List<coverage.District>,
-  pub readonly obligation_ids: List<Text>,
-  pub readonly obligations: List<Obligation>,
-  pub readonly site_ids: List<Text>,
-  pub readonly reach: List<Set<Size>>,
-  pub readonly histories: List<History>,
+  internal readonly granted_until: Day,
+  internal readonly shared_percent: Percent,
+  internal readonly district_ids: List<Text>,
+  internal readonly districts: List<coverage.District>,
+  internal readonly obligation_ids: List<Text>,
+  internal readonly obligations: List<Obligation>,
+  internal readonly site_ids: List<Text>,
+  internal readonly reach: List<Set<Size>>,
+  internal readonly histories: List<History>,
 }
   claim @district_ids.size == @districts.size and @obligation_ids.size == @obligations.size
   claim @site_ids.size == @histories.size and @reach.size == @histories.size
