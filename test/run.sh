@@ -12,3 +12,10 @@ if [ -w /dev/full ]; then
   "$PROGRAM" "$examples/valley.json" --on 2027-01-08 > /dev/full 2> err || code=$?
   [ "$code" = 3 ] || { echo "expected exit code 3, but got $code: $(cat err)"; exit 1; }
 fi
+
+# The same goes for a pipe whose reader has gone.
+mkfifo pipe
+exec 3<> pipe 4> pipe 3<&-
+code=0
+"$PROGRAM" "$examples/valley.json" --on 2027-01-08 >&4 2> err || code=$?
+[ "$code" = 3 ] || { echo "expected exit code 3 for a closed pipe, but got $code"; exit 1; }
