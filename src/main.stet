@@ -36,9 +36,7 @@ fn main() -> u8 {
 
   found = audit(checked, options.on)
   output = if options.is_json { json.pretty(json.encode(found)) + "\n" } else { summary(found) }
-  io.with_stdout(add => add(output)) catch e {
-    return report_error(3, "the output is incomplete: {e}")
-  }
+  io.write_stdout(output) catch e { return report_error(3, "the output is incomplete: {e}") }
 
   0
 }
