@@ -1,0 +1,63 @@
+#!/usr/bin/env python3
+"""Checks that an audit's time grows with the size of its dossier, and not with the square of it."""
+import datetime
+import json
+import os
+import resource
+import subprocess
+
+# With 16 times the input, an audit should take about 16 times as long, and a quadratic one 256.
+SMALL, LARGE, MOST_GROWTH = 4_000, 64_000, 64
+
+
+def date(day):
+    return str(datetime.date(2000, 1, 1) + datetime.timedelta(day))
+
+
+def obligation(name, scope, days=(0,)):
+    return {
+        "id": name,
+        "scope": scope,
+        "milestones": [{"due": date(day), "target": {"percent": 100}} for day in days],
+        "sanctions": {"notice_days": 0, "cure_days": 0, "term_cut_days": 1},
+    }
+
+
+def districts(count):
+    return [{"id": f"d{n}", "population": 1 + n % 97} for n in range(count)]
+
+
+def an_obligation_for_each_district(count):
+    obligations = [obligation(f"o{n}", {"districts": [f"d{n}"]}) for n in range(count)]
+    return obligations, districts(count), []
+
+
+def cpu_so_far():
+    usage = resource.getrusage(resource.RUSAGE_CHILDREN)
+    return usage.ru_utime + usage.ru_stime
+
+
+def cpu_seconds(shape, count):
+    """Returns the least of three runs, since a busy machine only adds to it."""
+    obligations, places, sites = shape(count)
+    terms = {"ends": "9999-12-31", "proving_days": 0, "shared_credit_percent": 50}
+    dossier = {"license": {**terms, "obligations": obligations}, "districts": places, "sites": sites}
+    with open("dossier.json", "w") as file:
+        file.write(json.dumps(dossier))
+
+    times = []
+    for _ in range(3):
+        before = cpu_so_far()
+        command = [os.environ["PROGRAM"], "dossier.json", "--on", "2500-01-01"]
+        subprocess.run(command, stdout=subprocess.DEVNULL, check=True)
+        times.append(cpu_so_far() - before)
+
+    return min(times)
+
+
+for shape in [an_obligation_for_each_district]:
+    # A shorter time than this can't be measured well.
+    small = max(cpu_seconds(shape, SMALL), 0.01)
+    large = cpu_seconds(shape, LARGE)
+    print(f"{shape.__name__}: {small:.2f} s, and then {large:.2f} s")
+    assert large <= MOST_GROWTH * small, f"{shape.__name__} took {large / small:.0f} times as long"
