@@ -32,6 +32,45 @@ def an_obligation_for_each_district(count):
     return obligations, districts(count), []
 
 
+def site(name, serves, events):
+    history = [{"on": date(day), "event": event} for day, event in events]
+    return {"id": name, "serves": serves, "history": history}
+
+
+def unserved_districts(count):
+    scope = {"districts": [f"d{n}" for n in range(count)]}
+    return [obligation("listed", scope)], districts(count), []
+
+
+def a_site_for_each_district(count):
+    sites = [site(f"s{n}", [f"d{n}"], [(n, "opened")]) for n in range(count)]
+    return [obligation("national", "all")], districts(count), sites
+
+
+def sites_in_one_district(count):
+    sites = [site(f"s{n}", ["d0"], [(2 * n, "opened"), (2 * n + 1, "closed")]) for n in range(count)]
+    return [obligation("national", "all")], districts(1), sites
+
+
+def one_long_history(count):
+    events = [(0, "opened")] + [(1 + n, ["failed", "restored"][n % 2]) for n in range(count)]
+    return [obligation("national", "all")], districts(1), [site("s", ["d0"], events)]
+
+
+def missed_milestones(count):
+    return [obligation("national", "all", range(count))], districts(1), []
+
+
+SHAPES = [
+    an_obligation_for_each_district,
+    unserved_districts,
+    a_site_for_each_district,
+    sites_in_one_district,
+    one_long_history,
+    missed_milestones,
+]
+
+
 def cpu_so_far():
     usage = resource.getrusage(resource.RUSAGE_CHILDREN)
     return usage.ru_utime + usage.ru_stime
@@ -55,7 +94,7 @@ def cpu_seconds(shape, count):
     return min(times)
 
 
-for shape in [an_obligation_for_each_district]:
+for shape in SHAPES:
     # A shorter time than this can't be measured well.
     small = max(cpu_seconds(shape, SMALL), 0.01)
     large = cpu_seconds(shape, LARGE)
