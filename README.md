@@ -113,7 +113,10 @@ meaning of "the same id", and say nothing of a call that panics or runs out of m
 
 Whole reports are compared with a separate day-by-day model, on random dossiers that include
 separate scopes, both kinds of target and unsorted histories. A script audits 100,000 districts and
-50,000 sites with a million events, which takes one or two seconds and 200 MB.
+50,000 sites with a million events, which takes one or two seconds and 200 MB. Another checks that
+the time stays in proportion as the districts, obligations, sites, events or milestones grow. Some
+pairs of them do multiply: a site's events and its districts, obligations of scope `"all"` and the
+districts, and the days with an event and the obligations or milestones.
 
 Indexes and arithmetic that aren't proved safe are checked at run time, as is the order in which a
 timeline's days are recorded.

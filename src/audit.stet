@@ -25,6 +25,7 @@ pub fn audit(license: License, on: Date) -> Report {
   ends = last_day(license, timelines, asked)
   day = min(asked, ends)
   view = View { license, day, ends, covered: replay.coverage_on(license, day) }
+  openings = view.openings()
   Report {
     on: date_of(day),
     term: report.Term {
@@ -32,7 +33,9 @@ pub fn audit(license: License, on: Date) -> Report {
       ends: date_of(ends),
       has_ended: asked > ends,
     },
-    obligations: List.filled_by(timelines.size, index => view.obligation(index, timelines[index])),
+    obligations: List.filled_by(timelines.size, index => {
+      view.obligation(index, timelines[index], openings[index])
+    }),
     sites: List.filled_by(license.histories.size, index => view.site(index)),
   }
 }
@@ -69,19 +72,22 @@ type View { license: read License, day: Day, ends: Day, covered: Coverage }
   claim identical(@covered.districts(), @license.districts)
   claim @covered.shared_percent == @license.shared_percent
 
-fn View.obligation(self, index: Size, timeline: Timeline) -> report.Obligation {
+fn View.obligation(
+  self,
+  index: Size,
+  timeline: Timeline,
+  openings: [Opening],
+) -> report.Obligation {
+  proved require @are_all_openings(openings, index)
   claim is_right_obligation(result, @license, index, timeline, @day, @ends)
 
   obligation = @license.obligations[index]
   credited = @covered.credited(index)
-  openings = @openings(index)
   next = obligation.milestone_after(@day)
   report.Obligation {
     id: @license.obligation_ids[index],
     standing: obligation.standing_on(@day, timeline),
-    population: @license.districts.sum(district => {
-      if district.obligations.has(index) { district.population } else { 0 }
-    }),
+    population: @license.populations[index],
     credited,
     current: obligation.milestone_on(@day).map(milestone => @goal(index, milestone, openings)),
     next: if next is some(milestone) and milestone.due <= @ends {
@@ -110,29 +116,50 @@ spec fn View.are_all_openings(self, openings: [Opening], obligation: Int) -> Boo
       == population_of(@license.districts, obligation) * 10_000
 }
 
-// Returns the obligation's districts that have anything left to gain.
-fn View.openings(self, obligation: Size) -> List<Opening> {
-  claim @are_all_openings(result, obligation) by {
+// Returns, for each obligation, its districts that have anything left to gain.
+fn View.openings(self) -> List<List<Opening>> {
+  claim result.size == @license.obligations.size
+  claim every obligation, openings in result { @are_all_openings(openings, obligation) } by {
     gains_make_up_the_rest(@license, obligation, @day)
   }
 
-  var openings = List<Opening>()
+  var lists = List.filled(@license.obligations.size, List<Opening>())
   for index, district in @license.districts {
-    invariant are_openings(openings, @license, obligation, @day)
-    invariant every each in openings { each.district < index }
-    invariant total_gain(openings)
-      == range_list(0, index).sum(at => gain_on(@license, obligation, at, @day))
+    invariant lists.size == @license.obligations.size
+    invariant every obligation, openings in lists {
+      are_openings(openings, @license, obligation, @day)
+        and (every each in openings { each.district < index })
+        and total_gain(openings)
+          == range_list(0, index).sum(at => gain_on(@license, obligation, at, @day))
+    }
 
-    if not district.obligations.has(obligation) { continue }
     credit = @covered.credit_of(index)
     gain = district.credited(:full, @license.shared_percent)
       - district.credited(credit, @license.shared_percent)
     if gain > 0 {
-      openings.push(Opening { district: index, is_unserved: credit is :nothing, gain })
+      opening = Opening { district: index, is_unserved: credit is :nothing, gain }
+      push_to_each(edit lists, district.obligations, opening)
     }
   }
 
-  openings
+  lists
+}
+
+fn push_to_each(edit lists: List<List<Opening>>, obligations: Set<Size>, opening: Opening) {
+  claim lists.size == (old lists).size
+  claim every index, list in lists {
+    list == if obligations.has(index) { (old lists)[index] + [opening] } else { (old lists)[index] }
+  }
+
+  for obligation in obligations {
+    invariant lists.size == (old lists).size
+    invariant every index, list in lists {
+      is_done = obligations.has(index) and not _rest.has(index)
+      list == if is_done { (old lists)[index] + [opening] } else { (old lists)[index] }
+    }
+
+    lists[obligation].push(opening)
+  }
 }
 
 fn View.goal(self, obligation: Size, milestone: Milestone, openings: [Opening]) -> report.Goal {

@@ -50,6 +50,7 @@ pub type License {
   internal readonly districts: List<coverage.District>,
   internal readonly obligation_ids: List<Text>,
   internal readonly obligations: List<Obligation>,
+  internal readonly populations: List<Population>,
   internal readonly site_ids: List<Text>,
   internal readonly reach: List<Set<Size>>,
   internal readonly histories: List<History>,
@@ -57,6 +58,8 @@ pub type License {
   claim @district_ids.size == @districts.size and @obligation_ids.size == @obligations.size
   claim @site_ids.size == @histories.size and @reach.size == @histories.size
   claim are_distinct(@district_ids)
+  claim @populations.size == @obligations.size
+  claim every index, population in @populations { population == population_of(@districts, index) }
 
   // Every target can be met.
   claim every index, obligation in @obligations {
@@ -162,7 +165,7 @@ pub fn License.new(given: Dossier) -> License fails Problem {
     coverage.District { population: district.population, obligations: Set() }
   })
 
-  var checked = List<Obligation>()
+  var checked = List<Obligation>(), populations = List<Population>()
   for index, obligation in terms.obligations {
     invariant checked.size == index and districts.size == given.districts.size
     invariant every at, district in districts {
@@ -171,6 +174,10 @@ pub fn License.new(given: Dossier) -> License fails Problem {
           district.obligations.has(position)
             == (position < index and each.scope.includes(district_ids[at]))
         }
+    }
+
+    invariant populations.size == index and every position, population in populations {
+      population == given.people_in(terms.obligations[position].scope)
     }
 
     invariant every position, each in checked {
@@ -190,6 +197,7 @@ pub fn License.new(given: Dossier) -> License fails Problem {
     if population == 0 { fail :nobody_in_scope(obligation.id) }
     milestones = checked_milestones(obligation, population, terms.ends)
     checked.push(Obligation.new(milestones, obligation.sanctions))
+    populations.push(population)
   }
 
   prove every position, each in terms.obligations {
@@ -203,6 +211,7 @@ pub fn License.new(given: Dossier) -> License fails Problem {
     districts,
     obligation_ids,
     obligations: checked,
+    populations,
     site_ids,
     reach: given.sites.map(site => directory.find_all(site.serves, :site, site.id)),
     histories: given.sites.map(site => checked_history(site, terms)),
