@@ -1,3 +1,5 @@
+import json
+
 const valley: Str = embed "../examples/valley.json"
 
 // Reads the example with one piece of its text replaced.
@@ -76,4 +78,33 @@ test "a misspelled field or a number out of range is refused where it's read" {
   expect refusal("120000", "-1").contains("districts[0].population")
   expect refusal("97.5", each("100.01", "97.555")).contains("milestones[1].target")
   expect refusal(`"cure_days": 120`, `"cure_days": -1`).contains("cure_days")
+}
+
+test "without repair_days, no outage is forgiven" {
+  expect Dossier.from_json(valley.replace(`"repair_days": 14,`, "")).license.repair_days == 0
+}
+
+// Every field that can't be left out, in the smallest dossier that has them all.
+const smallest = """
+  \{"license": \{"ends": "2030-01-01", "proving_days": 1, "shared_credit_percent": 2, "obligations": [
+    \{"id": "o", "scope": "all", "milestones": [\{"due": "2029-01-01", "target": \{"people": 3}}],
+     "sanctions": \{"notice_days": 4, "cure_days": 5, "term_cut_days": 6}}]},
+   "districts": [\{"id": "d", "population": 7}],
+   "sites": [\{"id": "s", "serves": [], "history": [\{"on": "2028-01-01", "event": "opened"}]}]}
+  """
+
+test "no other field may be left out" {
+  _ = License.new(Dossier.from_json(smallest))
+
+  // Each name in turn is changed to one that a lenient reader skips.
+  for at in 0..smallest.size {
+    if not smallest.bytes[at..].starts_with(`":`) { continue }
+    renamed = "{smallest[..at]}_gone{smallest[at..]}"
+    expect json.try_decode<Dossier>(renamed) is none
+  }
+}
+
+test "an id can't be blank" {
+  id = each(`"rural"`, `"Harbor"`, `"tower"`)
+  expect refusal(id, each(`""`, `" "`)).ends_with("can't be blank")
 }

@@ -66,6 +66,26 @@ test "the summary lists every suggested district, and says which are shared" wit
   })
 }
 
+test "the summary tells of no cut or uncredited site where there's none" with scenarios {
+  with_tool(() => {
+    expect run_command("valley.json --on 2026-05-29").stdout
+      .starts_with("As of 2026-05-29\nThe license ends on 2039-12-31\n\n")
+
+    var given = Dossier.from_json(valley)
+    given.sites.truncate(3)
+    expect run_command("- --on 2025-12-31", input: json.encode(given)).stdout
+      .ends_with("warning due on 2026-01-30\n")
+  })
+}
+
+test "the summary shows a gap of less than one person" with scenarios {
+  with_tool(() => {
+    narrow = valley.replace("4000", "4001").replace(`"percent": 75`, `"percent": 50.01`)
+    expect run_command("- --on 2027-01-08", input: narrow.replace("2000}", "1998}")).stdout
+      .contains("10,001.4999, a gap of 0.9999, which these districts would close:\n")
+  })
+}
+
 test "an id can't forge a line of the summary" with scenarios {
   with_tool(() => {
     id = each("trailer", "Birchdale", "national")
