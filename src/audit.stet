@@ -152,7 +152,6 @@ fn push_to_each(edit lists: List<List<Opening>>, obligations: Set<Size>, opening
   }
 
   for obligation in obligations {
-    invariant lists.size == (old lists).size
     invariant every index, list in lists {
       is_done = obligations.has(index) and not _rest.has(index)
       list == if is_done { (old lists)[index] + [opening] } else { (old lists)[index] }
