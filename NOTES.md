@@ -10,15 +10,26 @@
    `repair_days` out. Limiting the days out in a year would prevent that, but needs a new term in
    the license.
 3. **What if a milestone falls due while an earlier one is still unmet?** We give each its own
-   warning, cure period and cut. Otherwise, never building would cost less than building late.
+   warning, cure period and cut. Otherwise, never building would cost less than building late. But
+   this holds even if the two targets are the same, so a site that's lost the day before a milestone
+   costs two cuts, and one that's lost on the day costs one. The alternative is to start no new
+   shortfall while one for the same target is open.
 4. **How long does a cure have to last?** We assume that one day at the target is enough, and that
    a relapse is a new shortfall with new periods. So an operator who reaches the target for one
    day in each cure period, by a prompt repair or by pausing a site's sharing, is never cut, though
-   the report lists every shortfall.
+   the report lists every shortfall. With the example's rural periods, one day in 15 on the air is
+   enough, or one in 150 unshared. The alternative is a cure that has to hold for a set time.
 5. **Should a relapse be cut again, when staying short isn't?** We assume so, since it's a new
    shortfall. So an operator who cures a breach and then relapses loses more of the term than one
    who never cured it, and a site that's added to the past can end a license sooner. One cut for each
    milestone would prevent that, but then nothing would deter a second lapse.
+6. **What should a report show for a cut that's longer than what's left of the term?** It shows the
+   whole sanction, so it can say "term cut by 365 days" of a license that lost only its last ten.
+   The license's last day is right either way. The alternative is to show the days really lost,
+   which needs a rule for sharing them between cuts of one day.
+7. **Are two ids the same if they differ by an invisible character?** We assume not. So "Ashby" and a
+   pasted copy with a zero-width space are two districts that print alike, and if both are listed,
+   both count. The alternative is to refuse such ids, though some scripts need those characters.
 
 ## Rules that must always hold
 1. A district's people count once, however many transmitters reach them. If only shared sites
@@ -40,6 +51,8 @@
 - Events and milestones may be listed in any order of dates. Events after the report's day don't
   affect it, but they still have to be possible.
 - Several shared sites in a district earn the discounted credit once. One unshared site earns it all.
+- A shared site stays shared through a closure, and unsharing it gives full credit that same day.
+- A shared site is listed among those without full credit, even if the license credits it at 100%.
 - Nothing is rounded. Percentages have up to two decimal places, and credited people up to four.
 - Only the milestone in force can start a shortfall. One that has begun is cured by reaching its own
   milestone's target, even after the next has fallen due.

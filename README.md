@@ -91,7 +91,8 @@ dossier.
 - **Standing.** An obligation is `met` only if its own districts reach every target that has fallen
   due, so city coverage never cures a rural one. It's `short`, `in_cure` or `in_breach` by how long
   its oldest open shortfall has lasted, and `pending` until a milestone is due.
-- **Shortfalls.** Each one that has begun is listed once, with the right stage, dates and cut.
+- **Shortfalls.** Each one that has begun is listed once, with the right stage and dates, and
+  with the sanction's whole cut if it earned one, even where the term had less than that left.
 - **The term.** A shortfall is cut just once, and just if it lasts through its whole notice and cure
   period. The license lasts exactly as long as the cuts made so far allow. So it's never lengthened,
   a cut never ends it in the past, and it's never shortened without such a shortfall.
