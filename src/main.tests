@@ -123,3 +123,36 @@ test "a damaged dossier is refused or audited, without a panic" (
   checked = License.new(Dossier.from_json(source)) catch _ { return }
   expect summary(audit(checked, on)).starts_with("As of ")
 }
+
+// The ticket's dossiers: one obligation to serve all of Ashby from 2026, and a mast that opened
+// there a year before. `more_sanctions` is JSON, and `events` follow the opening.
+fn ashby(more_sanctions: Str, events: [(Str, Str)]) -> Text {
+  history = events.map(((on, event)) => `, {"on": "` + on + `", "event": "` + event + `"}`).join("")
+  """
+    \{"license": \{"ends": "2035-12-31", "proving_days": 30, "repair_days": 60,
+      "shared_credit_percent": 50, "obligations": [\{"id": "rural", "scope": "all",
+        "milestones": [\{"due": "2026-01-01", "target": \{"percent": 100}}],
+        "sanctions": \{"notice_days": 10, "cure_days": 20, "term_cut_days": 365{more_sanctions}}}]},
+     "districts": [\{"id": "Ashby", "population": 1000}],
+     "sites": [\{"id": "mast", "serves": ["Ashby"],
+       "history": [\{"on": "2025-01-01", "event": "opened"}{history}]}]}
+    """
+}
+
+test "a shared site isn't said to lack credit if the license gives it all" with scenarios {
+  with_tool(() => {
+    given = ashby("", [("2025-06-01", "shared")])
+    expect run_command("- --on 2026-06-01", input: given.replace(": 50,", ": 100,")).stdout == """
+      As of 2026-06-01
+      The license ends on 2035-12-31
+
+      rural: met
+        Credited: 1,000 of 1,000 people
+        Required since 2026-01-01: 1,000
+
+      """
+
+    expect run_command("- --on 2026-06-01", input: given.replace(": 50,", ": 99.99,")).stdout
+      .ends_with("Sites without full credit\n  mast: shared\n")
+  })
+}
