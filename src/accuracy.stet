@@ -1,6 +1,6 @@
 // Says what it means for a report to be right about a license. Only claims use these definitions.
 import time { Date }
-import ./coverage { best_credit, worth }
+import ./coverage { best_credit, credited_units, worth }
 import ./license { License, population_of }
 import ./obligations { Milestone, Obligation }
 import ./replay { people_on, sites_on }
@@ -43,11 +43,14 @@ pub spec fn cost_before(obligations: [Obligation], timelines: [Timeline], day: I
     .sum(index => obligations[index].cost_before(timelines[index], day))
 }
 
+// A site is called credited just if one person whom it served would count as a whole person.
 pub spec fn is_right_site(found: report.Site, license: License, index: Int, day: Day) -> Bool {
   history = license.histories.get(index) else return false
+  credit = history.credit_on(day)
+  is_whole = credited_units(1, credit, license.shared_percent) == 10_000
   found.id == license.site_ids[index]
-    and (found.status is :credited) == (history.credit_on(day) is :full)
-    and (found.status is :shared) == (history.credit_on(day) is :discounted)
+    and (found.status is :credited) == is_whole
+    and (found.status is :shared) == (credit is :discounted and not is_whole)
 }
 
 // `timeline` has the obligation's people on every day, and `ends` is the license's last day.

@@ -58,9 +58,14 @@ pub spec fn worth(
   shared_percent: Percent,
 ) -> Int {
   if not district.obligations.has(obligation) { return 0 }
+  credited_units(district.population, credit, shared_percent)
+}
+
+// The answer is in the units of `People`.
+pub spec fn credited_units(population: Int, credit: Credit, shared_percent: Percent) -> Int {
   match credit {
-    :full => district.population * 10_000
-    :discounted => district.population * shared_percent.units
+    :full => population * 10_000
+    :discounted => population * shared_percent.units
     :nothing => 0
   }
 }

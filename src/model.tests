@@ -59,13 +59,18 @@ data Case { required: People, began: Int, row: report.Shortfall }
 
 data Model { given: Dossier, masts: List<Mast>, cases: List<List<Case>>, ends: Int, today: Int }
 
+// The hundredths of a percent that a running, proven mast earns.
+fn Model.rate_of(self, mast: Mast) -> Int {
+  if mast.is_shared { @given.license.shared_credit_percent.units } else { 10_000 }
+}
+
 // The hundredths of a percent that a district is credited with, or none if it's unserved.
 fn Model.rate(self, district: dossier.District) -> Int? {
   var rates = List<Int>()
   for index, mast in @masts {
     if not mast.is_on or mast.days_run < @given.license.proving_days { continue }
     if not is_named(district.id, @given.sites[index].serves) { continue }
-    rates.push(if mast.is_shared { @given.license.shared_credit_percent.units } else { 10_000 })
+    rates.push(@rate_of(mast))
   }
 
   rates.max()
@@ -202,7 +207,7 @@ fn Model.site(self, index: Int) -> report.Site {
     return report.Site { id, status: :proving, counts_from: @in_term(@today + days_left) }
   }
 
-  report.Site { id, status: if mast.is_shared { :shared } else { :credited } }
+  report.Site { id, status: if @rate_of(mast) < 10_000 { :shared } else { :credited } }
 }
 
 const granted_days = 50
