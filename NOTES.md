@@ -52,7 +52,7 @@
   affect it, but they still have to be possible.
 - Several shared sites in a district earn the discounted credit once. One unshared site earns it all.
 - A shared site stays shared through a closure, and unsharing it gives full credit that same day.
-- A shared site is listed among those without full credit, even if the license credits it at 100%.
+- If the license credits shared sites at 100%, a proven one is `credited`, like any that earns it all.
 - Nothing is rounded. Percentages have up to two decimal places, and credited people up to four.
 - Only the milestone in force can start a shortfall. One that has begun is cured by reaching its own
   milestone's target, even after the next has fallen due.

@@ -224,7 +224,7 @@ fn View.site(self, index: Size) -> report.Site {
   state = history.state_on(@day)
   status: report.Status = match (history.credit_on(@day), state.power) {
     (:full, _) => :credited
-    (:discounted, _) => :shared
+    (:discounted, _) => if @license.shared_percent < 100 { :shared } else { :credited }
     (:nothing, :running(_)) => :proving
     (:nothing, :down) => :down
     (:nothing, :off) => :off

@@ -47,4 +47,5 @@ pub type Stage = in_notice | warned | sanctioned
 // A site that's proving has the day that it would count from, if that's within the term.
 pub data Site { id: Text, status: Status, counts_from: Date? = none }
 
+// A site that earns full credit is `credited`, even if it's shared.
 pub type Status = off | down | proving | shared | credited
