@@ -9,7 +9,7 @@ import ./accuracy {
 import ./coverage { Coverage }
 import ./gap { Opening, districts_to_close, total_gain }
 import ./license { License, population_of }
-import ./obligations { Milestone, Obligation, Shortfall }
+import ./obligations { Milestone, Obligation, Shortfall, days_lost_before }
 import ./replay { people_on, sites_on }
 import ./report { Report }
 import ./term
@@ -45,25 +45,25 @@ fn last_day(license: License, timelines: [Timeline], asked: Day) -> Day {
   proved require timelines.size == license.obligations.size
   claim is_last_day(result, license, timelines, asked)
 
-  var cuts = List<term.Cut>()
+  var sanctioned = List<Shortfall>()
   for index, obligation in license.obligations {
     invariant every limit: Int {
-      term.days_lost_before(cuts, limit)
+      days_lost_before(sanctioned, limit)
         == cost_before(license.obligations[..index], timelines, min(limit, asked + 1))
     }
 
-    earned = obligation.cuts_by(asked, timelines[index])
+    found = obligation.shortfalls(timelines[index], asked)
     prove every limit: Int {
-      term.days_lost_before(earned, limit)
+      days_lost_before(found, limit)
         == obligation.cost_before(timelines[index], min(limit, asked + 1))
     } by {
-      obligations.cuts_add_up(obligation, earned, timelines[index], asked, limit)
+      obligations.cuts_add_up(obligation, found, timelines[index], asked, limit)
     }
 
-    cuts.append(earned)
+    sanctioned.append(found.filter(shortfall => shortfall.is_sanctioned()))
   }
 
-  term.last_day(license.granted_until, cuts)
+  term.last_day(license.granted_until, sanctioned)
 }
 
 // The license as it stands on the report's day.
@@ -182,38 +182,35 @@ fn View.goal(self, obligation: Size, milestone: Milestone, openings: [Opening]) 
 fn View.shortfalls(self, obligation: Obligation, timeline: Timeline) -> List<report.Shortfall> {
   claim are_right_shortfalls(result, obligation, timeline, @day, @ends)
 
-  obligation.shortfalls(timeline)
-    .filter(shortfall => shortfall.began <= @day)
-    .map(shortfall => @shortfall(shortfall, obligation))
+  obligation.shortfalls(timeline, @day).map(shortfall => @shortfall(shortfall))
 }
 
-fn View.shortfall(self, shortfall: Shortfall, obligation: Obligation) -> report.Shortfall {
+fn View.shortfall(self, shortfall: Shortfall) -> report.Shortfall {
   claim result.began.day_number() == shortfall.began
-  claim every timeline: Timeline {
-    if obligation.has_shortfall(shortfall, timeline) and shortfall.began <= @day {
+  claim every obligation: Obligation, timeline: Timeline {
+    if obligation.has_shortfall(shortfall, timeline, @day) {
       is_right_shortfall(result, obligation, timeline, @day, @ends)
     }
   }
 
-  sanctions = obligation.sanctions
-  stage: report.Stage = if shortfall.is_sanctioned_by(@day, sanctions) {
+  stage: report.Stage = if shortfall.is_sanctioned() {
     :sanctioned
-  } else if shortfall.is_warned_by(@day, sanctions) {
+  } else if shortfall.is_warned() {
     :warned
   } else {
     :in_notice
   }
 
-  is_open = shortfall.is_open_on(@day)
+  is_open = shortfall.last == @day
   has_dates = is_open or stage is not :in_notice
   report.Shortfall {
     milestone: date_of(shortfall.milestone.due),
     began: date_of(shortfall.began),
     stage,
-    warning_on: if has_dates { @date_in_term(shortfall.warning_day(sanctions)) } else { none },
-    cure_by: if has_dates { @date_in_term(shortfall.last_cure_day(sanctions)) } else { none },
-    cured_on: if is_open { none } else { shortfall.cured_on.map(date_of) },
-    term_cut_days: if stage is :sanctioned { sanctions.term_cut_days } else { 0 },
+    warning_on: if has_dates { @date_in_term(shortfall.warning_day()) } else { none },
+    cure_by: if has_dates { @date_in_term(shortfall.last_cure_day()) } else { none },
+    cured_on: if is_open { none } else { date_of(shortfall.last + 1) },
+    term_cut_days: if stage is :sanctioned { shortfall.sanctions.term_cut_days } else { 0 },
   }
 }
 

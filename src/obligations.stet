@@ -1,5 +1,4 @@
 // Finds where an obligation fell short, and follows each shortfall through notice and cure.
-import ./term { Cut, days_lost_before }
 import ./timeline { Timeline }
 import ./units { Day, Days, People, earliest_day }
 
@@ -37,114 +36,101 @@ pub type Standing =
   | in_cure    // Warned, and the cure period is running.
   | in_breach  // The term has been cut for a shortfall that's still open.
 
-// An unbroken run of days below one milestone's target. It can outlast the next milestone's date.
-pub data Shortfall { milestone: Milestone, began: Day, cured_on: Day? }
+// An unbroken run of days below one milestone's target, as far as it's known on the day of a
+// report. It can outlast the next milestone's date. If it ends before that day, it has been cured.
+pub data Shortfall { milestone: Milestone, sanctions: Sanctions, began: Day, last: Day }
 
-pub fn Shortfall.is_open_on(self, day: Int) -> Bool {
-  @began <= day and (@cured_on is not some(cured) or day < cured)
+pub fn Shortfall.warning_day(self) -> Int { @began + @sanctions.notice_days }
+
+pub fn Shortfall.last_cure_day(self) -> Int { @warning_day() + @sanctions.cure_days }
+
+pub fn Shortfall.is_warned(self) -> Bool { @warning_day() <= @last }
+
+pub fn Shortfall.is_sanctioned(self) -> Bool { @last_cure_day() <= @last }
+
+pub fn Shortfall.cuts_before(self, day: Int) -> Int {
+  if @is_sanctioned() and @last_cure_day() < day { 1 } else { 0 }
 }
 
-pub fn Shortfall.warning_day(self, sanctions: Sanctions) -> Int { @began + sanctions.notice_days }
-
-pub fn Shortfall.last_cure_day(self, sanctions: Sanctions) -> Int {
-  @warning_day(sanctions) + sanctions.cure_days
-}
-
-pub fn Shortfall.is_warned_by(self, day: Day, sanctions: Sanctions) -> Bool {
-  @warning_day(sanctions) <= day and @is_open_on(@warning_day(sanctions))
-}
-
-pub fn Shortfall.is_sanctioned_by(self, day: Day, sanctions: Sanctions) -> Bool {
-  @last_cure_day(sanctions) <= day and @is_open_on(@last_cure_day(sanctions))
+pub spec fn days_lost_before(shortfalls: [Shortfall], day: Int) -> Int {
+  shortfalls.sum(shortfall => shortfall.cuts_before(day) * shortfall.sanctions.term_cut_days)
 }
 
 // The target was due, and was missed on every day of the shortfall but not on the days around it.
-pub spec fn Shortfall.is_true_of(self, timeline: Timeline) -> Bool {
+pub spec fn Shortfall.is_true_of(self, timeline: Timeline, day: Day) -> Bool {
   required = @milestone.required
-  @began >= @milestone.due
+  @began <= @last <= day
     and (@began == @milestone.due or not timeline.is_short(@began - 1, required))
-    and (every day: Day {
-      if @is_open_on(day) { timeline.is_short(day, required) }
-    })
-    and if @cured_on is some(cured) { cured > @began and not timeline.is_short(cured, required) }
+    and @milestone.is_missed(timeline, @began, @last)
+    and (@last == day or not timeline.is_short(@last + 1, required))
 }
 
-// Returns the shortfalls that begin before the next milestone is due.
-fn Milestone.shortfalls(self, timeline: Timeline, next_due: Day?) -> List<Shortfall> {
+// Follows the shortfall that began on `began`, up to `day`.
+fn Milestone.follow(
+  self,
+  timeline: Timeline,
+  sanctions: Sanctions,
+  began: Day,
+  day: Day,
+) -> Shortfall {
+  cured = timeline.first_day(began, day, @required, is_short: false) else day + 1
+  Shortfall { milestone: self, sanctions, began, last: cured - 1 }
+}
+
+// Returns the shortfalls that the milestone at `index` has started by this day.
+fn Obligation.shortfalls_of(self, index: Size, timeline: Timeline, day: Day) -> List<Shortfall> {
   claim every found in result {
-    found.milestone == self and found.is_true_of(timeline) and is_before(found.began, next_due)
+    @is_in_force(index, found.began) and @has_shortfall(found, timeline, day)
   }
 
   claim every j in 0..result.size {
     every i in 0..j { result[i].began < result[j].began }
   }
 
-  claim every day: Day {
-    if day >= @due and is_before(day, next_due) and timeline.is_short(day, @required) {
-      any found in result { found.is_open_on(day) }
+  claim every each: Day {
+    if each <= day
+        and @is_in_force(index, each)
+        and timeline.is_short(each, @milestones[index].required) {
+      any found in result { found.began <= each <= found.last }
     }
   }
 
-  var shortfalls = List<Shortfall>(), from = @due
+  milestone = @milestones[index]
+  through = if @milestones.get(index + 1) is some(next) { min(day, next.due - 1) } else { day }
+  var shortfalls = List<Shortfall>(), from: Int = milestone.due
   loop {
-    invariant from == @due or (from > @due and not timeline.is_short(from, @required))
-    invariant every found in shortfalls {
-      found.milestone == self
-        and found.is_true_of(timeline)
-        and is_before(found.began, next_due)
-        and found.began < from
-    }
-
-    invariant every day: Day {
-      if @due <= day < from and timeline.is_short(day, @required) {
-        any found in shortfalls { found.is_open_on(day) }
-      }
-    }
-
-    began = timeline.first_day(from, @required, is_short: true) else break
-    if not is_before(began, next_due) { break }
-    cured_on = timeline.first_day(began, @required, is_short: false)
-    shortfalls.push(Shortfall { milestone: self, began, cured_on })
-    from = cured_on else break
+    began = timeline.first_day(from, through, milestone.required, is_short: true) else break
+    shortfall = milestone.follow(timeline, @sanctions, began, day)
+    from = shortfall.last + 1
+    shortfalls.push(shortfall)
   }
 
   shortfalls
 }
 
-fn is_before(day: Day, limit: Day?) -> Bool { limit is not some(end) or day < end }
-
-// Returns every shortfall, oldest first. Only the milestone in force can start one, so an outage
-// that drops below several past targets is still a single shortfall.
-pub fn Obligation.shortfalls(self, timeline: Timeline) -> List<Shortfall> {
-  claim every found in result { @has_shortfall(found, timeline) }
-
-  // None is listed twice, and none is left out.
-  claim every j in 0..result.size {
-    every i in 0..j { result[i].began < result[j].began }
-  }
-
-  claim every first: Day, last: Day {
-    if @falls_short(timeline, first, last) {
-      any found in result { found.began == first and found.is_open_on(last) }
-    }
-  }
+// Returns every shortfall that has begun by this day, oldest first. Only the milestone in force can
+// start one, so an outage that drops below several past targets is still a single shortfall.
+pub fn Obligation.shortfalls(self, timeline: Timeline, day: Day) -> List<Shortfall> {
+  claim @has_shortfalls(result, timeline, day)
 
   // No day below the target in force goes unnoticed.
   claim every index, milestone in @milestones {
-    every day: Day {
-      if @is_in_force(index, day) and timeline.is_short(day, milestone.required) {
-        any found in result { found.milestone == milestone and found.is_open_on(day) }
+    every each: Day {
+      if each <= day and @is_in_force(index, each) and timeline.is_short(each, milestone.required) {
+        any found in result {
+          found.milestone == milestone and found.began <= each <= found.last
+        }
       }
     }
   }
 
   var shortfalls = List<Shortfall>()
-  for index, milestone in @milestones {
+  for index in 0..@milestones.size {
     invariant every found in shortfalls {
       index == @milestones.size or found.began < @milestones[index].due
     }
 
-    shortfalls.append(milestone.shortfalls(timeline, @milestones.get(index + 1)?.due))
+    shortfalls.append(@shortfalls_of(index, timeline, day))
   }
 
   shortfalls
@@ -156,10 +142,30 @@ spec fn Obligation.is_in_force(self, index: Int, day: Int) -> Bool {
     and (index + 1 == @milestones.size or day < @milestones[index + 1].due)
 }
 
-pub spec fn Obligation.has_shortfall(self, shortfall: Shortfall, timeline: Timeline) -> Bool {
-  shortfall.is_true_of(timeline) and any index, milestone in @milestones {
-    milestone == shortfall.milestone and @is_in_force(index, shortfall.began)
-  }
+pub spec fn Obligation.has_shortfall(self, found: Shortfall, timeline: Timeline, day: Day) -> Bool {
+  found.sanctions == @sanctions
+    and found.is_true_of(timeline, day)
+    and any index, milestone in @milestones {
+      milestone == found.milestone and @is_in_force(index, found.began)
+    }
+}
+
+// These are its shortfalls up to the day. None is listed twice, and none is left out.
+pub spec fn Obligation.has_shortfalls(
+  self,
+  found: [Shortfall],
+  timeline: Timeline,
+  day: Day,
+) -> Bool {
+  (every each in found { @has_shortfall(each, timeline, day) })
+    and (every j in 0..found.size {
+      every i in 0..j { found[i].began < found[j].began }
+    })
+    and every first: Day, last: Day {
+      if last <= day and @falls_short(timeline, first, last) {
+        any each in found { each.began == first and last <= each.last }
+      }
+    }
 }
 
 // A run of days below the target in force begins on the first day, and hasn't ended by the last.
@@ -184,92 +190,42 @@ pub spec fn Obligation.cost_before(self, timeline: Timeline, day: Int) -> Int {
 
 // Nobody is sanctioned without a warning and then a whole cure period, or if the target was met on
 // any day of the notice or cure periods.
-pub proof fn sanctions_are_earned(
-  shortfall: Shortfall,
-  timeline: Timeline,
-  sanctions: Sanctions,
-  day: Day,
-) {
-  require shortfall.is_true_of(timeline), shortfall.is_sanctioned_by(day, sanctions)
+pub proof fn sanctions_are_earned(shortfall: Shortfall, timeline: Timeline, day: Day) {
+  require shortfall.is_true_of(timeline, day), shortfall.is_sanctioned()
 
-  claim any warned: Day {
-    warned == day - sanctions.cure_days and shortfall.is_warned_by(warned, sanctions)
-  }
+  spec allowance = shortfall.sanctions.notice_days + shortfall.sanctions.cure_days
 
-  claim shortfall.milestone.due + sanctions.notice_days + sanctions.cure_days <= day
-  claim every each: Day {
-    if 0 <= each - shortfall.began <= sanctions.notice_days + sanctions.cure_days {
-      timeline.on(each) < shortfall.milestone.required
-    }
+  claim shortfall.is_warned() and shortfall.warning_day() + shortfall.sanctions.cure_days <= day
+  claim shortfall.milestone.is_missed(timeline, shortfall.began, shortfall.began + allowance)
+}
+
+// Nobody misses the target in force for a whole notice and cure period without a cut.
+pub proof fn no_cut_is_escaped(obligation: Obligation, timeline: Timeline, index: Size, from: Day) {
+  spec allowance = obligation.sanctions.notice_days + obligation.sanctions.cure_days
+
+  require obligation.is_in_force(index, from)
+  require obligation.milestones[index].is_missed(timeline, from, from + allowance)
+
+  claim any on: Int {
+    obligation.milestones[index].due + allowance <= on <= from + allowance
+      and obligation.earns_cut(timeline, on)
   }
 }
 
 // Each shortfall that has outlasted its cure period by this day is cut just once, on that period's
 // last day.
-pub spec fn Obligation.has_cuts(self, cuts: [Cut], timeline: Timeline, day: Day) -> Bool {
-  (every cut in cuts {
-    cut.on <= day and cut.days == @sanctions.term_cut_days and @earns_cut(timeline, cut.on)
-  })
-    and (every on: Day {
-      if on <= day and @earns_cut(timeline, on) {
-        any cut in cuts { cut.on == on }
-      }
-    })
-    and every j in 0..cuts.size {
-      every i in 0..j { cuts[i].on < cuts[j].on }
-    }
-}
-
-// Returns the cuts that have been earned by this day, one for each shortfall that outlasted its
-// cure period.
-pub fn Obligation.cuts_by(self, day: Day, timeline: Timeline) -> List<Cut> {
-  spec allowance = @sanctions.notice_days + @sanctions.cure_days
-
-  claim @has_cuts(result, timeline, day)
-
-  // Each cut ends a full notice and cure period of days below a target that was due.
-  claim every cut in result {
-    cut.on <= day
-      and cut.days == @sanctions.term_cut_days
-      and any milestone in @milestones { milestone.is_missed(timeline, cut.on - allowance, cut.on) }
-  }
-
-  // Nobody misses the target in force for that long without a cut.
-  claim every index, milestone in @milestones {
-    every from: Day {
-      if @is_in_force(index, from)
-          and from + allowance <= day
-          and milestone.is_missed(timeline, from, from + allowance) {
-        any cut in result { milestone.due + allowance <= cut.on <= from + allowance }
-      }
-    }
-  }
-
-  @shortfalls(timeline)
-    .filter(shortfall => shortfall.is_sanctioned_by(day, @sanctions))
-    .map(shortfall => Cut {
-      on: shortfall.last_cure_day(@sanctions),
-      days: @sanctions.term_cut_days,
-    })
-}
-
 pub proof fn cuts_add_up(
   obligation: Obligation,
-  cuts: [Cut],
+  found: [Shortfall],
   timeline: Timeline,
   day: Day,
   limit: Int,
 ) {
-  require obligation.has_cuts(cuts, timeline, day)
-  claim days_lost_before(cuts, limit) == obligation.cost_before(timeline, min(limit, day + 1))
+  require obligation.has_shortfalls(found, timeline, day)
+  claim days_lost_before(found, limit) == obligation.cost_before(timeline, min(limit, day + 1))
   decreases limit - earliest_day
 
-  if limit > earliest_day {
-    cuts_add_up(obligation, cuts, timeline, day, limit - 1)
-    prove days_lost_before(cuts, limit)
-      == days_lost_before(cuts, limit - 1)
-        + cuts.sum(cut => if cut.on == limit - 1 { cut.days } else { 0 })
-  }
+  if limit > earliest_day { cuts_add_up(obligation, found, timeline, day, limit - 1) }
 }
 
 // Nobody is cut twice for one lapse: between two cuts, either the target was reached or a new
@@ -347,7 +303,7 @@ pub fn Obligation.standing_on(self, day: Day, timeline: Timeline) -> Standing {
   milestone = @milestone_on(day) else return :pending
   if not timeline.is_short(day, milestone.required) { return :met }
 
-  open = @shortfalls(timeline).filter(shortfall => shortfall.is_open_on(day))
-  if open.any(shortfall => shortfall.is_sanctioned_by(day, @sanctions)) { return :in_breach }
-  if open.any(shortfall => shortfall.is_warned_by(day, @sanctions)) { :in_cure } else { :short }
+  open = @shortfalls(timeline, day).filter(shortfall => shortfall.last == day)
+  if open.any(shortfall => shortfall.is_sanctioned()) { return :in_breach }
+  if open.any(shortfall => shortfall.is_warned()) { :in_cure } else { :short }
 }

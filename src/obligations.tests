@@ -10,8 +10,25 @@ fn timeline_of(steps: [(Day, People)]) -> Timeline {
   timeline
 }
 
-fn shortfalls(steps: [(Day, People)]) -> List<Shortfall> {
-  obligation.shortfalls(timeline_of(steps))
+const late = 9000
+
+// Returns each shortfall's milestone, first day and cure.
+fn shortfalls(steps: [(Day, People)]) -> List<(Milestone, Day, Int?)> {
+  obligation.shortfalls(timeline_of(steps), late).map(found => {
+    cured_on: Int? = if found.last < late { found.last + 1 } else { none }
+    (found.milestone, found.began, cured_on)
+  })
+}
+
+// Returns the day of each cut so far, in order.
+fn cuts_by(day: Day, steps: [(Day, People)]) -> List<Int> {
+  found = obligation.shortfalls(timeline_of(steps), day)
+  var days = List<Int>()
+  for on in 0..=late {
+    days.grow_to(found.sum(each => each.cuts_before(on + 1)), on)
+  }
+
+  days
 }
 
 test "reaching each target exactly, on the day, is no shortfall" {
@@ -19,39 +36,36 @@ test "reaching each target exactly, on the day, is no shortfall" {
 }
 
 test "the smallest miss is a shortfall" {
-  expect shortfalls([(0, 79.9999)]) == [Shortfall { milestone: second, began: 200, cured_on: none }]
+  expect shortfalls([(0, 79.9999)]) == [(second, 200, none)]
 }
 
 test "a target has to be kept after its date" {
-  expect shortfalls([(0, 80), (900, 79), (910, 80), (911, 0)]) == [
-    Shortfall { milestone: second, began: 900, cured_on: 910 },
-    Shortfall { milestone: second, began: 911, cured_on: none },
-  ]
+  expect shortfalls([(0, 80), (900, 79), (910, 80), (911, 0)])
+    == [(second, 900, 910), (second, 911, none)]
 }
 
 test "each missed milestone is followed and cured separately" {
-  expect shortfalls([(205, 50), (300, 80)]) == [
-    Shortfall { milestone: first, began: 100, cured_on: 205 },
-    Shortfall { milestone: second, began: 200, cured_on: 300 },
-  ]
+  expect shortfalls([(205, 50), (300, 80)]) == [(first, 100, 205), (second, 200, 300)]
 }
 
 test "an outage on the day that a milestone is replaced counts only against the new one" {
-  expect shortfalls([(0, 50), (200, 0)])
-    == [Shortfall { milestone: second, began: 200, cured_on: none }]
+  expect shortfalls([(0, 50), (200, 0)]) == [(second, 200, none)]
+}
+
+fn oldest(day: Day, steps: [(Day, People)]) -> Shortfall {
+  obligation.shortfalls(timeline_of(steps), day)[0]
 }
 
 test "a warning and a sanction come on their days" {
-  open = Shortfall { milestone: first, began: 100, cured_on: none }
-  expect not open.is_warned_by(104, sanctions) and open.is_warned_by(105, sanctions)
-  expect not open.is_sanctioned_by(124, sanctions) and open.is_sanctioned_by(125, sanctions)
+  expect not oldest(104, []).is_warned() and oldest(105, []).is_warned()
+  expect not oldest(124, []).is_sanctioned() and oldest(125, []).is_sanctioned()
 }
 
 test "a cure on the day itself avoids the warning or the sanction" {
   cured = each(101..130)
-  shortfall = Shortfall { milestone: first, began: 100, cured_on: cured }
-  expect shortfall.is_warned_by(999, sanctions) == (cured > 105)
-  expect shortfall.is_sanctioned_by(999, sanctions) == (cured > 125)
+  shortfall = oldest(999, [(cured, 50)])
+  expect shortfall.is_warned() == (cured > 105)
+  expect shortfall.is_sanctioned() == (cured > 125)
 }
 
 test "the standing goes from pending to breach, and back to met" {
@@ -69,16 +83,15 @@ test "a new milestone doesn't hide an old breach" {
 }
 
 test "never building costs one cut for each milestone" {
-  expect obligation.cuts_by(224, timeline_of([])) == [Cut { on: 125, days: 100 }]
-  expect obligation.cuts_by(9000, timeline_of([])).map(cut => cut.on) == [125, 225]
+  expect cuts_by(224, []) == [125] and oldest(224, []).sanctions.term_cut_days == 100
+  expect cuts_by(9000, []) == [125, 225]
 }
 
 test "one outage costs one cut, however many past targets it misses" {
-  expect obligation.cuts_by(9000, timeline_of([(0, 80), (500, 0)])).map(cut => cut.on) == [525]
+  expect cuts_by(9000, [(0, 80), (500, 0)]) == [525]
 }
 
 test "a relapse after a late cure is cut again, where staying short isn't" {
-  expect obligation.cuts_by(199, timeline_of([])).map(cut => cut.on) == [125]
-  expect obligation.cuts_by(199, timeline_of([(130, 50), (140, 0)])).map(cut => cut.on)
-    == [125, 165]
+  expect cuts_by(199, []) == [125]
+  expect cuts_by(199, [(130, 50), (140, 0)]) == [125, 165]
 }

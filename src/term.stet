@@ -1,31 +1,42 @@
 // Works out when the license ends, once its sanctions are taken off.
-import ./units { Day, Days }
-
-pub data Cut { on: Day, days: Days }
-
-pub spec fn days_lost_before(cuts: [Cut], day: Int) -> Int {
-  cuts.sum(cut => if cut.on < day { cut.days } else { 0 })
-}
+import ./obligations { Shortfall, days_lost_before }
+import ./units { Day, earliest_day }
 
 // Returns the license's last day. A cut that's longer than what's left ends the license on the day
 // of the cut, and one that's dated after the license has ended does nothing.
-pub fn last_day(granted_until: Day, cuts: [Cut]) -> Day {
+pub fn last_day(granted_until: Day, shortfalls: [Shortfall]) -> Day {
   // The license lasts for exactly as long as the cuts already made allow.
-  claim result <= granted_until - days_lost_before(cuts, result)
-  claim result + 1 > granted_until - days_lost_before(cuts, result + 1)
+  claim result <= granted_until - days_lost_before(shortfalls, result)
+  claim result + 1 > granted_until - days_lost_before(shortfalls, result + 1)
 
   // It's never lengthened, and never ends before a cut has been made.
   claim result <= granted_until
-  claim result == granted_until or any cut in cuts { cut.on <= result }
+  claim result == granted_until or days_lost_before(shortfalls, result + 1) > 0
 
-  in_order = cuts.sorted_by(cut => cut.on)
-  var end = granted_until
-  for at, cut in in_order {
-    invariant end <= granted_until - days_lost_before(in_order[..at], end)
-    invariant end + 1 > granted_until - days_lost_before(in_order[..at], end + 1)
+  // A search only has to count the cuts, so those after the license has ended cost no time.
+  var reached: Day = earliest_day, unreached = granted_until + 1
+  while unreached - reached > 1 {
+    invariant reached < unreached <= granted_until + 1
+    invariant reached <= granted_until - days_lost_before(shortfalls, reached)
+    invariant unreached > granted_until - days_lost_before(shortfalls, unreached)
 
-    if cut.on <= end { end = max(end - cut.days, cut.on) }
+    day = reached + (unreached - reached) / 2
+    if lasts_until(day, granted_until, shortfalls) { reached = day } else { unreached = day }
   }
 
-  end
+  reached
+}
+
+fn lasts_until(day: Day, granted_until: Day, shortfalls: [Shortfall]) -> Bool {
+  claim result == (day <= granted_until - days_lost_before(shortfalls, day))
+
+  var spare = granted_until - day
+  for at, shortfall in shortfalls {
+    invariant spare == granted_until - day - days_lost_before(shortfalls[..at], day)
+
+    if spare < 0 { return false }
+    spare -= shortfall.cuts_before(day) * shortfall.sanctions.term_cut_days
+  }
+
+  spare >= 0
 }

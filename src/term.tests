@@ -1,5 +1,14 @@
+import ./obligations { Milestone, Sanctions }
+import ./units { Days }
+
+// Each cut is for a shortfall that had no notice or cure period.
 fn end_after(cuts: [(Day, Days)]) -> Day {
-  last_day(1000, cuts.map(((on, days)) => Cut { on, days }))
+  last_day(1000, cuts.map(((on, days)) => Shortfall {
+    milestone: Milestone { due: on, required: 1 },
+    sanctions: Sanctions { notice_days: 0, cure_days: 0, term_cut_days: days },
+    began: on,
+    last: on,
+  }))
 }
 
 test "cuts add up" {

@@ -35,16 +35,20 @@ pub fn Timeline.on(self, day: Int) -> People {
 
 pub fn Timeline.is_short(self, day: Int, required: People) -> Bool { @on(day) < required }
 
-// Returns the first day, from `from` onward, on which `is_short` gives the wanted answer.
-pub fn Timeline.first_day(self, from: Day, required: People, is_short: Bool) -> Day? {
-  claim if result is some(first) { first >= from and @is_short(first, required) == is_short }
-  claim every day: Day {
-    if day >= from and (result is not some(first) or day < first) {
+// Returns the first of these days on which `is_short` gives the wanted answer.
+pub fn Timeline.first_day(self, from: Int, through: Int, required: People, is_short: Bool) -> Int? {
+  claim if result is some(first) {
+    from <= first <= through and @is_short(first, required) == is_short
+  }
+
+  claim every day: Int {
+    if from <= day <= through and (result is not some(first) or day < first) {
       @is_short(day, required) != is_short
     }
   }
 
+  if through < from { return none }
   if @is_short(from, required) == is_short { return from }
-  later = @steps[@count_by(from)..]
+  later = @steps[@count_by(from)..@count_by(through)]
   later.first_where(step => (step.credited < required) == is_short)?.from
 }
