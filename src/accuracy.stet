@@ -111,21 +111,43 @@ pub spec fn is_right_shortfall(
   ends: Day,
 ) -> Bool {
   began = row.began.day_number()
-  warning = began + obligation.sanctions.notice_days
-  deadline = warning + obligation.sanctions.cure_days
+  notice = obligation.sanctions.notice_days
+  allowance = notice + obligation.sanctions.cure_days
 
-  // This is its last day so far.
-  last = if row.cured_on is some(cured) { cured.day_number() - 1 } else { day }
-  has_dates = row.cured_on is none or warning <= last
+  // This is its last day below the target so far.
+  last =
+    Day.of(if row.cured_on is some(cured) { cured.day_number() - 1 } else { day }) else return false
+  clock = obligation.clock(timeline, began, last)
+  has_dates = row.cured_on is none or notice <= clock
   obligation.falls_short(timeline, began, last)
-    and (row.cured_on is none
-      or (last < day and not obligation.falls_short(timeline, began, last + 1)))
+    and (row.cured_on is none or last < day)
+    and (every later: Day {
+      if last < later <= day { not obligation.falls_short(timeline, began, later) }
+    })
     and obligation.milestone_on(began)?.due == row.milestone.day_number()
-    and (row.stage is :in_notice) == (last < warning)
-    and (row.stage is :sanctioned) == (deadline <= last)
-    and row.term_cut_days == (if deadline <= last { obligation.sanctions.term_cut_days } else { 0 })
-    and is_dated(row.warning_on, warning, has_dates and warning <= ends)
-    and is_dated(row.cure_by, deadline, has_dates and deadline <= ends)
+    and (row.stage is :in_notice) == (clock < notice)
+    and (row.stage is :sanctioned) == (allowance <= clock)
+    and row.term_cut_days
+      == (if allowance <= clock { obligation.sanctions.term_cut_days } else { 0 })
+    and every (date, days) in [(row.warning_on, notice), (row.cure_by, allowance)] {
+      if days <= clock {
+        date is some(past) and has_clock(past, days, obligation, timeline, began)
+      } else {
+        is_dated(date, last + days - clock, has_dates and last + days - clock <= ends)
+      }
+    }
+}
+
+// The shortfall is open on that date, and has had this many days below its target before it.
+spec fn has_clock(
+  date: Date,
+  days: Int,
+  obligation: Obligation,
+  timeline: Timeline,
+  began: Day,
+) -> Bool {
+  obligation.falls_short(timeline, began, date.day_number())
+    and obligation.clock(timeline, began, date.day_number()) == days
 }
 
 spec fn is_dated(date: Date?, day: Int, is_given: Bool) -> Bool {

@@ -71,6 +71,7 @@ type View { license: read License, day: Day, ends: Day, covered: Coverage }
   claim identical(@covered.sites, sites_on(@license, @day))
   claim identical(@covered.districts(), @license.districts)
   claim @covered.shared_percent == @license.shared_percent
+  claim @day <= @ends
 
 fn View.obligation(
   self,
@@ -186,7 +187,7 @@ fn View.shortfalls(self, obligation: Obligation, timeline: Timeline) -> List<rep
 }
 
 fn View.shortfall(self, shortfall: Shortfall) -> report.Shortfall {
-  claim result.began.day_number() == shortfall.began
+  claim result.began.day_number() == shortfall.began()
   claim every obligation: Obligation, timeline: Timeline {
     if obligation.has_shortfall(shortfall, timeline, @day) {
       is_right_shortfall(result, obligation, timeline, @day, @ends)
@@ -201,15 +202,15 @@ fn View.shortfall(self, shortfall: Shortfall) -> report.Shortfall {
     :in_notice
   }
 
-  is_open = shortfall.last == @day
+  is_open = shortfall.last() == @day
   has_dates = is_open or stage is not :in_notice
   report.Shortfall {
     milestone: date_of(shortfall.milestone.due),
-    began: date_of(shortfall.began),
+    began: date_of(shortfall.began()),
     stage,
     warning_on: if has_dates { @date_in_term(shortfall.warning_day()) } else { none },
     cure_by: if has_dates { @date_in_term(shortfall.last_cure_day()) } else { none },
-    cured_on: if is_open { none } else { date_of(shortfall.last + 1) },
+    cured_on: if is_open { none } else { date_of(shortfall.last() + 1) },
     term_cut_days: if stage is :sanctioned { shortfall.sanctions.term_cut_days } else { 0 },
   }
 }

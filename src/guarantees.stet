@@ -13,7 +13,7 @@ import ./replay { people_on, timelines }
 import ./report { Report }
 import ./sites { Credit }
 import ./timeline { Timeline }
-import ./units { Day }
+import ./units { Day, days_before }
 
 // `found` is the right report on the dossier, which was read as `license` and replayed as `lines`.
 pub spec fn is_sound(
@@ -135,16 +135,23 @@ pub proof fn only_its_own_districts_meet_an_obligation(
   each_day_follows_the_dossier(given, license, index, day)
 }
 
-// A target that was due was missed on every day of a notice and cure period, which ended on `last`.
+// A target that was due was missed on `last`, and on a whole notice and cure period of days before
+// it. In between, it was never met for more than `hold_days` days at a time.
 spec fn is_neglected(given: Dossier, license: License, obligation: Obligation, last: Day) -> Bool {
   opaque
-  first = last - obligation.sanctions.notice_days - obligation.sanctions.cure_days
+  sanctions = obligation.sanctions
   any milestone in obligation.milestones {
     required = milestone.target.required_of(given.people_in(obligation.scope))
-    milestone.due.day_number() <= first and every day: Day {
-      if first <= day <= last {
-        credited_in(given, license, obligation.scope, day) < required
-      }
+    missed = days_before(last + 1)
+      .filter(day => credited_in(given, license, obligation.scope, day) < required)
+    missed.has(last) and any first: Day {
+      milestone.due.day_number() <= first
+        and missed.count(day => first <= day < last) >= sanctions.notice_days + sanctions.cure_days
+        and every from: Day {
+          if first <= from and from + sanctions.hold_days <= last {
+            any day in missed { from <= day <= from + sanctions.hold_days }
+          }
+        }
     }
   }
 }
@@ -175,8 +182,8 @@ pub proof fn no_term_is_cut_without_cause(
   costs_come_from_cuts(license.obligations, lines, min(ends, asked + 1), asked)
   costs_come_from_cuts(license.obligations, lines, min(ends + 1, asked + 1), asked)
   prove every index, obligation in given.license.obligations {
-    every last: Day {
-      if license.obligations[index].earns_cut(lines[index], last) {
+    every first: Day, last: Day {
+      if license.obligations[index].earns_cut(lines[index], first, last) {
         is_neglected(given, license, obligation, last)
       }
     }

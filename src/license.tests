@@ -80,6 +80,11 @@ test "a misspelled field or a number out of range is refused where it's read" {
   expect refusal(`"cure_days": 120`, `"cure_days": -1`).contains("cure_days")
 }
 
+test "a bad hold_days is refused by name" {
+  value = each("-1", "1.5", `"30"`, "null", "3652426")
+  expect refusal(`: 365`, `: 365, "hold_days": ` + value).contains("sanctions.hold_days")
+}
+
 test "without repair_days, no outage is forgiven" {
   expect Dossier.from_json(valley.replace(`"repair_days": 14,`, "")).license.repair_days == 0
 }

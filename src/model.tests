@@ -54,8 +54,15 @@ fn Mast.apply(edit self, action: Action, terms: dossier.Terms) {
   }
 }
 
-// A shortfall, and the day on which it began.
-data Case { required: People, began: Int, row: report.Shortfall }
+// A shortfall, with the days since its cure. The days
+// of its warning and its first cut are put off whenever it reopens before them.
+data Case {
+  required: People,
+  days_held: Int = 0,
+  warning: Int,
+  deadline: Int,
+  row: report.Shortfall,
+}
 
 data Model { given: Dossier, masts: List<Mast>, cases: List<List<Case>>, ends: Int, today: Int }
 
@@ -98,8 +105,20 @@ fn Model.in_force(self, obligation: dossier.Obligation) -> dossier.Milestone? {
 fn Model.enforce(edit self, index: Int) {
   obligation = @given.license.obligations[index]
   credited = @credited(obligation)
+  sanctions = obligation.sanctions
   for edit case in @cases[index] {
-    if case.row.cured_on is none and credited >= case.required { case.row.cured_on = date(@today) }
+    if case.row.cured_on is none {
+      if credited >= case.required { case.row.cured_on = date(@today) }
+      continue
+    }
+
+    case.days_held += 1
+    if credited < case.required and case.days_held <= sanctions.hold_days {
+      if case.row.stage is :in_notice { case.warning += case.days_held }
+      if case.row.stage is not :sanctioned { case.deadline += case.days_held }
+      case.row.cured_on = none
+      case.days_held = 0
+    }
   }
 
   if @in_force(obligation) is some(milestone) {
@@ -117,16 +136,15 @@ fn Model.enforce(edit self, index: Int) {
         term_cut_days: 0,
       }
 
-      @cases[index].push(Case { required, began: @today, row })
+      warning = @today + sanctions.notice_days
+      @cases[index].push(Case { required, warning, deadline: warning + sanctions.cure_days, row })
     }
   }
 
-  sanctions = obligation.sanctions
   for edit case in @cases[index] {
     if case.row.cured_on is not none { continue }
-    age = @today - case.began
-    if age == sanctions.notice_days { case.row.stage = :warned }
-    if age == sanctions.notice_days + sanctions.cure_days {
+    if @today == case.warning { case.row.stage = :warned }
+    if @today == case.deadline {
       case.row.stage = :sanctioned
       case.row.term_cut_days = sanctions.term_cut_days
       @ends = max(@ends - sanctions.term_cut_days, @today)
@@ -188,9 +206,11 @@ fn Model.obligation(self, index: Int) -> report.Obligation {
     next: coming.min_by(each => each.due).map(milestone => @goal(obligation, milestone)),
     shortfalls: @cases[index].map(case => {
       if case.row.stage is :in_notice and case.row.cured_on is not none { return case.row }
-      warning = case.began + obligation.sanctions.notice_days
-      cure_by = @in_term(warning + obligation.sanctions.cure_days)
-      report.Shortfall { ..case.row, warning_on: @in_term(warning), cure_by }
+      report.Shortfall {
+        ..case.row,
+        warning_on: @in_term(case.warning),
+        cure_by: @in_term(case.deadline),
+      }
     }),
   }
 }
@@ -321,7 +341,8 @@ fn random_obligation(
   }
 }
 
-fn random_dossier(seed: u64) -> Dossier {
+// Its sanctions have no optional fields.
+fn plain_dossier(seed: u64) -> Dossier {
   var rng = random.new(seed)
   var districts = List.filled_by(1 + rng.below(5), index => {
     dossier.District { id: "district {index}", population: rng.below(4) }
@@ -345,10 +366,24 @@ fn random_dossier(seed: u64) -> Dossier {
   Dossier { license: terms, districts, sites }
 }
 
+fn random_dossier(seed: u64) -> Dossier {
+  var given = plain_dossier(seed), rng = random.new(~seed)
+  for edit obligation in given.license.obligations {
+    if rng.below(3) > 0 { obligation.sanctions.hold_days = rng.below(15) }
+  }
+
+  given
+}
+
 type AuditDay = Int where 0 <= it <= 60
 
 test "a report matches the model's" (seed: u64, day: AuditDay) {
   given = random_dossier(seed)
+  expect audit(License.new(given), date(day)) == expected_report(given, day)
+}
+
+test "so does one whose sanctions have no optional fields" (seed: u64, day: AuditDay) {
+  given = plain_dossier(seed)
   expect audit(License.new(given), date(day)) == expected_report(given, day)
 }
 
@@ -395,7 +430,7 @@ test "serving the suggested districts closes the gap, now or at the next milesto
 }
 
 test "they close it even where serving them earlier would have ended the license sooner" {
-  check_suggestions(random_dossier(1179), 49)
+  check_suggestions(plain_dossier(1179), 49)
 }
 
 test "serving every other district changes nothing in an obligation" (seed: u64, day: AuditDay) {

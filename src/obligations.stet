@@ -1,6 +1,6 @@
 // Finds where an obligation fell short, and follows each shortfall through notice and cure.
 import ./timeline { Timeline }
-import ./units { Day, Days, People, earliest_day }
+import ./units { Day, Days, People, days_before }
 
 // The target holds from the day that it's due until the next one replaces it.
 pub data Milestone { due: Day, required: People }
@@ -9,6 +9,7 @@ pub data Sanctions {
   notice_days: Days,    // From the first day of a shortfall to its warning.
   cure_days: Days,      // From the warning to the last day on which it can be cured.
   term_cut_days: Days,  // What the license loses if it isn't.
+  hold_days: Days = 0,  // A relapse at most this long after a cure undoes it.
 }
 
 pub type Obligation { pub readonly milestones: List<Milestone>, pub readonly sanctions: Sanctions }
@@ -36,36 +37,76 @@ pub type Standing =
   | in_cure    // Warned, and the cure period is running.
   | in_breach  // The term has been cut for a shortfall that's still open.
 
-// An unbroken run of days below one milestone's target, as far as it's known on the day of a
-// report. It can outlast the next milestone's date. If it ends before that day, it has been cured.
-pub data Shortfall { milestone: Milestone, sanctions: Sanctions, began: Day, last: Day }
+// An unbroken run of days below a target. `clock` is how many such days its shortfall had before
+// it.
+pub data Spell { first: Day, last: Day, clock: Int }
 
-pub fn Shortfall.warning_day(self) -> Int { @began + @sanctions.notice_days }
+// The spells below one milestone's target, up to a report's day, with no cure between them that
+// held. It can outlast the next milestone's date. If it ends before the report's day, it stands
+// cured.
+pub data Shortfall { milestone: Milestone, sanctions: Sanctions, spells: List<Spell> }
+  where not spells.is_empty()
 
-pub fn Shortfall.last_cure_day(self) -> Int { @warning_day() + @sanctions.cure_days }
+pub fn Shortfall.began(self) -> Day { @spells[0].first }
 
-pub fn Shortfall.is_warned(self) -> Bool { @warning_day() <= @last }
+pub fn Shortfall.last(self) -> Day { @spells[@spells.size - 1].last }
 
-pub fn Shortfall.is_sanctioned(self) -> Bool { @last_cure_day() <= @last }
+// Returns how many of its days below the target came before this day.
+fn Shortfall.clock_on(self, day: Int) -> Int {
+  spell = @spells.last_where(each => each.first < day) else return 0
+  spell.clock + min(day, spell.last + 1) - spell.first
+}
+
+// Returns the day below the target that has this many before it. If that's still to come, it
+// assumes that the last spell goes on.
+fn Shortfall.day_at(self, clock: Int) -> Int {
+  spell = @spells[@spells.partition_point(each => each.clock <= clock) - 1]
+  spell.first + clock - spell.clock
+}
+
+pub fn Shortfall.warning_day(self) -> Int { @day_at(@sanctions.notice_days) }
+
+pub fn Shortfall.last_cure_day(self) -> Int {
+  @day_at(@sanctions.notice_days + @sanctions.cure_days)
+}
+
+pub fn Shortfall.is_warned(self) -> Bool { @clock_on(@last() + 1) > @sanctions.notice_days }
+
+pub fn Shortfall.is_sanctioned(self) -> Bool { @cuts_before(@last() + 1) > 0 }
 
 pub fn Shortfall.cuts_before(self, day: Int) -> Int {
-  if @is_sanctioned() and @last_cure_day() < day { 1 } else { 0 }
+  if @clock_on(day) > @sanctions.notice_days + @sanctions.cure_days { 1 } else { 0 }
 }
 
 pub spec fn days_lost_before(shortfalls: [Shortfall], day: Int) -> Int {
   shortfalls.sum(shortfall => shortfall.cuts_before(day) * shortfall.sanctions.term_cut_days)
 }
 
-// The target was due, and was missed on every day of the shortfall but not on the days around it.
-pub spec fn Shortfall.is_true_of(self, timeline: Timeline, day: Day) -> Bool {
-  required = @milestone.required
-  @began <= @last <= day
-    and (@began == @milestone.due or not timeline.is_short(@began - 1, required))
-    and @milestone.is_missed(timeline, @began, @last)
-    and (@last == day or not timeline.is_short(@last + 1, required))
+// The spells are in order, and are just the runs below the target from their first day to their
+// last.
+spec fn Milestone.has_spells(self, spells: [Spell], timeline: Timeline) -> Bool {
+  (every spell in spells {
+    spell.first <= spell.last
+      and @is_missed(timeline, spell.first, spell.last)
+      and spell.clock == @days_missed(timeline, spells[0].first, spell.first)
+  })
+    and (every j in 0..spells.size {
+      every i in 0..j { spells[i].last + 1 < spells[j].first }
+    })
+    and every i in 1..spells.size {
+      @is_met(timeline, spells[i - 1].last + 1, spells[i].first - 1)
+    }
 }
 
-// Follows the shortfall that began on `began`, up to `day`.
+// It has been followed up to the day, and its last cure, if any, hasn't been undone by then.
+pub spec fn Shortfall.is_true_of(self, timeline: Timeline, day: Day) -> Bool {
+  @last() <= day
+    and @milestone.has_spells(@spells, timeline)
+    and @milestone.stays_missed(timeline, @sanctions.hold_days, @began(), @last())
+    and @milestone.is_met(timeline, @last() + 1, min(day, @last() + 1 + @sanctions.hold_days))
+}
+
+// Follows a shortfall from its first day, until a cure has held or `day` has come.
 fn Milestone.follow(
   self,
   timeline: Timeline,
@@ -73,25 +114,37 @@ fn Milestone.follow(
   began: Day,
   day: Day,
 ) -> Shortfall {
-  cured = timeline.first_day(began, day, @required, is_short: false) else day + 1
-  Shortfall { milestone: self, sanctions, began, last: cured - 1 }
+  proved require @due <= began <= day and timeline.is_short(began, @required)
+  claim result.milestone == self and result.sanctions == sanctions and result.began() == began
+  claim result.is_true_of(timeline, day)
+
+  var spells = List<Spell>(), first = began, clock = 0
+  loop {
+    cured = timeline.first_day(first, day, @required, is_short: false) else day + 1
+    spells.push(Spell { first, last: cured - 1, clock })
+    clock += cured - first
+    holds_through = min(day, cured + sanctions.hold_days)
+    first = timeline.first_day(cured, holds_through, @required, is_short: true) else break
+  }
+
+  Shortfall { milestone: self, sanctions, spells }
 }
 
 // Returns the shortfalls that the milestone at `index` has started by this day.
 fn Obligation.shortfalls_of(self, index: Size, timeline: Timeline, day: Day) -> List<Shortfall> {
   claim every found in result {
-    @is_in_force(index, found.began) and @has_shortfall(found, timeline, day)
+    @is_in_force(index, found.began()) and @has_shortfall(found, timeline, day)
   }
 
   claim every j in 0..result.size {
-    every i in 0..j { result[i].began < result[j].began }
+    every i in 0..j { result[i].began() < result[j].began() }
   }
 
   claim every each: Day {
     if each <= day
         and @is_in_force(index, each)
         and timeline.is_short(each, @milestones[index].required) {
-      any found in result { found.began <= each <= found.last }
+      any found in result { found.began() <= each <= found.last() }
     }
   }
 
@@ -101,7 +154,7 @@ fn Obligation.shortfalls_of(self, index: Size, timeline: Timeline, day: Day) -> 
   loop {
     began = timeline.first_day(from, through, milestone.required, is_short: true) else break
     shortfall = milestone.follow(timeline, @sanctions, began, day)
-    from = shortfall.last + 1
+    from = shortfall.last() + 1
     shortfalls.push(shortfall)
   }
 
@@ -118,7 +171,7 @@ pub fn Obligation.shortfalls(self, timeline: Timeline, day: Day) -> List<Shortfa
     every each: Day {
       if each <= day and @is_in_force(index, each) and timeline.is_short(each, milestone.required) {
         any found in result {
-          found.milestone == milestone and found.began <= each <= found.last
+          found.milestone == milestone and found.began() <= each <= found.last()
         }
       }
     }
@@ -127,7 +180,7 @@ pub fn Obligation.shortfalls(self, timeline: Timeline, day: Day) -> List<Shortfa
   var shortfalls = List<Shortfall>()
   for index in 0..@milestones.size {
     invariant every found in shortfalls {
-      index == @milestones.size or found.began < @milestones[index].due
+      index == @milestones.size or found.began() < @milestones[index].due
     }
 
     shortfalls.append(@shortfalls_of(index, timeline, day))
@@ -145,8 +198,9 @@ spec fn Obligation.is_in_force(self, index: Int, day: Int) -> Bool {
 pub spec fn Obligation.has_shortfall(self, found: Shortfall, timeline: Timeline, day: Day) -> Bool {
   found.sanctions == @sanctions
     and found.is_true_of(timeline, day)
+    and found.milestone.is_fresh(timeline, @sanctions.hold_days, found.began())
     and any index, milestone in @milestones {
-      milestone == found.milestone and @is_in_force(index, found.began)
+      milestone == found.milestone and @is_in_force(index, found.began())
     }
 }
 
@@ -159,61 +213,46 @@ pub spec fn Obligation.has_shortfalls(
 ) -> Bool {
   (every each in found { @has_shortfall(each, timeline, day) })
     and (every j in 0..found.size {
-      every i in 0..j { found[i].began < found[j].began }
+      every i in 0..j { found[i].began() < found[j].began() }
     })
     and every first: Day, last: Day {
       if last <= day and @falls_short(timeline, first, last) {
-        any each in found { each.began == first and last <= each.last }
+        any each in found { each.began() == first and last <= each.last() }
       }
     }
 }
 
-// A run of days below the target in force begins on the first day, and hasn't ended by the last.
-pub spec fn Obligation.falls_short(self, timeline: Timeline, first: Int, last: Int) -> Bool {
-  first <= last and any index, milestone in @milestones {
-    @is_in_force(index, first)
-      and (first == milestone.due or not timeline.is_short(first - 1, milestone.required))
-      and milestone.is_missed(timeline, first, last)
+// A shortfall of the milestone in force begins on the first day, and is open on the last.
+pub spec fn Obligation.falls_short(self, timeline: Timeline, first: Day, last: Day) -> Bool {
+  @milestone_on(first) is some(milestone)
+    and milestone.is_fresh(timeline, @sanctions.hold_days, first)
+    and milestone.stays_missed(timeline, @sanctions.hold_days, first, last)
+}
+
+// How many days a shortfall that began on the first day has been below its target, before this one.
+pub spec fn Obligation.clock(self, timeline: Timeline, first: Day, day: Int) -> Int {
+  if @milestone_on(first) is some(milestone) {
+    milestone.days_missed(timeline, first, day)
+  } else {
+    0
   }
 }
 
-// A shortfall's cure period ends on this day, and it hasn't been cured.
-pub spec fn Obligation.earns_cut(self, timeline: Timeline, day: Int) -> Bool {
-  @falls_short(timeline, day - @sanctions.notice_days - @sanctions.cure_days, day)
+// A shortfall that began on the first day is cut on this one.
+pub spec fn Obligation.earns_cut(self, timeline: Timeline, first: Day, day: Day) -> Bool {
+  @falls_short(timeline, first, day)
+    and @clock(timeline, first, day) == @sanctions.notice_days + @sanctions.cure_days
 }
 
-// What the obligation has cost the term before this day, found by trying every day there is.
+// What the obligation has cost the term before this day, found by trying every pair of days there
+// is.
 pub spec fn Obligation.cost_before(self, timeline: Timeline, day: Int) -> Int {
-  range_list(earliest_day, day)
-    .sum(each => if @earns_cut(timeline, each) { @sanctions.term_cut_days } else { 0 })
+  days_before(day).sum(first => {
+    days_before(day).count(each => @earns_cut(timeline, first, each)) * @sanctions.term_cut_days
+  })
 }
 
-// Nobody is sanctioned without a warning and then a whole cure period, or if the target was met on
-// any day of the notice or cure periods.
-pub proof fn sanctions_are_earned(shortfall: Shortfall, timeline: Timeline, day: Day) {
-  require shortfall.is_true_of(timeline, day), shortfall.is_sanctioned()
-
-  spec allowance = shortfall.sanctions.notice_days + shortfall.sanctions.cure_days
-
-  claim shortfall.is_warned() and shortfall.warning_day() + shortfall.sanctions.cure_days <= day
-  claim shortfall.milestone.is_missed(timeline, shortfall.began, shortfall.began + allowance)
-}
-
-// Nobody misses the target in force for a whole notice and cure period without a cut.
-pub proof fn no_cut_is_escaped(obligation: Obligation, timeline: Timeline, index: Size, from: Day) {
-  spec allowance = obligation.sanctions.notice_days + obligation.sanctions.cure_days
-
-  require obligation.is_in_force(index, from)
-  require obligation.milestones[index].is_missed(timeline, from, from + allowance)
-
-  claim any on: Int {
-    obligation.milestones[index].due + allowance <= on <= from + allowance
-      and obligation.earns_cut(timeline, on)
-  }
-}
-
-// Each shortfall that has outlasted its cure period by this day is cut just once, on that period's
-// last day.
+// Each shortfall has had just the cuts that it has earned.
 pub proof fn cuts_add_up(
   obligation: Obligation,
   found: [Shortfall],
@@ -223,39 +262,107 @@ pub proof fn cuts_add_up(
 ) {
   require obligation.has_shortfalls(found, timeline, day)
   claim days_lost_before(found, limit) == obligation.cost_before(timeline, min(limit, day + 1))
-  decreases limit - earliest_day
-
-  if limit > earliest_day { cuts_add_up(obligation, found, timeline, day, limit - 1) }
 }
 
-// Nobody is cut twice for one lapse: between two cuts, either the target was reached or a new
-// milestone fell due.
-pub proof fn no_lapse_is_cut_twice(
+// Nobody is cut except on a day below the target, after a warning and then a whole cure period of
+// such days, with no cure that held.
+pub proof fn sanctions_are_earned(
   obligation: Obligation,
   timeline: Timeline,
   first: Day,
-  second: Day,
+  day: Day,
 ) {
-  require first < second,
-    obligation.earns_cut(timeline, first),
-    obligation.earns_cut(timeline, second)
+  require obligation.earns_cut(timeline, first, day)
 
-  spec allowance = obligation.sanctions.notice_days + obligation.sanctions.cure_days
+  spec sanctions = obligation.sanctions
 
-  claim every index, milestone in obligation.milestones {
-    if obligation.is_in_force(index, first - allowance)
-        and obligation.is_in_force(index, second - allowance) {
-      any day: Day {
-        first < day < second and timeline.on(day) >= milestone.required
-      }
+  claim any milestone in obligation.milestones {
+    milestone.stays_missed(timeline, sanctions.hold_days, first, day) and any warned: Day {
+      first <= warned <= day
+        and timeline.is_short(warned, milestone.required)
+        and milestone.days_missed(timeline, first, warned) == sanctions.notice_days
+        and milestone.days_missed(timeline, warned, day) >= sanctions.cure_days
     }
   }
 }
 
+// Nobody misses the target in force for a whole notice and cure period without a cut, however often
+// they reach it for `hold_days` or fewer in between.
+pub proof fn no_cut_is_escaped(
+  obligation: Obligation,
+  timeline: Timeline,
+  milestone: Milestone,
+  from: Day,
+  last: Day,
+) {
+  spec sanctions = obligation.sanctions
+
+  require obligation.milestone_on(from) == milestone
+  require milestone.stays_missed(timeline, sanctions.hold_days, from, last)
+  require milestone.days_missed(timeline, from, last) >= sanctions.notice_days + sanctions.cure_days
+
+  claim any first: Day, on: Day {
+    milestone.due <= first <= from and on <= last and obligation.earns_cut(timeline, first, on)
+  }
+}
+
+// Nobody is cut twice for one lapse: between two cuts for one milestone, a cure has held.
+pub proof fn no_lapse_is_cut_twice(
+  obligation: Obligation,
+  timeline: Timeline,
+  milestone: Milestone,
+  first: Day,
+  cut: Day,
+  other_first: Day,
+  later_cut: Day,
+) {
+  require obligation.milestone_on(first) == milestone,
+    obligation.milestone_on(other_first) == milestone
+  require obligation.earns_cut(timeline, first, cut),
+    obligation.earns_cut(timeline, other_first, later_cut)
+  require cut < later_cut
+  claim not milestone.stays_missed(timeline, obligation.sanctions.hold_days, cut, later_cut)
+}
+
 spec fn Milestone.is_missed(self, timeline: Timeline, first: Int, last: Int) -> Bool {
-  @due <= first and every day: Day {
+  every day: Day {
     if first <= day <= last { timeline.is_short(day, @required) }
   }
+}
+
+spec fn Milestone.is_met(self, timeline: Timeline, first: Int, last: Int) -> Bool {
+  every day: Day {
+    if first <= day <= last { not timeline.is_short(day, @required) }
+  }
+}
+
+// How many days were below the target, from the first and before this one.
+pub spec fn Milestone.days_missed(self, timeline: Timeline, first: Day, day: Int) -> Int {
+  days_before(day).count(each => each >= first and timeline.is_short(each, @required))
+}
+
+// Missing the target on this day wouldn't go on with an earlier shortfall, or reopen one.
+spec fn Milestone.is_fresh(self, timeline: Timeline, hold_days: Days, day: Day) -> Bool {
+  @is_met(timeline, max(@due, day - 1 - hold_days), day - 1)
+}
+
+// The target is due and missed on both days, and between them it's never met for more than
+// `hold_days` days at a time.
+pub spec fn Milestone.stays_missed(
+  self,
+  timeline: Timeline,
+  hold_days: Days,
+  first: Day,
+  last: Day,
+) -> Bool {
+  @due <= first <= last
+    and timeline.is_short(first, @required)
+    and timeline.is_short(last, @required)
+    and every from: Day, through: Day {
+      if first <= from <= through <= last and @is_met(timeline, from, through) {
+        through - from < hold_days
+      }
+    }
 }
 
 pub fn Obligation.milestone_on(self, day: Day) -> Milestone? {
@@ -275,9 +382,11 @@ pub fn Obligation.milestone_after(self, day: Day) -> Milestone? {
   @milestones.first_where(milestone => milestone.due > day)
 }
 
-// A shortfall is open on the day, and began at least that many days before it.
+// A shortfall is open on the day, and has had at least that many days below its target before it.
 spec fn Obligation.is_short_for(self, timeline: Timeline, day: Day, days: Int) -> Bool {
-  any began: Day { began + days <= day and @falls_short(timeline, began, day) }
+  any began: Day {
+    @falls_short(timeline, began, day) and @clock(timeline, began, day) >= days
+  }
 }
 
 // With several shortfalls open, the one that has gone furthest decides.
@@ -303,7 +412,7 @@ pub fn Obligation.standing_on(self, day: Day, timeline: Timeline) -> Standing {
   milestone = @milestone_on(day) else return :pending
   if not timeline.is_short(day, milestone.required) { return :met }
 
-  open = @shortfalls(timeline, day).filter(shortfall => shortfall.last == day)
+  open = @shortfalls(timeline, day).filter(shortfall => shortfall.last() == day)
   if open.any(shortfall => shortfall.is_sanctioned()) { return :in_breach }
   if open.any(shortfall => shortfall.is_warned()) { :in_cure } else { :short }
 }

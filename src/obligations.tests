@@ -13,16 +13,19 @@ fn timeline_of(steps: [(Day, People)]) -> Timeline {
 const late = 9000
 
 // Returns each shortfall's milestone, first day and cure.
-fn shortfalls(steps: [(Day, People)]) -> List<(Milestone, Day, Int?)> {
-  obligation.shortfalls(timeline_of(steps), late).map(found => {
-    cured_on: Int? = if found.last < late { found.last + 1 } else { none }
-    (found.milestone, found.began, cured_on)
+fn shortfalls(
+  steps: [(Day, People)],
+  duty: Obligation = obligation,
+) -> List<(Milestone, Day, Int?)> {
+  duty.shortfalls(timeline_of(steps), late).map(found => {
+    cured_on: Int? = if found.last() < late { found.last() + 1 } else { none }
+    (found.milestone, found.began(), cured_on)
   })
 }
 
 // Returns the day of each cut so far, in order.
-fn cuts_by(day: Day, steps: [(Day, People)]) -> List<Int> {
-  found = obligation.shortfalls(timeline_of(steps), day)
+fn cuts_by(day: Day, steps: [(Day, People)], duty: Obligation = obligation) -> List<Int> {
+  found = duty.shortfalls(timeline_of(steps), day)
   var days = List<Int>()
   for on in 0..=late {
     days.grow_to(found.sum(each => each.cuts_before(on + 1)), on)
@@ -94,4 +97,48 @@ test "one outage costs one cut, however many past targets it misses" {
 test "a relapse after a late cure is cut again, where staying short isn't" {
   expect cuts_by(199, []) == [125]
   expect cuts_by(199, [(130, 50), (140, 0)]) == [125, 165]
+}
+
+const holding = Obligation {
+  milestones: [first, second],
+  sanctions: Sanctions { ..sanctions, hold_days: 30 },
+}
+
+test "a cure is undone up to hold_days after it, and no later" {
+  expect shortfalls([(0, 80), (500, 0), (505, 80), (535, 0)], holding) == [(second, 500, none)]
+  expect shortfalls([(0, 80), (500, 0), (505, 80), (536, 0)], holding)
+    == [(second, 500, 505), (second, 536, none)]
+}
+
+test "a shortfall reopens after a later milestone, and doesn't stand in for that one's" {
+  expect shortfalls([(190, 50), (200, 80), (210, 0)], holding)
+    == [(first, 100, none), (second, 210, none)]
+  expect shortfalls([(190, 50), (200, 80), (210, 50)], holding)
+    == [(first, 100, 190), (second, 210, none)]
+}
+
+test "days at the target put off a warning or a cut that hasn't come, by just that many" {
+  cured = each(101..130)
+  [shortfall] =
+    holding.shortfalls(timeline_of([(cured, 50), (cured + 7, 0)]), 199) else panic("there's one")
+  expect shortfall.warning_day() == if cured > 105 { 105 } else { 112 }
+  expect shortfall.last_cure_day() == if cured > 125 { 125 } else { 132 }
+}
+
+test "an operator who's on the air one day in 15 is cut" {
+  var steps: List<(Day, People)> = [(0, 80), (500, 0)]
+  for day in 514..late by 15 { steps.extend([(day, 80), (day + 1, 0)]) }
+  expect cuts_by(late, steps).is_empty()
+  expect cuts_by(late, steps, holding) == [526]
+}
+
+test "a reopened shortfall keeps its stage, and isn't cut a second time" {
+  steps: List<(Day, People)> = [(130, 50), (140, 0)]
+  expect holding.standing_on(139, timeline_of(steps)) == :met
+  expect holding.standing_on(140, timeline_of(steps)) == :in_breach
+  expect cuts_by(199, steps, holding) == [125]
+}
+
+test "two shortfalls can be cut on one day, and both cuts count" {
+  expect cuts_by(late, [(0, 50), (195, 0), (200, 50), (205, 0)], holding) == [225, 225]
 }

@@ -1,4 +1,4 @@
-import ./obligations { Milestone, Sanctions }
+import ./obligations { Milestone, Sanctions, Spell }
 import ./units { Days }
 
 // Each cut is for a shortfall that had no notice or cure period.
@@ -6,8 +6,7 @@ fn end_after(cuts: [(Day, Days)]) -> Day {
   last_day(1000, cuts.map(((on, days)) => Shortfall {
     milestone: Milestone { due: on, required: 1 },
     sanctions: Sanctions { notice_days: 0, cure_days: 0, term_cut_days: days },
-    began: on,
-    last: on,
+    spells: [Spell { first: on, last: on, clock: 0 }],
   }))
 }
 

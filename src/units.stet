@@ -7,6 +7,11 @@ pub type Day = time.DayNumber
 // This is 0000-01-01, where the calendar begins.
 pub const earliest_day = -719_528
 
+// All the days of the calendar that come before this one.
+pub spec fn days_before(day: Int) -> [Day] {
+  range_list(earliest_day, day).filter_map(each => Day.of(each))
+}
+
 // The length of a period. The upper limit is the length of the calendar, from year 0 to 9999.
 pub type Days = Int where 0 <= it <= 3_652_425
 

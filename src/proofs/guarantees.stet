@@ -42,7 +42,7 @@ proof fn costs_come_from_cuts(
   require duties.size == lines.size, limit <= asked + 1
   claim cost_before(duties, lines, limit) >= 0
   claim cost_before(duties, lines, limit) == 0 or any index, duty in duties {
-    any day: Day { day < limit and duty.earns_cut(lines[index], day) }
+    any first: Day, day: Day { day < limit and duty.earns_cut(lines[index], first, day) }
   }
 }
 
@@ -53,8 +53,8 @@ proof fn cuts_are_for_neglect(given: Dossier, license: License, lines: [Timeline
 
   spec obligation = given.license.obligations[index]
 
-  claim every last: Day {
-    if license.obligations[index].earns_cut(lines[index], last) {
+  claim every first: Day, last: Day {
+    if license.obligations[index].earns_cut(lines[index], first, last) {
       is_neglected(given, license, obligation, last)
     }
   }
