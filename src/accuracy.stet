@@ -119,6 +119,7 @@ pub spec fn is_right_shortfall(
     Day.of(if row.cured_on is some(cured) { cured.day_number() - 1 } else { day }) else return false
   clock = obligation.clock(timeline, began, last)
   has_dates = row.cured_on is none or notice <= clock
+  holds_through = min(last + 1 + obligation.sanctions.hold_days, ends)
   obligation.falls_short(timeline, began, last)
     and (row.cured_on is none or last < day)
     and (every later: Day {
@@ -129,12 +130,37 @@ pub spec fn is_right_shortfall(
     and (row.stage is :sanctioned) == (allowance <= clock)
     and row.term_cut_days
       == (if allowance <= clock { obligation.sanctions.term_cut_days } else { 0 })
+    and is_dated(
+      row.must_hold_through,
+      holds_through,
+      row.cured_on is not none and day < holds_through,
+    )
+    and are_reopenings(row.reopened_on, obligation, timeline, began, last)
     and every (date, days) in [(row.warning_on, notice), (row.cure_by, allowance)] {
       if days <= clock {
         date is some(past) and has_clock(past, days, obligation, timeline, began)
       } else {
         is_dated(date, last + days - clock, has_dates and last + days - clock <= ends)
       }
+    }
+}
+
+// They're in order, and are just the days up to the last on which it was open again.
+spec fn are_reopenings(
+  dates: [Date],
+  obligation: Obligation,
+  timeline: Timeline,
+  began: Day,
+  last: Day,
+) -> Bool {
+  (every j in 0..dates.size {
+    every i in 0..j { dates[i].day_number() < dates[j].day_number() }
+  })
+    and every day: Day {
+      (any date in dates { date.day_number() == day })
+        == (began < day <= last
+          and obligation.falls_short(timeline, began, day)
+          and not obligation.falls_short(timeline, began, day - 1))
     }
 }
 

@@ -204,6 +204,7 @@ fn View.shortfall(self, shortfall: Shortfall) -> report.Shortfall {
 
   is_open = shortfall.last() == @day
   has_dates = is_open or stage is not :in_notice
+  holds_through = min(shortfall.last() + 1 + shortfall.sanctions.hold_days, @ends)
   report.Shortfall {
     milestone: date_of(shortfall.milestone.due),
     began: date_of(shortfall.began()),
@@ -212,6 +213,8 @@ fn View.shortfall(self, shortfall: Shortfall) -> report.Shortfall {
     cure_by: if has_dates { @date_in_term(shortfall.last_cure_day()) } else { none },
     cured_on: if is_open { none } else { date_of(shortfall.last() + 1) },
     term_cut_days: if stage is :sanctioned { shortfall.sanctions.term_cut_days } else { 0 },
+    reopened_on: shortfall.spells[1..].map(spell => date_of(spell.first)),
+    must_hold_through: if is_open or holds_through <= @day { none } else { date_of(holds_through) },
   }
 }
 

@@ -156,3 +156,133 @@ test "a shared site isn't said to lack credit if the license gives it all" with 
       .ends_with("Sites without full credit\n  mast: shared\n")
   })
 }
+
+test "a day on the air now and then only puts off the cut" with scenarios {
+  with_tool(() => {
+    given = ashby(`, "hold_days": 30`, [
+      ("2026-03-01", "failed"),
+      ("2026-03-15", "restored"),
+      ("2026-03-16", "failed"),
+      ("2026-03-30", "restored"),
+      ("2026-03-31", "failed"),
+      ("2026-04-14", "restored"),
+    ])
+    expect run_command("- --on 2026-04-20", input: given).stdout == """
+      As of 2026-04-20
+      The license ends on 2034-12-31, shortened from 2035-12-31
+
+      rural: met
+        Credited: 1,000 of 1,000 people
+        Required since 2026-01-01: 1,000
+        Shortfall from 2026-03-01 (milestone 2026-01-01): warned on 2026-03-11, term cut by 365 days on 2026-04-02, cured on 2026-04-14 if it holds through 2026-05-14
+          Reopened on 2026-03-16, 2026-03-31
+
+      """
+  })
+}
+
+test "a cure is undone on the last of its hold_days, and not on the day after" with scenarios {
+  with_tool(() => {
+    given = ashby(`, "hold_days": 30`, [
+      ("2026-03-01", "failed"),
+      ("2026-03-06", "restored"),
+      ("2026-04-05", "failed"),
+      ("2026-04-07", "restored"),
+      ("2026-05-08", "failed"),
+    ])
+    expect run_command("- --on 2026-05-09", input: given).stdout == """
+      As of 2026-05-09
+      The license ends on 2035-12-31
+
+      rural: short, not yet warned
+        Credited: 0 of 1,000 people
+        Required since 2026-01-01: 1,000, a gap of 1,000, which these districts would close:
+          Ashby +1,000 (unserved)
+        Shortfall from 2026-03-01 (milestone 2026-01-01): no warning, cured on 2026-04-07
+          Reopened on 2026-04-05
+        Shortfall from 2026-05-08 (milestone 2026-01-01): warning due on 2026-05-18
+
+      Sites without full credit
+        mast: down
+
+      """
+  })
+}
+
+test "a pause in sharing only puts off the warning" with scenarios {
+  with_tool(() => {
+    given = ashby(`, "hold_days": 30`, [
+      ("2026-03-01", "shared"),
+      ("2026-03-06", "unshared"),
+      ("2026-03-26", "shared"),
+    ])
+    expect run_command("- --on 2026-03-27", input: given).stdout == """
+      As of 2026-03-27
+      The license ends on 2035-12-31
+
+      rural: short, not yet warned
+        Credited: 500 of 1,000 people
+        Required since 2026-01-01: 1,000, a gap of 500, which these districts would close:
+          Ashby +500 (shared sites only)
+        Shortfall from 2026-03-01 (milestone 2026-01-01): warning due on 2026-03-31
+          Reopened on 2026-03-26
+
+      Sites without full credit
+        mast: shared
+
+      """
+  })
+}
+
+test "a shortfall reopens beside a new one of a later milestone" with scenarios {
+  given = """
+    \{"license": \{"ends": "2035-12-31", "proving_days": 30, "repair_days": 60,
+      "shared_credit_percent": 50, "obligations": [\{"id": "rural", "scope": "all",
+        "milestones": [\{"due": "2026-01-01", "target": \{"percent": 60}},
+          \{"due": "2026-06-01", "target": \{"percent": 100}}],
+        "sanctions": \{"notice_days": 10, "cure_days": 20, "term_cut_days": 365, "hold_days": 30}}]},
+     "districts": [\{"id": "Ashby", "population": 600}, \{"id": "Birchdale", "population": 400}],
+     "sites": [
+       \{"id": "mast", "serves": ["Ashby"], "history": [
+         \{"on": "2025-01-01", "event": "opened"}, \{"on": "2026-05-20", "event": "failed"},
+         \{"on": "2026-05-25", "event": "restored"}, \{"on": "2026-06-10", "event": "failed"}]},
+       \{"id": "ridge", "serves": ["Birchdale"], "history": [
+         \{"on": "2026-04-28", "event": "opened"}, \{"on": "2026-06-10", "event": "failed"}]}]}
+    """
+
+  with_tool(() => {
+    expect run_command("- --on 2026-06-16", input: given).stdout == """
+      As of 2026-06-16
+      The license ends on 2035-12-31
+
+      rural: warned, in its cure period
+        Credited: 0 of 1,000 people
+        Required since 2026-06-01: 1,000, a gap of 1,000, which these districts would close:
+          Ashby +600 (unserved)
+          Birchdale +400 (unserved)
+        Shortfall from 2026-05-20 (milestone 2026-01-01): warned on 2026-06-15, cure period ending on 2026-07-05
+          Reopened on 2026-06-10
+        Shortfall from 2026-06-10 (milestone 2026-06-01): warning due on 2026-06-20
+
+      Sites without full credit
+        mast: down
+        ridge: down
+
+      """
+  })
+}
+
+test "a cure has to hold only within the term, and is final once it has" with scenarios {
+  (ends, on, ending) = each(
+    ("2035-12-31", "2026-04-04", "cured on 2026-03-06 if it holds through 2026-04-05\n"),
+    ("2035-12-31", "2026-04-05", "cured on 2026-03-06\n"),
+    ("2026-03-20", "2026-03-19", "cured on 2026-03-06 if it holds through 2026-03-20\n"),
+    ("2026-03-20", "2026-03-21", "cured on 2026-03-06\n"),
+  )
+
+  with_tool(() => {
+    given = ashby(`, "hold_days": 30`, [("2026-03-01", "failed"), ("2026-03-06", "restored")])
+    expect run_command("- --on {on}", input: given.replace("2035-12-31", ends)).stdout
+      .ends_with(ending)
+  })
+}

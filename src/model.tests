@@ -117,6 +117,7 @@ fn Model.enforce(edit self, index: Int) {
       if case.row.stage is :in_notice { case.warning += case.days_held }
       if case.row.stage is not :sanctioned { case.deadline += case.days_held }
       case.row.cured_on = none
+      case.row.reopened_on.push(date(@today))
       case.days_held = 0
     }
   }
@@ -204,15 +205,20 @@ fn Model.obligation(self, index: Int) -> report.Obligation {
     credited: @credited(obligation),
     current: @in_force(obligation).map(milestone => @goal(obligation, milestone)),
     next: coming.min_by(each => each.due).map(milestone => @goal(obligation, milestone)),
-    shortfalls: @cases[index].map(case => {
-      if case.row.stage is :in_notice and case.row.cured_on is not none { return case.row }
-      report.Shortfall {
-        ..case.row,
-        warning_on: @in_term(case.warning),
-        cure_by: @in_term(case.deadline),
-      }
-    }),
+    shortfalls: @cases[index].map(case => @shortfall(case, obligation.sanctions)),
   }
+}
+
+fn Model.shortfall(self, case: Case, sanctions: Sanctions) -> report.Shortfall {
+  var row = case.row
+  if row.stage is not :in_notice or row.cured_on is none {
+    row.warning_on = @in_term(case.warning)
+    row.cure_by = @in_term(case.deadline)
+  }
+
+  days_left = min(sanctions.hold_days - case.days_held, @ends - @today)
+  if row.cured_on is not none and days_left > 0 { row.must_hold_through = date(@today + days_left) }
+  row
 }
 
 fn Model.site(self, index: Int) -> report.Site {

@@ -37,9 +37,14 @@ pub data Shortfall {
   stage: Stage,
   warning_on: Date?,
   cure_by: Date?,
-  cured_on: Date?,
+  cured_on: Date?,  // The cure that stands on the report's day.
   term_cut_days: Days,
+  reopened_on: List<Date> = [],
+  // The last day on which the cure could be undone, if that's to come.
+  must_hold_through: Date? = none,
 }
+
+Shortfall is Json { omits_defaults = true }
 
 // The furthest that a shortfall has gone.
 pub type Stage = in_notice | warned | sanctioned

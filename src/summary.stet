@@ -12,7 +12,7 @@ pub fn summary(found: Report) -> Text {
     )
     if obligation.current is some(goal) { out.add(goal_lines("Required since", goal)) }
     if obligation.next is some(goal) { out.add(goal_lines("Required from", goal)) }
-    for shortfall in obligation.shortfalls { out.add("  {shortfall_line(shortfall)}\n") }
+    for shortfall in obligation.shortfalls { out.add(shortfall_lines(shortfall)) }
   }
 
   lacking = found.sites.filter(site => site.status is not :credited)
@@ -57,7 +57,7 @@ fn goal_lines(label: Str, goal: Goal) -> Text {
   out
 }
 
-fn shortfall_line(shortfall: Shortfall) -> Text {
+fn shortfall_lines(shortfall: Shortfall) -> Text {
   is_open = shortfall.cured_on is none
   warning = when(shortfall.warning_on)
   deadline = when(shortfall.cure_by)
@@ -69,7 +69,15 @@ fn shortfall_line(shortfall: Shortfall) -> Text {
   }
 
   cure = if shortfall.cured_on is some(date) { ", cured on {date}" } else { "" }
-  "Shortfall from {shortfall.began} (milestone {shortfall.milestone}): {progress}{cure}"
+  hold = if shortfall.must_hold_through is some(date) { " if it holds through {date}" } else { "" }
+  "  Shortfall from {shortfall.began} (milestone {shortfall.milestone}): {progress}{cure}{hold}\n"
+    + dates_line("Reopened on", shortfall.reopened_on)
+}
+
+fn dates_line(label: Str, dates: [Date]) -> Text {
+  if dates.is_empty() { return "" }
+  listed = dates.map(date => "{date}").join(", ")
+  "    {label} {listed}\n"
 }
 
 fn when(date: Date?) -> Text {
