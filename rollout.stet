@@ -47,6 +47,7 @@ pub type Status = report.Status
 pub type Id = dossier.Id
 pub type Days = units.Days
 pub type Hundredths = units.Hundredths
+pub type Interval = units.Interval
 pub type People = units.People
 pub type Percent = units.Percent
 pub type Population = units.Population

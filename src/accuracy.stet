@@ -136,6 +136,7 @@ pub spec fn is_right_shortfall(
       row.cured_on is not none and day < holds_through,
     )
     and are_reopenings(row.reopened_on, obligation, timeline, began, last)
+    and are_further_cuts(row.cut_again_on, obligation, timeline, began, clock)
     and every (date, days) in [(row.warning_on, notice), (row.cure_by, allowance)] {
       if days <= clock {
         date is some(past) and has_clock(past, days, obligation, timeline, began)
@@ -162,6 +163,22 @@ spec fn are_reopenings(
           and obligation.falls_short(timeline, began, day)
           and not obligation.falls_short(timeline, began, day - 1))
     }
+}
+
+// After its first cut, there's one for each whole `repeat_days` that its clock has run.
+spec fn are_further_cuts(
+  dates: [Date],
+  obligation: Obligation,
+  timeline: Timeline,
+  began: Day,
+  clock: Int,
+) -> Bool {
+  interval = obligation.sanctions.repeat_days else return dates.is_empty()
+  allowance = obligation.sanctions.notice_days + obligation.sanctions.cure_days
+  clock < allowance + (dates.size + 1) * interval and every index, date in dates {
+    days = allowance + (index + 1) * interval
+    days <= clock and has_clock(date, days, obligation, timeline, began)
+  }
 }
 
 // The shortfall is open on that date, and has had this many days below its target before it.

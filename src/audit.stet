@@ -214,6 +214,7 @@ fn View.shortfall(self, shortfall: Shortfall) -> report.Shortfall {
     cured_on: if is_open { none } else { date_of(shortfall.last() + 1) },
     term_cut_days: if stage is :sanctioned { shortfall.sanctions.term_cut_days } else { 0 },
     reopened_on: shortfall.spells[1..].map(spell => date_of(spell.first)),
+    cut_again_on: shortfall.further_cuts().map(day => date_of(day)),
     must_hold_through: if is_open or holds_through <= @day { none } else { date_of(holds_through) },
   }
 }

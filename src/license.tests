@@ -85,6 +85,16 @@ test "a bad hold_days is refused by name" {
   expect refusal(`: 365`, `: 365, "hold_days": ` + value).contains("sanctions.hold_days")
 }
 
+test "so is a bad repeat_days" {
+  value = each("0", "-1", "1.5", `"30"`, "null", "3652426")
+  expect refusal(`: 365`, `: 365, "repeat_days": ` + value).contains("sanctions.repeat_days")
+}
+
+test "the least and the greatest of each are accepted" {
+  fields = each(`"hold_days": 0, "repeat_days": 1`, `"hold_days": 3652425, "repeat_days": 3652425`)
+  expect refusal(`: 365`, `: 365, ` + fields) == "accepted"
+}
+
 test "without repair_days, no outage is forgiven" {
   expect Dossier.from_json(valley.replace(`"repair_days": 14,`, "")).license.repair_days == 0
 }

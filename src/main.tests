@@ -286,3 +286,95 @@ test "a cure has to hold only within the term, and is final once it has" with sc
       .ends_with(ending)
   })
 }
+
+test "never building goes on costing, until the license ends" with scenarios {
+  with_tool(() => {
+    var given =
+      Dossier.from_json(ashby(`, "repeat_days": 100`, []).replace("2035-12-31", "2029-06-30"))
+    given.sites.clear()
+    expect run_command("- --on 2027-01-09", input: json.encode(given)).stdout == """
+      As of 2026-08-19
+      The license ended on 2026-08-19, shortened from 2029-06-30
+
+      rural: in breach
+        Credited: 0 of 1,000 people
+        Required since 2026-01-01: 1,000, a gap of 1,000, which these districts would close:
+          Ashby +1,000 (unserved)
+        Shortfall from 2026-01-01 (milestone 2026-01-01): warned on 2026-01-11, term cut by 365 days on 2026-01-31
+          Cut again on 2026-05-11, 2026-08-19
+
+      """
+  })
+}
+
+test "a shortfall's reopenings, further cuts and unheld cure are shown in that order"
+    with scenarios {
+  with_tool(() => {
+    given = ashby(`, "hold_days": 30, "repeat_days": 20`, [
+      ("2026-03-01", "failed"),
+      ("2026-04-10", "restored"),
+      ("2026-04-15", "failed"),
+      ("2026-05-20", "restored"),
+    ])
+    expect run_command("- --on 2026-06-01", input: given).stdout.ends_with(
+      "2026-06-19\n    Reopened on 2026-04-15\n    Cut again on 2026-04-25, 2026-05-15\n"
+    )
+    expect run_command("- --on 2026-06-01 --json", input: given).stdout == """
+      \{
+        "on": "2026-06-01",
+        "term": \{
+          "granted_until": "2035-12-31",
+          "ends": "2032-12-31",
+          "has_ended": false
+        },
+        "obligations": [
+          \{
+            "id": "rural",
+            "standing": "met",
+            "population": 1000,
+            "credited": 1000.0000,
+            "current": \{
+              "due": "2026-01-01",
+              "required": 1000.0000,
+              "gap": 0.0000,
+              "districts": []
+            },
+            "shortfalls": [
+              \{
+                "milestone": "2026-01-01",
+                "began": "2026-03-01",
+                "stage": "sanctioned",
+                "warning_on": "2026-03-11",
+                "cure_by": "2026-03-31",
+                "cured_on": "2026-05-20",
+                "term_cut_days": 365,
+                "reopened_on": [
+                  "2026-04-15"
+                ],
+                "cut_again_on": [
+                  "2026-04-25",
+                  "2026-05-15"
+                ],
+                "must_hold_through": "2026-06-19"
+              }
+            ]
+          }
+        ],
+        "sites": [
+          \{
+            "id": "mast",
+            "status": "credited"
+          }
+        ]
+      }
+
+      """
+  })
+}
+
+test "a repeat_days of 0 is refused by name" with scenarios {
+  with_tool(() => {
+    found = run_command("- --on 2026-06-01", input: ashby(`, "repeat_days": 0`, []))
+    expect found.exit_code == 1 and found.stdout == "" and found.stderr.contains("repeat_days")
+  })
+}

@@ -54,11 +54,12 @@ fn Mast.apply(edit self, action: Action, terms: dossier.Terms) {
   }
 }
 
-// A shortfall, with the days since its cure. The days
-// of its warning and its first cut are put off whenever it reopens before them.
+// A shortfall, with the days since its cure, and those below the target since its last cut. The
+// days of its warning and its first cut are put off whenever it reopens before them.
 data Case {
   required: People,
   days_held: Int = 0,
+  days_since_cut: Int = 0,
   warning: Int,
   deadline: Int,
   row: report.Shortfall,
@@ -144,6 +145,15 @@ fn Model.enforce(edit self, index: Int) {
 
   for edit case in @cases[index] {
     if case.row.cured_on is not none { continue }
+    if case.row.stage is :sanctioned {
+      case.days_since_cut += 1
+      if case.days_since_cut == sanctions.repeat_days {
+        case.row.cut_again_on.push(date(@today))
+        case.days_since_cut = 0
+        @ends = max(@ends - sanctions.term_cut_days, @today)
+      }
+    }
+
     if @today == case.warning { case.row.stage = :warned }
     if @today == case.deadline {
       case.row.stage = :sanctioned
@@ -376,6 +386,7 @@ fn random_dossier(seed: u64) -> Dossier {
   var given = plain_dossier(seed), rng = random.new(~seed)
   for edit obligation in given.license.obligations {
     if rng.below(3) > 0 { obligation.sanctions.hold_days = rng.below(15) }
+    if rng.below(2) > 0 { obligation.sanctions.repeat_days = 1 + rng.below(9) }
   }
 
   given
@@ -463,6 +474,22 @@ test "the random worlds reach every standing and status, and the model agrees th
 
   expect standings.size == Standing.all.size and statuses.size == report.Status.all.size
   expect ended_early > 0
+}
+
+test "the random worlds reopen shortfalls and cut them again, and the model agrees there" {
+  var rows = List<report.Shortfall>()
+  for seed in 0..1000 {
+    given = random_dossier(u64(seed))
+    found = audit(License.new(given), date(20 + seed % 30))
+    expect found == expected_report(given, 20 + seed % 30)
+    for obligation in found.obligations { rows.extend(obligation.shortfalls) }
+  }
+
+  expect rows.count(row => row.reopened_on.size > 1) >= 5
+  expect rows.count(row => row.must_hold_through is not none) >= 20
+  expect rows.count(row => {
+    row.reopened_on.any(reopened => row.cut_again_on.any(cut => cut >= reopened))
+  }) >= 20
 }
 
 fn are_apart(given: Dossier, a: dossier.Obligation, b: dossier.Obligation) -> Bool {

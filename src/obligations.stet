@@ -1,6 +1,7 @@
 // Finds where an obligation fell short, and follows each shortfall through notice and cure.
+import json { Json }
 import ./timeline { Timeline }
-import ./units { Day, Days, People, days_before }
+import ./units { Day, Days, Interval, People, days_before }
 
 // The target holds from the day that it's due until the next one replaces it.
 pub data Milestone { due: Day, required: People }
@@ -10,6 +11,23 @@ pub data Sanctions {
   cure_days: Days,      // From the warning to the last day on which it can be cured.
   term_cut_days: Days,  // What the license loses if it isn't.
   hold_days: Days = 0,  // A relapse at most this long after a cure undoes it.
+  // From one of a shortfall's cuts to the next, if it has more than one.
+  repeat_days: Interval? = none,
+}
+
+Sanctions is Json { null_is_none = false }
+
+// A shortfall is cut on the day that has this many of its days below the target before it.
+pub spec fn Sanctions.is_cut_at(self, clock: Int) -> Bool {
+  overdue = clock - @notice_days - @cure_days
+  overdue == 0 or (overdue > 0 and @repeat_days is some(interval) and overdue % interval == 0)
+}
+
+// Returns how many cuts a shortfall earns in this many days below the target.
+fn Sanctions.cuts_in(self, days: Int) -> Int {
+  overdue = days - 1 - @notice_days - @cure_days
+  if overdue < 0 { return 0 }
+  if @repeat_days is some(interval) { 1 + overdue / interval } else { 1 }
 }
 
 pub type Obligation { pub readonly milestones: List<Milestone>, pub readonly sanctions: Sanctions }
@@ -74,8 +92,15 @@ pub fn Shortfall.is_warned(self) -> Bool { @clock_on(@last() + 1) > @sanctions.n
 
 pub fn Shortfall.is_sanctioned(self) -> Bool { @cuts_before(@last() + 1) > 0 }
 
-pub fn Shortfall.cuts_before(self, day: Int) -> Int {
-  if @clock_on(day) > @sanctions.notice_days + @sanctions.cure_days { 1 } else { 0 }
+pub fn Shortfall.cuts_before(self, day: Int) -> Int { @sanctions.cuts_in(@clock_on(day)) }
+
+// Returns the days of its cuts after the first.
+pub fn Shortfall.further_cuts(self) -> List<Int> {
+  interval = @sanctions.repeat_days else return []
+  if not @is_sanctioned() { return [] }
+  List.filled_by(@cuts_before(@last() + 1) - 1, index => {
+    @day_at(@sanctions.notice_days + @sanctions.cure_days + (index + 1) * interval)
+  })
 }
 
 pub spec fn days_lost_before(shortfalls: [Shortfall], day: Int) -> Int {
@@ -240,8 +265,7 @@ pub spec fn Obligation.clock(self, timeline: Timeline, first: Day, day: Int) -> 
 
 // A shortfall that began on the first day is cut on this one.
 pub spec fn Obligation.earns_cut(self, timeline: Timeline, first: Day, day: Day) -> Bool {
-  @falls_short(timeline, first, day)
-    and @clock(timeline, first, day) == @sanctions.notice_days + @sanctions.cure_days
+  @falls_short(timeline, first, day) and @sanctions.is_cut_at(@clock(timeline, first, day))
 }
 
 // What the obligation has cost the term before this day, found by trying every pair of days there
@@ -306,8 +330,9 @@ pub proof fn no_cut_is_escaped(
   }
 }
 
-// Nobody is cut twice for one lapse: between two cuts for one milestone, a cure has held.
-pub proof fn no_lapse_is_cut_twice(
+// Nobody is cut more often than the license says. Between two cuts for one milestone, either a cure
+// has held, or the target was missed for `repeat_days` more days.
+pub proof fn no_cut_comes_too_soon(
   obligation: Obligation,
   timeline: Timeline,
   milestone: Milestone,
@@ -320,8 +345,10 @@ pub proof fn no_lapse_is_cut_twice(
     obligation.milestone_on(other_first) == milestone
   require obligation.earns_cut(timeline, first, cut),
     obligation.earns_cut(timeline, other_first, later_cut)
-  require cut < later_cut
+  require cut < later_cut or (cut == later_cut and first != other_first)
   claim not milestone.stays_missed(timeline, obligation.sanctions.hold_days, cut, later_cut)
+    or (obligation.sanctions.repeat_days is some(interval)
+      and milestone.days_missed(timeline, cut, later_cut) >= interval)
 }
 
 spec fn Milestone.is_missed(self, timeline: Timeline, first: Int, last: Int) -> Bool {

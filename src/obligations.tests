@@ -142,3 +142,23 @@ test "a reopened shortfall keeps its stage, and isn't cut a second time" {
 test "two shortfalls can be cut on one day, and both cuts count" {
   expect cuts_by(late, [(0, 50), (195, 0), (200, 50), (205, 0)], holding) == [225, 225]
 }
+
+const repeating = Obligation {
+  milestones: [first, second],
+  sanctions: Sanctions { ..sanctions, hold_days: 30, repeat_days: 60 },
+}
+
+test "each shortfall is cut again by its own clock" {
+  expect cuts_by(304, [], repeating) == [125, 185, 225, 245, 285]
+  expect cuts_by(305, [], repeating) == [125, 185, 225, 245, 285, 305]
+}
+
+test "days at the target put off a further cut too" {
+  cured = each(126..190)
+  found = repeating.shortfalls(timeline_of([(cured, 50), (cured + 7, 0)]), 260)[0]
+  expect found.further_cuts() == if cured > 185 { [185, 252] } else { [192, 252] }
+}
+
+test "once a cure has held, a relapse has to be warned before it's cut again" {
+  expect cuts_by(700, [(0, 80), (500, 0), (580, 80), (611, 0)], repeating) == [525, 636, 696]
+}

@@ -37,9 +37,10 @@ pub data Shortfall {
   stage: Stage,
   warning_on: Date?,
   cure_by: Date?,
-  cured_on: Date?,  // The cure that stands on the report's day.
-  term_cut_days: Days,
+  cured_on: Date?,      // The cure that stands on the report's day.
+  term_cut_days: Days,  // The size of one cut.
   reopened_on: List<Date> = [],
+  cut_again_on: List<Date> = [],
   // The last day on which the cure could be undone, if that's to come.
   must_hold_through: Date? = none,
 }

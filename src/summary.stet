@@ -72,6 +72,7 @@ fn shortfall_lines(shortfall: Shortfall) -> Text {
   hold = if shortfall.must_hold_through is some(date) { " if it holds through {date}" } else { "" }
   "  Shortfall from {shortfall.began} (milestone {shortfall.milestone}): {progress}{cure}{hold}\n"
     + dates_line("Reopened on", shortfall.reopened_on)
+    + dates_line("Cut again on", shortfall.cut_again_on)
 }
 
 fn dates_line(label: Str, dates: [Date]) -> Text {

@@ -15,6 +15,9 @@ pub spec fn days_before(day: Int) -> [Day] {
 // The length of a period. The upper limit is the length of the calendar, from year 0 to 9999.
 pub type Days = Int where 0 <= it <= 3_652_425
 
+// The time between two repeats of something.
+pub type Interval = Days where it >= 1
+
 pub type Hundredths = Decimal(2)
 pub type Percent = Hundredths where 0 <= it <= 100
 
