@@ -101,3 +101,14 @@ test "a dossier with no obligations, districts or sites keeps its whole term" {
   expect found.on == date("2039-12-31") and found.term.ends == found.on and found.term.has_ended
   expect found.obligations.is_empty() and found.sites.is_empty()
 }
+
+test "a cure may have to hold, and a cut may wait, for the whole calendar" {
+  longest = `: 365, "hold_days": 3652425, "repeat_days": 3652425`
+  source = valley.replace("2039-12-31", "9999-12-31").replace(": 365", longest)
+
+  // The first milestone's shortfall is cured late, and the second's never is.
+  found = audited(source.replace(`"percent": 75`, `"percent": 100`), "9997-12-30")
+  [cured, open] = found.obligations[1].shortfalls else panic("there are two")
+  expect found.term.ends == date("9997-12-31") and cured.must_hold_through == found.term.ends
+  expect open.cured_on is none and open.cut_again_on.is_empty()
+}

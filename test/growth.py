@@ -14,12 +14,12 @@ def date(day):
     return str(datetime.date(2000, 1, 1) + datetime.timedelta(day))
 
 
-def obligation(name, scope, days=(0,)):
+def obligation(name, scope, days=(0,), **sanctions):
     return {
         "id": name,
         "scope": scope,
         "milestones": [{"due": date(day), "target": {"percent": 100}} for day in days],
-        "sanctions": {"notice_days": 0, "cure_days": 0, "term_cut_days": 1},
+        "sanctions": {"notice_days": 0, "cure_days": 0, "term_cut_days": 1, **sanctions},
     }
 
 
@@ -61,6 +61,17 @@ def missed_milestones(count):
     return [obligation("national", "all", range(count))], districts(1), []
 
 
+def a_shortfall_that_keeps_reopening(count):
+    _, places, sites = one_long_history(count)
+    return [obligation("national", "all", hold_days=1, repeat_days=1)], places, sites
+
+
+def daily_cuts_that_end_the_license(count):
+    """It ends on its first day, so the centuries of cuts that would follow should cost nothing."""
+    sanctions = {"repeat_days": 1, "term_cut_days": 3_652_425}
+    return [obligation(f"o{n}", "all", **sanctions) for n in range(count)], districts(1), []
+
+
 SHAPES = [
     an_obligation_for_each_district,
     unserved_districts,
@@ -68,6 +79,8 @@ SHAPES = [
     sites_in_one_district,
     one_long_history,
     missed_milestones,
+    a_shortfall_that_keeps_reopening,
+    daily_cuts_that_end_the_license,
 ]
 
 

@@ -76,3 +76,14 @@ for found, scope in zip(report["obligations"], [range(DISTRICTS)] + regions):
     assert (found["standing"] == "met") == is_met, found["id"]
     goal = found["current"]
     assert sum(district["gain"] for district in goal["districts"]) >= goal["gap"], found["id"]
+
+# The longest list of cuts that a shortfall can have is one for every day of the calendar.
+daily = obligation("daily", "all")
+daily["milestones"] = [{"due": "0000-01-01", "target": {"percent": 100}}]
+daily["sanctions"] = {"notice_days": 0, "cure_days": 0, "term_cut_days": 0, "repeat_days": 1}
+terms = {"ends": "9999-12-31", "proving_days": 0, "shared_credit_percent": 50, "obligations": [daily]}
+dossier = json.dumps({"license": terms, "districts": [{"id": "d", "population": 1}], "sites": []})
+command = [os.environ["PROGRAM"], "-", "--on", "9999-12-31", "--json"]
+report = json.loads(subprocess.check_output(command, input=dossier.encode()))
+cuts = report["obligations"][0]["shortfalls"][0]["cut_again_on"]
+assert (len(cuts), cuts[0], cuts[-1]) == (3_652_424, "0000-01-02", "9999-12-31")
