@@ -6,6 +6,7 @@ pub module
 import time { Date }
 import ./src/audit as auditing
 import ./src/dossier
+import ./src/enforcement
 import ./src/license
 import ./src/obligations
 import ./src/report
@@ -19,7 +20,7 @@ pub type Obligation = dossier.Obligation
 pub type Scope = dossier.Scope
 pub type Milestone = dossier.Milestone
 pub type Target = dossier.Target
-pub type Sanctions = obligations.Sanctions
+pub type Sanctions = enforcement.Sanctions
 pub type District = dossier.District
 pub type Site = dossier.Site
 pub type Event = dossier.Event

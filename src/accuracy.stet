@@ -1,8 +1,9 @@
 // Says what it means for a report to be right about a license. Only claims use these definitions.
 import time { Date }
 import ./coverage { best_credit, credited_units, worth }
+import ./enforcement { Milestone }
 import ./license { License, population_of }
-import ./obligations { Milestone, Obligation }
+import ./obligations { Obligation }
 import ./replay { people_on, sites_on }
 import ./report { Report }
 import ./sites { Credit }

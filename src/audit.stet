@@ -7,9 +7,10 @@ import ./accuracy {
   is_right_obligation, is_right_report, is_right_shortfall, is_right_site, people_if_served,
 }
 import ./coverage { Coverage }
+import ./enforcement { Milestone, Shortfall, days_lost_before }
 import ./gap { Opening, districts_to_close, total_gain }
 import ./license { License, population_of }
-import ./obligations { Milestone, Obligation, Shortfall, days_lost_before }
+import ./obligations { Obligation }
 import ./replay { people_on, sites_on }
 import ./report { Report }
 import ./term

@@ -2,7 +2,7 @@
 import json { Json }
 import time { Date }
 import unicode
-import ./obligations { Sanctions }
+import ./enforcement { Sanctions }
 import ./sites { Action }
 import ./units { Days, Percent, Population }
 

@@ -3,7 +3,8 @@ import time { Date }
 import unicode
 import ./coverage
 import ./dossier { Dossier, are_distinct, is_named }
-import ./obligations { Milestone, Obligation, is_rising }
+import ./enforcement { Milestone }
+import ./obligations { Obligation, is_rising }
 import ./sites { Action, History }
 import ./units { Day, Percent, Population, max_population, share_of }
 

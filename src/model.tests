@@ -4,10 +4,11 @@ import random
 import time { Date }
 import ./audit { audit }
 import ./dossier { Dossier }
+import ./enforcement { Sanctions }
 import ./license { License }
 import ./report { Report }
 import ./sites { Action }
-import ./obligations { Sanctions, Standing }
+import ./obligations { Standing }
 import ./units { People }
 
 fn date(day: Int) -> Date {

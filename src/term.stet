@@ -1,5 +1,5 @@
 // Works out when the license ends, once its sanctions are taken off.
-import ./obligations { Shortfall, days_lost_before }
+import ./enforcement { Shortfall, days_lost_before }
 import ./units { Day, earliest_day }
 
 // Returns the license's last day. A cut that's longer than what's left ends the license on the day

@@ -1,4 +1,4 @@
-import ./obligations { Milestone, Sanctions, Spell }
+import ./enforcement { Milestone, Sanctions, Spell }
 import ./units { Days }
 
 // Each cut is for a shortfall that had no notice or cure period.
