@@ -148,7 +148,7 @@ pub spec fn is_right_shortfall(
 }
 
 // They're in order, and are just the days up to the last on which it was open again.
-spec fn are_reopenings(
+pub spec fn are_reopenings(
   dates: [Date],
   obligation: Obligation,
   timeline: Timeline,
@@ -167,7 +167,7 @@ spec fn are_reopenings(
 }
 
 // After its first cut, there's one for each whole `repeat_days` that its clock has run.
-spec fn are_further_cuts(
+pub spec fn are_further_cuts(
   dates: [Date],
   obligation: Obligation,
   timeline: Timeline,

@@ -3,8 +3,9 @@ part proofs/audit
 
 import time { Date }
 import ./accuracy {
-  are_right_shortfalls, cost_before, credit_on, gain_on, is_last_day, is_right_goal,
-  is_right_obligation, is_right_report, is_right_shortfall, is_right_site, people_if_served,
+  are_further_cuts, are_reopenings, are_right_shortfalls, cost_before, credit_on, gain_on,
+  is_last_day, is_right_goal, is_right_obligation, is_right_report, is_right_shortfall,
+  is_right_site, people_if_served,
 }
 import ./coverage { Coverage }
 import ./enforcement { Milestone, Shortfall, days_lost_before }
@@ -61,7 +62,14 @@ fn last_day(license: License, timelines: [Timeline], asked: Day) -> Day {
       obligations.cuts_add_up(obligation, found, timelines[index], asked, limit)
     }
 
-    sanctioned.append(found.filter(shortfall => shortfall.is_sanctioned()))
+    earned = found.filter(shortfall => shortfall.is_sanctioned())
+    prove every limit: Int {
+      days_lost_before(earned, limit) == days_lost_before(found, limit)
+    } by {
+      only_the_sanctioned_cost(obligation, found, timelines[index], asked, limit)
+    }
+
+    sanctioned.append(earned)
   }
 
   term.last_day(license.granted_until, sanctioned)
@@ -192,6 +200,18 @@ fn View.shortfall(self, shortfall: Shortfall) -> report.Shortfall {
   claim every obligation: Obligation, timeline: Timeline {
     if obligation.has_shortfall(shortfall, timeline, @day) {
       is_right_shortfall(result, obligation, timeline, @day, @ends)
+    }
+  } by {
+    if obligation.has_shortfall(shortfall, timeline, @day) {
+      obligations.it_follows_the_rules(obligation, shortfall, timeline, @day)
+      enforcement.its_dates_are_right(shortfall, timeline, shortfall.sanctions.notice_days)
+      enforcement.its_dates_are_right(
+        shortfall,
+        timeline,
+        shortfall.sanctions.notice_days + shortfall.sanctions.cure_days,
+      )
+      reopenings_are_right(result.reopened_on, obligation, shortfall, timeline, @day)
+      further_cuts_are_right(result.cut_again_on, obligation, shortfall, timeline, @day)
     }
   }
 

@@ -1,4 +1,6 @@
 // Follows one shortfall through notice, cure and relapse, and says when it's warned and cut.
+part proofs/enforcement
+
 import json { Json }
 import ./timeline { Timeline }
 import ./units { Day, Days, Interval, People, days_before }
@@ -24,15 +26,15 @@ pub spec fn Sanctions.is_cut_at(self, clock: Int) -> Bool {
 }
 
 // Returns how many cuts a shortfall earns in this many days below the target.
-fn Sanctions.cuts_in(self, days: Int) -> Int {
-  overdue = days - 1 - @notice_days - @cure_days
-  if overdue < 0 { return 0 }
-  if @repeat_days is some(interval) { 1 + overdue / interval } else { 1 }
+pub fn Sanctions.cuts_in(self, days: Int) -> Int {
+  allowance = @notice_days + @cure_days
+  if days <= allowance { return 0 }
+  if @repeat_days is some(interval) { 1 + (days - 1 - allowance) / interval } else { 1 }
 }
 
 // An unbroken run of days below a target. `clock` is how many such days its shortfall had before
 // it.
-pub data Spell { first: Day, last: Day, clock: Int }
+pub data Spell { first: Day, last: Day, clock: Days }
 
 // The spells below one milestone's target, up to a report's day, with no cure between them that
 // held. It can outlast the next milestone's date. If it ends before the report's day, it stands
@@ -45,14 +47,14 @@ pub fn Shortfall.began(self) -> Day { @spells[0].first }
 pub fn Shortfall.last(self) -> Day { @spells[@spells.size - 1].last }
 
 // Returns how many of its days below the target came before this day.
-fn Shortfall.clock_on(self, day: Int) -> Int {
+pub fn Shortfall.clock_on(self, day: Int) -> Int {
   spell = @spells.last_where(each => each.first < day) else return 0
   spell.clock + min(day, spell.last + 1) - spell.first
 }
 
 // Returns the day below the target that has this many before it. If that's still to come, it
 // assumes that the last spell goes on.
-fn Shortfall.day_at(self, clock: Int) -> Int {
+pub fn Shortfall.day_at(self, clock: Int) -> Int {
   spell = @spells[@spells.partition_point(each => each.clock <= clock) - 1]
   spell.first + clock - spell.clock
 }
@@ -84,7 +86,7 @@ pub spec fn days_lost_before(shortfalls: [Shortfall], day: Int) -> Int {
 
 // The spells are in order, and are just the runs below the target from their first day to their
 // last.
-spec fn Milestone.has_spells(self, spells: [Spell], timeline: Timeline) -> Bool {
+pub spec fn Milestone.has_spells(self, spells: [Spell], timeline: Timeline) -> Bool {
   (every spell in spells {
     spell.first <= spell.last
       and @is_missed(timeline, spell.first, spell.last)
@@ -120,23 +122,39 @@ pub fn Milestone.follow(
 
   var spells = List<Spell>(), first = began, clock = 0
   loop {
+    invariant first <= day and @stays_missed(timeline, sanctions.hold_days, began, first)
+    invariant clock == @days_missed(timeline, began, first) and @has_spells(spells, timeline)
+    invariant if spells.last() is some(previous) {
+      spells[0].first == began
+        and previous.last + 1 < first
+        and @is_met(timeline, previous.last + 1, first - 1)
+    } else {
+      first == began
+    }
+
     cured = timeline.first_day(first, day, @required, is_short: false) else day + 1
+    prove @is_missed(timeline, first, cured - 1)
+    proof stretches_join(self, timeline, sanctions.hold_days, began, first, cured - 1)
+    proof runs_are_counted(self, timeline, began, first, cured)
     spells.push(Spell { first, last: cured - 1, clock })
+    prove @has_spells(spells, timeline)
     clock += cured - first
     holds_through = min(day, cured + sanctions.hold_days)
     first = timeline.first_day(cured, holds_through, @required, is_short: true) else break
+    proof stretches_join(self, timeline, sanctions.hold_days, began, cured - 1, first)
+    proof runs_are_counted(self, timeline, began, cured, first)
   }
 
   Shortfall { milestone: self, sanctions, spells }
 }
 
-spec fn Milestone.is_missed(self, timeline: Timeline, first: Int, last: Int) -> Bool {
+pub spec fn Milestone.is_missed(self, timeline: Timeline, first: Int, last: Int) -> Bool {
   every day: Day {
     if first <= day <= last { timeline.is_short(day, @required) }
   }
 }
 
-spec fn Milestone.is_met(self, timeline: Timeline, first: Int, last: Int) -> Bool {
+pub spec fn Milestone.is_met(self, timeline: Timeline, first: Int, last: Int) -> Bool {
   every day: Day {
     if first <= day <= last { not timeline.is_short(day, @required) }
   }
@@ -144,7 +162,14 @@ spec fn Milestone.is_met(self, timeline: Timeline, first: Int, last: Int) -> Boo
 
 // How many days were below the target, from the first and before this one.
 pub spec fn Milestone.days_missed(self, timeline: Timeline, first: Day, day: Int) -> Int {
+  claim 0 <= result and (day > first or result == 0)
+  claim result <= max(day - units.earliest_day, 0)
+
   days_before(day).count(each => each >= first and timeline.is_short(each, @required))
+}
+
+pub spec fn Milestone.days_met(self, timeline: Timeline, first: Day, day: Int) -> Int {
+  days_before(day).count(each => each >= first and not timeline.is_short(each, @required))
 }
 
 // Missing the target on this day wouldn't go on with an earlier shortfall, or reopen one.

@@ -7,6 +7,7 @@ import ../rollout { audit }
 import ./accuracy { cost_before, credit_on, is_right_report }
 import ./coverage { worth }
 import ./dossier { District, Dossier, Obligation, Scope, is_named }
+import ./enforcement { Milestone }
 import ./license { License, population_of }
 import ./obligations
 import ./replay { people_on, timelines }
@@ -135,25 +136,43 @@ pub proof fn only_its_own_districts_meet_an_obligation(
   each_day_follows_the_dossier(given, license, index, day)
 }
 
-// A target that was due was missed on `last`, and on a whole notice and cure period of days before
-// it. In between, it was never met for more than `hold_days` days at a time.
+// A target that was due was missed for too long, up to `last`.
 spec fn is_neglected(given: Dossier, license: License, obligation: Obligation, last: Day) -> Bool {
   opaque
-  sanctions = obligation.sanctions
   any milestone in obligation.milestones {
     required = milestone.target.required_of(given.people_in(obligation.scope))
-    missed = days_before(last + 1)
-      .filter(day => credited_in(given, license, obligation.scope, day) < required)
-    missed.has(last) and any first: Day {
+    any first: Day {
       milestone.due.day_number() <= first
-        and missed.count(day => first <= day < last) >= sanctions.notice_days + sanctions.cure_days
-        and every from: Day {
-          if first <= from and from + sanctions.hold_days <= last {
-            any day in missed { from <= day <= from + sanctions.hold_days }
-          }
-        }
+        and is_missed_too_long(given, license, obligation, required, first, last)
     }
   }
+}
+
+// It was missed on the last day, and on a whole notice and cure period of days since the first. In
+// between, it was never met for more than `hold_days` days at a time.
+spec fn is_missed_too_long(
+  given: Dossier,
+  license: License,
+  obligation: Obligation,
+  required: Int,
+  first: Day,
+  last: Day,
+) -> Bool {
+  opaque
+  scope = obligation.scope
+  sanctions = obligation.sanctions
+  first <= last
+    and credited_in(given, license, scope, last) < required
+    and days_before(last)
+        .count(day => day >= first and credited_in(given, license, scope, day) < required)
+      >= sanctions.notice_days + sanctions.cure_days
+    and every from: Day, through: Day {
+      if first <= from and from + sanctions.hold_days <= through <= last {
+        any day: Day {
+          from <= day <= through and credited_in(given, license, scope, day) < required
+        }
+      }
+    }
 }
 
 // A term is never lengthened, and is shortened only for such neglect, on or before the report's

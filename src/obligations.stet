@@ -1,4 +1,6 @@
 // Finds where an obligation fell short of its milestones, and how it stands.
+part proofs/obligations
+
 import ./enforcement { Milestone, Sanctions, Shortfall, days_lost_before }
 import ./timeline { Timeline }
 import ./units { Day, People, days_before }
@@ -50,8 +52,29 @@ fn Obligation.shortfalls_of(self, index: Size, timeline: Timeline, day: Day) -> 
   through = if @milestones.get(index + 1) is some(next) { min(day, next.due - 1) } else { day }
   var shortfalls = List<Shortfall>(), from: Int = milestone.due
   loop {
+    invariant from == milestone.due
+      or (from > milestone.due
+        and milestone.is_met(timeline, from, min(day, from + @sanctions.hold_days)))
+    invariant every found in shortfalls {
+      @is_in_force(index, found.began())
+        and @has_shortfall(found, timeline, day)
+        and found.began() < from
+    }
+
+    invariant every j in 0..shortfalls.size {
+      every i in 0..j { shortfalls[i].began() < shortfalls[j].began() }
+    }
+
+    invariant every each: Day {
+      if milestone.due <= each < from and timeline.is_short(each, milestone.required) {
+        any found in shortfalls { found.began() <= each <= found.last() }
+      }
+    }
+
     began = timeline.first_day(from, through, milestone.required, is_short: true) else break
+    prove milestone.is_fresh(timeline, @sanctions.hold_days, began)
     shortfall = milestone.follow(timeline, @sanctions, began, day)
+    prove @has_shortfall(shortfall, timeline, day)
     from = shortfall.last() + 1
     shortfalls.push(shortfall)
   }
@@ -81,7 +104,37 @@ pub fn Obligation.shortfalls(self, timeline: Timeline, day: Day) -> List<Shortfa
       index == @milestones.size or found.began() < @milestones[index].due
     }
 
+    invariant every found in shortfalls { @has_shortfall(found, timeline, day) }
+    invariant every j in 0..shortfalls.size {
+      every i in 0..j { shortfalls[i].began() < shortfalls[j].began() }
+    }
+
+    invariant every done in 0..index {
+      every each: Day {
+        if each <= day
+            and @is_in_force(done, each)
+            and timeline.is_short(each, @milestones[done].required) {
+          any found in shortfalls {
+            found.milestone == @milestones[done] and found.began() <= each <= found.last()
+          }
+        }
+      }
+    }
+
     shortfalls.append(@shortfalls_of(index, timeline, day))
+  }
+
+  prove every found in shortfalls {
+    every first: Day, last: Day {
+      if last <= day
+          and @falls_short(timeline, first, last)
+          and @milestone_on(first) == found.milestone
+          and found.began() <= first <= found.last() {
+        found.began() == first and last <= found.last()
+      }
+    }
+  } by {
+    it_is_the_only_one(self, found, timeline, day, first, last)
   }
 
   shortfalls
@@ -141,12 +194,16 @@ pub spec fn Obligation.earns_cut(self, timeline: Timeline, first: Day, day: Day)
   @falls_short(timeline, first, day) and @sanctions.is_cut_at(@clock(timeline, first, day))
 }
 
-// What the obligation has cost the term before this day, found by trying every pair of days there
-// is.
+pub spec fn Obligation.cuts_before(self, timeline: Timeline, first: Day, day: Int) -> Int {
+  claim result >= 0
+  claim result == 0 or any each: Day { each < day and @earns_cut(timeline, first, each) }
+
+  days_before(day).count(each => @earns_cut(timeline, first, each))
+}
+
+// What the obligation has cost the term before this day, found by trying every day there is.
 pub spec fn Obligation.cost_before(self, timeline: Timeline, day: Int) -> Int {
-  days_before(day).sum(first => {
-    days_before(day).count(each => @earns_cut(timeline, first, each)) * @sanctions.term_cut_days
-  })
+  days_before(day).sum(first => @cuts_before(timeline, first, day) * @sanctions.term_cut_days)
 }
 
 // Each shortfall has had just the cuts that it has earned.
@@ -159,6 +216,29 @@ pub proof fn cuts_add_up(
 ) {
   require obligation.has_shortfalls(found, timeline, day)
   claim days_lost_before(found, limit) == obligation.cost_before(timeline, min(limit, day + 1))
+
+  until = min(limit, day + 1)
+  size = obligation.sanctions.term_cut_days
+  prove every each in found {
+    each.cuts_before(limit) == obligation.cuts_before(timeline, each.began(), until)
+  } by {
+    its_cuts_are_earned(obligation, each, timeline, day, until)
+    enforcement.its_clock_is_right(each, timeline, limit)
+    enforcement.its_clock_is_right(each, timeline, until)
+  }
+
+  sum_by_first_day(found, first => obligation.cuts_before(timeline, first, until) * size, until)
+  sum_same(
+    found,
+    each => each.cuts_before(limit) * each.sanctions.term_cut_days,
+    each => if each.began() < until {
+      obligation.cuts_before(timeline, each.began(), until) * size
+    } else {
+      0
+    },
+  )
+  prove obligation.cost_before(timeline, until)
+    == days_before(until).sum(first => obligation.cuts_before(timeline, first, until) * size)
 }
 
 // Nobody is cut except on a day below the target, after a warning and then a whole cure period of
@@ -166,40 +246,86 @@ pub proof fn cuts_add_up(
 pub proof fn sanctions_are_earned(
   obligation: Obligation,
   timeline: Timeline,
+  milestone: Milestone,
   first: Day,
   day: Day,
 ) {
-  require obligation.earns_cut(timeline, first, day)
+  require obligation.earns_cut(timeline, first, day), obligation.milestone_on(first) == milestone
 
   spec sanctions = obligation.sanctions
 
-  claim any milestone in obligation.milestones {
-    milestone.stays_missed(timeline, sanctions.hold_days, first, day) and any warned: Day {
-      first <= warned <= day
-        and timeline.is_short(warned, milestone.required)
-        and milestone.days_missed(timeline, first, warned) == sanctions.notice_days
-        and milestone.days_missed(timeline, warned, day) >= sanctions.cure_days
+  claim milestone.stays_missed(timeline, sanctions.hold_days, first, day)
+  claim any warned: Day {
+    first <= warned <= day
+      and timeline.is_short(warned, milestone.required)
+      and milestone.days_missed(timeline, first, warned) == sanctions.notice_days
+      and milestone.days_missed(timeline, warned, day) >= sanctions.cure_days
+  }
+
+  enforcement.one_more_day(milestone, timeline, first, day)
+  enforcement.each_count_has_its_day(milestone, timeline, first, day, sanctions.notice_days)
+  prove every warned: Day {
+    if first <= warned <= day {
+      milestone.days_missed(timeline, first, day)
+        == milestone.days_missed(timeline, first, warned)
+          + milestone.days_missed(timeline, warned, day)
     }
+  } by {
+    enforcement.counts_add_up(milestone, timeline, first, warned, day)
   }
 }
 
-// Nobody misses the target in force for a whole notice and cure period without a cut, however often
-// they reach it for `hold_days` or fewer in between.
-pub proof fn no_cut_is_escaped(
+// Reaching the target for `hold_days` or fewer at a time escapes nothing. Whatever falls due after
+// this many days below the target, be it a warning or any cut, comes later by just the days spent
+// at it.
+pub proof fn brief_cures_escape_nothing(
   obligation: Obligation,
   timeline: Timeline,
   milestone: Milestone,
   from: Day,
   last: Day,
+  days: Int,
 ) {
-  spec sanctions = obligation.sanctions
-
   require obligation.milestone_on(from) == milestone
-  require milestone.stays_missed(timeline, sanctions.hold_days, from, last)
-  require milestone.days_missed(timeline, from, last) >= sanctions.notice_days + sanctions.cure_days
+  require milestone.stays_missed(timeline, obligation.sanctions.hold_days, from, last)
+  require 0 <= days <= milestone.days_missed(timeline, from, last)
 
-  claim any first: Day, on: Day {
-    milestone.due <= first <= from and on <= last and obligation.earns_cut(timeline, first, on)
+  spec is_reached = any first: Day, on: Day {
+    milestone.due <= first <= from
+      and on <= last
+      and on == first + days + milestone.days_met(timeline, first, on)
+      and obligation.falls_short(timeline, first, on)
+      and obligation.clock(timeline, first, on) == days
+      and obligation.earns_cut(timeline, first, on) == obligation.sanctions.is_cut_at(days)
+  }
+
+  claim is_reached
+
+  hold_days = obligation.sanctions.hold_days
+  enforcement.stretches_have_a_start(milestone, timeline, hold_days, from, last)
+  prove every first: Day {
+    if first <= from
+        and milestone.is_fresh(timeline, hold_days, first)
+        and milestone.stays_missed(timeline, hold_days, first, last) {
+      is_reached
+    }
+  } by {
+    prove obligation.milestone_on(first) == milestone
+    enforcement.counts_add_up(milestone, timeline, first, from, last)
+    enforcement.one_more_day(milestone, timeline, first, last)
+    enforcement.each_count_has_its_day(milestone, timeline, first, last, days)
+    prove every on: Day {
+      if first <= on <= last
+          and timeline.is_short(on, milestone.required)
+          and milestone.days_missed(timeline, first, on) == days {
+        is_reached
+      }
+    } by {
+      enforcement.stretches_join(milestone, timeline, hold_days, first, on, last)
+      enforcement.each_day_is_met_or_missed(milestone, timeline, first, on)
+      prove obligation.falls_short(timeline, first, on)
+        and obligation.clock(timeline, first, on) == days
+    }
   }
 }
 
@@ -219,9 +345,36 @@ pub proof fn no_cut_comes_too_soon(
   require obligation.earns_cut(timeline, first, cut),
     obligation.earns_cut(timeline, other_first, later_cut)
   require cut < later_cut or (cut == later_cut and first != other_first)
-  claim not milestone.stays_missed(timeline, obligation.sanctions.hold_days, cut, later_cut)
-    or (obligation.sanctions.repeat_days is some(interval)
+
+  spec sanctions = obligation.sanctions
+
+  claim not milestone.stays_missed(timeline, sanctions.hold_days, cut, later_cut)
+    or (sanctions.repeat_days is some(interval)
       and milestone.days_missed(timeline, cut, later_cut) >= interval)
+
+  if milestone.stays_missed(timeline, sanctions.hold_days, cut, later_cut) {
+    enforcement.stretches_join(milestone, timeline, sanctions.hold_days, first, cut, later_cut)
+    if first != other_first {
+      enforcement.no_fresh_day_within(
+        milestone,
+        timeline,
+        sanctions.hold_days,
+        min(first, other_first),
+        max(first, other_first),
+        later_cut,
+      )
+    }
+
+    prove first == other_first
+    enforcement.counts_add_up(milestone, timeline, first, cut, later_cut)
+    enforcement.one_more_day(milestone, timeline, cut, cut)
+    enforcement.counts_add_up(milestone, timeline, cut, cut + 1, later_cut)
+    enforcement.cuts_are_apart(
+      sanctions,
+      milestone.days_missed(timeline, first, cut),
+      milestone.days_missed(timeline, first, later_cut),
+    )
+  }
 }
 
 pub fn Obligation.milestone_on(self, day: Day) -> Milestone? {
@@ -272,6 +425,22 @@ pub fn Obligation.standing_on(self, day: Day, timeline: Timeline) -> Standing {
   if not timeline.is_short(day, milestone.required) { return :met }
 
   open = @shortfalls(timeline, day).filter(shortfall => shortfall.last() == day)
+  prove every shortfall in open {
+    clock = @clock(timeline, shortfall.began(), day)
+    @falls_short(timeline, shortfall.began(), day)
+      and shortfall.is_warned() == (clock >= @sanctions.notice_days)
+      and shortfall.is_sanctioned() == (clock >= @sanctions.notice_days + @sanctions.cure_days)
+  } by {
+    it_follows_the_rules(self, shortfall, timeline, day)
+  }
+
+  prove every began: Day {
+    if @falls_short(timeline, began, day) {
+      any shortfall in open { shortfall.began() == began }
+    }
+  }
+
+  prove not open.is_empty()
   if open.any(shortfall => shortfall.is_sanctioned()) { return :in_breach }
   if open.any(shortfall => shortfall.is_warned()) { :in_cure } else { :short }
 }

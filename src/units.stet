@@ -9,8 +9,13 @@ pub const earliest_day = -719_528
 
 // All the days of the calendar that come before this one.
 pub spec fn days_before(day: Int) -> [Day] {
+  claim every each in result { each < day }
+  claim result.size <= max(day - earliest_day, 0)
+
   range_list(earliest_day, day).filter_map(each => Day.of(each))
 }
+
+pub proof fn days_go_by(day: Day) { claim days_before(day + 1) == days_before(day) + [day] }
 
 // The length of a period. The upper limit is the length of the calendar, from year 0 to 9999.
 pub type Days = Int where 0 <= it <= 3_652_425

@@ -56,3 +56,83 @@ proof fn serving_adds_the_gains(
     suggested.any(each => each.id == id) == chosen.any(each => each.district == index)
   }
 }
+
+proof fn only_the_sanctioned_cost(
+  obligation: Obligation,
+  found: [Shortfall],
+  timeline: Timeline,
+  day: Day,
+  limit: Int,
+) {
+  require obligation.has_shortfalls(found, timeline, day)
+  claim days_lost_before(found.filter(each => each.is_sanctioned()), limit)
+    == days_lost_before(found, limit)
+
+  prove every each in found { each.is_sanctioned() or each.cuts_before(limit) == 0 } by {
+    enforcement.its_clock_is_right(each, timeline, limit)
+    enforcement.its_clock_is_right(each, timeline, each.last() + 1)
+    if each.began() <= limit <= each.last() {
+      enforcement.counts_add_up(each.milestone, timeline, each.began(), limit, each.last() + 1)
+    }
+  }
+}
+
+proof fn reopenings_are_right(
+  dates: [Date],
+  obligation: Obligation,
+  found: Shortfall,
+  timeline: Timeline,
+  day: Day,
+) {
+  require obligation.has_shortfall(found, timeline, day), dates.size == found.spells.size - 1
+  require every index, date in dates { date.day_number() == found.spells[index + 1].first }
+  claim are_reopenings(dates, obligation, timeline, found.began(), found.last())
+
+  obligations.it_follows_the_rules(obligation, found, timeline, day)
+  prove every each: Day {
+    (any date in dates { date.day_number() == each })
+      == (found.began() < each <= found.last()
+        and timeline.is_short(each, found.milestone.required)
+        and not timeline.is_short(each - 1, found.milestone.required))
+  } by {
+    enforcement.spells_begin_at_relapses(found, timeline, each)
+    if found.spells[1..].find_where(spell => spell.first == each) is some(at) {
+      prove dates[at].day_number() == each
+    }
+  }
+}
+
+proof fn further_cuts_are_right(
+  dates: [Date],
+  obligation: Obligation,
+  found: Shortfall,
+  timeline: Timeline,
+  day: Day,
+) {
+  require obligation.has_shortfall(found, timeline, day)
+  require dates.size == max(found.cuts_before(found.last() + 1) - 1, 0)
+  require found.sanctions.repeat_days is not some(interval) or every index, date in dates {
+    date.day_number() == found.day_at(
+      found.sanctions.notice_days + found.sanctions.cure_days + (index + 1) * interval
+    )
+  }
+
+  spec clock = obligation.clock(timeline, found.began(), found.last())
+
+  claim are_further_cuts(dates, obligation, timeline, found.began(), clock)
+
+  obligations.it_follows_the_rules(obligation, found, timeline, day)
+  if found.sanctions.repeat_days is some(interval) {
+    allowance = found.sanctions.notice_days + found.sanctions.cure_days
+    prove dates.size == max(clock - allowance, 0) / interval
+    prove every index, date in dates {
+      days = allowance + (index + 1) * interval
+      days <= clock
+        and obligation.falls_short(timeline, found.began(), date.day_number())
+        and obligation.clock(timeline, found.began(), date.day_number()) == days
+    } by {
+      prove allowance + (index + 1) * interval <= clock
+      enforcement.its_dates_are_right(found, timeline, allowance + (index + 1) * interval)
+    }
+  }
+}

@@ -46,6 +46,39 @@ proof fn costs_come_from_cuts(
   }
 }
 
+proof fn it_was_missed_too_long(
+  given: Dossier,
+  license: License,
+  obligation: Obligation,
+  milestone: Milestone,
+  line: Timeline,
+  first: Day,
+  last: Day,
+) {
+  spec sanctions = obligation.sanctions
+  spec required = milestone.required.units
+
+  require every day: Day {
+    line.on(day).units == credited_in(given, license, obligation.scope, day)
+  }
+
+  require milestone.stays_missed(line, sanctions.hold_days, first, last)
+  require milestone.days_missed(line, first, last) >= sanctions.notice_days + sanctions.cure_days
+
+  claim is_missed_too_long(given, license, obligation, required, first, last)
+
+  count_same(
+    days_before(last),
+    day => day >= first and line.is_short(day, milestone.required),
+    day => day >= first and credited_in(given, license, obligation.scope, day) < required,
+  )
+  prove every from: Day, through: Day {
+    if first <= from and from + sanctions.hold_days <= through <= last {
+      not milestone.is_met(line, from, through)
+    }
+  }
+}
+
 proof fn cuts_are_for_neglect(given: Dossier, license: License, lines: [Timeline], index: Size) {
   require license.is_drawn_from(given),
     is_replay(lines, license),
@@ -63,5 +96,20 @@ proof fn cuts_are_for_neglect(given: Dossier, license: License, lines: [Timeline
     people_on(license, index, day) == credited_in(given, license, obligation.scope, day)
   } by {
     each_day_follows_the_dossier(given, license, index, day)
+  }
+
+  prove every first: Day, last: Day {
+    if license.obligations[index].earns_cut(lines[index], first, last) {
+      is_neglected(given, license, obligation, last)
+    }
+  } by {
+    if license.obligations[index].milestone_on(first) is some(milestone) {
+      it_was_missed_too_long(given, license, obligation, milestone, lines[index], first, last)
+      prove any listed in obligation.milestones {
+        listed.due.day_number() == milestone.due
+          and listed.target.required_of(given.people_in(obligation.scope))
+            == milestone.required.units
+      }
+    }
   }
 }
