@@ -141,14 +141,13 @@ pub fn Milestone.follow(
     clock += cured - first
     holds_through = min(day, cured + sanctions.hold_days)
     first = timeline.first_day(cured, holds_through, @required, is_short: true) else break
-    proof stretches_join(self, timeline, sanctions.hold_days, began, cured - 1, first)
     proof runs_are_counted(self, timeline, began, cured, first)
   }
 
   Shortfall { milestone: self, sanctions, spells }
 }
 
-pub spec fn Milestone.is_missed(self, timeline: Timeline, first: Int, last: Int) -> Bool {
+spec fn Milestone.is_missed(self, timeline: Timeline, first: Int, last: Int) -> Bool {
   every day: Day {
     if first <= day <= last { timeline.is_short(day, @required) }
   }

@@ -61,10 +61,6 @@ fn Obligation.shortfalls_of(self, index: Size, timeline: Timeline, day: Day) -> 
         and found.began() < from
     }
 
-    invariant every j in 0..shortfalls.size {
-      every i in 0..j { shortfalls[i].began() < shortfalls[j].began() }
-    }
-
     invariant every each: Day {
       if milestone.due <= each < from and timeline.is_short(each, milestone.required) {
         any found in shortfalls { found.began() <= each <= found.last() }
@@ -72,9 +68,7 @@ fn Obligation.shortfalls_of(self, index: Size, timeline: Timeline, day: Day) -> 
     }
 
     began = timeline.first_day(from, through, milestone.required, is_short: true) else break
-    prove milestone.is_fresh(timeline, @sanctions.hold_days, began)
     shortfall = milestone.follow(timeline, @sanctions, began, day)
-    prove @has_shortfall(shortfall, timeline, day)
     from = shortfall.last() + 1
     shortfalls.push(shortfall)
   }
@@ -105,9 +99,6 @@ pub fn Obligation.shortfalls(self, timeline: Timeline, day: Day) -> List<Shortfa
     }
 
     invariant every found in shortfalls { @has_shortfall(found, timeline, day) }
-    invariant every j in 0..shortfalls.size {
-      every i in 0..j { shortfalls[i].began() < shortfalls[j].began() }
-    }
 
     invariant every done in 0..index {
       every each: Day {
@@ -133,8 +124,6 @@ pub fn Obligation.shortfalls(self, timeline: Timeline, day: Day) -> List<Shortfa
         found.began() == first and last <= found.last()
       }
     }
-  } by {
-    it_is_the_only_one(self, found, timeline, day, first, last)
   }
 
   shortfalls
@@ -223,8 +212,6 @@ pub proof fn cuts_add_up(
     each.cuts_before(limit) == obligation.cuts_before(timeline, each.began(), until)
   } by {
     its_cuts_are_earned(obligation, each, timeline, day, until)
-    enforcement.its_clock_is_right(each, timeline, limit)
-    enforcement.its_clock_is_right(each, timeline, until)
   }
 
   sum_by_first_day(found, first => obligation.cuts_before(timeline, first, until) * size, until)
@@ -237,8 +224,6 @@ pub proof fn cuts_add_up(
       0
     },
   )
-  prove obligation.cost_before(timeline, until)
-    == days_before(until).sum(first => obligation.cuts_before(timeline, first, until) * size)
 }
 
 // Nobody is cut except on a day below the target, after a warning and then a whole cure period of
@@ -262,7 +247,6 @@ pub proof fn sanctions_are_earned(
       and milestone.days_missed(timeline, warned, day) >= sanctions.cure_days
   }
 
-  enforcement.one_more_day(milestone, timeline, first, day)
   enforcement.each_count_has_its_day(milestone, timeline, first, day, sanctions.notice_days)
   prove every warned: Day {
     if first <= warned <= day {
@@ -311,8 +295,6 @@ pub proof fn brief_cures_escape_nothing(
     }
   } by {
     prove obligation.milestone_on(first) == milestone
-    enforcement.counts_add_up(milestone, timeline, first, from, last)
-    enforcement.one_more_day(milestone, timeline, first, last)
     enforcement.each_count_has_its_day(milestone, timeline, first, last, days)
     prove every on: Day {
       if first <= on <= last
@@ -321,10 +303,7 @@ pub proof fn brief_cures_escape_nothing(
         is_reached
       }
     } by {
-      enforcement.stretches_join(milestone, timeline, hold_days, first, on, last)
       enforcement.each_day_is_met_or_missed(milestone, timeline, first, on)
-      prove obligation.falls_short(timeline, first, on)
-        and obligation.clock(timeline, first, on) == days
     }
   }
 }
@@ -353,27 +332,9 @@ pub proof fn no_cut_comes_too_soon(
       and milestone.days_missed(timeline, cut, later_cut) >= interval)
 
   if milestone.stays_missed(timeline, sanctions.hold_days, cut, later_cut) {
-    enforcement.stretches_join(milestone, timeline, sanctions.hold_days, first, cut, later_cut)
-    if first != other_first {
-      enforcement.no_fresh_day_within(
-        milestone,
-        timeline,
-        sanctions.hold_days,
-        min(first, other_first),
-        max(first, other_first),
-        later_cut,
-      )
-    }
-
-    prove first == other_first
     enforcement.counts_add_up(milestone, timeline, first, cut, later_cut)
     enforcement.one_more_day(milestone, timeline, cut, cut)
     enforcement.counts_add_up(milestone, timeline, cut, cut + 1, later_cut)
-    enforcement.cuts_are_apart(
-      sanctions,
-      milestone.days_missed(timeline, first, cut),
-      milestone.days_missed(timeline, first, later_cut),
-    )
   }
 }
 

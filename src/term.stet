@@ -16,7 +16,7 @@ pub fn last_day(granted_until: Day, shortfalls: [Shortfall]) -> Day {
   // A search only has to count the cuts, so those after the license has ended cost no time.
   var reached: Day = earliest_day, unreached = granted_until + 1
   while unreached - reached > 1 {
-    invariant reached < unreached <= granted_until + 1
+    // The license lasts until the one day, and not until the other.
     invariant reached <= granted_until - days_lost_before(shortfalls, reached)
     invariant unreached > granted_until - days_lost_before(shortfalls, unreached)
 

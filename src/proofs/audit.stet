@@ -70,7 +70,6 @@ proof fn only_the_sanctioned_cost(
 
   prove every each in found { each.is_sanctioned() or each.cuts_before(limit) == 0 } by {
     enforcement.its_clock_is_right(each, timeline, limit)
-    enforcement.its_clock_is_right(each, timeline, each.last() + 1)
     if each.began() <= limit <= each.last() {
       enforcement.counts_add_up(each.milestone, timeline, each.began(), limit, each.last() + 1)
     }
@@ -88,7 +87,6 @@ proof fn reopenings_are_right(
   require every index, date in dates { date.day_number() == found.spells[index + 1].first }
   claim are_reopenings(dates, obligation, timeline, found.began(), found.last())
 
-  obligations.it_follows_the_rules(obligation, found, timeline, day)
   prove every each: Day {
     (any date in dates { date.day_number() == each })
       == (found.began() < each <= found.last()
@@ -96,9 +94,6 @@ proof fn reopenings_are_right(
         and not timeline.is_short(each - 1, found.milestone.required))
   } by {
     enforcement.spells_begin_at_relapses(found, timeline, each)
-    if found.spells[1..].find_where(spell => spell.first == each) is some(at) {
-      prove dates[at].day_number() == each
-    }
   }
 }
 
@@ -131,7 +126,6 @@ proof fn further_cuts_are_right(
         and obligation.falls_short(timeline, found.began(), date.day_number())
         and obligation.clock(timeline, found.began(), date.day_number()) == days
     } by {
-      prove allowance + (index + 1) * interval <= clock
       enforcement.its_dates_are_right(found, timeline, allowance + (index + 1) * interval)
     }
   }

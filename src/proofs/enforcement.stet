@@ -18,8 +18,6 @@ pub proof fn one_more_day(milestone: Milestone, timeline: Timeline, first: Day, 
   claim milestone.days_missed(timeline, first, day + 1)
     == milestone.days_missed(timeline, first, day)
       + if timeline.is_short(day, milestone.required) { 1 } else { 0 }
-
-  units.days_go_by(day)
 }
 
 // The clock runs on each day below the target, and stands still on each day at it.
@@ -42,7 +40,6 @@ proof fn runs_are_counted(
 
   if from < until {
     runs_are_counted(milestone, timeline, first, from, until - 1)
-    one_more_day(milestone, timeline, first, until - 1)
   }
 }
 
@@ -134,30 +131,13 @@ pub proof fn its_dates_are_right(shortfall: Shortfall, timeline: Timeline, clock
   }
 }
 
-// Each of its days below the target is in a spell.
+// Its later spells begin on just the days on which it fell below the target again.
 pub proof fn spells_begin_at_relapses(shortfall: Shortfall, timeline: Timeline, day: Day) {
   require shortfall.milestone.has_spells(shortfall.spells, timeline)
   claim (any spell in shortfall.spells[1..] { spell.first == day })
     == (shortfall.began() < day <= shortfall.last()
       and timeline.is_short(day, shortfall.milestone.required)
       and not timeline.is_short(day - 1, shortfall.milestone.required))
-
-  if shortfall.spells.find_last_where(each => each.first < day) is some(index) {
-    prove if index + 1 < shortfall.spells.size {
-      day <= shortfall.spells[index + 1].first
-        and shortfall.milestone.is_met(
-          timeline,
-          shortfall.spells[index].last + 1,
-          shortfall.spells[index + 1].first - 1,
-        )
-    }
-
-    prove shortfall.milestone.is_missed(
-      timeline,
-      shortfall.spells[index].first,
-      shortfall.spells[index].last,
-    )
-  }
 }
 
 pub proof fn cuts_are_counted(sanctions: Sanctions, clock: Int) {
@@ -167,7 +147,7 @@ pub proof fn cuts_are_counted(sanctions: Sanctions, clock: Int) {
 }
 
 // Two stretches that share a day below the target make one.
-pub proof fn stretches_join(
+proof fn stretches_join(
   milestone: Milestone,
   timeline: Timeline,
   hold_days: Days,
@@ -179,23 +159,6 @@ pub proof fn stretches_join(
   claim milestone.stays_missed(timeline, hold_days, first, last)
     == (milestone.stays_missed(timeline, hold_days, first, middle)
       and milestone.stays_missed(timeline, hold_days, middle, last))
-}
-
-// No new shortfall of a milestone begins while an earlier one could still reopen.
-pub proof fn no_fresh_day_within(
-  milestone: Milestone,
-  timeline: Timeline,
-  hold_days: Days,
-  first: Day,
-  day: Day,
-  last: Day,
-) {
-  require milestone.stays_missed(timeline, hold_days, first, last), first < day <= last
-  claim not milestone.is_fresh(timeline, hold_days, day)
-
-  if first <= day - 1 - hold_days {
-    prove not milestone.is_met(timeline, day - 1 - hold_days, day - 1)
-  }
 }
 
 // Any stretch below the target goes back to a day on which a shortfall began.
@@ -220,26 +183,7 @@ pub proof fn stretches_have_a_start(
 
   earliest = max(milestone.due, from - 1 - hold_days)
   if timeline.first_day(earliest, from - 1, milestone.required, is_short: true) is some(earlier) {
-    stretches_join(milestone, timeline, hold_days, earlier, from, last)
     stretches_have_a_start(milestone, timeline, hold_days, earlier, last)
-  } else {
-    prove milestone.is_fresh(timeline, hold_days, from)
-  }
-}
-
-// It's open on just its days below the target.
-pub proof fn its_days_are_right(shortfall: Shortfall, timeline: Timeline, day: Day, each: Day) {
-  require shortfall.is_true_of(timeline, day), each <= day
-
-  spec milestone = shortfall.milestone
-  spec hold_days = shortfall.sanctions.hold_days
-
-  claim milestone.stays_missed(timeline, hold_days, shortfall.began(), each)
-    == (shortfall.began() <= each <= shortfall.last()
-      and timeline.is_short(each, milestone.required))
-
-  if each > shortfall.last() + 1 + hold_days {
-    prove milestone.is_met(timeline, shortfall.last() + 1, shortfall.last() + 1 + hold_days)
   }
 }
 
@@ -256,11 +200,5 @@ pub proof fn each_day_is_met_or_missed(
 
   if first < day {
     each_day_is_met_or_missed(milestone, timeline, first, day - 1)
-    units.days_go_by(day - 1)
   }
-}
-
-pub proof fn cuts_are_apart(sanctions: Sanctions, clock: Int, later: Int) {
-  require clock < later, sanctions.is_cut_at(clock), sanctions.is_cut_at(later)
-  claim sanctions.repeat_days is some(interval) and later - clock >= interval
 }

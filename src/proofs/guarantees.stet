@@ -66,17 +66,6 @@ proof fn it_was_missed_too_long(
   require milestone.days_missed(line, first, last) >= sanctions.notice_days + sanctions.cure_days
 
   claim is_missed_too_long(given, license, obligation, required, first, last)
-
-  count_same(
-    days_before(last),
-    day => day >= first and line.is_short(day, milestone.required),
-    day => day >= first and credited_in(given, license, obligation.scope, day) < required,
-  )
-  prove every from: Day, through: Day {
-    if first <= from and from + sanctions.hold_days <= through <= last {
-      not milestone.is_met(line, from, through)
-    }
-  }
 }
 
 proof fn cuts_are_for_neglect(given: Dossier, license: License, lines: [Timeline], index: Size) {

@@ -19,8 +19,6 @@ pub proof fn it_follows_the_rules(
       obligation.falls_short(timeline, began, each)
         == (began <= each <= found.last() and timeline.is_short(each, found.milestone.required))
     }
-  } by {
-    enforcement.its_days_are_right(found, timeline, day, each)
   }
 
   claim found.clock_on(found.last() + 1) == clock + 1
@@ -30,35 +28,6 @@ pub proof fn it_follows_the_rules(
 
   enforcement.its_clock_is_right(found, timeline, found.last() + 1)
   enforcement.one_more_day(found.milestone, timeline, began, found.last())
-}
-
-// If a shortfall begins on one of the days of one that was found, it's that one.
-proof fn it_is_the_only_one(
-  obligation: Obligation,
-  found: Shortfall,
-  timeline: Timeline,
-  day: Day,
-  first: Day,
-  last: Day,
-) {
-  require obligation.has_shortfall(found, timeline, day),
-    obligation.falls_short(timeline, first, last)
-  require obligation.milestone_on(first) == found.milestone,
-    found.began() <= first <= found.last(),
-    last <= day
-  claim found.began() == first and last <= found.last()
-
-  it_follows_the_rules(obligation, found, timeline, day)
-  if found.began() < first {
-    enforcement.no_fresh_day_within(
-      found.milestone,
-      timeline,
-      obligation.sanctions.hold_days,
-      found.began(),
-      first,
-      found.last(),
-    )
-  }
 }
 
 proof fn its_cuts_are_earned(
@@ -72,7 +41,6 @@ proof fn its_cuts_are_earned(
   claim found.cuts_before(limit) == obligation.cuts_before(timeline, found.began(), limit)
   decreases limit - found.began()
 
-  enforcement.its_clock_is_right(found, timeline, limit)
   if limit > found.began() {
     its_cuts_are_earned(obligation, found, timeline, day, limit - 1)
     it_follows_the_rules(obligation, found, timeline, day)
