@@ -56,7 +56,8 @@ A `Dossier` can also be built in code. `License.new` fails with a `Problem` if i
 The library uses no files and no clock.
 
 ## The dossier
-[examples/valley.json](examples/valley.json) has every field. Only `repair_days` may be left out.
+[examples/valley.json](examples/valley.json) has every field but `hold_days` and `repeat_days`. Only
+those two and `repair_days` may be left out.
 
 | Field | Meaning |
 |-|-|
@@ -69,10 +70,23 @@ The library uses no files and no clock.
 | `notice_days` | From the first day of a shortfall to its warning |
 | `cure_days` | From the warning to the last day on which the shortfall can be cured |
 | `term_cut_days` | What the term loses on that last day, if the target is still missed |
+| `hold_days` | How long a cure has to hold (0 by default). With 30, a cure on 6 March is undone by a relapse on 5 April, and the same shortfall reopens |
+| `repeat_days` | From each of a shortfall's cuts to its next (1 or more). If it's left out, a shortfall is cut once |
 | A site's `history` | Dated events: `opened`, `failed`, `restored`, `closed`, `shared` and `unshared` |
 
-An obligation's standing is `pending`, `met`, `short`, `in_cure` or `in_breach`. NOTES.md has the
-finer rules, and the questions that the specification leaves open.
+`notice_days`, `cure_days` and `repeat_days` count only a shortfall's days below its target.
+
+An obligation's standing is `pending`, `met`, `short`, `in_cure` or `in_breach`. Where they apply, a
+shortfall also has the days on which it reopened (`reopened_on`), those of its further cuts
+(`cut_again_on`), and the last day on which its cure could still be undone (`must_hold_through`):
+
+```text
+  Shortfall from 2026-03-01 (milestone 2026-01-01): warned on 2026-03-11, term cut by 365 days on 2026-03-31, cured on 2026-05-20 if it holds through 2026-06-19
+    Reopened on 2026-04-15
+    Cut again on 2026-04-25, 2026-05-15
+```
+
+NOTES.md has the finer rules, and what the specification leaves open.
 
 ## What's proved
 These hold for every `Dossier` that `License.new` accepts, and every `Report` that `audit` returns.
@@ -85,17 +99,23 @@ dossier.
 - **Sites.** A site counts just when it's running and has completed a proving period, with no
   closure since, and no outage longer than `repair_days`. So one that's reopened for a deadline gets
   nothing for its past, and nor does one that was out at the end of more than `repair_days` days in
-  a row, whatever happened within them. Its credit is discounted just when it's shared.
+  a row, whatever happened within them. Its credit is discounted just when it's shared, and it's
+  called `credited` just when it earns full credit, as a shared one does at 100%.
 - **Figures.** On every day, an obligation is credited with each of its own districts once, at the
   best credit of the sites that serve it, and with no other district.
 - **Standing.** An obligation is `met` only if its own districts reach every target that has fallen
-  due, so city coverage never cures a rural one. It's `short`, `in_cure` or `in_breach` by how long
-  its oldest open shortfall has lasted, and `pending` until a milestone is due.
-- **Shortfalls.** Each one that has begun is listed once, with the right stage and dates, and
-  with the sanction's whole cut if it earned one, even where the term had less than that left.
-- **The term.** A shortfall is cut just once, and just if it lasts through its whole notice and cure
-  period. The license lasts exactly as long as the cuts made so far allow. So it's never lengthened,
-  a cut never ends it in the past, and it's never shortened without such a shortfall.
+  due, so city coverage never cures a rural one. It's `short`, `in_cure` or `in_breach` by the
+  most days that an open shortfall has had below its target, and `pending` until a milestone is due.
+- **Shortfalls.** Each one that has begun is listed once, with the right stage, dates, reopenings and
+  further cuts, and with the whole size of a cut if it earned one, even where the term had less than
+  that left. It reopens just if its target is missed at most `hold_days` days after its cure.
+- **Cuts.** A shortfall is cut only on a day below its target, after a warning and a whole notice and
+  cure period of such days. It's cut again just for each further `repeat_days` of them, and never if
+  that's left out. Reaching the target for `hold_days` days or fewer at a time puts off a warning or a
+  cut by just those days, and never escapes it.
+- **The term.** The license lasts exactly as long as the cuts made so far allow, counting every
+  shortfall's, even on one day. So it's never lengthened, a cut never ends it in the past, and it's
+  never shortened without such a shortfall.
 - **Suggested districts.** For the milestone in force and for the next, a proven, unshared site in
   each of them would add just the gains that are shown, and would reach the target. Without the last
   of them it wouldn't. That's measured against the coverage on the report's day, so it allows
@@ -113,11 +133,13 @@ meaning of "the same id", and say nothing of a call that panics or runs out of m
 - That events after a report's day don't change it.
 
 Whole reports are compared with a separate day-by-day model, on random dossiers that include
-separate scopes, both kinds of target and unsorted histories. A script audits 100,000 districts and
-50,000 sites with a million events, which takes one or two seconds and 200 MB. Another checks that
-the time stays in proportion as the districts, obligations, sites, events or milestones grow. Some
-pairs of them do multiply: a site's events and its districts, obligations of scope `"all"` and the
-districts, and the days with an event and the obligations or milestones.
+separate scopes, both kinds of target, unsorted histories, reopened shortfalls and repeated cuts. A
+script audits 100,000 districts and 50,000 sites with a million events, which takes one or two seconds
+and 200 MB, and then a shortfall that's cut on every day of the calendar. Another checks that the time
+stays in proportion as the districts, obligations, sites, events, milestones or reopenings grow, and
+that cuts after the license has ended add nothing to it. Some pairs of them do multiply: a site's
+events and its districts, obligations of scope `"all"` and the districts, and the days with an event
+and the obligations or milestones. A report also lists every further cut of every shortfall.
 
 Indexes and arithmetic that aren't proved safe are checked at run time, as is the order in which a
 timeline's days are recorded.

@@ -29,8 +29,8 @@ pub data Goal { due: Date, required: People, gap: People, districts: List<Distri
 // If it isn't unserved, only shared sites reach it.
 pub data District { id: Text, is_unserved: Bool, gain: People }
 
-// A warning's date and a cure date may be still to come. They're none if the shortfall was cured
-// without a warning, or if the term ends first.
+// A warning's date and a cure date may be still to come, and then assume that it stays short.
+// They're none if the shortfall was cured without a warning, or if the term ends first.
 pub data Shortfall {
   milestone: Date,
   began: Date,
