@@ -1,11 +1,7 @@
 # Notes
 
 ## Open questions for the owner
-1. **Should a new shortfall wait for `repeat_days` too?** We assume not, since each shortfall repeats
-   by itself. Once a cure has held, a relapse is a new shortfall, and is cut after its own notice and
-   cure period. So if `repeat_days` is left out, or is longer than those periods and `hold_days`
-   together, curing and relapsing can still cost more than staying short, and a site that's added to
-   the past can end a license sooner.
+None.
 
 ## Rules that must always hold
 1. A district's people count once, however many transmitters reach them. If only shared sites
@@ -22,6 +18,10 @@
 8. Reaching the target for `hold_days` days or fewer at a time puts off a warning or a cut by just
    those days, and never escapes it.
 9. Without `hold_days` and `repeat_days`, a cure is final and a shortfall is cut at most once.
+10. If every job of a plan is done by its day and nothing else happens, an audit finds each aim's
+    target reached on the aim's day, while the license lasts.
+11. An aim is late or out of reach only if no work could reach its target in time.
+12. A plan is made only when it's asked for, and changes nothing in a report.
 
 ## Other rules
 - A day counts as whatever a site is at its end. Events of one day happen in the order listed, and a
@@ -48,6 +48,9 @@
   that it had on its last short day, but shows none if it was never warned.
 - An obligation at its target is `met`, even while a cure could be undone.
 - Each shortfall's further cuts follow its own clock, with no new warning.
+- A new shortfall doesn't wait for `repeat_days`. Once a cure has held, a relapse is cut after its own
+  notice and cure period. So curing and relapsing can cost more than staying short, and a site that's
+  added to the past can end a license sooner.
 - Warnings follow from the dates alone, with no record of a letter having been sent.
 - A later cure doesn't give back the days of a cut.
 - Cuts from all obligations add up. One that's longer than what's left ends the license that day.
@@ -55,6 +58,13 @@
 - A report for a day after the license has ended describes its last day.
 - Suggested districts are the unserved ones, largest first, with ties in the dossier's order. Those
   with only shared sites follow if that isn't enough. A district whose site is still proving is unserved.
+- A plan keeps to the report's term, even if a late aim means that a cut will shorten it. So it can
+  list work for after the license will really have ended.
+- A plan for the license's last day, or a later one, lists each open shortfall as out of reach.
+- A cut of 0 days is a deadline like any other. A cut on the report's own day is past.
+- A shortfall whose cure could still be undone isn't an aim. A next milestone is, even if it's met.
+- Aims that are out of reach tie with each other, whatever their deadlines.
+- A job stays in the plan even if later ones would reach the target without it.
 - Ids are compared without regard to case or outer spaces. A district that's named twice in a scope
   or in a site's list counts once. Ids that differ by an invisible character are different.
 - Like every period, `hold_days` and `repeat_days` are whole numbers of at most 3,652,425, the length
