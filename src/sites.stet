@@ -53,6 +53,37 @@ fn State.is_proven(self, day: Day, rules: Rules) -> Bool {
   @proven_from(rules) is some(first) and first <= day
 }
 
+// Returns what the site earns on the day, if nothing more has happened to it.
+pub fn State.credit_on(self, day: Day, rules: Rules) -> Credit {
+  if @power is not :running(_) or not @is_proven(day, rules) { return :nothing }
+  if @is_shared { :discounted } else { :full }
+}
+
+// Returns the first day after today on which the site can count, if one that isn't running is
+// switched on tomorrow. This is none if the calendar ends first.
+pub fn State.ready_day(self, today: Day, rules: Rules) -> Day? {
+  tomorrow = try Day.of(today + 1)
+  started = match @power {
+    :running(_) => self
+    :down => @after(Event { on: tomorrow, action: :restored }, rules)
+    :off => @after(Event { on: tomorrow, action: :opened }, rules)
+  }
+
+  max(tomorrow, try started.proven_from(rules))
+}
+
+// Returns the last day on which the site can be switched on, or unshared if it's running, and still
+// count on `day`.
+pub fn State.last_day_to_work(self, day: Day, rules: Rules) -> Int {
+  if @power is :running(_) { return day }
+  in_time_to_prove = day - rules.proving_days
+  if @is_proven(day, rules) and @outage_began is some(began) {
+    max(in_time_to_prove, min(day, began + rules.repair_days))
+  } else {
+    in_time_to_prove
+  }
+}
+
 fn State.after(self, event: Event, rules: Rules) -> State {
   match event.action {
     :opened => State { ..self, power: :running(event.on), trial_began: event.on }
@@ -238,9 +269,7 @@ pub fn History.credit_on(self, day: Day) -> Credit {
     (result is :discounted) == any start in 0..count { shared_since(@events, start, count) }
   }
 
-  state = @state_on(day)
-  if state.power is not :running(_) or not state.is_proven(day, @rules) { return :nothing }
-  if state.is_shared { :discounted } else { :full }
+  @state_on(day).credit_on(day, @rules)
 }
 
 // The site is running at the end of the day.

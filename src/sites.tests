@@ -129,3 +129,40 @@ test "every history of up to five events is accepted just if it could have happe
     for actions in histories { expect is_accepted(actions) == is_possible(actions) }
   }
 }
+
+fn ready_day(events: [(Day, Action)], today: Day) -> Day? {
+  history(events).state_on(today).ready_day(today, ten_day_trial)
+}
+
+fn last_day_to_work(events: [(Day, Action)], day: Day) -> Int {
+  history(events).state_on(day).last_day_to_work(day, ten_day_trial)
+}
+
+test "a running site is ready once it's proven, and can be unshared on the day itself" {
+  expect ready_day([(100, :opened)], each(100, 109)) == 110
+  expect ready_day([(100, :opened)], 110) == 111
+  expect last_day_to_work([(100, :opened), (100, :shared)], 150) == 150
+}
+
+test "a site that's off, or that failed while proving, needs a whole proving period" {
+  stop = each((Day(200), Action.closed), (Day(109), Action.failed))
+  expect ready_day([(100, :opened), stop], stop.0) == stop.0 + 11
+  expect last_day_to_work([(100, :opened), stop], stop.0 + 11) == stop.0 + 1
+}
+
+test "a proven site that's down is ready tomorrow, until it's too late for a prompt repair" {
+  events: List<(Day, Action)> = [(100, :opened), (200, :failed)]
+  expect ready_day(events, 202) == 203 and ready_day(events, 203) == 214
+  expect [202, 203, 204, 213, 214].map(day => last_day_to_work(events, day))
+    == [202, 203, 203, 203, 204]
+}
+
+test "a restoration that didn't last the day gives no more time for a repair" {
+  expect last_day_to_work([(100, :opened), (200, :failed), (202, :restored), (202, :failed)], 210)
+    == 203
+}
+
+test "no site is ready after the calendar has ended" {
+  expect ready_day([], 2_932_885) == 2_932_896 and ready_day([], 2_932_886) is none
+  expect ready_day([(100, :opened)], 2_932_896) is none
+}
