@@ -5,7 +5,7 @@ import ./coverage
 import ./dossier { Dossier, are_distinct, is_named }
 import ./enforcement { Milestone }
 import ./obligations { Obligation, is_rising }
-import ./sites { Action, History }
+import ./sites { Action, History, Rules }
 import ./units { Day, Percent, Population, max_population, share_of }
 
 pub type Kind = district | obligation | site
@@ -47,6 +47,7 @@ pub Problem is Shown {
 pub type License {
   internal readonly granted_until: Day,
   internal readonly shared_percent: Percent,
+  internal readonly rules: Rules,
   internal readonly district_ids: List<Text>,
   internal readonly districts: List<coverage.District>,
   internal readonly obligation_ids: List<Text>,
@@ -58,6 +59,7 @@ pub type License {
 }
   claim @district_ids.size == @districts.size and @obligation_ids.size == @obligations.size
   claim @site_ids.size == @histories.size and @reach.size == @histories.size
+  claim every history in @histories { history.rules == @rules }
   claim are_distinct(@district_ids)
   claim @populations.size == @obligations.size
   claim every index, population in @populations { population == population_of(@districts, index) }
@@ -83,6 +85,8 @@ spec fn are_reachable(milestones: [Milestone], population: Int) -> Bool {
 pub spec fn License.is_drawn_from(self, given: Dossier) -> Bool {
   @granted_until == given.license.ends.day_number()
     and @shared_percent == given.license.shared_credit_percent
+    and @rules.proving_days == given.license.proving_days
+    and @rules.repair_days == given.license.repair_days
     and @has_districts_of(given)
     and @has_obligations_of(given)
     and @has_sites_of(given)
@@ -208,6 +212,7 @@ pub fn License.new(given: Dossier) -> License fails Problem {
   License {
     granted_until: terms.ends.day_number(),
     shared_percent: terms.shared_credit_percent,
+    rules: rules_of(terms),
     district_ids,
     districts,
     obligation_ids,
@@ -340,12 +345,17 @@ fn flaw_of(milestone: Milestone, previous: Milestone?, population: Population, e
   if milestone.required < before.required { :lowered } else { none }
 }
 
-fn checked_history(site: dossier.Site, terms: dossier.Terms) -> History fails Problem {
-  claim if succeeds { is_history_of(result, site, terms) }
+fn rules_of(terms: dossier.Terms) -> Rules {
+  Rules { proving_days: terms.proving_days, repair_days: terms.repair_days }
+}
 
-  rules = sites.Rules { proving_days: terms.proving_days, repair_days: terms.repair_days }
+fn checked_history(site: dossier.Site, terms: dossier.Terms) -> History fails Problem {
+  claim if succeeds {
+    is_history_of(result, site, terms) and result.rules == rules_of(terms)
+  }
+
   events = site.history.map(each => sites.Event { on: each.on.day_number(), action: each.event })
-  History.new(events, rules) catch e {
+  History.new(events, rules_of(terms)) catch e {
     fail :impossible_event(site.id, Date.from_day_number(e.event.on), e.event.action)
   }
 }

@@ -31,7 +31,7 @@ pub fn coverage_on(license: License, day: Day) -> Coverage {
 }
 
 // The site's credit may change on that day.
-data Turn { on: Day, site: Size }
+pub data Turn { on: Day, site: Size }
 
 // Returns the turns of all the sites, in order of date.
 fn agenda_of(histories: [History]) -> List<Turn> {
@@ -73,7 +73,7 @@ spec fn is_settled(agenda: [Turn], done: Int, site: Int, day: Day) -> Bool {
   every at in max(done, 0)..agenda.size { agenda[at].site != site or day < agenda[at].on }
 }
 
-fn record_all(edit lines: List<Timeline>, covered: Coverage, from: Day) {
+pub fn record_all(edit lines: List<Timeline>, covered: Coverage, from: Day) {
   claim lines.size == (old lines).size
   claim every obligation, line in lines {
     every day: Day {
