@@ -80,6 +80,14 @@ pub fn Shortfall.further_cuts(self) -> List<Int> {
   })
 }
 
+// Returns the day on which it will next be cut if its last spell goes on, or none if it won't be.
+pub fn Shortfall.next_cut(self) -> Int? {
+  so_far = @cuts_before(@last() + 1)
+  if so_far == 0 { return @last_cure_day() }
+  interval = try @sanctions.repeat_days
+  @day_at(@sanctions.notice_days + @sanctions.cure_days + so_far * interval)
+}
+
 pub spec fn days_lost_before(shortfalls: [Shortfall], day: Int) -> Int {
   shortfalls.sum(shortfall => shortfall.cuts_before(day) * shortfall.sanctions.term_cut_days)
 }

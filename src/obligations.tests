@@ -162,3 +162,19 @@ test "days at the target put off a further cut too" {
 test "once a cure has held, a relapse has to be warned before it's cut again" {
   expect cuts_by(700, [(0, 80), (500, 0), (580, 80), (611, 0)], repeating) == [525, 636, 696]
 }
+
+fn next_cut(day: Day, steps: [(Day, People)], duty: Obligation) -> Int? {
+  duty.shortfalls(timeline_of(steps), day)[0].next_cut()
+}
+
+test "the next cut is the first that comes after the report's day" {
+  expect next_cut(each(100, 124), [], each(obligation, repeating)) == 125
+  expect next_cut(each(125, 184), [], repeating) == 185
+  expect next_cut(185, [], repeating) == 245
+  expect next_cut(125, [], obligation) is none
+}
+
+test "days at the target put off the next cut" {
+  expect next_cut(120, [(110, 50), (117, 0)], repeating) == 132
+  expect next_cut(150, [(130, 50), (137, 0)], repeating) == 192
+}

@@ -1,0 +1,54 @@
+// Finds the targets that a plan has to reach, and the day for each.
+import ./enforcement { Milestone }
+import ./obligations { Obligation }
+import ./outlook { Outlook }
+import ./timeline { Timeline }
+import ./units { Day, People }
+
+// It has no day if it's out of reach.
+pub data Aim { obligation: Size, milestone: Milestone, deadline: Day?, day: Day? }
+
+// Returns the aims in the order in which they're to be taken. `timelines` has each obligation's
+// people so far, and `ends` is the license's last day.
+pub fn aims_of(ahead: Outlook, timelines: [Timeline], ends: Day) -> List<Aim> {
+  best = ahead.best_timelines()
+  var aims = List<Aim>()
+  for index, obligation in ahead.license.obligations {
+    for (milestone, deadline) in deadlines(obligation, timelines[index], ahead.today, ends) {
+      day = day_to_reach(milestone.required, deadline, best[index], ahead.today, ends)
+      aims.push(Aim { obligation: index, milestone, deadline, day })
+    }
+  }
+
+  aims.sorted_by(aim => {
+    people = ahead.license.populations[aim.obligation]
+    (aim.day else ends + 1, people, aim.obligation, aim.milestone.due)
+  })
+}
+
+// Returns the milestone of each open shortfall with its next cut, and the next one with its date.
+fn deadlines(
+  obligation: Obligation,
+  timeline: Timeline,
+  today: Day,
+  ends: Day,
+) -> List<(Milestone, Day?)> {
+  var found = List<(Milestone, Day?)>()
+  for shortfall in obligation.shortfalls(timeline, today) {
+    if shortfall.last() < today { continue }
+    cut: Day? = if shortfall.next_cut() is some(day) and day <= ends { day } else { none }
+    found.push((shortfall.milestone, cut))
+  }
+
+  if obligation.milestone_after(today) is some(next) and next.due <= ends {
+    found.push((next, next.due))
+  }
+
+  found
+}
+
+// `best` has the most people that work could reach on each day.
+fn day_to_reach(required: People, deadline: Day?, best: Timeline, today: Day, ends: Day) -> Day? {
+  if deadline is some(day) and not best.is_short(day, required) { return day }
+  Day(try best.first_day(today + 1, ends, required, is_short: false))
+}

@@ -1,0 +1,47 @@
+import time { Date }
+import ./dossier { Dossier }
+import ./license { License }
+import ./replay
+
+const valley: Str = embed "../examples/valley.json"
+
+fn day(text: Str) -> Day {
+  (Date.read(text) else panic("a test's date is valid")).day_number()
+}
+
+fn shown(on: Day?) -> Text {
+  if on is some(number) { "{Date.from_day_number(number)}" } else { "none" }
+}
+
+// Returns each aim's obligation, deadline and day.
+fn aims(today: Str, ends: Str = "2038-12-31", source: Str = valley) -> List<Text> {
+  checked = License.new(Dossier.from_json(source))
+  aims_of(Outlook.new(checked, day(today)), replay.timelines(checked), day(ends)).map(aim => {
+    "{checked.obligation_ids[aim.obligation]} {shown(aim.deadline)} {shown(aim.day)}"
+  })
+}
+
+test "an open shortfall is due by its next cut, and a next milestone by its date" {
+  expect aims("2027-01-08") == ["rural 2027-04-29 2027-04-29", "national 2027-12-31 2027-12-31"]
+}
+
+test "an aim is late just when there's no time left to prove a new site" {
+  expect aims("2025-10-01").has("rural 2025-12-31 2025-12-31")
+  expect aims("2025-10-02").has("rural 2025-12-31 2026-01-01")
+}
+
+test "with no cut to come, the day is the first on which the target can be reached" {
+  expect aims("2026-05-30")[0] == "rural none 2026-06-30"
+  expect aims("2027-01-08", "2027-04-28") == ["rural none 2027-03-01"]
+}
+
+test "a target that can't be reached within the term has no day, and comes last" {
+  expect aims("2027-01-08", "2027-03-01") == ["rural none 2027-03-01"]
+  expect aims("2027-01-08", "2027-02-28") == ["rural none none"]
+  expect aims("2025-10-02", "2025-12-31")
+    == ["national 2025-12-31 2025-12-31", "rural 2025-12-31 none"]
+}
+
+test "on one day, the obligation with fewer people comes first" {
+  expect aims("2025-01-01") == ["rural 2025-12-31 2025-12-31", "national 2025-12-31 2025-12-31"]
+}
