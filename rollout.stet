@@ -9,9 +9,11 @@ import ./src/dossier
 import ./src/enforcement
 import ./src/license
 import ./src/obligations
+import ./src/planning
 import ./src/report
 import ./src/sites
 import ./src/units
+import ./src/work
 
 // What an auditor supplies.
 pub type Dossier = dossier.Dossier
@@ -44,6 +46,12 @@ pub type Stage = report.Stage
 pub type SiteReport = report.Site
 pub type Status = report.Status
 
+// What a plan says to do.
+pub type Plan = work.Plan
+pub type Aim = work.Aim
+pub type Job = work.Job
+pub type JobAction = work.Action
+
 // Ids and quantities.
 pub type Id = dossier.Id
 pub type Days = units.Days
@@ -55,3 +63,6 @@ pub type Population = units.Population
 
 // Events after the day are ignored, and so is everything after the license has ended.
 pub fn audit(checked: License, on: Date) -> Report { auditing.audit(checked, on) }
+
+// Takes the day and the term of that audit, and assumes that only the plan's jobs happen after it.
+pub fn plan(checked: License, on: Date) -> Plan { planning.plan(checked, on) }

@@ -30,11 +30,7 @@ pub fn audit(license: License, on: Date) -> Report {
   openings = view.openings()
   Report {
     on: date_of(day),
-    term: report.Term {
-      granted_until: date_of(license.granted_until),
-      ends: date_of(ends),
-      has_ended: asked > ends,
-    },
+    term: term_of(license, ends, asked),
     obligations: List.filled_by(timelines.size, index => {
       view.obligation(index, timelines[index], openings[index])
     }),
@@ -42,8 +38,16 @@ pub fn audit(license: License, on: Date) -> Report {
   }
 }
 
+pub fn term_of(license: License, ends: Day, asked: Day) -> report.Term {
+  report.Term {
+    granted_until: date_of(license.granted_until),
+    ends: date_of(ends),
+    has_ended: asked > ends,
+  }
+}
+
 // Returns the license's last day, once the cuts of all its obligations are taken off.
-fn last_day(license: License, timelines: [Timeline], asked: Day) -> Day {
+pub fn last_day(license: License, timelines: [Timeline], asked: Day) -> Day {
   proved require timelines.size == license.obligations.size
   claim is_last_day(result, license, timelines, asked)
 
@@ -144,8 +148,7 @@ fn View.openings(self) -> List<List<Opening>> {
     }
 
     credit = @covered.credit_of(index)
-    gain = district.credited(:full, @license.shared_percent)
-      - district.credited(credit, @license.shared_percent)
+    gain = district.gain_from(credit, @license.shared_percent)
     if gain > 0 {
       opening = Opening { district: index, is_unserved: credit is :nothing, gain }
       push_to_each(edit lists, district.obligations, opening)
@@ -265,7 +268,7 @@ fn View.date_in_term(self, day: Int) -> Date? {
   if day <= @ends { date_of(day) } else { none }
 }
 
-fn date_of(day: Day) -> Date {
+pub fn date_of(day: Day) -> Date {
   claim result.day_number() == day
 
   Date.from_day_number(day)

@@ -35,6 +35,24 @@ test "a caller can build a dossier in code, and read its report" {
     == [rollout.SuggestedDistrict { id: "Ashby", is_unserved: true, gain: 800 }]
 }
 
+test "a caller can ask for a plan" {
+  var given = village("Ashby")
+  given.sites.clear()
+  found = rollout.plan(License.new(given), january(1))
+  expect found.on == january(1) and found.term.ends == january(31)
+  expect found.aims == [
+    rollout.Aim {
+      obligation: "rural",
+      milestone: january(10),
+      required: 800,
+      deadline: january(10),
+      reached_by: january(12),
+      expected: 0,
+      jobs: [rollout.Job { action: :build, id: "Ashby", by: january(2), gain: 800 }],
+    },
+  ]
+}
+
 test "a caller can tell why a dossier is refused" {
   expect License.new(village("Asby")) fails rollout.Problem.unknown_district(:site, "mast", "Asby")
 }

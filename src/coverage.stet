@@ -30,6 +30,11 @@ pub fn District.credited(self, credit: Credit, shared_percent: Percent) -> Peopl
   }
 }
 
+// Returns what full credit would add to this one.
+pub fn District.gain_from(self, credit: Credit, shared_percent: Percent) -> People {
+  @credited(:full, shared_percent) - @credited(credit, shared_percent)
+}
+
 // A change to one site costs only as much as the districts that it serves.
 pub type Coverage {
   pub readonly shared_percent: Percent,
