@@ -1,10 +1,10 @@
-// Writes a report for a person to read.
+// Writes a report or a plan for a person to read.
 import printf
-import rollout { Goal, People, Report, Shortfall, Standing, Term }
+import rollout { Aim, Goal, JobAction, People, Plan, Report, Shortfall, Standing, Term }
 import time { Date }
 
 pub fn summary(found: Report) -> Text {
-  var out = "As of {found.on}\n{term_line(found.term)}\n"
+  var out = first_lines(found.on, found.term)
   for obligation in found.obligations {
     out.add("\n{safe(obligation.id)}: {standing_text(obligation.standing)}\n")
     out.add(
@@ -25,6 +25,21 @@ pub fn summary(found: Report) -> Text {
   out
 }
 
+pub fn plan_summary(found: Plan) -> Text {
+  var out = first_lines(found.on, found.term)
+  if found.aims.is_empty() { out.add("\nNothing to plan\n") }
+  for aim in found.aims {
+    out.add("\n{safe(aim.obligation)} (milestone {aim.milestone}): {figure(aim.required)} ")
+    out.add("{timing(aim)}\n")
+    if aim.expected is some(people) { out.add("  Expected: {figure(people)}\n") }
+    for job in aim.jobs {
+      out.add("  {action_text(job.action)} {safe(job.id)} by {job.by}: +{figure(job.gain)}\n")
+    }
+  }
+
+  out
+}
+
 // An id can't be allowed to start a line of its own, which could pass for a finding.
 fn safe(id: Str) -> Text { printf.replace_control_chars(id) }
 
@@ -38,10 +53,10 @@ table standing_text(standing: Standing) -> Str {
   :in_breach => "in breach"
 }
 
-fn term_line(term: Term) -> Text {
+fn first_lines(on: Date, term: Term) -> Text {
   verb = if term.has_ended { "ended" } else { "ends" }
   change = if term.ends < term.granted_until { ", shortened from {term.granted_until}" } else { "" }
-  "The license {verb} on {term.ends}{change}"
+  "As of {on}\nThe license {verb} on {term.ends}{change}\n"
 }
 
 fn goal_lines(label: Str, goal: Goal) -> Text {
@@ -83,4 +98,19 @@ fn dates_line(label: Str, dates: [Date]) -> Text {
 
 fn when(date: Date?) -> Text {
   if date is some(day) { "on {day}" } else { "after the term" }
+}
+
+fn timing(aim: Aim) -> Text {
+  day = aim.reached_by else return "can't be reached within the term"
+  deadline = aim.deadline else return "by {day}, with no cut to come"
+  if day > deadline { "by {day}, too late for {deadline}" } else { "by {day}" }
+}
+
+table action_text(action: JobAction) -> Str {
+  :restore             => "Restore"
+  :restore_and_unshare => "Restore and unshare"
+  :unshare             => "Unshare"
+  :open                => "Open"
+  :open_and_unshare    => "Open and unshare"
+  :build               => "Build in"
 }
