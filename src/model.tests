@@ -11,7 +11,7 @@ import ./sites { Action }
 import ./obligations { Standing }
 import ./units { People }
 
-fn date(day: Int) -> Date {
+pub fn date(day: Int) -> Date {
   Date.of(2028, 2, 1)?.plus_days(day) else panic("it's in the calendar")
 }
 
@@ -23,7 +23,7 @@ fn in_scope(districts: [dossier.District], scope: dossier.Scope) -> List<dossier
   districts.filter(district => scope is not :districts(ids) or is_named(district.id, ids))
 }
 
-data Mast {
+pub data Mast {
   is_on: Bool = false,
   is_down: Bool = false,
   is_shared: Bool = false,
@@ -31,7 +31,7 @@ data Mast {
   days_down: Int = 0,
 }
 
-fn Mast.apply(edit self, action: Action, terms: dossier.Terms) {
+pub fn Mast.apply(edit self, action: Action, terms: dossier.Terms) {
   match action {
     :opened => {
       @is_on = true
@@ -55,9 +55,15 @@ fn Mast.apply(edit self, action: Action, terms: dossier.Terms) {
   }
 }
 
+// A new day begins.
+pub fn Mast.age(edit self) {
+  if @is_on { @days_run += 1 }
+  @days_down = if @is_on { 0 } else { @days_down + 1 }
+}
+
 // A shortfall, with the days since its cure, and those below the target since its last cut. The
 // days of its warning and its first cut are put off whenever it reopens before them.
-data Case {
+pub data Case {
   required: People,
   days_held: Int = 0,
   days_since_cut: Int = 0,
@@ -66,7 +72,7 @@ data Case {
   row: report.Shortfall,
 }
 
-data Model { given: Dossier, masts: List<Mast>, cases: List<List<Case>>, ends: Int, today: Int }
+pub data Model { given: Dossier, masts: List<Mast>, cases: List<List<Case>>, ends: Int, today: Int }
 
 // The hundredths of a percent that a running, proven mast earns.
 fn Model.rate_of(self, mast: Mast) -> Int {
@@ -85,15 +91,19 @@ fn Model.rate(self, district: dossier.District) -> Int? {
   rates.max()
 }
 
-fn Model.scope(self, obligation: dossier.Obligation) -> List<dossier.District> {
+pub fn Model.scope(self, obligation: dossier.Obligation) -> List<dossier.District> {
   in_scope(@given.districts, obligation.scope)
 }
 
-fn Model.credited(self, obligation: dossier.Obligation) -> People {
+pub fn Model.credited(self, obligation: dossier.Obligation) -> People {
   People.units(@scope(obligation).sum(district => district.population * (@rate(district) else 0)))
 }
 
-fn Model.required(self, obligation: dossier.Obligation, milestone: dossier.Milestone) -> People {
+pub fn Model.required(
+  self,
+  obligation: dossier.Obligation,
+  milestone: dossier.Milestone,
+) -> People {
   People.units(match milestone.target {
     :people(count) => count * 10_000
     :percent(percent) => @scope(obligation).sum(district => district.population) * percent.units
@@ -104,7 +114,7 @@ fn Model.in_force(self, obligation: dossier.Obligation) -> dossier.Milestone? {
   obligation.milestones.filter(each => each.due <= date(@today)).max_by(each => each.due)
 }
 
-fn Model.enforce(edit self, index: Int) {
+pub fn Model.enforce(edit self, index: Int) {
   obligation = @given.license.obligations[index]
   credited = @credited(obligation)
   sanctions = obligation.sanctions
@@ -167,8 +177,7 @@ fn Model.enforce(edit self, index: Int) {
 fn Model.live_one_day(edit self) {
   @today += 1
   for index, edit mast in @masts {
-    if mast.is_on { mast.days_run += 1 }
-    mast.days_down = if mast.is_on { 0 } else { mast.days_down + 1 }
+    mast.age()
     for event in @given.sites[index].history {
       if event.on == date(@today) { mast.apply(event.event, @given.license) }
     }
@@ -177,7 +186,7 @@ fn Model.live_one_day(edit self) {
   for index in 0..@cases.size { @enforce(index) }
 }
 
-fn Model.in_term(self, day: Int) -> Date? {
+pub fn Model.in_term(self, day: Int) -> Date? {
   if day <= @ends { date(day) } else { none }
 }
 
@@ -232,7 +241,7 @@ fn Model.shortfall(self, case: Case, sanctions: Sanctions) -> report.Shortfall {
   row
 }
 
-fn Model.site(self, index: Int) -> report.Site {
+pub fn Model.site(self, index: Int) -> report.Site {
   id = @given.sites[index].id
   mast = @masts[index]
   days_left = @given.license.proving_days - mast.days_run
@@ -249,7 +258,8 @@ fn Model.site(self, index: Int) -> report.Site {
 
 const granted_days = 50
 
-fn expected_report(given: Dossier, day: Int) -> Report {
+// Lives until the day, or until the license has ended.
+pub fn model_on(given: Dossier, day: Int) -> Model {
   var model = Model {
     given,
     masts: List.filled(given.sites.size, Mast {}),
@@ -260,6 +270,11 @@ fn expected_report(given: Dossier, day: Int) -> Report {
 
   while model.today < min(day, model.ends) { model.live_one_day() }
 
+  model
+}
+
+pub fn expected_report(given: Dossier, day: Int) -> Report {
+  model = model_on(given, day)
   Report {
     on: date(model.today),
     term: report.Term {
@@ -358,10 +373,10 @@ fn random_obligation(
   }
 }
 
-// Its sanctions have no optional fields.
-fn plain_dossier(seed: u64) -> Dossier {
+// Its sanctions have no optional fields. `scale` multiplies its districts and sites.
+fn plain_dossier(seed: u64, scale: Int = 1) -> Dossier {
   var rng = random.new(seed)
-  var districts = List.filled_by(1 + rng.below(5), index => {
+  var districts = List.filled_by(scale * (1 + rng.below(5)), index => {
     dossier.District { id: "district {index}", population: rng.below(4) }
   })
 
@@ -378,13 +393,15 @@ fn plain_dossier(seed: u64) -> Dossier {
     ),
   }
 
-  sites =
-    List.filled_by(rng.below(7), index => random_site(edit rng, "site {index}", districts, terms))
+  sites = List.filled_by(
+    scale * rng.below(7),
+    index => random_site(edit rng, "site {index}", districts, terms),
+  )
   Dossier { license: terms, districts, sites }
 }
 
-fn random_dossier(seed: u64) -> Dossier {
-  var given = plain_dossier(seed), rng = random.new(~seed)
+pub fn random_dossier(seed: u64, scale: Int = 1) -> Dossier {
+  var given = plain_dossier(seed, scale), rng = random.new(~seed)
   for edit obligation in given.license.obligations {
     if rng.below(3) > 0 { obligation.sanctions.hold_days = rng.below(15) }
     if rng.below(2) > 0 { obligation.sanctions.repeat_days = 1 + rng.below(9) }
@@ -393,7 +410,7 @@ fn random_dossier(seed: u64) -> Dossier {
   given
 }
 
-type AuditDay = Int where 0 <= it <= 60
+pub type AuditDay = Int where 0 <= it <= 60
 
 test "a report matches the model's" (seed: u64, day: AuditDay) {
   given = random_dossier(seed)
