@@ -1,5 +1,5 @@
 #!/usr/bin/env python3
-"""Checks that an audit's time grows with the size of its dossier, and not with the square of it."""
+"""Checks that the time of an audit or a plan grows with the size of its dossier, and not its square."""
 import datetime
 import json
 import os
@@ -72,7 +72,36 @@ def daily_cuts_that_end_the_license(count):
     return [obligation(f"o{n}", "all", **sanctions) for n in range(count)], districts(1), []
 
 
-SHAPES = [
+def a_job_for_each_missed_milestone(count):
+    national = obligation("national", "all", range(count))
+    for number, milestone in enumerate(national["milestones"]):
+        milestone["target"] = {"people": 1 + number}
+    return [national], [{"id": f"d{n}", "population": 1} for n in range(count)], []
+
+
+def overlapping_sites_to_open(count):
+    sites = [site(f"s{n}", [f"d{(n + k) % count}" for k in range(5)], []) for n in range(count)]
+    return [obligation("national", "all")], districts(count), sites
+
+
+def two_wide_sites_for_many_obligations(count):
+    """Once one of them is opened, each obligation has to find that the other adds nothing."""
+    pairs = [[f"d{n}", f"d{n + 1}"] for n in range(0, count, 2)]
+    obligations = [obligation(f"o{n}", {"districts": pair}) for n, pair in enumerate(pairs)]
+    sites = [site(name, [pair[1] for pair in pairs], []) for name in ["east", "west"]]
+    return obligations, districts(count), sites
+
+
+PLAN_SHAPES = [
+    an_obligation_for_each_district,
+    unserved_districts,
+    missed_milestones,
+    a_job_for_each_missed_milestone,
+    overlapping_sites_to_open,
+    two_wide_sites_for_many_obligations,
+]
+
+AUDIT_SHAPES = [
     an_obligation_for_each_district,
     unserved_districts,
     a_site_for_each_district,
@@ -89,7 +118,7 @@ def cpu_so_far():
     return usage.ru_utime + usage.ru_stime
 
 
-def cpu_seconds(shape, count):
+def cpu_seconds(shape, count, options):
     """Returns the least of three runs, since a busy machine only adds to it."""
     obligations, places, sites = shape(count)
     terms = {"ends": "9999-12-31", "proving_days": 0, "shared_credit_percent": 50}
@@ -100,16 +129,25 @@ def cpu_seconds(shape, count):
     times = []
     for _ in range(3):
         before = cpu_so_far()
-        command = [os.environ["PROGRAM"], "dossier.json", "--on", "2500-01-01"]
+        command = [os.environ["PROGRAM"], "dossier.json", "--on", "2500-01-01", *options]
         subprocess.run(command, stdout=subprocess.DEVNULL, check=True)
         times.append(cpu_so_far() - before)
 
     return min(times)
 
 
-for shape in SHAPES:
+def check_growth(shape, *options):
+    name = " ".join([shape.__name__, *options])
+
     # A shorter time than this can't be measured well.
-    small = max(cpu_seconds(shape, SMALL), 0.01)
-    large = cpu_seconds(shape, LARGE)
-    print(f"{shape.__name__}: {small:.2f} s, and then {large:.2f} s")
-    assert large <= MOST_GROWTH * small, f"{shape.__name__} took {large / small:.0f} times as long"
+    small = max(cpu_seconds(shape, SMALL, options), 0.01)
+    large = cpu_seconds(shape, LARGE, options)
+    print(f"{name}: {small:.2f} s, and then {large:.2f} s")
+    assert large <= MOST_GROWTH * small, f"{name} took {large / small:.0f} times as long"
+
+
+for shape in AUDIT_SHAPES:
+    check_growth(shape)
+
+for shape in PLAN_SHAPES:
+    check_growth(shape, "--plan")

@@ -1,5 +1,5 @@
 #!/usr/bin/env python3
-"""Audits a large country, and checks the figures against a count made here."""
+"""Audits a large country and plans for it, and checks the figures against a count made here."""
 import datetime
 import json
 import os
@@ -48,7 +48,7 @@ obligations = [obligation("national", "all")] + [
     obligation(f"region {n}", {"districts": [f"d{d}" for d in region]})
     for n, region in enumerate(regions)
 ]
-dossier = json.dumps({
+country = {
     "license": {
         "ends": "2059-12-31",
         "proving_days": 90,
@@ -58,7 +58,8 @@ dossier = json.dumps({
     },
     "districts": [{"id": f"d{d}", "population": p} for d, p in enumerate(populations)],
     "sites": sites,
-})
+}
+dossier = json.dumps(country)
 with open("large.json", "w") as file:
     file.write(dossier)
 
@@ -76,6 +77,34 @@ for found, scope in zip(report["obligations"], [range(DISTRICTS)] + regions):
     assert (found["standing"] == "met") == is_met, found["id"]
     goal = found["current"]
     assert sum(district["gain"] for district in goal["districts"]) >= goal["gap"], found["id"]
+
+# With everyone to be served by the next milestone, a plan needs thousands of jobs.
+for each in obligations:
+    each["milestones"].append({"due": "2031-01-01", "target": {"percent": 100}})
+command = [os.environ["PROGRAM"], "-", "--on", "2030-01-01", "--plan", "--json"]
+dossier = json.dumps(country).encode()
+began = time.monotonic()
+aims = json.loads(subprocess.check_output(command, input=dossier))["aims"]
+jobs = [job for aim in aims for job in aim["jobs"]]
+print(f"planned {len(jobs)} jobs in {time.monotonic() - began:.1f} s")
+
+assert len(jobs) > 5000 and len(aims) >= len(obligations)
+scopes = dict(zip([each["id"] for each in obligations], [range(DISTRICTS)] + regions))
+for aim in aims:
+    scope = scopes[aim["obligation"]]
+    hundredths = sum(populations[d] * percents[d] for d in scope)
+    assert aim["expected"] * 100 == hundredths, aim["obligation"]
+    gains = [job["gain"] for job in aim["jobs"]]
+    assert gains == sorted(gains, reverse=True), aim["obligation"]
+    for job in aim["jobs"]:
+        names = [job["id"]] if job["action"] == "build" else sites[int(job["id"][1:])]["serves"]
+        served = [int(name[1:]) for name in names]
+        gain = sum(populations[d] * (100 - percents[d]) for d in served if d in scope)
+        assert job["gain"] * 100 == gain > 0, job
+        hundredths += gain
+        for district in served:
+            percents[district] = 100
+    assert hundredths >= aim["required"] * 100, aim["obligation"]
 
 # The longest list of cuts that a shortfall can have is one for every day of the calendar.
 daily = obligation("daily", "all")
