@@ -191,6 +191,21 @@ spec fn State.has_latest_outage(self, events: [Event], count: Int) -> Bool {
     }
 }
 
+// The state that the first `count` events lead to.
+spec fn state_after(events: [Event], count: Int, rules: Rules) -> State {
+  if count <= 0 or count > events.size { return State {} }
+  state_after(events, count - 1, rules).after(events[count - 1], rules)
+}
+
+// Each event was possible, and the states are those that they led to.
+spec fn are_states_of(states: [State], events: [Event], rules: Rules) -> Bool {
+  opaque
+  states.size <= events.size and every i in 0..states.size {
+    state_after(events, i, rules).allows(events[i].action)
+      and states[i] == state_after(events, i + 1, rules)
+  }
+}
+
 // A site's events in order of date, with the state that each one left it in.
 pub type History {
   pub readonly rules: Rules,
@@ -202,6 +217,7 @@ pub type History {
     every i in 0..j { @events[i].on <= @events[j].on }
   }
   claim every i in 0..@events.size { @states[i].follows_from(@events, i + 1, @rules) }
+  claim are_states_of(@states, @events, @rules)
 
 // These are the listed events in order of date, with those of one day as they were listed.
 pub spec fn is_by_date(events: [Event], listed: [Event]) -> Bool {
@@ -217,6 +233,7 @@ pub fn History.new(events: [Event], rules: Rules) -> History fails ImpossibleEve
   for at, event in in_order {
     invariant states.size == at and state.follows_from(in_order, at, rules)
     invariant every i in 0..at { states[i].follows_from(in_order, i + 1, rules) }
+    invariant state == state_after(in_order, at, rules) and are_states_of(states, in_order, rules)
 
     if not state.allows(event.action) { fail ImpossibleEvent { event } }
     state = state.after(event, rules)
@@ -318,4 +335,62 @@ pub fn History.turning_days(self) -> List<Day> {
   }
 
   @events.map(event => event.on) + @states.filter_map(state => state.proven_from(@rules))
+}
+
+// Its events up to the end of the day.
+pub spec fn History.past(self, today: Day) -> [Event] { @events[..@count_by(today)] }
+
+// The site doesn't fail, close or become shared after today.
+pub spec fn History.is_undisturbed(self, today: Day) -> Bool {
+  every event in @events {
+    event.on <= today or event.action is :opened | :restored | :unshared
+  }
+}
+
+// This happens to the site after today, and by the last day.
+pub spec fn History.has_event(self, action: Action, today: Day, last: Int) -> Bool {
+  any event in @events { event.action == action and today < event.on <= last }
+}
+
+// Whatever is done to a site after today, it doesn't count before its ready day.
+pub proof fn no_site_counts_sooner(history: History, today: Day, day: Day) {
+  require today < day, history.credit_on(day) is not :nothing
+  claim history.state_on(today).ready_day(today, history.rules) is some(ready) and ready <= day
+
+  states_are_settled(history, today)
+  states_are_settled(history, day)
+  old_trials_need_prompt_repairs(history, today, history.count_by(day))
+}
+
+// From its ready day on, there's still time to work on a site.
+pub proof fn ready_sites_leave_time(history: History, today: Day, day: Day) {
+  spec state = history.state_on(today)
+
+  require state.ready_day(today, history.rules) is some(ready) and ready <= day
+
+  claim today < state.last_day_to_work(day, history.rules) <= day
+
+  states_are_settled(history, today)
+}
+
+// A site that's ready by a day counts from then on, if it's running or is switched on in time. It
+// isn't discounted if it's unshared by then.
+pub proof fn timely_work_counts(history: History, today: Day, day: Day, later: Day) {
+  spec state = history.state_on(today)
+  spec last = state.last_day_to_work(day, history.rules)
+
+  require history.is_undisturbed(today), day <= later
+  require state.ready_day(today, history.rules) is some(ready) and ready <= day
+  require state.power is :running(_)
+    or history.has_event(:opened, today, last)
+    or history.has_event(:restored, today, last)
+
+  claim history.credit_on(later) is not :nothing
+  claim if not state.is_shared or history.has_event(:unshared, today, day) {
+    history.credit_on(later) is :full
+  }
+
+  states_are_settled(history, today)
+  states_are_settled(history, later)
+  calm_days_undo_nothing(history, today, history.count_by(later))
 }

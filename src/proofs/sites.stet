@@ -26,3 +26,73 @@ proof fn no_restart_keeps_the_trial(history: History, last: Day, start: Int, cou
     }
   }
 }
+
+proof fn states_are_settled(history: History, day: Day) {
+  spec state = history.state_on(day)
+
+  claim state == state_after(history.events, history.count_by(day), history.rules)
+  claim if state.trial_began is some(began) { began <= day and state.power is not :off }
+  claim if state.power is :running(_) { state.trial_began is not none }
+}
+
+proof fn same_events_same_state(a: [Event], b: [Event], count: Int, rules: Rules) {
+  require 0 <= count <= min(a.size, b.size), every i in 0..count { a[i] == b[i] }
+  claim state_after(a, count, rules) == state_after(b, count, rules)
+
+  if count > 0 { same_events_same_state(a, b, count - 1, rules) }
+}
+
+pub proof fn same_past_same_state(a: History, b: History, today: Day) {
+  require a.rules == b.rules, a.past(today) == b.past(today)
+  claim a.state_on(today) == b.state_on(today)
+
+  states_are_settled(a, today)
+  states_are_settled(b, today)
+  same_events_same_state(a.events, b.events, a.count_by(today), a.rules)
+}
+
+// A site that's down keeps today's trial only if a repair tomorrow would have been prompt.
+proof fn old_trials_need_prompt_repairs(history: History, today: Day, count: Int) {
+  require history.count_by(today) <= count <= history.events.size
+
+  spec was = state_after(history.events, history.count_by(today), history.rules)
+  spec now = state_after(history.events, count, history.rules)
+
+  claim if now.trial_began is some(began) and began <= today {
+    now.trial_began == was.trial_began
+      and (was.power is :running(_)
+        or (was.outage_began is some(out) and today + 1 - out <= history.rules.repair_days)
+        or (now.power is not :running(_) and now.outage_began == was.outage_began))
+  }
+
+  if count > history.count_by(today) { old_trials_need_prompt_repairs(history, today, count - 1) }
+}
+
+// If nothing disturbs a site, it's switched on at most once, and stays unshared once it is.
+proof fn calm_days_undo_nothing(history: History, today: Day, count: Int) {
+  require history.is_undisturbed(today), history.count_by(today) <= count <= history.events.size
+
+  spec events = history.events
+  spec first = history.count_by(today)
+  spec was = state_after(events, first, history.rules)
+  spec now = state_after(events, count, history.rules)
+
+  claim now.outage_began == was.outage_began
+  claim if now.is_shared {
+    was.is_shared and every at in first..count { events[at].action is not :unshared }
+  }
+
+  claim if was.power is :running(_) or now.power is not :running(_) {
+    now.power == was.power and now.trial_began == was.trial_began
+  }
+
+  claim every at in first..count {
+    if events[at].action.is_start {
+      now.power is :running(_)
+        and was.allows(events[at].action)
+        and now.trial_began == was.after(events[at], history.rules).trial_began
+    }
+  }
+
+  if count > first { calm_days_undo_nothing(history, today, count - 1) }
+}
