@@ -8,13 +8,32 @@ import ./units { Day, People }
 // It has no day if it's out of reach.
 pub data Aim { obligation: Size, milestone: Milestone, deadline: Day?, day: Day? }
 
+// It's one of its obligation's milestones. Unless its day is its deadline, no earlier day in the
+// term would do.
+pub spec fn Aim.is_timely(self, ahead: Outlook, ends: Day) -> Bool {
+  @obligation < ahead.license.obligations.size
+    and ahead.license.obligations[@obligation].milestones.has(@milestone)
+    and every day: Day {
+      if ahead.today < day <= ends
+          and (@day is not some(own) or (day < own and @day != @deadline)) {
+        ahead.most_people(@obligation, day) < @milestone.required.units
+      }
+    }
+}
+
 // Returns the aims in the order in which they're to be taken. `timelines` has each obligation's
 // people so far, and `ends` is the license's last day.
 pub fn aims_of(ahead: Outlook, timelines: [Timeline], ends: Day) -> List<Aim> {
+  claim every aim in result { aim.is_timely(ahead, ends) }
+
   best = ahead.best_timelines()
   var aims = List<Aim>()
   for index, obligation in ahead.license.obligations {
+    invariant every aim in aims { aim.is_timely(ahead, ends) }
+
     for (milestone, deadline) in deadlines(obligation, timelines[index], ahead.today, ends) {
+      invariant every aim in aims { aim.is_timely(ahead, ends) }
+
       day = day_to_reach(milestone.required, deadline, best[index], ahead.today, ends)
       aims.push(Aim { obligation: index, milestone, deadline, day })
     }
@@ -33,6 +52,8 @@ fn deadlines(
   today: Day,
   ends: Day,
 ) -> List<(Milestone, Day?)> {
+  claim every (milestone, _) in result { obligation.milestones.has(milestone) }
+
   var found = List<(Milestone, Day?)>()
   for shortfall in obligation.shortfalls(timeline, today) {
     if shortfall.last() < today { continue }

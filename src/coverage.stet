@@ -191,6 +191,31 @@ pub spec fn people_reached(
   })
 }
 
+// The one credit is worth as much as the other, or more.
+pub spec fn is_as_good(credit: Credit, other: Credit, shared_percent: Percent) -> Bool {
+  credited_units(1, credit, shared_percent) >= credited_units(1, other, shared_percent)
+}
+
+pub proof fn more_credit_reaches_more(
+  districts: [District],
+  more: [Site],
+  less: [Site],
+  obligation: Int,
+  shared_percent: Percent,
+) {
+  require every index in 0..districts.size {
+    is_as_good(best_credit(more, index), best_credit(less, index), shared_percent)
+  }
+
+  claim people_reached(districts, more, obligation, shared_percent)
+    >= people_reached(districts, less, obligation, shared_percent)
+
+  prove every index, district in districts {
+    worth(district, best_credit(more, index), obligation, shared_percent)
+      >= worth(district, best_credit(less, index), obligation, shared_percent)
+  }
+}
+
 pub fn Coverage.credited(self, obligation: Size) -> People {
   claim result.units == people_reached(@districts(), @sites, obligation, @shared_percent)
 

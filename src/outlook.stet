@@ -1,8 +1,9 @@
 // Looks ahead from a report's day, to how soon each site could count and what they could all reach.
-import ./coverage { Coverage }
+import ./coverage { Coverage, best_credit, people_reached }
 import ./license { License }
-import ./replay { Turn, record_all }
-import ./sites { State }
+import ./promises { is_sequel }
+import ./replay { Turn, people_on, record_all, sites_on }
+import ./sites { Rules, State }
 import ./timeline { Timeline }
 import ./units { Day }
 
@@ -16,14 +17,42 @@ pub type Outlook {
   // The first day on which each site can count, in order of date.
   pub readonly agenda: List<Turn>,
 }
+  claim @states.size == @reach.size == @license.histories.size + @license.districts.size
+  claim every site, state in @states {
+    built = site - @license.histories.size
+    if built < 0 {
+      state == @license.histories[site].state_on(@today)
+        and identical(@reach[site], @license.reach[site])
+    } else {
+      state == State {}
+        and every district: Size { @reach[site].has(district) == (district == built) }
+    }
+  }
+  claim every j in 0..@agenda.size {
+    every i in 0..j { @agenda[i].on <= @agenda[j].on }
+  }
+  claim has_ready_days(@agenda, @states, @today, @license.rules)
+
+spec fn has_ready_days(agenda: [Turn], states: [State], today: Day, rules: Rules) -> Bool {
+  (every turn in agenda {
+    turn.site < states.size and states[turn.site].ready_day(today, rules) == turn.on
+  })
+    and every site, state in states {
+      state.ready_day(today, rules) is none or any turn in agenda { turn.site == site }
+    }
+}
 
 pub fn Outlook.new(license: License, today: Day) -> Outlook {
+  claim identical(result.license, license) and result.today == today
+
   states = license.histories.map(history => history.state_on(today))
     + List.filled(license.districts.size, State {})
   reach = license.reach + List.filled_by(license.districts.size, index => Set.of([Size(index)]))
 
   var agenda = List<Turn>()
   for site, state in states {
+    invariant has_ready_days(agenda, states[..site], today, license.rules)
+
     if state.ready_day(today, license.rules) is some(on) { agenda.push(Turn { on, site }) }
   }
 
@@ -35,15 +64,98 @@ pub fn Outlook.no_coverage(self) -> Coverage {
   Coverage.new(@license.districts, @reach, @license.obligations.size, @license.shared_percent)
 }
 
+pub spec fn Outlook.is_ready(self, site: Int, day: Day) -> Bool {
+  0 <= site < @states.size
+    and @states[site].ready_day(@today, @license.rules) is some(ready)
+    and ready <= day
+}
+
+spec fn Outlook.best_sites(self, day: Day) -> [coverage.Site] {
+  range_list(0, @states.size).map(site => {
+    coverage.Site {
+      serves: @reach[site],
+      credit: if @is_ready(site, day) { :full } else { :nothing },
+    }
+  })
+}
+
+// What the obligation would have if every site that's ready had full credit.
+pub spec fn Outlook.most_people(self, obligation: Int, day: Day) -> Int {
+  people_reached(@license.districts, @best_sites(day), obligation, @license.shared_percent)
+}
+
 // Returns, for each obligation, the most people that work could reach on each day after today.
 pub fn Outlook.best_timelines(self) -> List<Timeline> {
+  claim result.size == @license.obligations.size
+  claim every obligation, line in result {
+    every day: Day { line.on(day).units == @most_people(obligation, day) }
+  }
+
   var covered = @no_coverage()
   var lines = List.filled(@license.obligations.size, Timeline.new())
+  prove every obligation: Int, day: Day {
+    if @agenda.is_empty() or day < @agenda[0].on { @most_people(obligation, day) == 0 }
+  }
+
   for at, turn in @agenda {
+    invariant identical(covered.districts(), @license.districts)
+      and covered.shared_percent == @license.shared_percent
+    invariant covered.sites.size == @reach.size and lines.size == @license.obligations.size
+    invariant every site, each in covered.sites {
+      has_come = any done in 0..at { @agenda[done].site == site }
+      identical(each.serves, @reach[site])
+        and each.credit == if has_come { :full } else { :nothing }
+    }
+
+    invariant every obligation, line in lines {
+      every day: Day {
+        if at == @agenda.size or day < @agenda[at].on {
+          line.on(day).units == @most_people(obligation, day)
+        }
+      }
+    }
+
     covered.set_credit(turn.site, :full)
     is_last_of_day = at + 1 == @agenda.size or @agenda[at + 1].on > turn.on
+    prove every day: Day {
+      if turn.on <= day and (at + 1 == @agenda.size or day < @agenda[at + 1].on) {
+        identical(covered.sites, @best_sites(day))
+      }
+    }
+
     if is_last_of_day { record_all(edit lines, covered, turn.on) }
   }
 
   lines
+}
+
+// No work beats the best timelines, whatever is done to the sites and whatever else is built.
+pub proof fn no_work_reaches_more(ahead: Outlook, later: License, obligation: Int, day: Day) {
+  require is_sequel(later, ahead.license, ahead.today), ahead.today < day
+  claim people_on(later, obligation, day) <= ahead.most_people(obligation, day)
+
+  license = ahead.license
+  prove every site, history in later.histories {
+    every district in 0..license.districts.size {
+      if history.credit_on(day) is not :nothing and later.reach[site].has(district) {
+        best_credit(ahead.best_sites(day), district) is :full
+      }
+    }
+  } by {
+    sites.no_site_counts_sooner(history, ahead.today, day)
+    if site < license.histories.size {
+      sites.same_past_same_state(history, license.histories[site], ahead.today)
+      prove ahead.best_sites(day)[site].credit is :full
+    } else {
+      prove ahead.best_sites(day)[license.histories.size + district].credit is :full
+    }
+  }
+
+  coverage.more_credit_reaches_more(
+    license.districts,
+    ahead.best_sites(day),
+    sites_on(later, day),
+    obligation,
+    license.shared_percent,
+  )
 }

@@ -1,38 +1,67 @@
 // Plans the work for a whole license, from the day of a report.
 import time { Date }
-import ./aims { aims_of }
+import ./accuracy { is_last_day }
+import ./aims { Aim, aims_of }
 import ./audit { date_of, last_day, term_of }
 import ./license { License }
 import ./outlook { Outlook }
-import ./replay
+import ./promises { is_never_put_off, is_sequel }
+import ./replay { people_on }
 import ./schedule { Schedule }
+import ./units { Day }
 import ./work { Plan }
 
 pub fn plan(license: License, on: Date) -> Plan {
+  spec today = result.on.day_number()
+  spec last = result.term.ends.day_number()
+
+  // It has the day and the term of the report.
+  claim is_last_day(last, license, replay.timelines(license), on.day_number())
+  claim today == min(on.day_number(), last)
+
+  // An aim is late or out of reach only if no work could reach its target in time.
+  claim every aim in result.aims { is_never_put_off(aim, license, today, last) }
+
   asked = on.day_number()
   timelines = replay.timelines(license)
   ends = last_day(license, timelines, asked)
   ahead = Outlook.new(license, min(asked, ends))
   var scheduled = Schedule.new(ahead), rows = List<work.Aim>()
   for aim in aims_of(ahead, timelines, ends) {
-    var row = work.Aim {
-      obligation: license.obligation_ids[aim.obligation],
-      milestone: date_of(aim.milestone.due),
-      required: aim.milestone.required,
-      deadline: aim.deadline.map(day => date_of(day)),
-      reached_by: aim.day.map(day => date_of(day)),
-      expected: none,
-      jobs: [],
-    }
+    invariant every row in rows { is_never_put_off(row, license, ahead.today, ends) }
 
+    var row = row_for(aim, license)
     if aim.day is some(day) {
       scheduled.advance(day)
       row.expected = scheduled.credited(aim.obligation)
       row.jobs = scheduled.reach(aim.obligation, row.required)
     }
 
+    prove is_never_put_off(row, license, ahead.today, ends) by {
+      prove every later: License, day: Day {
+        if is_sequel(later, license, ahead.today) and ahead.today < day {
+          people_on(later, aim.obligation, day) <= ahead.most_people(aim.obligation, day)
+        }
+      } by {
+        outlook.no_work_reaches_more(ahead, later, aim.obligation, day)
+      }
+    }
+
     rows.push(row)
   }
 
   Plan { on: date_of(ahead.today), term: term_of(license, ends, asked), aims: rows }
+}
+
+// Returns the aim as it's shown, before any jobs are chosen.
+fn row_for(aim: Aim, license: License) -> work.Aim {
+  work.Aim {
+    obligation: license.obligation_ids[aim.obligation],
+    milestone: date_of(aim.milestone.due),
+    required: aim.milestone.required,
+    deadline: aim.deadline.map(day => date_of(day)),
+    reached_by: aim.day.map(day => date_of(day)),
+    expected: none,
+    jobs: [],
+  }
 }
