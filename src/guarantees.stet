@@ -1,5 +1,5 @@
-// Follows a report all the way back to its dossier, and rules out the harms that the specification
-// names. Nothing here runs.
+// Follows a report all the way back to its dossier, and a plan on to its audits, and rules out the
+// harms that the specification names. Nothing here runs.
 part proofs/guarantees
 
 import time { Date }
@@ -10,11 +10,13 @@ import ./dossier { District, Dossier, Obligation, Scope, is_named }
 import ./enforcement { Milestone }
 import ./license { License, population_of }
 import ./obligations
+import ./promises { is_reached, is_sequel }
 import ./replay { people_on, timelines }
 import ./report { Report }
 import ./sites { Credit }
 import ./timeline { Timeline }
 import ./units { Day, days_before }
+import ./work { Aim }
 
 // `found` is the right report on the dossier, which was read as `license` and replayed as `lines`.
 pub spec fn is_sound(
@@ -208,5 +210,26 @@ pub proof fn no_term_is_cut_without_cause(
     }
   } by {
     cuts_are_for_neglect(given, license, lines, index)
+  }
+}
+
+// `plan` claims that its aims are reached once its jobs are done. An audit on an aim's day then
+// finds its target met, while the license lasts.
+pub proof fn audits_find_aims_reached(
+  found: Report,
+  later: License,
+  lines: [Timeline],
+  license: License,
+  today: Day,
+  aim: Aim,
+  day: Date,
+) {
+  require is_sequel(later, license, today), is_reached(aim, later, license), aim.reached_by == day
+  require is_right_report(found, later, lines, day.day_number()), not found.term.has_ended
+  claim any row in found.obligations { row.id == aim.obligation and row.credited >= aim.required }
+
+  prove every index, row in found.obligations {
+    row.id == license.obligation_ids[index]
+      and row.credited.units == people_on(later, index, day.day_number())
   }
 }

@@ -1,11 +1,16 @@
 // Looks ahead from a report's day, to how soon each site could count and what they could all reach.
-import ./coverage { Coverage, best_credit, people_reached }
+part proofs/outlook
+
+import ./accuracy { credit_on }
+import ./audit { date_of }
+import ./coverage { Coverage, best_credit, is_as_good, people_reached }
 import ./license { License }
-import ./promises { is_sequel }
+import ./promises { is_calm_sequel, is_done, is_sequel }
 import ./replay { Turn, people_on, record_all, sites_on }
-import ./sites { Rules, State }
+import ./sites { Credit, Rules, State }
 import ./timeline { Timeline }
-import ./units { Day }
+import ./units { Day, People }
+import ./work { Action, Job }
 
 // Its sites are the dossier's, followed by one for each district that could be built there. Those
 // are off and unshared, so building one follows the same rules as opening any other.
@@ -158,4 +163,63 @@ pub proof fn no_work_reaches_more(ahead: Outlook, later: License, obligation: In
     obligation,
     license.shared_percent,
   )
+}
+
+// From the day on, each of the site's districts has at least this credit in `later`.
+pub spec fn Outlook.is_assured(self, site: Int, credit: Credit, later: License, from: Day) -> Bool {
+  0 <= site < @reach.size and every day: Day {
+    every district in 0..@license.districts.size {
+      if from <= day and @reach[site].has(district) {
+        is_as_good(credit_on(later, district, day), credit, @license.shared_percent)
+      }
+    }
+  }
+}
+
+// These jobs are done in `later`, and nothing goes wrong.
+pub spec fn Outlook.sees_done(self, jobs: [Job], later: License) -> Bool {
+  is_calm_sequel(later, @license, @today)
+    and every job in jobs { is_done(job, later, @license, @today) }
+}
+
+pub fn Outlook.credit_if_left_alone(self, site: Size, day: Day) -> Credit {
+  proved require @is_ready(site, day)
+  claim every later: License {
+    if is_calm_sequel(later, @license, @today) { @is_assured(site, result, later, day) }
+  } by {
+    if is_calm_sequel(later, @license, @today) { sites_keep_their_credit(self, later, site, day) }
+  }
+
+  @states[site].credit_on(day, @license.rules)
+}
+
+pub fn Outlook.action_for(self, site: Size) -> Action {
+  if site >= @license.histories.size { return :build }
+  state = @states[site]
+  is_discounted = state.is_shared and @license.shared_percent < 100
+  match state.power {
+    :running(_) => :unshare
+    :down => if is_discounted { :restore_and_unshare } else { :restore }
+    :off => if is_discounted { :open_and_unshare } else { :open }
+  }
+}
+
+// Returns the job that has the site earn full credit on the day.
+pub fn Outlook.job_for(self, site: Size, day: Day, gain: People) -> Job {
+  proved require @is_ready(site, day)
+  claim @today < result.by.day_number() <= day by { ready_sites_leave_time(self, site, day) }
+  claim every later: License {
+    if @sees_done([result], later) { @is_assured(site, :full, later, day) }
+  } by {
+    if @sees_done([result], later) { jobs_give_full_credit(self, later, result, site, day) }
+  }
+
+  by = @states[site].last_day_to_work(day, @license.rules)
+  Job { action: @action_for(site), id: @id_of(site), by: date_of(by), gain }
+}
+
+// A site that could be built goes by its district's id.
+fn Outlook.id_of(self, site: Size) -> Text {
+  district = site - @license.histories.size
+  if district < 0 { @license.site_ids[site] } else { @license.district_ids[district] }
 }

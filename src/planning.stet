@@ -5,7 +5,9 @@ import ./aims { Aim, aims_of }
 import ./audit { date_of, last_day, term_of }
 import ./license { License }
 import ./outlook { Outlook }
-import ./promises { is_never_put_off, is_sequel }
+import ./promises {
+  carries_out, is_calm_sequel, is_never_put_off, is_reached, is_sequel, leaves_time,
+}
 import ./replay { people_on }
 import ./schedule { Schedule }
 import ./units { Day }
@@ -19,6 +21,14 @@ pub fn plan(license: License, on: Date) -> Plan {
   claim is_last_day(last, license, replay.timelines(license), on.day_number())
   claim today == min(on.day_number(), last)
 
+  // If every job is done by its day, each aim's target is reached on the aim's day.
+  claim every aim in result.aims { leaves_time(aim, today) }
+  claim every later: License {
+    if carries_out(later, result.aims, license, today) {
+      every aim in result.aims { is_reached(aim, later, license) }
+    }
+  }
+
   // An aim is late or out of reach only if no work could reach its target in time.
   claim every aim in result.aims { is_never_put_off(aim, license, today, last) }
 
@@ -29,6 +39,12 @@ pub fn plan(license: License, on: Date) -> Plan {
   var scheduled = Schedule.new(ahead), rows = List<work.Aim>()
   for aim in aims_of(ahead, timelines, ends) {
     invariant every row in rows { is_never_put_off(row, license, ahead.today, ends) }
+    invariant every row in rows { leaves_time(row, ahead.today) }
+    invariant identical(scheduled.ahead, ahead) and every later: License {
+      if carries_out(later, rows, license, ahead.today) {
+        scheduled.is_kept_by(later) and every row in rows { is_reached(row, later, license) }
+      }
+    }
 
     var row = row_for(aim, license)
     if aim.day is some(day) {
@@ -44,6 +60,20 @@ pub fn plan(license: License, on: Date) -> Plan {
         }
       } by {
         outlook.no_work_reaches_more(ahead, later, aim.obligation, day)
+      }
+    }
+
+    prove every later: License {
+      if is_calm_sequel(later, license, ahead.today) and scheduled.is_kept_by(later) {
+        is_reached(row, later, license)
+      }
+    } by {
+      prove every day: Day {
+        if aim.day is some(own) and own <= day {
+          people_on(later, aim.obligation, day) >= row.required.units
+        }
+      } by {
+        schedule.its_credit_is_real(scheduled, later, aim.obligation, day)
       }
     }
 

@@ -1,8 +1,9 @@
 // Says what a plan promises, whatever comes after it. Only claims use these definitions.
 import ./license { License }
 import ./replay { people_on }
+import ./sites { History }
 import ./units { Day }
-import ./work { Aim }
+import ./work { Aim, Job }
 
 // `later` is the same license, and the same things have happened to its sites by today. Anything at
 // all may happen to them afterward, and any other sites may be added.
@@ -43,5 +44,66 @@ pub spec fn is_never_put_off(aim: Aim, license: License, today: Day, ends: Day) 
         people_on(later, index, day) < aim.required.units
       }
     }
+  }
+}
+
+// No site fails, closes or becomes shared after today.
+pub spec fn is_calm_sequel(later: License, license: License, today: Day) -> Bool {
+  is_sequel(later, license, today)
+    and every history in later.histories { history.is_undisturbed(today) }
+}
+
+// The site's history has the job's events, after today and by the job's day.
+pub spec fn has_job(history: History, job: Job, today: Day) -> Bool {
+  by = job.by.day_number()
+  match job.action {
+    :restore => history.has_event(:restored, today, by)
+    :open | :build => history.has_event(:opened, today, by)
+    :unshare => history.has_event(:unshared, today, by)
+    :restore_and_unshare =>
+      history.has_event(:restored, today, by) and history.has_event(:unshared, today, by)
+    :open_and_unshare =>
+      history.has_event(:opened, today, by) and history.has_event(:unshared, today, by)
+  }
+}
+
+// It's done to the site that it names, or to a new one that serves the district that it names.
+pub spec fn is_done(job: Job, later: License, license: License, today: Day) -> Bool {
+  opaque
+  if job.action is :build {
+    every district, id in license.district_ids {
+      id != job.id or any site in license.histories.size..later.histories.size {
+        later.reach[site].has(district) and has_job(later.histories[site], job, today)
+      }
+    }
+  } else {
+    every site, id in license.site_ids {
+      id != job.id or (site < later.histories.size and has_job(later.histories[site], job, today))
+    }
+  }
+}
+
+// Every job is done by its day, and nothing goes wrong.
+pub spec fn carries_out(later: License, aims: [Aim], license: License, today: Day) -> Bool {
+  is_calm_sequel(later, license, today) and every aim in aims {
+    every job in aim.jobs { is_done(job, later, license, today) }
+  }
+}
+
+// If the aim has a day, its obligation has its target on that day and on every day after it.
+pub spec fn is_reached(aim: Aim, later: License, license: License) -> Bool {
+  opaque
+  own = aim.reached_by else return true
+  any index in 0..license.obligations.size {
+    is_aim_of(aim, license, index) and every day: Day {
+      if own.day_number() <= day { people_on(later, index, day) >= aim.required.units }
+    }
+  }
+}
+
+// There's time for each of its jobs, after today and by the aim's day.
+pub spec fn leaves_time(aim: Aim, today: Day) -> Bool {
+  every job in aim.jobs {
+    aim.reached_by is some(own) and today < job.by.day_number() <= own.day_number()
   }
 }

@@ -1,7 +1,12 @@
 // Chooses the jobs for one aim after another, and keeps the coverage that they lead to.
-import ./audit { date_of }
-import ./coverage { Coverage }
+part proofs/schedule
+
+import ./accuracy { credit_on }
+import ./coverage { Coverage, best_credit, is_as_good }
+import ./license { License }
 import ./outlook { Outlook }
+import ./promises { is_calm_sequel, is_done }
+import ./replay { people_on }
 import ./units { Day, People }
 import ./work { Action, Job }
 
@@ -28,14 +33,29 @@ fn Candidate.order(self) -> (Bool, Int, Int, Size) {
 fn comes_first(a: Candidate, b: Candidate) -> Bool { a.order() < b.order() }
 
 pub type Schedule {
-  ahead: read Outlook,
-  day: Day,
+  pub readonly ahead: read Outlook,
+  pub readonly day: Day,
   done: Size,  // How many of the outlook's turns have come by that day.
   covered: Coverage,
   queues: List<Heap<Candidate>>,  // One for each obligation.
 }
+  claim identical(@covered.districts(), @ahead.license.districts)
+  claim @covered.shared_percent == @ahead.license.shared_percent
+  claim @covered.sites.size == @ahead.reach.size
+  claim every site, each in @covered.sites { identical(each.serves, @ahead.reach[site]) }
+  claim every queue in @queues {
+    every candidate in queue.items() { @ahead.is_ready(candidate.site, @day) }
+  }
+
+// From the schedule's day on, `later` has all the credit that the schedule counts on.
+pub spec fn Schedule.is_kept_by(self, later: License) -> Bool {
+  every site, each in @covered.sites { @ahead.is_assured(site, each.credit, later, @day) }
+}
 
 pub fn Schedule.new(ahead: Outlook) -> Schedule {
+  claim identical(result.ahead, ahead)
+  claim every later: License { result.is_kept_by(later) }
+
   queues = List.filled_by(ahead.license.obligations.size, _ => Heap<Candidate>())
   Schedule { ahead, day: ahead.today, done: 0, covered: ahead.no_coverage(), queues }
 }
@@ -46,13 +66,25 @@ pub fn Schedule.credited(self, obligation: Size) -> People { @covered.credited(o
 // and can be worked on from now on.
 pub fn Schedule.advance(edit self, day: Day) {
   require @day <= day
+  claim identical(@ahead, old @ahead) and @day == day
+  claim every later: License {
+    if is_calm_sequel(later, @ahead.license, @ahead.today) and (old self).is_kept_by(later) {
+      @is_kept_by(later)
+    }
+  }
 
   agenda = @ahead.agenda
   turns = agenda[@done..agenda.partition_point(turn => turn.on <= day)]
   @day = day
   @done += turns.size
   for turn in turns {
-    @covered.set_credit(turn.site, @ahead.states[turn.site].credit_on(day, @ahead.license.rules))
+    invariant every later: License {
+      if is_calm_sequel(later, @ahead.license, @ahead.today) and (old self).is_kept_by(later) {
+        @is_kept_by(later)
+      }
+    }
+
+    @covered.set_credit(turn.site, @ahead.credit_if_left_alone(turn.site, day))
   }
 
   for turn in turns { @offer(turn.site) }
@@ -60,6 +92,8 @@ pub fn Schedule.advance(edit self, day: Day) {
 
 // Queues the site for each obligation that it could add to.
 fn Schedule.offer(edit self, site: Size) {
+  proved require @ahead.is_ready(site, @day)
+
   var helped = Map<Size, List<Size>>()
   for district in @ahead.reach[site] {
     if @gain_in(district) == 0 { continue }
@@ -68,21 +102,10 @@ fn Schedule.offer(edit self, site: Size) {
     }
   }
 
-  action = @action_for(site)
+  action = @ahead.action_for(site)
   for obligation, districts in helped {
     candidate = Candidate { site, action, districts, gain: @gain_of(districts) }
     @queues[obligation].push(candidate, comes_first)
-  }
-}
-
-fn Schedule.action_for(self, site: Size) -> Action {
-  if site >= @ahead.license.histories.size { return :build }
-  state = @ahead.states[site]
-  is_discounted = state.is_shared and @ahead.license.shared_percent < 100
-  match state.power {
-    :running(_) => :unshare
-    :down => if is_discounted { :restore_and_unshare } else { :restore }
-    :off => if is_discounted { :open_and_unshare } else { :open }
   }
 }
 
@@ -99,13 +122,24 @@ fn Schedule.gain_of(self, districts: [Size]) -> People {
 
 // Adds jobs until the obligation has its target, which work has to be able to reach by this day.
 pub fn Schedule.reach(edit self, obligation: Size, required: People) -> List<Job> {
+  claim identical(@ahead, old @ahead) and @day == old @day and @credited(obligation) >= required
+  claim every job in result { @ahead.today < job.by.day_number() <= @day }
+  claim every later: License {
+    if @ahead.sees_done(result, later) and (old self).is_kept_by(later) { @is_kept_by(later) }
+  }
+
   var jobs = List<Job>()
   while @credited(obligation) < required {
+    invariant every job in jobs { @ahead.today < job.by.day_number() <= @day }
+    invariant every later: License {
+      if @ahead.sees_done(jobs, later) and (old self).is_kept_by(later) { @is_kept_by(later) }
+    }
+
     var best = @queues[obligation].pop(comes_first) else panic("the target is within reach")
     gain = @gain_of(best.districts)
     if gain == best.gain {
       // No other candidate's gain can have risen, so this one really does come first.
-      jobs.push(@job_for(best))
+      jobs.push(@ahead.job_for(best.site, @day, gain))
       @covered.set_credit(best.site, :full)
     } else if gain > 0 {
       best.gain = gain
@@ -114,16 +148,4 @@ pub fn Schedule.reach(edit self, obligation: Size, required: People) -> List<Job
   }
 
   jobs
-}
-
-fn Schedule.job_for(self, chosen: Candidate) -> Job {
-  license = @ahead.license
-  id = if chosen.action is :build {
-    license.district_ids[chosen.site - license.histories.size]
-  } else {
-    license.site_ids[chosen.site]
-  }
-
-  by = @ahead.states[chosen.site].last_day_to_work(@day, license.rules)
-  Job { action: chosen.action, id, by: date_of(by), gain: chosen.gain }
 }
