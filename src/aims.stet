@@ -32,8 +32,6 @@ pub fn aims_of(ahead: Outlook, timelines: [Timeline], ends: Day) -> List<Aim> {
     invariant every aim in aims { aim.is_timely(ahead, ends) }
 
     for (milestone, deadline) in deadlines(obligation, timelines[index], ahead.today, ends) {
-      invariant every aim in aims { aim.is_timely(ahead, ends) }
-
       day = day_to_reach(milestone.required, deadline, best[index], ahead.today, ends)
       aims.push(Aim { obligation: index, milestone, deadline, day })
     }

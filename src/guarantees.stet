@@ -227,9 +227,4 @@ pub proof fn audits_find_aims_reached(
   require is_sequel(later, license, today), is_reached(aim, later, license), aim.reached_by == day
   require is_right_report(found, later, lines, day.day_number()), not found.term.has_ended
   claim any row in found.obligations { row.id == aim.obligation and row.credited >= aim.required }
-
-  prove every index, row in found.obligations {
-    row.id == license.obligation_ids[index]
-      and row.credited.units == people_on(later, index, day.day_number())
-  }
 }

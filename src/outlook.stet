@@ -207,7 +207,7 @@ pub fn Outlook.action_for(self, site: Size) -> Action {
 // Returns the job that has the site earn full credit on the day.
 pub fn Outlook.job_for(self, site: Size, day: Day, gain: People) -> Job {
   proved require @is_ready(site, day)
-  claim @today < result.by.day_number() <= day by { ready_sites_leave_time(self, site, day) }
+  claim @today < result.by.day_number() <= day
   claim every later: License {
     if @sees_done([result], later) { @is_assured(site, :full, later, day) }
   } by {

@@ -38,6 +38,7 @@ pub fn plan(license: License, on: Date) -> Plan {
   ahead = Outlook.new(license, min(asked, ends))
   var scheduled = Schedule.new(ahead), rows = List<work.Aim>()
   for aim in aims_of(ahead, timelines, ends) {
+    // Each claim holds of the aims so far, and doing their jobs gives all that's been counted on.
     invariant every row in rows { is_never_put_off(row, license, ahead.today, ends) }
     invariant every row in rows { leaves_time(row, ahead.today) }
     invariant identical(scheduled.ahead, ahead) and every later: License {

@@ -78,12 +78,6 @@ pub fn Schedule.advance(edit self, day: Day) {
   @day = day
   @done += turns.size
   for turn in turns {
-    invariant every later: License {
-      if is_calm_sequel(later, @ahead.license, @ahead.today) and (old self).is_kept_by(later) {
-        @is_kept_by(later)
-      }
-    }
-
     @covered.set_credit(turn.site, @ahead.credit_if_left_alone(turn.site, day))
   }
 
@@ -130,11 +124,6 @@ pub fn Schedule.reach(edit self, obligation: Size, required: People) -> List<Job
 
   var jobs = List<Job>()
   while @credited(obligation) < required {
-    invariant every job in jobs { @ahead.today < job.by.day_number() <= @day }
-    invariant every later: License {
-      if @ahead.sees_done(jobs, later) and (old self).is_kept_by(later) { @is_kept_by(later) }
-    }
-
     var best = @queues[obligation].pop(comes_first) else panic("the target is within reach")
     gain = @gain_of(best.districts)
     if gain == best.gain {

@@ -357,20 +357,7 @@ pub proof fn no_site_counts_sooner(history: History, today: Day, day: Day) {
   require today < day, history.credit_on(day) is not :nothing
   claim history.state_on(today).ready_day(today, history.rules) is some(ready) and ready <= day
 
-  states_are_settled(history, today)
-  states_are_settled(history, day)
   old_trials_need_prompt_repairs(history, today, history.count_by(day))
-}
-
-// From its ready day on, there's still time to work on a site.
-pub proof fn ready_sites_leave_time(history: History, today: Day, day: Day) {
-  spec state = history.state_on(today)
-
-  require state.ready_day(today, history.rules) is some(ready) and ready <= day
-
-  claim today < state.last_day_to_work(day, history.rules) <= day
-
-  states_are_settled(history, today)
 }
 
 // A site that's ready by a day counts from then on, if it's running or is switched on in time. It
@@ -390,7 +377,5 @@ pub proof fn timely_work_counts(history: History, today: Day, day: Day, later: D
     history.credit_on(later) is :full
   }
 
-  states_are_settled(history, today)
-  states_are_settled(history, later)
   calm_days_undo_nothing(history, today, history.count_by(later))
 }

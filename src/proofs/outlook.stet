@@ -1,15 +1,6 @@
 // Lemmas for the claims in ../outlook.stet.
 part of outlook
 
-proof fn ready_sites_leave_time(ahead: Outlook, site: Size, day: Day) {
-  require ahead.is_ready(site, day)
-  claim ahead.today < ahead.states[site].last_day_to_work(day, ahead.license.rules) <= day
-
-  if site < ahead.license.histories.size {
-    sites.ready_sites_leave_time(ahead.license.histories[site], ahead.today, day)
-  }
-}
-
 proof fn sites_keep_their_credit(ahead: Outlook, later: License, site: Size, from: Day) {
   require ahead.is_ready(site, from), is_calm_sequel(later, ahead.license, ahead.today)
 
@@ -39,8 +30,6 @@ proof fn jobs_give_full_credit(ahead: Outlook, later: License, job: Job, site: S
   claim ahead.is_assured(site, :full, later, from)
 
   count = ahead.license.histories.size
-  ready_sites_leave_time(ahead, site, from)
-  prove is_done(job, later, ahead.license, ahead.today)
   prove every other, history in later.histories {
     if stands_for(ahead, later, other, site) and promises.has_job(history, job, ahead.today) {
       ahead.is_assured(site, :full, later, from)

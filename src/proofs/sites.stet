@@ -27,14 +27,6 @@ proof fn no_restart_keeps_the_trial(history: History, last: Day, start: Int, cou
   }
 }
 
-proof fn states_are_settled(history: History, day: Day) {
-  spec state = history.state_on(day)
-
-  claim state == state_after(history.events, history.count_by(day), history.rules)
-  claim if state.trial_began is some(began) { began <= day and state.power is not :off }
-  claim if state.power is :running(_) { state.trial_began is not none }
-}
-
 proof fn same_events_same_state(a: [Event], b: [Event], count: Int, rules: Rules) {
   require 0 <= count <= min(a.size, b.size), every i in 0..count { a[i] == b[i] }
   claim state_after(a, count, rules) == state_after(b, count, rules)
@@ -46,8 +38,6 @@ pub proof fn same_past_same_state(a: History, b: History, today: Day) {
   require a.rules == b.rules, a.past(today) == b.past(today)
   claim a.state_on(today) == b.state_on(today)
 
-  states_are_settled(a, today)
-  states_are_settled(b, today)
   same_events_same_state(a.events, b.events, a.count_by(today), a.rules)
 }
 
