@@ -2,7 +2,8 @@
 
 A library, and a small command, that audits a telecom license. It replays each transmitter's history
 into the license's coverage milestones, and says when warnings, cure periods and shortened terms
-apply. It reports how each obligation stands, and which districts would close its gap.
+apply. It reports how each obligation stands, and which districts would close its gap. It can also plan
+what to do, and by when.
 
 ## The command
 
@@ -35,8 +36,51 @@ Sites without full credit
 
 `--json` writes the report as JSON, in the shape of src/report.stet
 ([an example](examples/valley.report.json)), and a file of `-` is standard input. The exit code is
-0 for any report, 1 for a dossier that's refused, 2 for a bad option or an unreadable file, and 3 if
-the output couldn't be written.
+0 for any report or plan, 1 for a dossier that's refused, 2 for a bad option or an unreadable file,
+and 3 if the output couldn't be written.
+
+## A plan
+The report's suggestions ignore the calendar. `--plan` prints a work list for the whole license in
+place of the report, and with `--json` it has the shape of src/work.stet.
+
+    tmp/main examples/valley.json --on 2026-07-01 --plan
+
+```text
+As of 2026-07-01
+The license ends on 2038-12-31, shortened from 2039-12-31
+
+rural (milestone 2026-11-30): 15,000 by 2026-11-30
+  Expected: 10,000
+  Open trailer by 2026-09-01: +6,000
+
+national (milestone 2027-12-31): 195,000 by 2027-12-31
+  Expected: 196,000
+```
+
+It takes the report's day and term, ignores later events, and assumes that nothing else changes. Work
+can start the next day.
+
+- **Aims.** Each open shortfall is an aim, with its next cut as the deadline if one is to come within
+  the term. So is each obligation's next milestone within the term, with its due date.
+- **An aim's day** is its deadline, if jobs can reach the target by then. Otherwise it's the first day
+  on which they can, and the aim is marked "too late for" its deadline or "with no cut to come". If
+  that's after the term, the aim is out of reach and has no jobs.
+- **Their order** is by day, with those out of reach last. Ties go to the obligation with fewer people,
+  then to the dossier's order, then to the earlier milestone.
+- **Expected** is the obligation's credit on the aim's day, with the sites that finish proving by then
+  and the jobs of earlier aims.
+- **Jobs** are added until the target is reached. Restores come first and then the rest, each with the
+  largest gain next. Ties go to `unshare`, `open` and `build`, then to the dossier's order. A job's
+  gain is what it adds to that obligation after the jobs before it, and its `by` is the last day on
+  which it can be done and still count, given proving and repair.
+
+| Job | What it does |
+|-|-|
+| `restore` | Restores a site that's down |
+| `unshare` | Unshares a site that would be `shared` on the aim's day |
+| `open` | Opens a site that's off |
+| `restore_and_unshare`, `open_and_unshare` | The same for a shared site, unless shared sites earn 100% |
+| `build` | Opens a new, unshared site for one district |
 
 ## The library
 In another Stet project, run `stet add DIR acme/rollout` with this folder and a scope of your own.
@@ -53,7 +97,7 @@ pub fn is_in_breach(source: Str, on: Date) -> Bool {
 ```
 
 A `Dossier` can also be built in code. `License.new` fails with a `Problem` if it makes no sense.
-The library uses no files and no clock.
+`plan(checked, on)` returns a `Plan`. The library uses no files and no clock.
 
 ## The dossier
 [examples/valley.json](examples/valley.json) has every field but `hold_days` and `repeat_days`. Only
@@ -121,16 +165,32 @@ dossier.
   of them it wouldn't. That's measured against the coverage on the report's day, so it allows
   neither for the proving period nor for later failures.
 
-The proofs start at a `Dossier` and stop at a `Report`. They take std's `unicode.name_key` as the
-meaning of "the same id", and say nothing of a call that panics or runs out of memory.
+These hold for every `Plan` that `plan` returns. src/promises.stet defines their terms.
+
+- **Its day and term.** It has the report's day, and the license's last day.
+- **The jobs are enough.** If each job is done after the report's day and by its own, and no site
+  fails, closes or becomes shared, an audit finds each aim's target reached on the aim's day, while
+  the license lasts. Each job's day is after the report's, and no later than its aim's. That the jobs
+  don't run out before a target is reached is checked on every call, and tested.
+- **No aim is put off.** If an aim is late or has no deadline, no work could reach its target on any
+  earlier day. If it's out of reach, none could within the term. That covers anything that could be
+  done to the sites after the report's day, and any new ones.
+
+The proofs start at a `Dossier` and stop at a `Report` or a `Plan`. They take std's
+`unicode.name_key` as the meaning of "the same id", and say nothing of a call that panics or runs out
+of memory.
 
 ## What's only tested
-- Reading a dossier from JSON, and printing a report as a summary or as JSON.
+- Reading a dossier from JSON, and printing a report or a plan as a summary or as JSON.
 - That a sensible dossier is accepted, and that others are refused for the reasons in NOTES.md.
 - The order of the suggested districts. The function that chooses them is proved to prefer unserved
   and then larger ones, but its ties, and the order in the report, are only tested.
 - Whether a site without credit is shown as `off`, `down` or `proving`, and the day it would count.
-- That events after a report's day don't change it.
+- That events after a report's day don't change it, or a plan.
+- Which aims a plan has, their deadlines and their order, and that a deadline which can be met is the
+  aim's day.
+- An aim's `expected`, which jobs are chosen, their order and gains, that each is possible, and that
+  its `by` is the last day that would do.
 
 Whole reports are compared with a separate day-by-day model, on random dossiers that include
 separate scopes, both kinds of target, unsorted histories, reopened shortfalls and repeated cuts. A
@@ -140,6 +200,10 @@ stays in proportion as the districts, obligations, sites, events, milestones or 
 that cuts after the license has ended add nothing to it. Some pairs of them do multiply: a site's
 events and its districts, obligations of scope `"all"` and the districts, and the days with an event
 and the obligations or milestones. A report also lists every further cut of every shortfall.
+
+Whole plans are compared with a model that tries every day and every job. The first script also plans
+some 6,000 jobs for its country, in about two seconds, and the second checks how a plan's time grows.
+Its time and memory go with the districts that the sites serve, times the obligations that each is in.
 
 Indexes and arithmetic that aren't proved safe are checked at run time, as is the order in which a
 timeline's days are recorded.

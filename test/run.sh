@@ -1,10 +1,13 @@
 #!/bin/sh
-# Runs the built program, $PROGRAM, on the example in the README.
+# Runs the built program, $PROGRAM, on the examples in the README.
 set -e
 examples=$(dirname "$0")/../examples
 
 "$PROGRAM" - --on 2027-01-08 < "$examples/valley.json" > out
 diff "$examples/valley.txt" out
+
+"$PROGRAM" "$examples/valley.json" --on 2026-07-01 --plan > out
+diff "$examples/valley.plan.txt" out
 
 # A report that can't be written mustn't look like a success.
 if [ -w /dev/full ]; then
