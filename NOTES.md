@@ -1,13 +1,18 @@
 # Notes
 
 ## Open questions for the owner
-None.
+- Should an excuse that's about to run out be an aim? For now it isn't. A plan restores an excused site
+  only if an aim's day needs it, so it can say "Nothing to plan" the day before a shortfall begins.
+- Should a plan unshare an excused site without restoring it? For now it doesn't, since `unshare` is
+  for a site whose status would be `shared`. The job is `restore_and_unshare`, even where unsharing
+  alone would do until the excuse runs out.
 
 ## Rules that must always hold
 1. A district's people count once, however many transmitters reach them. If only shared sites
    reach them, they count at the discount.
-2. A site earns nothing until it has run for the whole proving period, and nothing while it's off.
-   After a closure or a long outage, its earlier proving periods count for nothing.
+2. A site earns nothing until it has run for the whole proving period, and nothing while it's off,
+   or down without an excuse. After a closure or a long outage, its earlier proving periods count for
+   nothing. An outage's length is counted from the day after its excuse, if it has one.
 3. Only an obligation's own districts count toward it, so surplus city coverage never cures a
    rural obligation.
 4. No shortfall goes unnoticed, whether it starts at a deadline or years afterward.
@@ -22,6 +27,8 @@ None.
     target reached on the aim's day, while the license lasts.
 11. An aim is late or out of reach only if no work could reach its target in time.
 12. A plan is made only when it's asked for, and changes nothing in a report.
+13. For as long as it's excused, an outage costs a site none of the credit that it had.
+14. Only `excused_through` excuses an outage, so it changes nothing in a dossier that doesn't use it.
 
 ## Other rules
 - A day counts as whatever a site is at its end. Events of one day happen in the order listed, and a
@@ -31,6 +38,12 @@ None.
 - `repair_days` decides whether a site has to prove itself again after a failure. An outage ends once
   the site has been running at the end of a day, so one that's restored and fails again on one day is
   still in the same outage.
+- An excuse does nothing for a site that fails while it's proving. It's `down`, and starts again.
+- An excuse lasts through a restoration and a failure on one day. If that failure has an excuse too,
+  the later date holds. A closure ends it.
+- An excuse isn't backdated. If it's on a later failure of the same outage, the site has credit from
+  that day, unless its restoration came too late for `repair_days`.
+- An `excused` site's date is shown as it was given, even if it's after the term.
 - Events and milestones may be listed in any order of dates. Events after the report's day don't
   affect it, but they still have to be possible.
 - Several shared sites in a district earn the discounted credit once. One unshared site earns it all.
@@ -58,12 +71,15 @@ None.
 - A report for a day after the license has ended describes its last day.
 - Suggested districts are the unserved ones, largest first, with ties in the dossier's order. Those
   with only shared sites follow if that isn't enough. A district whose site is still proving is unserved.
+  One with an excused site is served, even for a next milestone that falls after the excuse.
 - A plan keeps to the report's term, even if a late aim means that a cut will shorten it. So it can
   list work for after the license will really have ended.
 - A plan for the license's last day, or a later one, lists each open shortfall as out of reach.
 - A cut of 0 days is a deadline like any other. A cut on the report's own day is past.
 - A shortfall whose cure could still be undone isn't an aim. A next milestone is, even if it's met.
 - Aims that are out of reach tie with each other, whatever their deadlines.
+- A plan counts an excused site for an aim whose day is within its excuse. For a later aim it's a site
+  that's down, so a target that's reached on its day may be missed again afterward.
 - A job stays in the plan even if later ones would reach the target without it.
 - Ids are compared without regard to case or outer spaces. A district that's named twice in a scope
   or in a site's list counts once. Ids that differ by an invisible character are different.
