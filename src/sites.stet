@@ -12,7 +12,8 @@ pub table Action | is_start: Bool | is_stop: Bool {
   unshared       | false          | false
 }
 
-pub data Event { on: Day, action: Action }
+// Only a failure's excuse has any effect.
+pub data Event { on: Day, action: Action, excused_through: Day? = none }
 
 pub data Rules {
   proving_days: Days,  // How long a site has to run without a break before it counts.
@@ -29,6 +30,8 @@ pub data State {
   is_shared: Bool = false,
   trial_began: Day? = none,   // The first day of the run that proved the site, or is proving it.
   outage_began: Day? = none,  // The first day of its latest outage.
+  // The last day of that outage's excuse, unless it has closed since.
+  excused_through: Day? = none,
 }
 
 pub data ImpossibleEvent { event: Event }
@@ -53,9 +56,21 @@ fn State.is_proven(self, day: Day, rules: Rules) -> Bool {
   @proven_from(rules) is some(first) and first <= day
 }
 
+// Returns the last day of the excuse for the outage that the site is in.
+pub fn State.last_excused_day(self) -> Day? {
+  if @power is :down { @excused_through } else { none }
+}
+
+// Returns the last day on which a site that's down can be restored without a new trial.
+fn State.last_day_to_repair(self, rules: Rules) -> Int? {
+  began: Int = if @excused_through is some(last) { last + 1 } else { try @outage_began }
+  began + rules.repair_days
+}
+
 // Returns what the site earns on the day, if nothing more has happened to it.
 pub fn State.credit_on(self, day: Day, rules: Rules) -> Credit {
-  if @power is not :running(_) or not @is_proven(day, rules) { return :nothing }
+  is_excused = @last_excused_day() is some(last) and day <= last
+  if not (@power is :running(_) or is_excused) or not @is_proven(day, rules) { return :nothing }
   if @is_shared { :discounted } else { :full }
 }
 
@@ -77,8 +92,8 @@ pub fn State.ready_day(self, today: Day, rules: Rules) -> Day? {
 pub fn State.last_day_to_work(self, day: Day, rules: Rules) -> Int {
   if @power is :running(_) { return day }
   in_time_to_prove = day - rules.proving_days
-  if @is_proven(day, rules) and @outage_began is some(began) {
-    max(in_time_to_prove, min(day, began + rules.repair_days))
+  if @is_proven(day, rules) and @last_day_to_repair(rules) is some(last) {
+    max(in_time_to_prove, min(day, last))
   } else {
     in_time_to_prove
   }
@@ -93,17 +108,23 @@ fn State.after(self, event: Event, rules: Rules) -> State {
       // An outage isn't over until the site has been running at the end of a day.
       is_new = @power is :running(since) and since < event.on
       outage_began = if is_new { event.on } else { @outage_began }
-      State { ..self, power: :down, trial_began, outage_began }
+      standing = if is_new { none } else { @excused_through }
+      excused_through = later_of(standing, event.excused_through)
+      State { ..self, power: :down, trial_began, outage_began, excused_through }
     }
     :restored => {
-      is_prompt = @outage_began is some(began) and event.on - began <= rules.repair_days
+      is_prompt = @last_day_to_repair(rules) is some(last) and event.on <= last
       trial_began = if is_prompt { @trial_began else event.on } else { event.on }
       State { ..self, power: :running(event.on), trial_began }
     }
-    :closed => State { ..self, power: :off, trial_began: none }
+    :closed => State { ..self, power: :off, trial_began: none, excused_through: none }
     :shared => State { ..self, is_shared: true }
     :unshared => State { ..self, is_shared: false }
   }
+}
+
+fn later_of(a: Day?, b: Day?) -> Day? {
+  if a is some(first) and b is some(second) { max(first, second) } else { a else b }
 }
 
 // The event at `at` undoes a proving period that began on that day: it's a closure or a new
@@ -319,8 +340,8 @@ pub proof fn long_outages_void_credit(history: History, last: Day, day: Day) {
   }
 }
 
-// Returns the days on which the site's credit may change: those of its events, and those on which a
-// proving period would end.
+// Returns the days on which the site's credit may change: those of its events, those on which a
+// proving period would end, and those just after an excuse.
 pub fn History.turning_days(self) -> List<Day> {
   claim every day: Day {
     if @credit_on(day) is not :nothing {
@@ -334,7 +355,9 @@ pub fn History.turning_days(self) -> List<Day> {
     }
   }
 
-  @events.map(event => event.on) + @states.filter_map(state => state.proven_from(@rules))
+  @events.map(event => event.on)
+    + @states.filter_map(state => state.proven_from(@rules))
+    + @states.filter_map(state => Day.of((try state.last_excused_day()) + 1))
 }
 
 // Its events up to the end of the day.

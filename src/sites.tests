@@ -166,3 +166,89 @@ test "no site is ready after the calendar has ended" {
   expect ready_day([], 2_932_885) == 2_932_896 and ready_day([], 2_932_886) is none
   expect ready_day([(100, :opened)], 2_932_896) is none
 }
+
+fn storm(on: Day, through: Day) -> Event { Event { on, action: :failed, excused_through: through } }
+
+// The site opened on day 100. The events of one day come before that day's storms.
+fn stormy(storms: [Event], events: [(Day, Action)] = [], rules: Rules = ten_day_trial) -> History {
+  ordinary = events.map(((on, action)) => Event { on, action })
+  History.new([Event { on: 100, action: :opened }] + ordinary + storms, rules)
+}
+
+test "an excused site keeps its credit through the excuse's last day, and no longer" {
+  through = each(200, 230)
+  site = stormy([storm(200, through)])
+  expect site.credit_on(each(199, 200, through)) == :full
+  expect site.credit_on(through + 1) == :nothing and site.turning_days().has(through + 1)
+}
+
+test "repair_days run from the day after the excuse" {
+  restored = each(201, 230, 231, 234)
+  expect stormy([storm(200, 230)], [(restored, :restored)]).credit_on(restored) == :full
+
+  late = stormy([storm(200, 230)], [(235, :restored)])
+  expect late.credit_on(244) == :nothing and late.credit_on(245) == :full
+}
+
+test "an excused site can be shared, unshared and closed" {
+  site = stormy([storm(200, 230)], [(205, :shared), (210, :unshared), (215, :closed)])
+  expect [204, 205, 210, 215].map(day => site.credit_on(day))
+    == [:full, :discounted, :full, :nothing]
+}
+
+test "an excuse gives nothing to a site that's still proving, which has to start again" {
+  site = stormy([storm(109, 230)], [(120, :restored)])
+  expect site.credit_on(each(100..130)) == :nothing and site.credit_on(130) == :full
+}
+
+test "a site that fails on the first day that it would count is excused" {
+  expect stormy([storm(110, 230)]).credit_on(each(110, 230)) == :full
+}
+
+test "a failure on a day after the restoration has neither the excuse nor its time for repair" {
+  site = stormy([storm(200, 230)], [(205, :restored), (206, :failed), (210, :restored)])
+  expect site.credit_on(each(206..220)) == :nothing and site.credit_on(220) == :full
+}
+
+test "its own excuse replaces the old one, even if it's shorter" {
+  site = stormy([storm(200, 230), storm(206, 210)], [(205, :restored)])
+  expect site.credit_on(210) == :full and site.credit_on(211) == :nothing
+}
+
+test "a restoration that doesn't last the day neither ends an excuse nor extends it" {
+  again = each(205, 230, 231, 233)
+  site = stormy([storm(200, 230)], [(again, :restored), (again, :failed), (235, :restored)])
+  expect site.credit_on(each(200..231)) == :full and site.credit_on(each(231..245)) == :nothing
+}
+
+test "of two excuses for one outage, the later date holds" {
+  (second, last) = each((210, 230), (240, 240))
+  site = stormy([storm(200, 230), storm(205, second)], [(205, :restored)])
+  expect site.credit_on(last) == :full and site.credit_on(last + 1) == :nothing
+}
+
+test "an excuse partway through an outage holds from that day, if the repair was prompt" {
+  prompt = stormy([storm(203, 230)], [(200, :failed), (203, :restored)])
+  expect prompt.credit_on(202) == :nothing and prompt.credit_on(each(203, 230)) == :full
+
+  late = stormy([storm(204, 230)], [(200, :failed), (204, :restored)])
+  expect late.credit_on(each(200..240)) == :nothing
+}
+
+test "an excuse doesn't outlast a closure, even with no proving period" {
+  events: List<(Day, Action)> = [(205, :closed), (210, :opened), (210, :failed)]
+  site = stormy([storm(200, 230)], events, Rules { proving_days: 0, repair_days: 0 })
+  expect site.credit_on(each(205, 210)) == :nothing
+}
+
+test "an excused site is ready tomorrow, until it's too late to repair it after its excuse" {
+  state = stormy([storm(200, 230)]).state_on(200)
+  expect state.ready_day(233, ten_day_trial) == 234 and state.ready_day(234, ten_day_trial) == 245
+  expect [220, 234, 235, 244, 245].map(day => state.last_day_to_work(day, ten_day_trial))
+    == [220, 234, 234, 234, 235]
+}
+
+test "an excuse may run to the end of the calendar" {
+  site = stormy([storm(200, 2_932_896)])
+  expect site.credit_on(2_932_896) == :full and site.turning_days().max() == 200
+}
