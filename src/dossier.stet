@@ -34,7 +34,10 @@ pub data District is Json { id: Id, population: Population }
 
 pub data Site is Json { id: Id, serves: List<Id>, history: List<Event> }
 
-pub data Event is Json { on: Date, event: Action }
+// Only a failure may be excused, through its own day or a later one.
+pub data Event { on: Date, event: Action, excused_through: Date? = none }
+
+Event is Json { null_is_none = false }
 
 pub type Id = Text where not it.is_blank(), "can't be blank"
 

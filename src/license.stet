@@ -18,6 +18,8 @@ pub type Problem =
   | no_milestones(obligation: Text)
   | bad_milestone(obligation: Text, due: Date, flaw: Flaw)
   | impossible_event(site: Text, on: Date, action: Action)
+  | misplaced_excuse(site: Text, on: Date, action: Action)
+  | early_excuse(site: Text, on: Date, through: Date)
 
 pub table Flaw | text: Str {
   same_date    | "shares its date with another"
@@ -39,6 +41,10 @@ pub Problem is Shown {
       :bad_milestone(id, due, flaw) => "obligation \"{id}\": the milestone of {due} {flaw.text}"
       :impossible_event(id, on, action) =>
         "site \"{id}\" can't be {action} on {on}, given its history until then"
+      :misplaced_excuse(id, on, action) =>
+        "site \"{id}\" was {action} on {on}, and only a failure can have excused_through"
+      :early_excuse(id, on, through) =>
+        "site \"{id}\" failed on {on}, which is after its excused_through, {through}"
     }
   }
 }
@@ -149,7 +155,12 @@ pub spec fn License.has_sites_of(self, given: Dossier) -> Bool {
 
 spec fn is_history_of(history: History, site: dossier.Site, terms: dossier.Terms) -> Bool {
   opaque
-  listed = site.history.map(each => sites.Event { on: each.on.day_number(), action: each.event })
+  listed = site.history.map(each => sites.Event {
+    on: each.on.day_number(),
+    action: each.event,
+    excused_through: each.excused_through.map(date => date.day_number()),
+  })
+
   sites.is_by_date(history.events, listed)
     and history.rules.proving_days == terms.proving_days
     and history.rules.repair_days == terms.repair_days
@@ -354,7 +365,18 @@ fn checked_history(site: dossier.Site, terms: dossier.Terms) -> History fails Pr
     is_history_of(result, site, terms) and result.rules == rules_of(terms)
   }
 
-  events = site.history.map(each => sites.Event { on: each.on.day_number(), action: each.event })
+  for each in site.history {
+    through = each.excused_through else continue
+    if each.event is not :failed { fail :misplaced_excuse(site.id, each.on, each.event) }
+    if through < each.on { fail :early_excuse(site.id, each.on, through) }
+  }
+
+  events = site.history.map(each => sites.Event {
+    on: each.on.day_number(),
+    action: each.event,
+    excused_through: each.excused_through.map(date => date.day_number()),
+  })
+
   History.new(events, rules_of(terms)) catch e {
     fail :impossible_event(site.id, Date.from_day_number(e.event.on), e.event.action)
   }

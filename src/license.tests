@@ -73,6 +73,32 @@ test "an impossible history names its site" {
     == `site "tower" can't be restored on 2026-03-15, given its history until then`
 }
 
+// Puts this JSON on each of the example's events of one kind, as its `excused_through`.
+fn refusal_of_excuse(action: Action, value: Str) -> Text {
+  refusal("\"{action}\"", "\"{action}\", \"excused_through\": {value}")
+}
+
+test "an excuse may end on the day of its failure or after the term, but no earlier" {
+  expect refusal_of_excuse(:failed, each(`"2026-03-10"`, `"9999-12-31"`)) == "accepted"
+  expect refusal_of_excuse(:failed, `"2026-03-09"`)
+    == `site "tower" failed on 2026-03-10, which is after its excused_through, 2026-03-09`
+}
+
+test "no other kind of event may have one" {
+  action = each(Action.all.filter(action => action is not :failed))
+  var given = Dossier.from_json(valley)
+  on = given.license.ends
+  given.sites[0].history.push(dossier.Event { on, event: action, excused_through: on })
+  expect License.new(given) fails :misplaced_excuse("tower", _, _)
+  expect refusal_of_excuse(:restored, `"2026-03-31"`)
+    == `site "tower" was restored on 2026-03-15, and only a failure can have excused_through`
+}
+
+test "an excused_through that isn't a date is refused by name" {
+  value = each("null", "30", "true", `""`, `"2026-04-31"`)
+  expect refusal_of_excuse(each(Action.failed, Action.opened), value).contains(".excused_through")
+}
+
 test "a misspelled field or a number out of range is refused where it's read" {
   expect refusal("repair_days", "repair_day").contains("repair_day")
   expect refusal("120000", "-1").contains("districts[0].population")
