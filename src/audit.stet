@@ -249,6 +249,7 @@ fn View.site(self, index: Size) -> report.Site {
   history = @license.histories[index]
   state = history.state_on(@day)
   status: report.Status = match (history.credit_on(@day), state.power) {
+    (:full | :discounted, :down) => :excused
     (:full, _) => :credited
     (:discounted, _) => if @license.shared_percent < 100 { :shared } else { :credited }
     (:nothing, :running(_)) => :proving
@@ -257,6 +258,10 @@ fn View.site(self, index: Size) -> report.Site {
   }
 
   var site = report.Site { id: @license.site_ids[index], status }
+  if status is :excused {
+    site.excused_through = state.excused_through.map(day => date_of(day))
+  }
+
   if status is :proving and state.proven_from(history.rules) is some(first) {
     site.counts_from = @date_in_term(first)
   }

@@ -28,7 +28,8 @@ pub data Mast {
   is_down: Bool = false,
   is_shared: Bool = false,
   days_run: Int = 0,
-  days_down: Int = 0,
+  days_down: Int = 0,     // It leaves out those that were excused.
+  days_excused: Int = 0,  // What's left of its excuse, counting today.
 }
 
 pub fn Mast.apply(edit self, action: Action, terms: dossier.Terms) {
@@ -49,6 +50,7 @@ pub fn Mast.apply(edit self, action: Action, terms: dossier.Terms) {
     :closed => {
       @is_on = false
       @is_down = false
+      @days_excused = 0
     }
     :shared => @is_shared = true
     :unshared => @is_shared = false
@@ -58,7 +60,8 @@ pub fn Mast.apply(edit self, action: Action, terms: dossier.Terms) {
 // A new day begins.
 pub fn Mast.age(edit self) {
   if @is_on { @days_run += 1 }
-  @days_down = if @is_on { 0 } else { @days_down + 1 }
+  @days_down = if @is_on or @days_excused > 0 { 0 } else { @days_down + 1 }
+  @days_excused = if @is_on { 0 } else { max(@days_excused - 1, 0) }
 }
 
 // A shortfall, with the days since its cure, and those below the target since its last cut. The
@@ -83,7 +86,8 @@ fn Model.rate_of(self, mast: Mast) -> Int {
 fn Model.rate(self, district: dossier.District) -> Int? {
   var rates = List<Int>()
   for index, mast in @masts {
-    if not mast.is_on or mast.days_run < @given.license.proving_days { continue }
+    if not mast.is_on and mast.days_excused == 0 { continue }
+    if mast.days_run < @given.license.proving_days { continue }
     if not is_named(district.id, @given.sites[index].serves) { continue }
     rates.push(@rate_of(mast))
   }
@@ -179,7 +183,11 @@ fn Model.live_one_day(edit self) {
   for index, edit mast in @masts {
     mast.age()
     for event in @given.sites[index].history {
-      if event.on == date(@today) { mast.apply(event.event, @given.license) }
+      if event.on != date(@today) { continue }
+      mast.apply(event.event, @given.license)
+      if event.excused_through is some(last) {
+        mast.days_excused = max(mast.days_excused, last.day_number() - event.on.day_number() + 1)
+      }
     }
   }
 
@@ -245,6 +253,11 @@ pub fn Model.site(self, index: Int) -> report.Site {
   id = @given.sites[index].id
   mast = @masts[index]
   days_left = @given.license.proving_days - mast.days_run
+  if mast.is_down and mast.days_excused > 0 and days_left <= 0 {
+    excused_through = date(@today + mast.days_excused - 1)
+    return report.Site { id, status: :excused, excused_through }
+  }
+
   if not mast.is_on {
     return report.Site { id, status: if mast.is_down { :down } else { :off } }
   }
@@ -410,10 +423,28 @@ pub fn random_dossier(seed: u64, scale: Int = 1) -> Dossier {
   given
 }
 
+// Excuses most of the failures, some for a few days and some until after the term.
+pub fn stormy_dossier(seed: u64, scale: Int = 1) -> Dossier {
+  var given = random_dossier(seed, scale), rng = random.new(seed +% 1)
+  for edit site in given.sites {
+    for edit event in site.history {
+      if event.event is not :failed or rng.below(4) == 0 { continue }
+      event.excused_through = event.on.plus_days(rng.below([3, 12, 40][rng.below(3)]))
+    }
+  }
+
+  given
+}
+
+// The same world, without excuses and with them.
+pub fn both_dossiers(seed: u64, scale: Int = 1) -> List<Dossier> {
+  [random_dossier(seed, scale), stormy_dossier(seed, scale)]
+}
+
 pub type AuditDay = Int where 0 <= it <= 60
 
 test "a report matches the model's" (seed: u64, day: AuditDay) {
-  given = random_dossier(seed)
+  given = each(both_dossiers(seed))
   expect audit(License.new(given), date(day)) == expected_report(given, day)
 }
 
@@ -423,7 +454,7 @@ test "so does one whose sanctions have no optional fields" (seed: u64, day: Audi
 }
 
 test "later events never change a report" (seed: u64, day: AuditDay) {
-  given = random_dossier(seed)
+  given = each(both_dossiers(seed))
   var known = copy given
   for edit site in known.sites { site.history.retain(event => event.on <= date(day)) }
   expect audit(License.new(given), date(day)) == audit(License.new(known), date(day))
@@ -461,7 +492,7 @@ test "serving the suggested districts closes the gap, now or at the next milesto
   seed: u64,
   day: AuditDay,
 ) {
-  check_suggestions(random_dossier(seed), day)
+  check_suggestions(each(both_dossiers(seed)), day)
 }
 
 test "they close it even where serving them earlier would have ended the license sooner" {
@@ -469,7 +500,7 @@ test "they close it even where serving them earlier would have ended the license
 }
 
 test "serving every other district changes nothing in an obligation" (seed: u64, day: AuditDay) {
-  given = without_cuts(random_dossier(seed))
+  given = without_cuts(each(both_dossiers(seed)))
   found = audit(License.new(given), date(day))
   for index, obligation in given.license.obligations {
     own = in_scope(given.districts, obligation.scope)
@@ -482,12 +513,13 @@ test "serving every other district changes nothing in an obligation" (seed: u64,
 test "the random worlds reach every standing and status, and the model agrees there" {
   var standings = Set<Standing>(), statuses = Set<report.Status>(), ended_early = 0
   for seed in 0..300 {
-    given = random_dossier(u64(seed))
-    found = audit(License.new(given), date(seed % 50))
-    expect found == expected_report(given, seed % 50)
-    for obligation in found.obligations { standings.add(obligation.standing) }
-    for site in found.sites { statuses.add(site.status) }
-    if found.term.has_ended { ended_early += 1 }
+    for given in both_dossiers(u64(seed)) {
+      found = audit(License.new(given), date(seed % 50))
+      expect found == expected_report(given, seed % 50)
+      for obligation in found.obligations { standings.add(obligation.standing) }
+      for site in found.sites { statuses.add(site.status) }
+      if found.term.has_ended { ended_early += 1 }
+    }
   }
 
   expect standings.size == Standing.all.size and statuses.size == report.Status.all.size
@@ -508,6 +540,26 @@ test "the random worlds reopen shortfalls and cut them again, and the model agre
   expect rows.count(row => {
     row.reopened_on.any(reopened => row.cut_again_on.any(cut => cut >= reopened))
   }) >= 20
+}
+
+test "in stormy worlds, the model agrees on each day that a site is excused, and the day after" {
+  var excused = 0, ran_out = 0
+  for seed in 0..200 {
+    given = stormy_dossier(u64(seed))
+    checked = License.new(given)
+    for day in 0..granted_days {
+      found = audit(checked, date(day))
+      if not found.sites.any(site => site.status is :excused) { continue }
+      next = audit(checked, date(day + 1))
+      expect found == expected_report(given, day) and next == expected_report(given, day + 1)
+      for index, site in found.sites {
+        if site.status is :excused { excused += 1 }
+        if site.excused_through == found.on and next.sites[index].status is :down { ran_out += 1 }
+      }
+    }
+  }
+
+  expect excused >= 500 and ran_out >= 20
 }
 
 fn are_apart(given: Dossier, a: dossier.Obligation, b: dossier.Obligation) -> Bool {

@@ -53,7 +53,7 @@ fn action_for(world: Model, mast: Int, day: Int) -> work.Action? {
   if mast >= world.masts.size - world.given.districts.size { return :build }
   unshares = world.masts[mast].is_shared and world.given.license.shared_credit_percent != 100
   match after(world, [], day).site(mast).status {
-    :down => if unshares { :restore_and_unshare } else { :restore }
+    :down | :excused => if unshares { :restore_and_unshare } else { :restore }
     :off => if unshares { :open_and_unshare } else { :open }
     :shared => :unshare
     :proving | :credited => none

@@ -50,8 +50,10 @@ Shortfall is Json { omits_defaults = true }
 // The furthest that a shortfall has gone.
 pub type Stage = in_notice | warned | sanctioned
 
-// A site that's proving has the day that it would count from, if that's within the term.
-pub data Site { id: Text, status: Status, counts_from: Date? = none }
+// A site that's proving has the day that it would count from, if that's within the term. One that's
+// excused has the last day of its excuse.
+pub data Site { id: Text, status: Status, excused_through: Date? = none, counts_from: Date? = none }
 
-// A site that earns full credit is `credited`, even if it's shared.
-pub type Status = off | down | proving | shared | credited
+// A running site that earns full credit is `credited`, even if it's shared. One that keeps its
+// credit while it's down is `excused`, shared or not.
+pub type Status = off | down | proving | shared | credited | excused
