@@ -743,3 +743,234 @@ test "an id can't forge a line of a plan" with scenarios {
       == honest.replace(id, "x\u{fffd}Nothing to plan")
   })
 }
+
+// The dossiers of the ticket on storms are built from these. The site opened in 2025, and had an
+// excused failure before its `later` events.
+fn struck(
+  id: rollout.Id,
+  serves: rollout.Id,
+  on: Str,
+  through: Str,
+  later: [(Str, Action)] = [],
+) -> Site {
+  var found = site(id, [serves], [("2025-01-01", :opened)] + later)
+  found.history.insert(1, Event { on: date(on), event: :failed, excused_through: date(through) })
+  found
+}
+
+fn run_storm(people: Population, sites: List<Site>, options: Str) -> CommandResult {
+  given = county([duty("rural", [("2026-01-01", people)])], sites)
+  run_command("- {options}", input: json.encode(given))
+}
+
+test "a site that's restored within its excuse loses nothing" with scenarios {
+  sites: List<Site> = [
+    struck("mast", "Ashby", "2026-03-01", "2026-03-31", [("2026-03-25", :restored)]),
+  ]
+  stdout = """
+    As of 2026-04-10
+    The license ends on 2035-12-31
+
+    rural: met
+      Credited: 400 of 1,000 people
+      Required since 2026-01-01: 400
+
+    """
+
+  with_tool(() => {
+    expect run_storm(400, sites, "--on 2026-04-10") == CommandResult { stdout }
+  })
+}
+
+test "excused sites are listed last and apart, and sharing still discounts them" with scenarios {
+  sites: List<Site> = [
+    struck("ridge", "Birchdale", "2026-03-01", "2026-03-31", [("2026-03-10", :shared)]),
+    site("tower", ["Cole"], [("2025-01-01", :opened), ("2026-03-01", :failed)]),
+    struck("mast", "Ashby", "2026-03-02", "2026-04-15"),
+  ]
+
+  stdout = """
+    As of 2026-03-15
+    The license ends on 2035-12-31
+
+    rural: short, not yet warned
+      Credited: 575 of 1,000 people
+      Required since 2026-01-01: 750, a gap of 175, which these districts would close:
+        Cole +250 (unserved)
+      Shortfall from 2026-03-10 (milestone 2026-01-01): warning due on 2026-03-20
+
+    Sites without full credit
+      tower: down
+
+    Excused sites
+      ridge: through 2026-03-31
+      mast: through 2026-04-15
+
+    """
+
+  with_tool(() => {
+    expect run_storm(750, sites, "--on 2026-03-15") == CommandResult { stdout }
+  })
+}
+
+test "in JSON, an excused site has its date, and one whose excuse is over is down" with scenarios {
+  sites: List<Site> = [
+    struck("mast", "Ashby", "2026-03-01", "2026-03-31"),
+    struck("ridge", "Birchdale", "2026-03-30", "2026-03-30"),
+  ]
+
+  stdout = """
+    \{
+      "on": "2026-03-31",
+      "term": \{
+        "granted_until": "2035-12-31",
+        "ends": "2035-12-31",
+        "has_ended": false
+      },
+      "obligations": [
+        \{
+          "id": "rural",
+          "standing": "met",
+          "population": 1000,
+          "credited": 400.0000,
+          "current": \{
+            "due": "2026-01-01",
+            "required": 400.0000,
+            "gap": 0.0000,
+            "districts": []
+          },
+          "shortfalls": []
+        }
+      ],
+      "sites": [
+        \{
+          "id": "mast",
+          "status": "excused",
+          "excused_through": "2026-03-31"
+        },
+        \{
+          "id": "ridge",
+          "status": "down"
+        }
+      ]
+    }
+
+    """
+
+  with_tool(() => {
+    expect run_storm(400, sites, "--on 2026-03-31 --json") == CommandResult { stdout }
+  })
+}
+
+test "a shortfall begins on the day after the excuse" with scenarios {
+  sites: List<Site> = [struck("mast", "Ashby", "2026-03-01", "2026-03-31")]
+  stdout = """
+    As of 2026-05-01
+    The license ends on 2034-12-31, shortened from 2035-12-31
+
+    rural: in breach
+      Credited: 0 of 1,000 people
+      Required since 2026-01-01: 400, a gap of 400, which these districts would close:
+        Ashby +400 (unserved)
+      Shortfall from 2026-04-01 (milestone 2026-01-01): warned on 2026-04-11, term cut by 365 days on 2026-05-01
+
+    Sites without full credit
+      mast: down
+
+    """
+
+  with_tool(() => {
+    expect run_storm(400, sites, "--on 2026-05-01") == CommandResult { stdout }
+  })
+}
+
+test "after an excuse, a site has its repair_days and no more" with scenarios {
+  sites: List<Site> = [
+    struck("mast", "Ashby", "2026-03-01", "2026-03-31", [("2026-04-11", :restored)]),
+    struck("ridge", "Birchdale", "2026-03-01", "2026-03-31", [("2026-04-12", :restored)]),
+  ]
+
+  stdout = """
+    As of 2026-04-20
+    The license ends on 2035-12-31
+
+    rural: met
+      Credited: 400 of 1,000 people
+      Required since 2026-01-01: 400
+      Shortfall from 2026-04-01 (milestone 2026-01-01): no warning, cured on 2026-04-11
+
+    Sites without full credit
+      ridge: proving, counts from 2026-05-12
+
+    """
+
+  with_tool(() => {
+    expect run_storm(400, sites, "--on 2026-04-20") == CommandResult { stdout }
+  })
+}
+
+test "an excuse covers neither a closure nor a later outage" with scenarios {
+  sites: List<Site> = [
+    struck("mast", "Ashby", "2026-03-01", "2026-03-31", [("2026-03-10", :closed)]),
+    struck("ridge", "Birchdale", "2026-03-01", "2026-03-31", [
+      ("2026-03-05", :restored),
+      ("2026-03-12", :failed),
+    ]),
+  ]
+
+  stdout = """
+    As of 2026-03-15
+    The license ends on 2035-12-31
+
+    rural: short, not yet warned
+      Credited: 0 of 1,000 people
+      Required since 2026-01-01: 750, a gap of 750, which these districts would close:
+        Ashby +400 (unserved)
+        Birchdale +350 (unserved)
+      Shortfall from 2026-03-10 (milestone 2026-01-01): warning due on 2026-03-20
+
+    Sites without full credit
+      mast: off
+      ridge: down
+
+    """
+
+  with_tool(() => {
+    expect run_storm(750, sites, "--on 2026-03-15") == CommandResult { stdout }
+  })
+}
+
+test "an excuse that ends before its failure is refused" with scenarios {
+  sites: List<Site> = [struck("mast", "Ashby", "2026-03-01", "2026-02-28")]
+  stderr =
+    "rollout: site \"mast\" failed on 2026-03-01, which is after its excused_through, 2026-02-28\n"
+  with_tool(() => {
+    expect run_storm(400, sites, "--on 2026-03-15") == CommandResult { exit_code: 1, stderr }
+  })
+}
+
+test "so is one on a closure, even after the report's day" with scenarios {
+  var sites: List<Site> = [struck("mast", "Ashby", "2026-03-01", "2026-03-31")]
+  sites[0].history[1].event = :closed
+  stderr =
+    "rollout: site \"mast\" was closed on 2026-03-01, and only a failure can have excused_through\n"
+  with_tool(() => {
+    expect run_storm(400, sites, "--on 2026-02-01") == CommandResult { exit_code: 1, stderr }
+  })
+}
+
+test "an excused site's date may be after the term, and its id can't forge a line" with scenarios {
+  sites: List<Site> = [struck("x\nrural: met", "Ashby", "2026-03-01", "9999-12-31")]
+  with_tool(() => {
+    expect run_storm(400, sites, "--on 2040-01-01").stdout
+      .ends_with("2026-01-01: 400\n\nExcused sites\n  x\u{fffd}rural: met: through 9999-12-31\n")
+  })
+}
+
+test "a site that was still proving is down, whatever its excuse" with scenarios {
+  sites: List<Site> = [struck("mast", "Ashby", "2025-01-30", "2026-03-31")]
+  with_tool(() => {
+    expect run_storm(400, sites, "--on 2025-06-01").stdout
+      .ends_with("\nSites without full credit\n  mast: down\n")
+  })
+}

@@ -15,11 +15,16 @@ pub fn summary(found: Report) -> Text {
     for shortfall in obligation.shortfalls { out.add(shortfall_lines(shortfall)) }
   }
 
-  lacking = found.sites.filter(site => site.status is not :credited)
+  lacking = found.sites.filter(site => site.status is not :credited | :excused)
   if not lacking.is_empty() { out.add("\nSites without full credit\n") }
   for site in lacking {
     from = if site.counts_from is some(date) { ", counts from {date}" } else { "" }
     out.add("  {safe(site.id)}: {site.status}{from}\n")
+  }
+
+  if found.sites.any(site => site.status is :excused) { out.add("\nExcused sites\n") }
+  for site in found.sites {
+    if site.excused_through is some(date) { out.add("  {safe(site.id)}: through {date}\n") }
   }
 
   out
