@@ -974,3 +974,72 @@ test "a site that was still proving is down, whatever its excuse" with scenarios
       .ends_with("\nSites without full credit\n  mast: down\n")
   })
 }
+
+test "a plan counts a site while it's excused, and restores it for a later aim" with scenarios {
+  first = duty("first", [("2026-03-31", 400)])
+  second = duty("second", [("2026-04-20", 400)])
+  expect_plan(
+    county([first, second], [struck("mast", "Ashby", "2026-03-01", "2026-03-31")]),
+    "--on 2026-03-15",
+    """
+      As of 2026-03-15
+      The license ends on 2035-12-31
+
+      first (milestone 2026-03-31): 400 by 2026-03-31
+        Expected: 400
+
+      second (milestone 2026-04-20): 400 by 2026-04-20
+        Expected: 0
+        Restore mast by 2026-04-11: +400
+
+      """,
+  )
+}
+
+test "a shared site that's excused is restored too, and so outlasts its excuse" with scenarios {
+  first = duty("first", [("2026-03-31", 400)])
+  second = duty("second", [("2026-04-20", 400)])
+  mast = struck("mast", "Ashby", "2026-03-01", "2026-03-31", [("2026-03-10", :shared)])
+  expect_plan(
+    county([first, second], [mast]),
+    "--on 2026-03-15",
+    """
+      As of 2026-03-15
+      The license ends on 2035-12-31
+
+      first (milestone 2026-03-31): 400 by 2026-03-31
+        Expected: 200
+        Restore and unshare mast by 2026-03-31: +200
+
+      second (milestone 2026-04-20): 400 by 2026-04-20
+        Expected: 400
+
+      """,
+  )
+}
+
+test "once an excuse has run out, another site gains what the excused one had" with scenarios {
+  first = duty("first", [("2026-03-20", 400)])
+  second = duty("second", [("2026-06-01", 650)])
+  sites: List<Site> = [
+    struck("mast", "Ashby", "2026-03-01", "2026-03-31"),
+    site("ridge", ["Ashby", "Cole"], [("2025-01-01", :opened), ("2026-03-10", :failed)]),
+  ]
+
+  expect_plan(
+    county([first, second], sites),
+    "--on 2026-03-15",
+    """
+      As of 2026-03-15
+      The license ends on 2035-12-31
+
+      first (milestone 2026-03-20): 400 by 2026-03-20
+        Expected: 400
+
+      second (milestone 2026-06-01): 650 by 2026-06-01
+        Expected: 0
+        Restore ridge by 2026-05-02: +650
+
+      """,
+  )
+}

@@ -5,8 +5,12 @@ import time { Date }
 import ./audit { audit }
 import ./dossier { Dossier }
 import ./license { License }
-import ./model { AuditDay, Mast, Model, date, expected_report, model_on, random_dossier }
+import ./model {
+  AuditDay, Mast, Model, both_dossiers, date, expected_report, model_on, random_dossier,
+  stormy_dossier,
+}
 import ./planning { plan }
+import ./report
 import ./sites { Action }
 import ./work { Aim, Job, Plan }
 import ./units
@@ -80,7 +84,7 @@ fn usable(world: Model, day: Int) -> List<Errand> {
 // Lives on with every mast off, so that the shortfall stays open, until it's cut.
 fn next_cut(world: Model, obligation: Int, case: Int) -> Int? {
   var dark = copy world
-  for edit mast in dark.masts { mast.is_on = false }
+  for edit mast in dark.masts { mast = Mast {} }
   was = world.cases[obligation][case].row
   while dark.today < world.ends {
     dark.today += 1
@@ -182,7 +186,7 @@ fn expected_plan(given: Dossier, day: Int) -> Plan {
 }
 
 test "a plan matches the model's" (seed: u64, day: AuditDay) {
-  given = random_dossier(seed)
+  given = each(both_dossiers(seed))
   expect plan(License.new(given), date(day)) == expected_plan(given, day)
 }
 
@@ -190,7 +194,7 @@ test "so does one for a crowded country, where jobs often take from each other's
   seed: u64,
   day: AuditDay,
 ) {
-  given = random_dossier(seed, scale: 4)
+  given = each(both_dossiers(seed, scale: 4))
   expect plan(License.new(given), date(day)) == expected_plan(given, day)
 }
 
@@ -214,13 +218,40 @@ test "the random worlds have every kind of aim and job, and the model agrees the
     >= 20
 }
 
+// The site's excuse covers one aim's day, and runs out before another's.
+fn runs_out_between(site: report.Site, aims: [Aim]) -> Bool {
+  last = site.excused_through else return false
+  days = aims.filter_map(aim => aim.reached_by)
+  days.any(day => day <= last) and days.any(day => day > last)
+}
+
+test "in stormy worlds, excuses run out between aims, and the model agrees there" {
+  var between = 0, restored = 0
+  for seed in 0..400 {
+    given = stormy_dossier(u64(seed), scale: 1 + seed % 3)
+    checked = License.new(given)
+    for day in 5..40 by 2 {
+      found = plan(checked, date(day))
+      sites = audit(checked, date(day)).sites.filter(site => runs_out_between(site, found.aims))
+      if sites.is_empty() { continue }
+      expect found == expected_plan(given, day)
+      check_targets_are_reached(given, found, u64(seed))
+      between += 1
+      jobs = found.aims.flat_map(aim => aim.jobs)
+      if jobs.any(job => sites.any(site => site.id == job.id)) { restored += 1 }
+    }
+  }
+
+  expect between >= 100 and restored >= 20
+}
+
 fn known_on(take given: Dossier, on: Date) -> Dossier {
   for edit site in given.sites { site.history.retain(event => event.on <= on) }
   given
 }
 
 test "later events never change a plan" (seed: u64, day: AuditDay) {
-  given = random_dossier(seed)
+  given = each(both_dossiers(seed))
   expect plan(License.new(given), date(day))
     == plan(License.new(known_on(given, date(day))), date(day))
 }
@@ -245,12 +276,7 @@ fn carried_out(given: Dossier, found: Plan, edit rng: random.Rng) -> License {
   License.new(done)
 }
 
-test "once the jobs are done, an audit finds each target reached on its day" (
-  seed: u64,
-  day: AuditDay,
-) {
-  given = random_dossier(seed)
-  found = plan(License.new(given), date(day))
+fn check_targets_are_reached(given: Dossier, found: Plan, seed: u64) {
   var rng = random.new(seed)
   done = carried_out(given, found, edit rng)
   for aim in found.aims {
@@ -258,4 +284,12 @@ test "once the jobs are done, an audit finds each target reached on its day" (
     row = later.obligations.first_where(each => each.id == aim.obligation) else panic("it's there")
     expect later.term.has_ended or row.credited >= aim.required
   }
+}
+
+test "once the jobs are done, an audit finds each target reached on its day" (
+  seed: u64,
+  day: AuditDay,
+) {
+  given = each(both_dossiers(seed))
+  check_targets_are_reached(given, plan(License.new(given), date(day)), seed)
 }

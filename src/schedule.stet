@@ -10,8 +10,8 @@ import ./replay { people_on }
 import ./units { Day, People }
 import ./work { Action, Job }
 
-// A site that could be worked on for one obligation. Coverage only grows, so `gain` may have become
-// too high, but never too low.
+// A site that could be worked on for one obligation. Its `gain` may have become too high. When an
+// excuse runs out it may be too low, and then the site is queued again, ahead of this entry.
 data Candidate {
   site: Size,
   action: Action,
@@ -37,6 +37,7 @@ pub type Schedule {
   pub readonly day: Day,
   done: Size,  // How many of the outlook's turns have come by that day.
   covered: Coverage,
+  excused: Set<Size>,  // The sites that are excused on that day, and that no job restores.
   queues: List<Heap<Candidate>>,  // One for each obligation.
 }
   claim identical(@covered.districts(), @ahead.license.districts)
@@ -57,7 +58,14 @@ pub fn Schedule.new(ahead: Outlook) -> Schedule {
   claim every later: License { result.is_kept_by(later) }
 
   queues = List.filled_by(ahead.license.obligations.size, _ => Heap<Candidate>())
-  Schedule { ahead, day: ahead.today, done: 0, covered: ahead.no_coverage(), queues }
+  Schedule {
+    ahead,
+    day: ahead.today,
+    done: 0,
+    covered: ahead.no_coverage(),
+    excused: Set(),
+    queues,
+  }
 }
 
 pub fn Schedule.credited(self, obligation: Size) -> People { @covered.credited(obligation) }
@@ -73,15 +81,35 @@ pub fn Schedule.advance(edit self, day: Day) {
     }
   }
 
+  if day == @day { return }
+  @end_excuses(day)
   agenda = @ahead.agenda
   turns = agenda[@done..agenda.partition_point(turn => turn.on <= day)]
   @day = day
   @done += turns.size
   for turn in turns {
     @covered.set_credit(turn.site, @ahead.credit_if_left_alone(turn.site, day))
+    if @ahead.states[turn.site].is_excused(day) { @excused.add(turn.site) }
   }
 
   for turn in turns { @offer(turn.site) }
+}
+
+// Takes away the credit of each site whose excuse runs out before the day. The sites that serve its
+// districts then have more to add.
+fn Schedule.end_excuses(edit self, day: Day) {
+  ended = @excused.filter(site => not @ahead.states[site].is_excused(day))
+  var lost = Set<Size>()
+  for site in ended {
+    @covered.set_credit(site, :nothing)
+    @excused.swap_remove(site)
+    lost.add_all(@ahead.reach[site].filter(district => @gain_in(district) > 0))
+  }
+
+  if lost.is_empty() { return }
+  for turn in @ahead.agenda[..@done] {
+    if @ahead.reach[turn.site].any(district => lost.has(district)) { @offer(turn.site) }
+  }
 }
 
 // Queues the site for each obligation that it could add to.
@@ -127,9 +155,10 @@ pub fn Schedule.reach(edit self, obligation: Size, required: People) -> List<Job
     var best = @queues[obligation].pop(comes_first) else panic("the target is within reach")
     gain = @gain_of(best.districts)
     if gain == best.gain {
-      // No other candidate's gain can have risen, so this one really does come first.
+      // Every site is queued with at least its real gain, so this one really does come first.
       jobs.push(@ahead.job_for(best.site, @day, gain))
       @covered.set_credit(best.site, :full)
+      @excused.swap_remove(best.site)
     } else if gain > 0 {
       best.gain = gain
       @queues[obligation].push(best, comes_first)

@@ -61,6 +61,10 @@ pub fn State.last_excused_day(self) -> Day? {
   if @power is :down { @excused_through } else { none }
 }
 
+pub fn State.is_excused(self, day: Day) -> Bool {
+  @last_excused_day() is some(last) and day <= last
+}
+
 // Returns the last day on which a site that's down can be restored without a new trial.
 fn State.last_day_to_repair(self, rules: Rules) -> Int? {
   began: Int = if @excused_through is some(last) { last + 1 } else { try @outage_began }
@@ -69,8 +73,8 @@ fn State.last_day_to_repair(self, rules: Rules) -> Int? {
 
 // Returns what the site earns on the day, if nothing more has happened to it.
 pub fn State.credit_on(self, day: Day, rules: Rules) -> Credit {
-  is_excused = @last_excused_day() is some(last) and day <= last
-  if not (@power is :running(_) or is_excused) or not @is_proven(day, rules) { return :nothing }
+  if @power is not :running(_) and not @is_excused(day) { return :nothing }
+  if not @is_proven(day, rules) { return :nothing }
   if @is_shared { :discounted } else { :full }
 }
 
