@@ -8,6 +8,7 @@ import subprocess
 
 # With 16 times the input, an audit should take about 16 times as long, and a quadratic one 256.
 SMALL, LARGE, MOST_GROWTH = 4_000, 64_000, 64
+REPORT_DAY = 182_622  # This is 2500-01-01.
 
 
 def date(day):
@@ -92,6 +93,27 @@ def two_wide_sites_for_many_obligations(count):
     return obligations, districts(count), sites
 
 
+def excused_site(number, through):
+    found = site(f"s{number}", [f"d{number}"], [(0, "opened"), (1, "failed")])
+    found["history"][1]["excused_through"] = date(through)
+    return found
+
+
+def excuses_that_run_out_one_by_one(count):
+    """Half of them have run out by the report's day."""
+    sites = [excused_site(n, REPORT_DAY - count // 2 + n) for n in range(count)]
+    return [obligation("national", "all")], districts(count), sites
+
+
+def excuses_that_run_out_between_aims(count):
+    """The aims share ten days, and so do the excuses."""
+    sites = [excused_site(n, REPORT_DAY + 1 + n // 10 % 10) for n in range(count)]
+    obligations = [
+        obligation(f"o{n}", {"districts": [f"d{n}"]}, [REPORT_DAY + 1 + n % 10]) for n in range(count)
+    ]
+    return obligations, districts(count), sites
+
+
 PLAN_SHAPES = [
     an_obligation_for_each_district,
     unserved_districts,
@@ -99,6 +121,7 @@ PLAN_SHAPES = [
     a_job_for_each_missed_milestone,
     overlapping_sites_to_open,
     two_wide_sites_for_many_obligations,
+    excuses_that_run_out_between_aims,
 ]
 
 AUDIT_SHAPES = [
@@ -110,6 +133,7 @@ AUDIT_SHAPES = [
     missed_milestones,
     a_shortfall_that_keeps_reopening,
     daily_cuts_that_end_the_license,
+    excuses_that_run_out_one_by_one,
 ]
 
 
@@ -129,7 +153,7 @@ def cpu_seconds(shape, count, options):
     times = []
     for _ in range(3):
         before = cpu_so_far()
-        command = [os.environ["PROGRAM"], "dossier.json", "--on", "2500-01-01", *options]
+        command = [os.environ["PROGRAM"], "dossier.json", "--on", date(REPORT_DAY), *options]
         subprocess.run(command, stdout=subprocess.DEVNULL, check=True)
         times.append(cpu_so_far() - before)
 

@@ -106,6 +106,54 @@ for aim in aims:
             percents[district] = 100
     assert hundredths >= aim["required"] * 100, aim["obligation"]
 
+# A storm brings down every running site, with excuses that run out among the regions' next dates.
+STORM = 10_957  # This is 2029-12-31.
+for number, each in enumerate(obligations):
+    each["milestones"][-1]["due"] = date(STORM + 200 + 2 * number)
+struck = [site for site in sites if site["history"][-1]["event"] != "closed"]
+for site in struck:
+    through = date(STORM + 200 + rng.randrange(100))
+    site["history"].append({"on": date(STORM), "event": "failed", "excused_through": through})
+dossier = json.dumps(country).encode()
+command = [os.environ["PROGRAM"], "-", "--on", "2030-01-01", "--json"]
+stormy = json.loads(subprocess.check_output(command, input=dossier))
+for found, calm in zip(stormy["obligations"], report["obligations"], strict=True):
+    assert (found["credited"], found["shortfalls"]) == (calm["credited"], calm["shortfalls"])
+assert [row for row in stormy["sites"] if row["status"] != "off"] == [
+    {"id": site["id"], "status": "excused", "excused_through": site["history"][-1]["excused_through"]}
+    for site in struck
+]
+
+began = time.monotonic()
+aims = json.loads(subprocess.check_output(command + ["--plan"], input=dossier))["aims"]
+jobs = [job for aim in aims for job in aim["jobs"]]
+print(f"planned {len(jobs)} jobs after a storm in {time.monotonic() - began:.1f} s")
+
+# Each district has a list of what the struck sites give it, and until when.
+credits = [[] for _ in range(DISTRICTS)]
+for site in struck:
+    percent = 50 if site["history"][-2]["event"] == "shared" else 100
+    for name in site["serves"]:
+        credits[int(name[1:])].append((percent, site["history"][-1]["excused_through"]))
+
+
+def hundredths_on(day, scope):
+    return sum(
+        populations[d] * max((percent for percent, last in credits[d] if day <= last), default=0)
+        for d in scope
+    )
+
+
+assert sum(job["action"] == "restore" for job in jobs) > 1000
+for aim in aims:
+    day, scope = aim["reached_by"], scopes[aim["obligation"]]
+    assert aim["expected"] * 100 == hundredths_on(day, scope), aim["obligation"]
+    for job in aim["jobs"]:
+        names = [job["id"]] if job["action"] == "build" else sites[int(job["id"][1:])]["serves"]
+        for name in names:
+            credits[int(name[1:])].append((100, "9999-12-31"))
+    assert hundredths_on(day, scope) >= aim["required"] * 100, aim["obligation"]
+
 # The longest list of cuts that a shortfall can have is one for every day of the calendar.
 daily = obligation("daily", "all")
 daily["milestones"] = [{"due": "0000-01-01", "target": {"percent": 100}}]
