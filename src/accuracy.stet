@@ -44,14 +44,22 @@ pub spec fn cost_before(obligations: [Obligation], timelines: [Timeline], day: I
     .sum(index => obligations[index].cost_before(timelines[index], day))
 }
 
-// A site is called credited just if one person whom it served would count as a whole person.
+// A running site is called credited just if one person whom it served would count as a whole
+// person. Any other that has credit is called excused, and has the last day of its excuse.
 pub spec fn is_right_site(found: report.Site, license: License, index: Int, day: Day) -> Bool {
   history = license.histories.get(index) else return false
   credit = history.credit_on(day)
   is_whole = credited_units(1, credit, license.shared_percent) == 10_000
+  is_running = history.runs_on(day)
   found.id == license.site_ids[index]
-    and (found.status is :credited) == is_whole
-    and (found.status is :shared) == (credit is :discounted and not is_whole)
+    and (found.status is :credited) == (is_running and is_whole)
+    and (found.status is :shared) == (is_running and credit is :discounted and not is_whole)
+    and (found.status is :excused) == (not is_running and credit is not :nothing)
+    and (found.status is :excused) == (found.excused_through is not none)
+    and if found.excused_through is some(last) {
+      history.has_excuse(day, last.day_number())
+        and not history.has_excuse(day, last.day_number() + 1)
+    }
 }
 
 // `timeline` has the obligation's people on every day, and `ends` is the license's last day.

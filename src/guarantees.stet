@@ -224,7 +224,9 @@ pub proof fn audits_find_aims_reached(
   aim: Aim,
   day: Date,
 ) {
-  require is_sequel(later, license, today), is_reached(aim, later, license), aim.reached_by == day
+  require is_sequel(later, license, today),
+    is_reached(aim, later, license, today),
+    aim.reached_by == day
   require is_right_report(found, later, lines, day.day_number()), not found.term.has_ended
   claim any row in found.obligations { row.id == aim.obligation and row.credited >= aim.required }
 }

@@ -165,11 +165,21 @@ pub proof fn no_work_reaches_more(ahead: Outlook, later: License, obligation: In
   )
 }
 
-// From the day on, each of the site's districts has at least this credit in `later`.
-pub spec fn Outlook.is_assured(self, site: Int, credit: Credit, later: License, from: Day) -> Bool {
+// From the day on, each of the site's districts has at least this credit in `later`. If it rests on
+// the site's excuse, that's only for as long as the excuse lasts.
+pub spec fn Outlook.is_assured(
+  self,
+  site: Int,
+  credit: Credit,
+  later: License,
+  from: Day,
+  needs_excuse: Bool,
+) -> Bool {
   0 <= site < @reach.size and every day: Day {
     every district in 0..@license.districts.size {
-      if from <= day and @reach[site].has(district) {
+      if from <= day
+          and (not needs_excuse or @states[site].is_excused(day))
+          and @reach[site].has(district) {
         is_as_good(credit_on(later, district, day), credit, @license.shared_percent)
       }
     }
@@ -185,7 +195,9 @@ pub spec fn Outlook.sees_done(self, jobs: [Job], later: License) -> Bool {
 pub fn Outlook.credit_if_left_alone(self, site: Size, day: Day) -> Credit {
   proved require @is_ready(site, day)
   claim every later: License {
-    if is_calm_sequel(later, @license, @today) { @is_assured(site, result, later, day) }
+    if is_calm_sequel(later, @license, @today) {
+      @is_assured(site, result, later, day, @states[site].is_excused(day))
+    }
   } by {
     if is_calm_sequel(later, @license, @today) { sites_keep_their_credit(self, later, site, day) }
   }
@@ -209,7 +221,7 @@ pub fn Outlook.job_for(self, site: Size, day: Day, gain: People) -> Job {
   proved require @is_ready(site, day)
   claim @today < result.by.day_number() <= day
   claim every later: License {
-    if @sees_done([result], later) { @is_assured(site, :full, later, day) }
+    if @sees_done([result], later) { @is_assured(site, :full, later, day, false) }
   } by {
     if @sees_done([result], later) { jobs_give_full_credit(self, later, result, site, day) }
   }

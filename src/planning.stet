@@ -6,7 +6,7 @@ import ./audit { date_of, last_day, term_of }
 import ./license { License }
 import ./outlook { Outlook }
 import ./promises {
-  carries_out, is_calm_sequel, is_never_put_off, is_reached, is_sequel, leaves_time,
+  carries_out, excuses_last, is_calm_sequel, is_never_put_off, is_reached, is_sequel, leaves_time,
 }
 import ./replay { people_on }
 import ./schedule { Schedule }
@@ -25,7 +25,7 @@ pub fn plan(license: License, on: Date) -> Plan {
   claim every aim in result.aims { leaves_time(aim, today) }
   claim every later: License {
     if carries_out(later, result.aims, license, today) {
-      every aim in result.aims { is_reached(aim, later, license) }
+      every aim in result.aims { is_reached(aim, later, license, today) }
     }
   }
 
@@ -43,7 +43,8 @@ pub fn plan(license: License, on: Date) -> Plan {
     invariant every row in rows { leaves_time(row, ahead.today) }
     invariant identical(scheduled.ahead, ahead) and every later: License {
       if carries_out(later, rows, license, ahead.today) {
-        scheduled.is_kept_by(later) and every row in rows { is_reached(row, later, license) }
+        scheduled.is_kept_by(later)
+          and every row in rows { is_reached(row, later, license, ahead.today) }
       }
     }
 
@@ -66,11 +67,11 @@ pub fn plan(license: License, on: Date) -> Plan {
 
     prove every later: License {
       if is_calm_sequel(later, license, ahead.today) and scheduled.is_kept_by(later) {
-        is_reached(row, later, license)
+        is_reached(row, later, license, ahead.today)
       }
     } by {
       prove every day: Day {
-        if aim.day is some(own) and own <= day {
+        if aim.day is some(own) and own <= day and excuses_last(license, ahead.today, own, day) {
           people_on(later, aim.obligation, day) >= row.required.units
         }
       } by {

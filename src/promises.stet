@@ -90,13 +90,23 @@ pub spec fn carries_out(later: License, aims: [Aim], license: License, today: Da
   }
 }
 
-// If the aim has a day, its obligation has its target on that day and on every day after it.
-pub spec fn is_reached(aim: Aim, later: License, license: License) -> Bool {
+// Each site that's excused today through the one day is excused through the other too.
+pub spec fn excuses_last(license: License, today: Day, from: Day, day: Day) -> Bool {
+  every history in license.histories {
+    if history.state_on(today).is_excused(from) { history.state_on(today).is_excused(day) }
+  }
+}
+
+// If the aim has a day, its obligation has its target on that day, and on every day after it until
+// an excuse runs out.
+pub spec fn is_reached(aim: Aim, later: License, license: License, today: Day) -> Bool {
   opaque
   own = aim.reached_by else return true
   any index in 0..license.obligations.size {
     is_aim_of(aim, license, index) and every day: Day {
-      if own.day_number() <= day { people_on(later, index, day) >= aim.required.units }
+      if own.day_number() <= day and excuses_last(license, today, own.day_number(), day) {
+        people_on(later, index, day) >= aim.required.units
+      }
     }
   }
 }

@@ -5,7 +5,7 @@ import ./accuracy { credit_on }
 import ./coverage { Coverage, best_credit, is_as_good }
 import ./license { License }
 import ./outlook { Outlook }
-import ./promises { is_calm_sequel, is_done }
+import ./promises { excuses_last, is_calm_sequel, is_done }
 import ./replay { people_on }
 import ./units { Day, People }
 import ./work { Action, Job }
@@ -47,10 +47,17 @@ pub type Schedule {
   claim every queue in @queues {
     every candidate in queue.items() { @ahead.is_ready(candidate.site, @day) }
   }
+  claim every at, turn in @ahead.agenda { at >= @done or turn.on <= @day }
+  claim every site in @excused {
+    site < @ahead.states.size and @ahead.states[site].is_excused(@day)
+  }
 
-// From the schedule's day on, `later` has all the credit that the schedule counts on.
+// From the schedule's day on, `later` has all the credit that the schedule counts on, though an
+// excused site's may end with its excuse.
 pub spec fn Schedule.is_kept_by(self, later: License) -> Bool {
-  every site, each in @covered.sites { @ahead.is_assured(site, each.credit, later, @day) }
+  every site, each in @covered.sites {
+    @ahead.is_assured(site, each.credit, later, @day, @excused.has(site))
+  }
 }
 
 pub fn Schedule.new(ahead: Outlook) -> Schedule {
@@ -98,9 +105,17 @@ pub fn Schedule.advance(edit self, day: Day) {
 // Takes away the credit of each site whose excuse runs out before the day. The sites that serve its
 // districts then have more to add.
 fn Schedule.end_excuses(edit self, day: Day) {
+  claim identical(@ahead, old @ahead) and @day == old @day and @done == old @done
+  claim every site in @excused { @ahead.states[site].is_excused(day) }
+  claim every later: License {
+    if (old self).is_kept_by(later) { @is_kept_by(later) }
+  }
+
   ended = @excused.filter(site => not @ahead.states[site].is_excused(day))
   var lost = Set<Size>()
   for site in ended {
+    invariant every each in @excused { @ahead.states[each].is_excused(day) or _rest.has(each) }
+
     @covered.set_credit(site, :nothing)
     @excused.swap_remove(site)
     lost.add_all(@ahead.reach[site].filter(district => @gain_in(district) > 0))

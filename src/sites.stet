@@ -15,6 +15,8 @@ pub table Action | is_start: Bool | is_stop: Bool {
 // Only a failure's excuse has any effect.
 pub data Event { on: Day, action: Action, excused_through: Day? = none }
 
+pub spec fn Event.is_well_dated(self) -> Bool { @excused_through is not some(last) or @on <= last }
+
 pub data Rules {
   proving_days: Days,  // How long a site has to run without a break before it counts.
   repair_days: Days,   // The longest outage after which a proven site counts again at once.
@@ -57,7 +59,7 @@ fn State.is_proven(self, day: Day, rules: Rules) -> Bool {
 }
 
 // Returns the last day of the excuse for the outage that the site is in.
-pub fn State.last_excused_day(self) -> Day? {
+fn State.last_excused_day(self) -> Day? {
   if @power is :down { @excused_through } else { none }
 }
 
@@ -142,9 +144,30 @@ spec fn voids_trial(events: [Event], at: Int, began: Day, rules: Rules) -> Bool 
   }
 }
 
+// It comes at most `repair_days` after its outage began, or after the day that follows its excuse.
 spec fn is_prompt_repair(events: [Event], at: Int, rules: Rules) -> Bool {
-  0 <= at < events.size and any failure in 0..at {
-    begins_outage(events, failure) and events[at].on - events[failure].on <= rules.repair_days
+  0 <= at < events.size
+    and (is_excused(events, at, events[at].on - rules.repair_days - 1) or any failure in 0..at {
+      begins_outage(events, failure) and events[at].on - events[failure].on <= rules.repair_days
+    })
+}
+
+// The site failed at `failure`, and none of the first `count` events has since closed it or begun
+// another outage.
+spec fn is_in_latest_outage(events: [Event], failure: Int, count: Int) -> Bool {
+  0 <= failure < count <= events.size
+    and events[failure].action is :failed
+    and every later in failure + 1..count {
+      events[later].action is not :closed and not begins_outage(events, later)
+    }
+}
+
+// After the first `count` events, the latest outage has an excuse through this day or a later one.
+spec fn is_excused(events: [Event], count: Int, day: Int) -> Bool {
+  any failure in 0..count {
+    is_in_latest_outage(events, failure, count)
+      and events[failure].excused_through is some(last)
+      and day <= last
   }
 }
 
@@ -189,8 +212,9 @@ spec fn State.follows_from(self, events: [Event], count: Int, rules: Rules) -> B
       }
     })
     and @is_shared == (any start in 0..count { shared_since(events, start, count) })
-    and (if @power is :off { @trial_began is none })
+    and (if @power is :off { @trial_began is none and @excused_through is none })
     and @has_latest_outage(events, count)
+    and @has_longest_excuse(events, count)
 }
 
 // The state has the first day of the oldest proving period that still stands, if any does.
@@ -214,6 +238,21 @@ spec fn State.has_latest_outage(self, events: [Event], count: Int) -> Bool {
     and every at in 0..count {
       if begins_outage(events, at) { @outage_began is some(began) and events[at].on <= began }
     }
+}
+
+// The state has the latest date that its latest outage is excused through, if there's any.
+spec fn State.has_longest_excuse(self, events: [Event], count: Int) -> Bool {
+  (if @excused_through is some(last) {
+    any at in 0..count {
+      is_in_latest_outage(events, at, count) and events[at].excused_through == last
+    }
+  })
+    and (every at in 0..count {
+      if is_in_latest_outage(events, at, count) and events[at].excused_through is some(own) {
+        @excused_through is some(last) and own <= last
+      }
+    })
+    and (if @excused_through is some(last) and @outage_began is some(began) { began <= last })
 }
 
 // The state that the first `count` events lead to.
@@ -241,6 +280,7 @@ pub type History {
   claim every j in 0..@events.size {
     every i in 0..j { @events[i].on <= @events[j].on }
   }
+  claim every event in @events { event.is_well_dated() }
   claim every i in 0..@events.size { @states[i].follows_from(@events, i + 1, @rules) }
   claim are_states_of(@states, @events, @rules)
 
@@ -251,6 +291,7 @@ pub spec fn is_by_date(events: [Event], listed: [Event]) -> Bool {
 
 // Events may come in any order, but those of one day are taken as they're listed.
 pub fn History.new(events: [Event], rules: Rules) -> History fails ImpossibleEvent {
+  proved require every event in events { event.is_well_dated() }
   claim if succeeds { is_by_date(result.events, events) and result.rules == rules }
 
   in_order = events.sorted_by(event => event.on)
@@ -289,8 +330,9 @@ pub fn History.credit_on(self, day: Day) -> Credit {
     trial_stands(@events, start, count, @rules) and @events[start].on + @rules.proving_days <= day
   }
 
-  // A site counts just when it's running, and has completed a proving period that still stands.
-  claim (result is not :nothing) == (is_running and is_proven)
+  // A site counts just when it's running or excused, and has completed a proving period that still
+  // stands.
+  claim (result is not :nothing) == ((is_running or is_excused(@events, count, day)) and is_proven)
 
   // One that has been running for the whole period always counts.
   claim every start in 0..count {
@@ -315,15 +357,21 @@ pub fn History.credit_on(self, day: Day) -> Credit {
 }
 
 // The site is running at the end of the day.
-spec fn History.runs_on(self, day: Day) -> Bool {
+pub spec fn History.runs_on(self, day: Day) -> Bool {
   count = @count_by(day)
   any start in 0..count { runs_since(@events, start, count) }
 }
 
-// The site has been out for more than `repair_days` days in a row, up to and including this one.
+// As things stand at the end of `today`, its latest outage has an excuse that reaches the day.
+pub spec fn History.has_excuse(self, today: Day, day: Int) -> Bool {
+  is_excused(@events, @count_by(today), day)
+}
+
+// The site has been out without an excuse for more than `repair_days` days in a row, up to and
+// including this one.
 spec fn History.is_long_out(self, last: Day) -> Bool {
   every day: Day {
-    if last - @rules.repair_days <= day <= last { not @runs_on(day) }
+    if last - @rules.repair_days <= day <= last { not @runs_on(day) and not @has_excuse(day, day) }
   }
 }
 
@@ -337,11 +385,28 @@ pub proof fn long_outages_void_credit(history: History, last: Day, day: Day) {
   prove every start in 0..count {
     if trial_stands(history.events, start, count, history.rules)
         and history.events[start].on <= last {
-      not history.runs_on(day)
+      not history.runs_on(day) and not history.has_excuse(day, day)
     }
   } by {
     no_restart_keeps_the_trial(history, last, start, count)
+    no_excuse_reaches_it(history, last, count)
   }
+}
+
+// A site that had credit the day before an excused failure has it on each day of the excuse, up to
+// and including one on which it's restored, unless it has been closed.
+pub proof fn excused_outages_cost_nothing(history: History, failure: Event, eve: Day, day: Day) {
+  require history.events.has(failure), failure.action is :failed
+  require failure.excused_through is some(last) and failure.on <= day <= last
+  require eve + 1 == failure.on, history.credit_on(eve) is not :nothing
+  require not history.has_event(:closed, eve, day)
+  require every earlier: Day {
+    if eve < earlier < day { not history.runs_on(earlier) }
+  }
+
+  claim history.credit_on(day) is not :nothing
+
+  excuses_keep_the_trial(history, failure, eve, day, history.count_by(day))
 }
 
 // Returns the days on which the site's credit may change: those of its events, those on which a
@@ -356,6 +421,15 @@ pub fn History.turning_days(self) -> List<Day> {
   claim every day: Day, later: Day {
     if day < later and @credit_on(day) != @credit_on(later) {
       any turn in result { day < turn <= later }
+    }
+  }
+
+  prove every day: Day, later: Day {
+    if day < later and @credit_on(day) != @credit_on(later) and @count_by(day) == @count_by(later) {
+      @count_by(day) > 0
+        and ((@states[@count_by(day) - 1].proven_from(@rules) is some(first)
+            and day < first <= later)
+          or (@states[@count_by(day) - 1].last_excused_day() is some(last) and day <= last < later))
     }
   }
 
@@ -387,8 +461,8 @@ pub proof fn no_site_counts_sooner(history: History, today: Day, day: Day) {
   old_trials_need_prompt_repairs(history, today, history.count_by(day))
 }
 
-// A site that's ready by a day counts from then on, if it's running or is switched on in time. It
-// isn't discounted if it's unshared by then.
+// A site that's ready by a day counts from then on, if it's running or is switched on in time. One
+// that's proven also counts while it's excused. Neither is discounted if it's unshared by then.
 pub proof fn timely_work_counts(history: History, today: Day, day: Day, later: Day) {
   spec state = history.state_on(today)
   spec last = state.last_day_to_work(day, history.rules)
@@ -396,6 +470,7 @@ pub proof fn timely_work_counts(history: History, today: Day, day: Day, later: D
   require history.is_undisturbed(today), day <= later
   require state.ready_day(today, history.rules) is some(ready) and ready <= day
   require state.power is :running(_)
+    or (state.is_excused(later) and state.credit_on(day, history.rules) is not :nothing)
     or history.has_event(:opened, today, last)
     or history.has_event(:restored, today, last)
 

@@ -4,6 +4,7 @@ part of schedule
 pub proof fn its_credit_is_real(scheduled: Schedule, later: License, obligation: Size, day: Day) {
   require is_calm_sequel(later, scheduled.ahead.license, scheduled.ahead.today)
   require scheduled.is_kept_by(later), scheduled.day <= day
+  require excuses_last(scheduled.ahead.license, scheduled.ahead.today, scheduled.day, day)
   claim if scheduled.credited(obligation) returns people {
     people_on(later, obligation, day) >= people.units
   }

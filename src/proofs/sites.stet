@@ -7,7 +7,7 @@ proof fn no_restart_keeps_the_trial(history: History, last: Day, start: Int, cou
   require trial_stands(history.events, start, count, history.rules),
     history.events[start].on <= last
   claim every at in 0..count {
-    if history.events[at].action.is_start { history.events[at].on <= last }
+    if history.events[at].action is :opened | :restored | :failed { history.events[at].on <= last }
   }
 
   if count > start + 1 {
@@ -23,6 +23,75 @@ proof fn no_restart_keeps_the_trial(history: History, last: Day, start: Int, cou
           history.runs_on(min(events[failure].on - 1, last))
         }
       }
+    }
+
+    // Nor does an excuse make it prompt, since that would have covered one of those days.
+    prove if last < events[count - 1].on {
+      not is_excused(events, count - 1, last - history.rules.repair_days)
+    } by {
+      no_excuse_reaches_it(history, last, count - 1)
+    }
+
+    before = state_after(events, count - 1, history.rules)
+    prove before == history.states[count - 2] and before.allows(events[count - 1].action)
+    prove if before.power is :running(_) and last < events[count - 1].on { history.runs_on(last) }
+  }
+}
+
+proof fn no_excuse_reaches_it(history: History, last: Day, count: Int) {
+  require history.is_long_out(last), history.count_by(last) <= count <= history.events.size
+  require every at in 0..count {
+    if history.events[at].action is :failed { history.events[at].on <= last }
+  }
+
+  claim not is_excused(history.events, count, last - history.rules.repair_days)
+
+  prove every failure in 0..count {
+    if is_in_latest_outage(history.events, failure, count)
+        and history.events[failure].excused_through is some(through)
+        and last - history.rules.repair_days <= through {
+      history.has_excuse(min(through, last), min(through, last))
+    }
+  }
+}
+
+// From the eve of an excused failure to the day, the site keeps its trial, and then that excuse.
+proof fn excuses_keep_the_trial(history: History, failure: Event, eve: Day, day: Day, count: Int) {
+  require failure.action is :failed
+  require failure.excused_through is some(last) and failure.on <= day <= last
+  require history.events.has(failure)
+  require eve + 1 == failure.on, history.credit_on(eve) is not :nothing
+  require not history.has_event(:closed, eve, day)
+  require every earlier: Day {
+    if eve < earlier < day { not history.runs_on(earlier) }
+  }
+
+  require history.count_by(eve) <= count <= history.count_by(day)
+
+  spec was = state_after(history.events, history.count_by(eve), history.rules)
+  spec now = state_after(history.events, count, history.rules)
+
+  claim now.trial_began == was.trial_began and now.power is not :off
+  claim now.power is :running(_)
+    or (now.last_day_to_repair(history.rules) is some(limit) and failure.on <= limit)
+  claim if now.power is :running(since) and failure.on <= since {
+    now.last_day_to_repair(history.rules) is some(limit) and failure.on <= limit
+  }
+
+  claim every at in 0..count {
+    if history.events[at] == failure {
+      now.excused_through is some(last)
+        and day <= last
+        and (now.power is not :running(since) or failure.on <= since)
+    }
+  }
+
+  if count > history.count_by(eve) {
+    excuses_keep_the_trial(history, failure, eve, day, count - 1)
+    before = state_after(history.events, count - 1, history.rules)
+    event = history.events[count - 1]
+    prove if before.power is :running(since) and failure.on <= since < event.on {
+      history.runs_on(event.on - 1)
     }
   }
 }
@@ -51,8 +120,10 @@ proof fn old_trials_need_prompt_repairs(history: History, today: Day, count: Int
   claim if now.trial_began is some(began) and began <= today {
     now.trial_began == was.trial_began
       and (was.power is :running(_)
-        or (was.outage_began is some(out) and today + 1 - out <= history.rules.repair_days)
-        or (now.power is not :running(_) and now.outage_began == was.outage_began))
+        or (was.last_day_to_repair(history.rules) is some(last) and today < last)
+        or (now.power is not :running(_)
+          and now.outage_began == was.outage_began
+          and now.excused_through == was.excused_through))
   }
 
   if count > history.count_by(today) { old_trials_need_prompt_repairs(history, today, count - 1) }
@@ -67,7 +138,7 @@ proof fn calm_days_undo_nothing(history: History, today: Day, count: Int) {
   spec was = state_after(events, first, history.rules)
   spec now = state_after(events, count, history.rules)
 
-  claim now.outage_began == was.outage_began
+  claim now.outage_began == was.outage_began and now.excused_through == was.excused_through
   claim if now.is_shared {
     was.is_shared and every at in first..count { events[at].action is not :unshared }
   }
