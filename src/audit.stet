@@ -139,7 +139,6 @@ fn View.openings(self) -> List<List<Opening>> {
 
   var lists = List.filled(@license.obligations.size, List<Opening>())
   for index, district in @license.districts {
-    invariant lists.size == @license.obligations.size
     invariant every obligation, openings in lists {
       are_openings(openings, @license, obligation, @day)
         and (every each in openings { each.district < index })

@@ -31,10 +31,6 @@ proof fn no_restart_keeps_the_trial(history: History, last: Day, start: Int, cou
     } by {
       no_excuse_reaches_it(history, last, count - 1)
     }
-
-    before = state_after(events, count - 1, history.rules)
-    prove before == history.states[count - 2] and before.allows(events[count - 1].action)
-    prove if before.power is :running(_) and last < events[count - 1].on { history.runs_on(last) }
   }
 }
 
