@@ -86,7 +86,8 @@
 - Like every period, `hold_days` and `repeat_days` are whole numbers of at most 3,652,425, the length
   of the calendar. Neither may be `null`.
 - A dossier is refused for an unknown field, a repeated or unknown id, or an impossible event, such
-  as restoring a site that hasn't failed.
+  as restoring a site that hasn't failed. So it is for an `excused_through` that's `null`, is before its
+  failure or is on another kind of event.
 - It's also refused for an obligation with no people or no milestones, or with more people than can
   be counted exactly (some 922 trillion), and for a milestone that shares a date with another, falls
   after the term, lowers the target or asks for more people than there are.

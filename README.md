@@ -68,7 +68,7 @@ can start the next day.
 - **Their order** is by day, with those out of reach last. Ties go to the obligation with fewer people,
   then to the dossier's order, then to the earlier milestone.
 - **Expected** is the obligation's credit on the aim's day, with the sites that finish proving by then
-  and the jobs of earlier aims.
+  and the jobs of earlier aims. An excused site counts only if its excuse covers that day.
 - **Jobs** are added until the target is reached. Restores come first and then the rest, each with the
   largest gain next. Ties go to `unshare`, `open` and `build`, then to the dossier's order. A job's
   gain is what it adds to that obligation after the jobs before it, and its `by` is the last day on
@@ -76,7 +76,7 @@ can start the next day.
 
 | Job | What it does |
 |-|-|
-| `restore` | Restores a site that's down |
+| `restore` | Restores a site that's down, excused or not |
 | `unshare` | Unshares a site that would be `shared` on the aim's day |
 | `open` | Opens a site that's off |
 | `restore_and_unshare`, `open_and_unshare` | The same for a shared site, unless shared sites earn 100% |
@@ -100,8 +100,8 @@ A `Dossier` can also be built in code. `License.new` fails with a `Problem` if i
 `plan(checked, on)` returns a `Plan`. The library uses no files and no clock.
 
 ## The dossier
-[examples/valley.json](examples/valley.json) has every field but `hold_days` and `repeat_days`. Only
-those two and `repair_days` may be left out.
+[examples/valley.json](examples/valley.json) has every field but `hold_days`, `repeat_days` and
+`excused_through`. Only those three and `repair_days` may be left out.
 
 | Field | Meaning |
 |-|-|
@@ -117,6 +117,7 @@ those two and `repair_days` may be left out.
 | `hold_days` | How long a cure has to hold (0 by default). With 30, a cure on 6 March is undone by a relapse on 5 April, and the same shortfall reopens |
 | `repeat_days` | From each of a shortfall's cuts to its next (1 or more). If it's left out, a shortfall is cut once |
 | A site's `history` | Dated events: `opened`, `failed`, `restored`, `closed`, `shared` and `unshared` |
+| A failure's `excused_through` | The last day on which the regulator excuses that outage. It may be the failure's own day, or after the term |
 
 `notice_days`, `cure_days` and `repeat_days` count only a shortfall's days below its target.
 
@@ -130,6 +131,20 @@ shortfall also has the days on which it reopened (`reopened_on`), those of its f
     Cut again on 2026-04-25, 2026-05-15
 ```
 
+A regulator may excuse an outage, such as one that a storm caused:
+
+    {"on": "2026-03-01", "event": "failed", "excused_through": "2026-03-31"}
+
+The site keeps its credit through that day, and doesn't have to prove itself again if it's restored by
+then. Otherwise an ordinary outage begins the next day, so with a `repair_days` of 10 it can be restored
+on 11 April and count at once. A failure on a day after it was restored needs its own excuse. While it's
+down and keeps its credit, its status is `excused`, and the summary ends by listing it:
+
+```text
+Excused sites
+  mast: through 2026-03-31
+```
+
 NOTES.md has the finer rules, and what the specification leaves open.
 
 ## What's proved
@@ -137,14 +152,20 @@ These hold for every `Dossier` that `License.new` accepts, and every `Report` th
 src/accuracy.stet says what a right report is, and src/guarantees.stet follows one back to its
 dossier.
 
-- **The dossier.** The audit uses its populations, scopes, histories, periods and milestones as they
-  were given, with each percentage taken of the obligation's own people. No two districts share an
-  id. An obligation's milestones have different dates, and targets that never fall and can be met.
-- **Sites.** A site counts just when it's running and has completed a proving period, with no
-  closure since, and no outage longer than `repair_days`. So one that's reopened for a deadline gets
-  nothing for its past, and nor does one that was out at the end of more than `repair_days` days in
-  a row, whatever happened within them. Its credit is discounted just when it's shared, and it's
-  called `credited` just when it earns full credit, as a shared one does at 100%.
+- **The dossier.** The audit uses its populations, scopes, histories, excuses, periods and milestones
+  as they were given, with each percentage taken of the obligation's own people. No two districts
+  share an id. An obligation's milestones have different dates, and targets that never fall and can
+  be met.
+- **Sites.** A site counts just when it's running or excused, and has completed a proving period,
+  with no closure since, and no outage that went on for more than `repair_days` after any excuse. So
+  one that's reopened for a deadline gets nothing for its past, and nor does one that was out and
+  unexcused at the end of more than `repair_days` days in a row, whatever happened within them. Its
+  credit is discounted just when it's shared, and it's called `credited` just when it's running and
+  earns full credit, as a shared one does at 100%.
+- **Excuses.** A site that counted the day before an excused failure counts on each day of the excuse
+  that it's still down, and on the day that it's restored within it, unless it has been closed. An
+  excuse covers only its own outage. A site is called `excused` just when it counts without running,
+  and is shown with its excuse's last day.
 - **Figures.** On every day, an obligation is credited with each of its own districts once, at the
   best credit of the sites that serve it, and with no other district.
 - **Standing.** An obligation is `met` only if its own districts reach every target that has fallen
@@ -163,7 +184,7 @@ dossier.
 - **Suggested districts.** For the milestone in force and for the next, a proven, unshared site in
   each of them would add just the gains that are shown, and would reach the target. Without the last
   of them it wouldn't. That's measured against the coverage on the report's day, so it allows
-  neither for the proving period nor for later failures.
+  neither for the proving period, nor for later failures or an excuse that runs out.
 
 These hold for every `Plan` that `plan` returns. src/promises.stet defines their terms.
 
@@ -187,23 +208,27 @@ of memory.
   and then larger ones, but its ties, and the order in the report, are only tested.
 - Whether a site without credit is shown as `off`, `down` or `proving`, and the day it would count.
 - That events after a report's day don't change it, or a plan.
+- That a dossier with no `excused_through` gets the answers that it did before there were excuses.
 - Which aims a plan has, their deadlines and their order, and that a deadline which can be met is the
   aim's day.
 - An aim's `expected`, which jobs are chosen, their order and gains, that each is possible, and that
   its `by` is the last day that would do.
 
 Whole reports are compared with a separate day-by-day model, on random dossiers that include
-separate scopes, both kinds of target, unsorted histories, reopened shortfalls and repeated cuts. A
-script audits 100,000 districts and 50,000 sites with a million events, which takes one or two seconds
-and 200 MB, and then a shortfall that's cut on every day of the calendar. Another checks that the time
-stays in proportion as the districts, obligations, sites, events, milestones or reopenings grow, and
-that cuts after the license has ended add nothing to it. Some pairs of them do multiply: a site's
-events and its districts, obligations of scope `"all"` and the districts, and the days with an event
-and the obligations or milestones. A report also lists every further cut of every shortfall.
+separate scopes, both kinds of target, unsorted histories, reopened shortfalls, repeated cuts and
+excuses. A script audits 100,000 districts and 50,000 sites with a million events, which takes one or
+two seconds and 250 MB, then the same after a storm, and then a shortfall that's cut on every day of the
+calendar. Another checks that the time stays in proportion as the districts, obligations, sites, events,
+excuses, milestones or reopenings grow, and that cuts after the license has ended add nothing to it.
+Some pairs of them do multiply: a site's events and its districts, obligations of scope `"all"` and the
+districts, and the days with an event or an excuse's end and the obligations or milestones. A report
+also lists every further cut of every shortfall.
 
 Whole plans are compared with a model that tries every day and every job. The first script also plans
-some 6,000 jobs for its country, in about two seconds, and the second checks how a plan's time grows.
-Its time and memory go with the districts that the sites serve, times the obligations that each is in.
+some 6,000 jobs for its country, and 16,000 after the storm, in about two seconds each, and the second
+checks how a plan's time grows. Its time and memory go with the districts that the sites serve, times
+the obligations that each is in. Where excuses run out between two aims' days, it goes over the sites
+again, which for 1,000 such days in that country took eight seconds.
 
 Indexes and arithmetic that aren't proved safe are checked at run time, as is the order in which a
 timeline's days are recorded.
