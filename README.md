@@ -156,16 +156,15 @@ dossier.
   as they were given, with each percentage taken of the obligation's own people. No two districts
   share an id. An obligation's milestones have different dates, and targets that never fall and can
   be met.
-- **Sites.** A site counts just when it's running or excused, and has completed a proving period,
-  with no closure since, and no outage that went on for more than `repair_days` after any excuse. So
-  one that's reopened for a deadline gets nothing for its past, and nor does one that was out and
-  unexcused at the end of more than `repair_days` days in a row, whatever happened within them. Its
-  credit is discounted just when it's shared, and it's called `credited` just when it's running and
-  earns full credit, as a shared one does at 100%.
-- **Excuses.** A site that counted the day before an excused failure counts on each day of the excuse
-  that it's still down, and on the day that it's restored within it, unless it has been closed. An
+- **Sites.** A site counts just when it's running or excused, and has completed a proving period. It
+  needs a new one after a closure, or after being down without an excuse at the end of more than
+  `repair_days` days in a row. So one that's reopened for a deadline gets nothing for its past. Its
+  credit is discounted just when it's shared. It's called `credited` just when it's running and earns
+  full credit, as a shared one does at 100%.
+- **Excuses.** If a site counted the day before an excused failure, it goes on counting while it's
+  down, until it's closed or the excuse runs out. If it's restored in that time, it counts at once. An
   excuse covers only its own outage. A site is called `excused` just when it counts without running,
-  and is shown with its excuse's last day.
+  and the report has its excuse's last day.
 - **Figures.** On every day, an obligation is credited with each of its own districts once, at the
   best credit of the sites that serve it, and with no other district.
 - **Standing.** An obligation is `met` only if its own districts reach every target that has fallen
@@ -179,8 +178,8 @@ dossier.
   that's left out. Reaching the target for `hold_days` days or fewer at a time puts off a warning or a
   cut by just those days, and never escapes it.
 - **The term.** The license lasts exactly as long as the cuts made so far allow, counting every
-  shortfall's, even on one day. So it's never lengthened, a cut never ends it in the past, and it's
-  never shortened without such a shortfall.
+  shortfall's, even on one day. So it's never lengthened, and never shortened without a cut that was
+  earned. A cut never ends it before the day of that cut.
 - **Suggested districts.** For the milestone in force and for the next, a proven, unshared site in
   each of them would add just the gains that are shown, and would reach the target. Without the last
   of them it wouldn't. That's measured against the coverage on the report's day, so it allows
@@ -189,13 +188,16 @@ dossier.
 These hold for every `Plan` that `plan` returns. src/promises.stet defines their terms.
 
 - **Its day and term.** It has the report's day, and the license's last day.
-- **The jobs are enough.** If each job is done after the report's day and by its own, and no site
-  fails, closes or becomes shared, an audit finds each aim's target reached on the aim's day, while
-  the license lasts. Each job's day is after the report's, and no later than its aim's. That the jobs
-  don't run out before a target is reached is checked on every call, and tested.
-- **No aim is put off.** If an aim is late or has no deadline, no work could reach its target on any
-  earlier day. If it's out of reach, none could within the term. That covers anything that could be
-  done to the sites after the report's day, and any new ones.
+- **The jobs reach each target on its day.** If each job is done between the day after the report and
+  its `by` date, and no site fails, closes or becomes shared, an audit on an aim's day finds its target
+  reached, unless the license has ended. Each `by` date is after the report's day, and no later than
+  its aim's. That there are enough jobs to choose from is checked on every call, and tested.
+- **No aim is put off.** If an aim is late or has no deadline, no work could reach its target sooner.
+  If it's out of reach, none could within the term. "Work" is any new sites, and any events at the
+  dossier's sites after the report's day.
+
+Doing every job doesn't rule out a cut. A target can be missed before or after its aim's day if an
+excuse runs out, and the plan doesn't warn of that.
 
 The proofs start at a `Dossier` and stop at a `Report` or a `Plan`. They take std's
 `unicode.name_key` as the meaning of "the same id", and say nothing of a call that panics or runs out
