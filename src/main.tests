@@ -1043,3 +1043,32 @@ test "once an excuse has run out, another site gains what the excused one had" w
       """,
   )
 }
+
+// The dossiers of the ticket on following a plan have no Birchdale.
+fn hamlet(obligations: List<Obligation>, sites: List<Site>) -> Dossier {
+  var given = county(obligations, sites)
+  given.districts.retain(district => district.id != "Birchdale")
+  given
+}
+
+test "a plan sees past the next milestone, in time to build for the one after" with scenarios {
+  rural = duty("rural", [("2026-06-01", 400), ("2026-06-15", 650)])
+  var given = hamlet([rural], [site("mast", ["Ashby"], [("2025-01-01", :opened)])])
+  given.license.proving_days = 90
+  expect_plan(
+    given,
+    "--on 2026-01-01",
+    """
+      As of 2026-01-01
+      The license ends on 2035-12-31
+
+      rural (milestone 2026-06-01): 400 by 2026-06-01
+        Expected: 400
+
+      rural (milestone 2026-06-15): 650 by 2026-06-15
+        Expected: 400
+        Build in Cole by 2026-03-17: +250
+
+      """,
+  )
+}
