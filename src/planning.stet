@@ -6,7 +6,8 @@ import ./audit { date_of, last_day, term_of }
 import ./license { License }
 import ./outlook { Outlook }
 import ./promises {
-  carries_out, excuses_last, is_calm_sequel, is_never_put_off, is_reached, is_sequel, leaves_time,
+  carries_out, excuses_last, has_every_milestone, is_calm_sequel, is_never_put_off, is_reached,
+  is_sequel, leaves_time,
 }
 import ./replay { people_on }
 import ./schedule { Schedule }
@@ -20,6 +21,9 @@ pub fn plan(license: License, on: Date) -> Plan {
   // It has the day and the term of the report.
   claim is_last_day(last, license, replay.timelines(license), on.day_number())
   claim today == min(on.day_number(), last)
+
+  // No milestone that's still to come is left out.
+  claim has_every_milestone(result.aims, license, today, last)
 
   // If every job is done by its day, each aim's target is reached on the aim's day.
   claim every aim in result.aims { leaves_time(aim, today) }

@@ -1,4 +1,5 @@
 // Says what a plan promises, whatever comes after it. Only claims use these definitions.
+import ./enforcement { Milestone }
 import ./license { License }
 import ./replay { people_on }
 import ./sites { History }
@@ -23,12 +24,30 @@ pub spec fn is_sequel(later: License, license: License, today: Day) -> Bool {
     }
 }
 
-// The aim has the id of the obligation at `index`, and the date and target of one of its
-// milestones.
+// The aim has the id of the obligation at `index`, and the milestone's date and target.
+pub spec fn names(aim: Aim, license: License, index: Int, milestone: Milestone) -> Bool {
+  0 <= index < license.obligation_ids.size
+    and aim.obligation == license.obligation_ids[index]
+    and aim.milestone.day_number() == milestone.due
+    and aim.required == milestone.required
+}
+
+// It names one of that obligation's milestones.
 pub spec fn is_aim_of(aim: Aim, license: License, index: Int) -> Bool {
   obligation = license.obligations.get(index) else return false
-  aim.obligation == license.obligation_ids[index] and any milestone in obligation.milestones {
-    milestone.due == aim.milestone.day_number() and milestone.required == aim.required
+  any milestone in obligation.milestones { names(aim, license, index, milestone) }
+}
+
+// Each milestone after today and within the term is an aim, with its date as the deadline.
+pub spec fn has_every_milestone(aims: [Aim], license: License, today: Day, ends: Day) -> Bool {
+  every index, obligation in license.obligations {
+    every milestone in obligation.milestones {
+      if today < milestone.due <= ends {
+        any aim in aims {
+          names(aim, license, index, milestone) and aim.deadline == aim.milestone
+        }
+      }
+    }
   }
 }
 
