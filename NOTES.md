@@ -29,6 +29,7 @@
 12. A plan is made only when it's asked for, and changes nothing in a report.
 13. For as long as it's excused, an outage costs a site none of the credit that it had.
 14. Only `excused_through` excuses an outage, so it changes nothing in a dossier that doesn't use it.
+15. Every milestone that's still to come within the term is in the plan.
 
 ## Other rules
 - A day counts as whatever a site is at its end. Events of one day happen in the order listed, and a
@@ -76,7 +77,7 @@
   list work for after the license will really have ended.
 - A plan for the license's last day, or a later one, lists each open shortfall as out of reach.
 - A cut of 0 days is a deadline like any other. A cut on the report's own day is past.
-- A shortfall whose cure could still be undone isn't an aim. A next milestone is, even if it's met.
+- A shortfall whose cure could still be undone isn't an aim. A milestone to come is, even if it's met.
 - Aims that are out of reach tie with each other, whatever their deadlines.
 - A plan counts an excused site for an aim whose day is within its excuse. For a later aim it's a site
   that's down, so a target that's reached on its day may be missed again afterward.

@@ -61,7 +61,7 @@ It takes the report's day and term, ignores later events, and assumes that nothi
 can start the next day.
 
 - **Aims.** Each open shortfall is an aim, with its next cut as the deadline if one is to come within
-  the term. So is each obligation's next milestone within the term, with its due date.
+  the term. So is every milestone that's still to come within the term, with its due date.
 - **An aim's day** is its deadline, if jobs can reach the target by then. Otherwise it's the first day
   on which they can, and the aim is marked "too late for" its deadline or "with no cut to come". If
   that's after the term, the aim is out of reach and has no jobs.

@@ -21,20 +21,37 @@ pub spec fn Aim.is_timely(self, ahead: Outlook, ends: Day) -> Bool {
     }
 }
 
+// Each of the obligation's milestones after today and within the term is an aim, by its date.
+pub spec fn has_milestones_of(aims: [Aim], index: Int, ahead: Outlook, ends: Day) -> Bool {
+  obligation = ahead.license.obligations.get(index) else return false
+  every milestone in obligation.milestones {
+    if ahead.today < milestone.due <= ends {
+      any aim in aims {
+        aim.obligation == index and aim.milestone == milestone and aim.deadline == milestone.due
+      }
+    }
+  }
+}
+
 // Returns the aims in the order in which they're to be taken. `timelines` has each obligation's
 // people so far, and `ends` is the license's last day.
 pub fn aims_of(ahead: Outlook, timelines: [Timeline], ends: Day) -> List<Aim> {
   claim every aim in result { aim.is_timely(ahead, ends) }
+  claim every index in 0..ahead.license.obligations.size {
+    has_milestones_of(result, index, ahead, ends)
+  }
 
   best = ahead.best_timelines()
   var aims = List<Aim>()
   for index, obligation in ahead.license.obligations {
     invariant every aim in aims { aim.is_timely(ahead, ends) }
+    invariant every done in 0..index { has_milestones_of(aims, done, ahead, ends) }
 
-    for (milestone, deadline) in deadlines(obligation, timelines[index], ahead.today, ends) {
+    due = deadlines(obligation, timelines[index], ahead.today, ends)
+    aims += due.map(((milestone, deadline)) => {
       day = day_to_reach(milestone.required, deadline, best[index], ahead.today, ends)
-      aims.push(Aim { obligation: index, milestone, deadline, day })
-    }
+      Aim { obligation: index, milestone, deadline, day }
+    })
   }
 
   aims.sorted_by(aim => {
@@ -43,7 +60,7 @@ pub fn aims_of(ahead: Outlook, timelines: [Timeline], ends: Day) -> List<Aim> {
   })
 }
 
-// Returns the milestone of each open shortfall with its next cut, and the next one with its date.
+// Returns the milestone of each open shortfall with its next cut, and each to come with its date.
 fn deadlines(
   obligation: Obligation,
   timeline: Timeline,
@@ -51,6 +68,9 @@ fn deadlines(
   ends: Day,
 ) -> List<(Milestone, Day?)> {
   claim every (milestone, _) in result { obligation.milestones.has(milestone) }
+  claim every milestone in obligation.milestones {
+    if today < milestone.due <= ends { result.has((milestone, milestone.due)) }
+  }
 
   var found = List<(Milestone, Day?)>()
   for shortfall in obligation.shortfalls(timeline, today) {
@@ -59,8 +79,8 @@ fn deadlines(
     found.push((shortfall.milestone, cut))
   }
 
-  if obligation.milestone_after(today) is some(next) and next.due <= ends {
-    found.push((next, next.due))
+  for milestone in obligation.milestones {
+    if today < milestone.due <= ends { found.push((milestone, milestone.due)) }
   }
 
   found

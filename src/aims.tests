@@ -21,7 +21,7 @@ fn aims(today: Str, ends: Str = "2038-12-31", source: Str = valley) -> List<Text
   })
 }
 
-test "an open shortfall is due by its next cut, and a next milestone by its date" {
+test "an open shortfall is due by its next cut, and a milestone to come by its date" {
   expect aims("2027-01-08") == ["rural 2027-04-29 2027-04-29", "national 2027-12-31 2027-12-31"]
 }
 
@@ -43,5 +43,15 @@ test "a target that can't be reached within the term has no day, and comes last"
 }
 
 test "on one day, the obligation with fewer people comes first" {
-  expect aims("2025-01-01") == ["rural 2025-12-31 2025-12-31", "national 2025-12-31 2025-12-31"]
+  expect aims("2025-01-01") == [
+    "rural 2025-12-31 2025-12-31",
+    "national 2025-12-31 2025-12-31",
+    "rural 2026-11-30 2026-11-30",
+    "national 2027-12-31 2027-12-31",
+  ]
+}
+
+test "a milestone on the license's last day is an aim, and one after it isn't" {
+  expect aims("2025-01-01", "2027-12-31").last() == "national 2027-12-31 2027-12-31"
+  expect aims("2025-01-01", "2027-12-30").last() == "rural 2026-11-30 2026-11-30"
 }

@@ -112,7 +112,6 @@ fn targets(world: Model) -> List<Target> {
       next = duty.milestones.first_where(each => each.due == date(day)) else continue
       required = world.required(duty, next)
       found.push(Target { obligation, due: next.due, required, deadline: day })
-      break
     }
   }
 

@@ -7,7 +7,7 @@ import ./license { License }
 import ./outlook { Outlook }
 import ./promises {
   carries_out, excuses_last, has_every_milestone, is_calm_sequel, is_never_put_off, is_reached,
-  is_sequel, leaves_time,
+  is_sequel, leaves_time, names,
 }
 import ./replay { people_on }
 import ./schedule { Schedule }
@@ -41,7 +41,12 @@ pub fn plan(license: License, on: Date) -> Plan {
   ends = last_day(license, timelines, asked)
   ahead = Outlook.new(license, min(asked, ends))
   var scheduled = Schedule.new(ahead), rows = List<work.Aim>()
-  for aim in aims_of(ahead, timelines, ends) {
+  aims = aims_of(ahead, timelines, ends)
+  for at, aim in aims {
+    invariant every done in aims[..at] {
+      any row in rows { shows(row, done, license) }
+    }
+
     // Each claim holds of the aims so far, and doing their jobs gives all that's been counted on.
     invariant every row in rows { is_never_put_off(row, license, ahead.today, ends) }
     invariant every row in rows { leaves_time(row, ahead.today) }
@@ -87,6 +92,11 @@ pub fn plan(license: License, on: Date) -> Plan {
   }
 
   Plan { on: date_of(ahead.today), term: term_of(license, ends, asked), aims: rows }
+}
+
+spec fn shows(row: work.Aim, aim: Aim, license: License) -> Bool {
+  names(row, license, aim.obligation, aim.milestone)
+    and row.deadline.map(date => date.day_number()) == aim.deadline
 }
 
 // Returns the aim as it's shown, before any jobs are chosen.
