@@ -1072,3 +1072,49 @@ test "a plan sees past the next milestone, in time to build for the one after" w
       """,
   )
 }
+
+test "with no proving period, an excuse helps only a site that has run for a day" with scenarios {
+  var sites: List<Site> = [
+    site(
+      "mast",
+      ["Ashby"],
+      [("2025-01-01", :opened), ("2025-02-01", :failed), ("2026-01-01", :restored)],
+    ),
+    site("ridge", ["Birchdale"], [("2026-01-01", :opened)]),
+    site("hill", ["Cole"], [("2025-12-31", :opened)]),
+    site(
+      "tower",
+      ["Cole"],
+      [("2025-01-01", :opened), ("2025-12-22", :failed), ("2026-01-01", :restored)],
+    ),
+  ]
+
+  storm = Event { on: date("2026-01-01"), event: :failed, excused_through: date("2026-12-31") }
+  for edit each in sites { each.history.push(storm) }
+  var given = county([duty("rural", [("2026-01-01", 1000)])], sites)
+  given.license.proving_days = 0
+  stdout = """
+    As of 2026-01-05
+    The license ends on 2035-12-31
+
+    rural: short, not yet warned
+      Credited: 250 of 1,000 people
+      Required since 2026-01-01: 1,000, a gap of 750, which these districts would close:
+        Ashby +400 (unserved)
+        Birchdale +350 (unserved)
+      Shortfall from 2026-01-01 (milestone 2026-01-01): warning due on 2026-01-11
+
+    Sites without full credit
+      mast: down
+      ridge: down
+
+    Excused sites
+      hill: through 2026-12-31
+      tower: through 2026-12-31
+
+    """
+
+  with_tool(() => {
+    expect run_command("- --on 2026-01-05", input: json.encode(given)) == CommandResult { stdout }
+  })
+}
