@@ -393,6 +393,36 @@ pub proof fn long_outages_void_credit(history: History, last: Day, day: Day) {
   }
 }
 
+// The site was running at the end of the first day, and of each other day of a proving period that
+// began then. It hasn't been closed since, or out for long.
+spec fn History.has_proved_itself(self, first: Day, day: Day) -> Bool {
+  first + @rules.proving_days <= day
+    and @runs_on(first)
+    and (every each: Day {
+      if first < each < first + @rules.proving_days { @runs_on(each) }
+    })
+    and not @has_event(:closed, first, day)
+    and every last: Day {
+      if first <= last <= day { not @is_long_out(last) }
+    }
+}
+
+// Nothing gives credit to a site that still has to prove itself, whatever its events and excuses.
+pub proof fn only_proven_sites_count(history: History, day: Day) {
+  require history.credit_on(day) is not :nothing
+  claim any first: Day { history.has_proved_itself(first, day) }
+
+  count = history.count_by(day)
+  prove every start in 0..count {
+    if trial_stands(history.events, start, count, history.rules)
+        and history.events[start].on + history.rules.proving_days <= day {
+      history.has_proved_itself(history.events[start].on, day)
+    }
+  } by {
+    standing_trials_were_run(history, start, day)
+  }
+}
+
 // A site that had credit the day before an excused failure has it on each day of the excuse, up to
 // and including one on which it's restored, unless it has been closed.
 pub proof fn excused_outages_cost_nothing(history: History, failure: Event, eve: Day, day: Day) {

@@ -51,6 +51,33 @@ proof fn no_excuse_reaches_it(history: History, last: Day, count: Int) {
   }
 }
 
+proof fn standing_trials_were_run(history: History, start: Int, day: Day) {
+  spec count = history.count_by(day)
+
+  require history.credit_on(day) is not :nothing
+  require trial_stands(history.events, start, count, history.rules)
+  require history.events[start].on + history.rules.proving_days <= day
+
+  claim history.has_proved_itself(history.events[start].on, day)
+
+  first = history.events[start].on
+  prove runs_since(history.events, start, history.count_by(first))
+  prove every each: Day {
+    if first < each < first + history.rules.proving_days {
+      runs_since(history.events, start, history.count_by(each))
+    }
+  }
+
+  prove every last: Day {
+    if first <= last <= day and history.is_long_out(last) {
+      not history.runs_on(day) and not history.has_excuse(day, day)
+    }
+  } by {
+    no_restart_keeps_the_trial(history, last, start, count)
+    no_excuse_reaches_it(history, last, count)
+  }
+}
+
 // From the eve of an excused failure to the day, the site keeps its trial, and then that excuse.
 proof fn excuses_keep_the_trial(history: History, failure: Event, eve: Day, day: Day, count: Int) {
   require failure.action is :failed
