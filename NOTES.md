@@ -30,6 +30,7 @@
 13. For as long as it's excused, an outage costs a site none of the credit that it had.
 14. Only `excused_through` excuses an outage, so it changes nothing in a dossier that doesn't use it.
 15. Every milestone that's still to come within the term is in the plan.
+16. An excuse gives no credit to a site that still has to prove itself.
 
 ## Other rules
 - A day counts as whatever a site is at its end. Events of one day happen in the order listed, and a
@@ -40,6 +41,8 @@
   the site has been running at the end of a day, so one that's restored and fails again on one day is
   still in the same outage.
 - An excuse does nothing for a site that fails while it's proving. It's `down`, and starts again.
+  Even with no proving period, a site that has to prove itself must have been running at the end of a
+  day before an excuse can help it.
 - An excuse lasts through a restoration and a failure on one day. If that failure has an excuse too,
   the later date holds. A closure ends it.
 - An excuse isn't backdated. If it's on a later failure of the same outage, the site has credit from

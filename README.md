@@ -163,8 +163,9 @@ dossier.
   full credit, as a shared one does at 100%.
 - **Excuses.** If a site counted the day before an excused failure, it goes on counting while it's
   down, until it's closed or the excuse runs out. If it's restored in that time, it counts at once. An
-  excuse covers only its own outage. A site is called `excused` just when it counts without running,
-  and the report has its excuse's last day.
+  excuse covers only its own outage, and gives no credit to a site that still has to prove itself. Even
+  with no proving period, that takes running at the end of a day. A site is called `excused` just when
+  it counts without running, and the report has its excuse's last day.
 - **Figures.** On every day, an obligation is credited with each of its own districts once, at the
   best credit of the sites that serve it, and with no other district.
 - **Standing.** An obligation is `met` only if its own districts reach every target that has fallen

@@ -57,6 +57,11 @@ pub fn Mast.apply(edit self, action: Action, terms: dossier.Terms) {
   }
 }
 
+// Even with no proving period, an excuse helps only a mast that has been on at the end of a day.
+fn Mast.is_excused(self, terms: dossier.Terms) -> Bool {
+  @is_down and @days_excused > 0 and @days_run > 0 and @days_run >= terms.proving_days
+}
+
 // A new day begins.
 pub fn Mast.age(edit self) {
   if @is_on { @days_run += 1 }
@@ -86,7 +91,7 @@ fn Model.rate_of(self, mast: Mast) -> Int {
 fn Model.rate(self, district: dossier.District) -> Int? {
   var rates = List<Int>()
   for index, mast in @masts {
-    if not mast.is_on and mast.days_excused == 0 { continue }
+    if not mast.is_on and not mast.is_excused(@given.license) { continue }
     if mast.days_run < @given.license.proving_days { continue }
     if not is_named(district.id, @given.sites[index].serves) { continue }
     rates.push(@rate_of(mast))
@@ -253,7 +258,7 @@ pub fn Model.site(self, index: Int) -> report.Site {
   id = @given.sites[index].id
   mast = @masts[index]
   days_left = @given.license.proving_days - mast.days_run
-  if mast.is_down and mast.days_excused > 0 and days_left <= 0 {
+  if mast.is_excused(@given.license) {
     excused_through = date(@today + mast.days_excused - 1)
     return report.Site { id, status: :excused, excused_through }
   }

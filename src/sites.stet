@@ -109,7 +109,9 @@ fn State.after(self, event: Event, rules: Rules) -> State {
   match event.action {
     :opened => State { ..self, power: :running(event.on), trial_began: event.on }
     :failed => {
-      trial_began = if @is_proven(event.on, rules) { @trial_began } else { none }
+      // Even with no proving period, a trial has to last to the end of its first day.
+      has_passed = @is_proven(event.on, rules) and @trial_began != event.on
+      trial_began = if has_passed { @trial_began } else { none }
 
       // An outage isn't over until the site has been running at the end of a day.
       is_new = @power is :running(since) and since < event.on
@@ -134,11 +136,12 @@ fn later_of(a: Day?, b: Day?) -> Day? {
 }
 
 // The event at `at` undoes a proving period that began on that day: it's a closure or a new
-// opening, a failure before the period is over, or the end of an outage that lasted too long.
+// opening, a failure that day or before the period is over, or the end of an outage that lasted too
+// long.
 spec fn voids_trial(events: [Event], at: Int, began: Day, rules: Rules) -> Bool {
   0 <= at < events.size and match events[at].action {
     :closed | :opened => true
-    :failed => events[at].on < began + rules.proving_days
+    :failed => events[at].on < began + max(rules.proving_days, 1)
     :restored => not is_prompt_repair(events, at, rules)
     :shared | :unshared => false
   }

@@ -241,6 +241,23 @@ test "an excuse doesn't outlast a closure, even with no proving period" {
   expect site.credit_on(each(205, 210)) == :nothing
 }
 
+test "with no proving period, a site has to end a day running before an excuse helps it" {
+  rules = Rules { proving_days: 0, repair_days: 3 }
+  expect stormy([storm(100, 230)], [], rules).credit_on(each(100, 230)) == :nothing
+  expect stormy([storm(101, 230)], [], rules).credit_on(each(101, 230)) == :full
+
+  late: List<(Day, Action)> = [(200, :failed), (204, :restored)]
+  expect stormy([storm(204, 230)], late, rules).credit_on(204) == :nothing
+  expect stormy([storm(205, 230)], late, rules).credit_on(205) == :full
+}
+
+test "nor does a prompt repair help it, unless that lasts the day" {
+  rules = Rules { proving_days: 0, repair_days: 3 }
+  storms = [storm(100, 230), storm(102, 230), storm(105, 230)]
+  site = stormy(storms, [(102, :restored), (104, :restored)], rules)
+  expect site.credit_on(each(100..104)) == :nothing and site.credit_on(each(104, 230)) == :full
+}
+
 test "an excused site is ready tomorrow, until it's too late to repair it after its excuse" {
   state = stormy([storm(200, 230)]).state_on(200)
   expect state.ready_day(233, ten_day_trial) == 234 and state.ready_day(234, ten_day_trial) == 245
