@@ -114,6 +114,21 @@ def excuses_that_run_out_between_aims(count):
     return obligations, districts(count), sites
 
 
+def excuses_that_run_out_beside_a_wide_site(count):
+    """There's an aim on each day that one runs out, and the wide site has more to add after each."""
+    days = count // 16
+    national = obligation("national", "all", range(REPORT_DAY + 1, REPORT_DAY + 1 + days))
+    for milestone in national["milestones"]:
+        milestone["target"] = {"percent": 50}
+    wide = site("wide", [f"d{n}" for n in range(count)], [(0, "opened"), (0, "shared")])
+    return [national], districts(count), [wide] + [excused_site(n, REPORT_DAY + n) for n in range(days)]
+
+
+def an_aim_on_each_day_that_an_excuse_runs_out(count):
+    national = obligation("national", "all", range(REPORT_DAY + 1, REPORT_DAY + 1 + count))
+    return [national], districts(count), [excused_site(n, REPORT_DAY + n) for n in range(count)]
+
+
 PLAN_SHAPES = [
     an_obligation_for_each_district,
     unserved_districts,
@@ -122,6 +137,8 @@ PLAN_SHAPES = [
     overlapping_sites_to_open,
     two_wide_sites_for_many_obligations,
     excuses_that_run_out_between_aims,
+    excuses_that_run_out_beside_a_wide_site,
+    an_aim_on_each_day_that_an_excuse_runs_out,
 ]
 
 AUDIT_SHAPES = [
