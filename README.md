@@ -230,8 +230,8 @@ also lists every further cut of every shortfall.
 Whole plans are compared with a model that tries every day and every job. The first script also plans
 some 6,000 jobs for its country, and 16,000 after the storm, in about two seconds each, and the second
 checks how a plan's time grows. Its time and memory go with the districts that the sites serve, times
-the obligations that each is in. Where excuses run out between two aims' days, it goes over the sites
-again, which for 1,000 such days in that country took eight seconds.
+the obligations that each is in, however many excuses run out. A test holds it to one limit on memory,
+with excuses and without, for each kind of site that serves a whole country.
 
 Indexes and arithmetic that aren't proved safe are checked at run time, as is the order in which a
 timeline's days are recorded.

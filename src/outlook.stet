@@ -21,6 +21,7 @@ pub type Outlook {
   pub readonly reach: List<Set<Size>>,
   // The first day on which each site can count, in order of date.
   pub readonly agenda: List<Turn>,
+  lapses: List<Turn>,  // The day after each site's excuse, in order of date.
 }
   claim @states.size == @reach.size == @license.histories.size + @license.districts.size
   claim every site, state in @states {
@@ -37,6 +38,10 @@ pub type Outlook {
     every i in 0..j { @agenda[i].on <= @agenda[j].on }
   }
   claim has_ready_days(@agenda, @states, @today, @license.rules)
+  claim every j in 0..@lapses.size {
+    every i in 0..j { @lapses[i].on <= @lapses[j].on }
+  }
+  claim has_lapse_days(@lapses, @states)
 
 spec fn has_ready_days(agenda: [Turn], states: [State], today: Day, rules: Rules) -> Bool {
   (every turn in agenda {
@@ -47,6 +52,12 @@ spec fn has_ready_days(agenda: [Turn], states: [State], today: Day, rules: Rules
     }
 }
 
+spec fn has_lapse_days(lapses: [Turn], states: [State]) -> Bool {
+  every site, state in states {
+    state.lapse_day() is not some(on) or any turn in lapses { turn.site == site and turn.on == on }
+  }
+}
+
 pub fn Outlook.new(license: License, today: Day) -> Outlook {
   claim identical(result.license, license) and result.today == today
 
@@ -54,15 +65,31 @@ pub fn Outlook.new(license: License, today: Day) -> Outlook {
     + List.filled(license.districts.size, State {})
   reach = license.reach + List.filled_by(license.districts.size, index => Set.of([Size(index)]))
 
-  var agenda = List<Turn>()
+  var agenda = List<Turn>(), lapses = List<Turn>()
   for site, state in states {
     invariant has_ready_days(agenda, states[..site], today, license.rules)
+    invariant has_lapse_days(lapses, states[..site])
 
     if state.ready_day(today, license.rules) is some(on) { agenda.push(Turn { on, site }) }
+    if state.lapse_day() is some(on) { lapses.push(Turn { on, site }) }
   }
 
   agenda.sort_by_int(turn => turn.on)
-  Outlook { license, today, states, reach, agenda }
+  lapses.sort_by_int(turn => turn.on)
+  Outlook { license, today, states, reach, agenda, lapses }
+}
+
+// Returns the lapses of the sites that are excused on the one day, and not on the other.
+pub fn Outlook.lapses_between(self, from: Day, day: Day) -> [Turn] {
+  require from <= day
+  claim every site, state in @states {
+    if state.is_excused(from) and not state.is_excused(day) {
+      any turn in result { turn.site == site }
+    }
+  }
+
+  first = @lapses.partition_point(turn => turn.on <= from)
+  @lapses[first..@lapses.partition_point(turn => turn.on <= day)]
 }
 
 pub fn Outlook.no_coverage(self) -> Coverage {

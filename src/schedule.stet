@@ -7,45 +7,31 @@ import ./license { License }
 import ./outlook { Outlook }
 import ./promises { excuses_last, is_calm_sequel, is_done }
 import ./replay { people_on }
+import ./shortlist { Shortlist }
 import ./units { Day, People }
-import ./work { Action, Job }
+import ./work { Job }
 
-// A site that could be worked on for one obligation. Its `gain` may have become too high. When an
-// excuse runs out it may be too low, and then the site is queued again, ahead of this entry.
-data Candidate {
-  site: Size,
-  action: Action,
-  districts: List<Size>,  // The obligation's districts that it had something to add to.
-  gain: People,
-}
-
-table rank(action: Action) -> Int {
-  :restore or :restore_and_unshare => 0
-  :unshare                         => 1
-  :open or :open_and_unshare       => 2
-  :build                           => 3
-}
-
-fn Candidate.order(self) -> (Bool, Int, Int, Size) {
-  (@action is not :restore | :restore_and_unshare, -@gain.units, rank(@action), @site)
-}
-
-fn comes_first(a: Candidate, b: Candidate) -> Bool { a.order() < b.order() }
+// What full credit would add to a district, and the sites that are ready to serve it.
+data Need { gain: People = 0, sites: List<Size> = [] }
 
 pub type Schedule {
   pub readonly ahead: read Outlook,
   pub readonly day: Day,
   done: Size,  // How many of the outlook's turns have come by that day.
   covered: Coverage,
-  excused: Set<Size>,  // The sites that are excused on that day, and that no job restores.
-  queues: List<Heap<Candidate>>,  // One for each obligation.
+  excused: Set<Size>,           // The sites that are excused on that day, and that no job restores.
+  needs: List<Need>,            // One for each district.
+  shortlists: List<Shortlist>,  // One for each obligation.
 }
   claim identical(@covered.districts(), @ahead.license.districts)
   claim @covered.shared_percent == @ahead.license.shared_percent
   claim @covered.sites.size == @ahead.reach.size
   claim every site, each in @covered.sites { identical(each.serves, @ahead.reach[site]) }
-  claim every queue in @queues {
-    every candidate in queue.items() { @ahead.is_ready(candidate.site, @day) }
+  claim every need in @needs {
+    every site in need.sites { @ahead.is_ready(site, @day) }
+  }
+  claim every shortlist in @shortlists {
+    every site, _ in shortlist.scores { @ahead.is_ready(site, @day) }
   }
   claim every at, turn in @ahead.agenda { at >= @done or turn.on <= @day }
   claim every site in @excused {
@@ -64,14 +50,14 @@ pub fn Schedule.new(ahead: Outlook) -> Schedule {
   claim identical(result.ahead, ahead)
   claim every later: License { result.is_kept_by(later) }
 
-  queues = List.filled_by(ahead.license.obligations.size, _ => Heap<Candidate>())
   Schedule {
     ahead,
     day: ahead.today,
     done: 0,
     covered: ahead.no_coverage(),
     excused: Set(),
-    queues,
+    needs: List.filled(ahead.license.districts.size, Need {}),
+    shortlists: List.filled_by(ahead.license.obligations.size, _ => Shortlist.new()),
   }
 }
 
@@ -99,11 +85,13 @@ pub fn Schedule.advance(edit self, day: Day) {
     if @ahead.states[turn.site].is_excused(day) { @excused.add(turn.site) }
   }
 
-  for turn in turns { @offer(turn.site) }
+  for turn in turns {
+    @recount(turn.site)
+    @offer(turn.site)
+  }
 }
 
-// Takes away the credit of each site whose excuse runs out before the day. The sites that serve its
-// districts then have more to add.
+// Takes away the credit of each site whose excuse runs out before the day.
 fn Schedule.end_excuses(edit self, day: Day) {
   claim identical(@ahead, old @ahead) and @day == old @day and @done == old @done
   claim every site in @excused { @ahead.states[site].is_excused(day) }
@@ -111,38 +99,46 @@ fn Schedule.end_excuses(edit self, day: Day) {
     if (old self).is_kept_by(later) { @is_kept_by(later) }
   }
 
-  ended = @excused.filter(site => not @ahead.states[site].is_excused(day))
-  var lost = Set<Size>()
-  for site in ended {
-    invariant every each in @excused { @ahead.states[each].is_excused(day) or _rest.has(each) }
+  lapses = @ahead.lapses_between(@day, day)
+  for at, lapse in lapses {
+    invariant every site in @excused {
+      @ahead.states[site].is_excused(day) or any turn in lapses[at..] { turn.site == site }
+    }
 
-    @covered.set_credit(site, :nothing)
-    @excused.swap_remove(site)
-    lost.add_all(@ahead.reach[site].filter(district => @gain_in(district) > 0))
-  }
-
-  if lost.is_empty() { return }
-  for turn in @ahead.agenda[..@done] {
-    if @ahead.reach[turn.site].any(district => lost.has(district)) { @offer(turn.site) }
+    if not @excused.has(lapse.site) { continue }
+    @covered.set_credit(lapse.site, :nothing)
+    @excused.swap_remove(lapse.site)
+    @recount(lapse.site)
   }
 }
 
-// Queues the site for each obligation that it could add to.
+// Lists the site for each obligation that it could add to, now or after an excuse runs out.
 fn Schedule.offer(edit self, site: Size) {
   proved require @ahead.is_ready(site, @day)
 
-  var helped = Map<Size, List<Size>>()
   for district in @ahead.reach[site] {
-    if @gain_in(district) == 0 { continue }
-    for obligation in @ahead.license.districts[district].obligations {
-      helped.get_or_insert(obligation, []).push(district)
-    }
+    @needs[district].sites.push(site)
+    @add_gain(site, district, @needs[district].gain)
   }
+}
 
-  action = @ahead.action_for(site)
-  for obligation, districts in helped {
-    candidate = Candidate { site, action, districts, gain: @gain_of(districts) }
-    @queues[obligation].push(candidate, comes_first)
+// Passes a change in this site's credit on to the gains of the sites that share its districts. A
+// district's credit changes only a few times, so this costs about as much in all as offering them.
+fn Schedule.recount(edit self, site: Size) {
+  for district in @ahead.reach[site] {
+    gain = @gain_in(district)
+    change = gain - replace(edit @needs[district].gain, gain)
+    if change == 0 { continue }
+    for other in copy @needs[district].sites { @add_gain(other, district, change) }
+  }
+}
+
+fn Schedule.add_gain(edit self, site: Size, district: Size, change: People) {
+  proved require @ahead.is_ready(site, @day)
+
+  if change == 0 { return }
+  for obligation in @ahead.license.districts[district].obligations {
+    @shortlists[obligation].add(site, change)
   }
 }
 
@@ -151,10 +147,6 @@ fn Schedule.gain_in(self, district: Size) -> People {
     @covered.credit_of(district),
     @covered.shared_percent,
   )
-}
-
-fn Schedule.gain_of(self, districts: [Size]) -> People {
-  People.units(districts.sum(district => @gain_in(district).units))
 }
 
 // Adds jobs until the obligation has its target, which work has to be able to reach by this day.
@@ -167,17 +159,11 @@ pub fn Schedule.reach(edit self, obligation: Size, required: People) -> List<Job
 
   var jobs = List<Job>()
   while @credited(obligation) < required {
-    var best = @queues[obligation].pop(comes_first) else panic("the target is within reach")
-    gain = @gain_of(best.districts)
-    if gain == best.gain {
-      // Every site is queued with at least its real gain, so this one really does come first.
-      jobs.push(@ahead.job_for(best.site, @day, gain))
-      @covered.set_credit(best.site, :full)
-      @excused.swap_remove(best.site)
-    } else if gain > 0 {
-      best.gain = gain
-      @queues[obligation].push(best, comes_first)
-    }
+    best = @shortlists[obligation].best(@ahead) else panic("the target is within reach")
+    jobs.push(@ahead.job_for(best.site, @day, best.gain))
+    @covered.set_credit(best.site, :full)
+    @excused.swap_remove(best.site)
+    @recount(best.site)
   }
 
   jobs

@@ -63,6 +63,9 @@ fn State.last_excused_day(self) -> Day? {
   if @power is :down { @excused_through } else { none }
 }
 
+// Returns the day after that, unless the calendar ends first.
+pub fn State.lapse_day(self) -> Day? { Day.of((try @last_excused_day()) + 1) }
+
 pub fn State.is_excused(self, day: Day) -> Bool {
   @last_excused_day() is some(last) and day <= last
 }
@@ -468,7 +471,7 @@ pub fn History.turning_days(self) -> List<Day> {
 
   @events.map(event => event.on)
     + @states.filter_map(state => state.proven_from(@rules))
-    + @states.filter_map(state => Day.of((try state.last_excused_day()) + 1))
+    + @states.filter_map(state => state.lapse_day())
 }
 
 // Its events up to the end of the day.
