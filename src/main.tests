@@ -1118,3 +1118,139 @@ test "with no proving period, an excuse helps only a site that has run for a day
     expect run_command("- --on 2026-01-05", input: json.encode(given)) == CommandResult { stdout }
   })
 }
+
+test "a plan restores a site before its excuse runs out, and not just for a milestone"
+    with scenarios {
+  rural = duty("rural", [("2026-01-01", 400), ("2027-01-01", 400)])
+  expect_plan(
+    hamlet([rural], [struck("mast", "Ashby", "2026-03-01", "2026-03-31")]),
+    "--on 2026-03-15",
+    """
+      As of 2026-03-15
+      The license ends on 2035-12-31
+
+      rural (milestone 2026-01-01): 400 by 2026-04-01
+        Expected: 0
+        Restore mast by 2026-04-01: +400
+
+      rural (milestone 2027-01-01): 400 by 2027-01-01
+        Expected: 400
+
+      """,
+  )
+}
+
+test "on an excuse's last day, the next is an aim like any other in JSON" with scenarios {
+  rural = duty("rural", [("2026-01-01", 400)])
+  expect_plan(
+    hamlet([rural], [struck("mast", "Ashby", "2026-03-01", "2026-03-31")]),
+    "--on 2026-03-31 --json",
+    """
+      \{
+        "on": "2026-03-31",
+        "term": \{
+          "granted_until": "2035-12-31",
+          "ends": "2035-12-31",
+          "has_ended": false
+        },
+        "aims": [
+          \{
+            "obligation": "rural",
+            "milestone": "2026-01-01",
+            "required": 400.0000,
+            "deadline": "2026-04-01",
+            "reached_by": "2026-04-01",
+            "expected": 0.0000,
+            "jobs": [
+              \{
+                "action": "restore",
+                "id": "mast",
+                "by": "2026-04-01",
+                "gain": 400.0000
+              }
+            ]
+          }
+        ]
+      }
+
+      """,
+  )
+}
+
+test "a planned cure that rests on an excuse is made to hold" with scenarios {
+  var rural = duty("rural", [("2026-01-01", 650)])
+  rural.sanctions.hold_days = 30
+  sites: List<Site> = [
+    struck("mast", "Ashby", "2026-01-05", "2026-01-31"),
+    site("hill", ["Cole"], [("2025-01-01", :opened), ("2025-12-30", :failed)]),
+  ]
+
+  expect_plan(
+    hamlet([rural], sites),
+    "--on 2026-01-06",
+    """
+      As of 2026-01-06
+      The license ends on 2035-12-31
+
+      rural (milestone 2026-01-01): 650 by 2026-01-31
+        Expected: 400
+        Restore hill by 2026-01-09: +250
+
+      rural (milestone 2026-01-01): 650 by 2026-02-01
+        Expected: 250
+        Restore mast by 2026-02-01: +400
+
+      """,
+  )
+}
+
+test "an excuse is no aim if it loses no target, or lasts through the term" with scenarios {
+  sites: List<Site> = [
+    struck("hill", "Cole", "2026-03-01", "2026-03-10"),
+    struck("mast", "Ashby", "2026-03-01", "2026-03-31"),
+    struck("ridge", "Birchdale", "2026-03-01", "2035-12-31"),
+  ]
+
+  expect_plan(
+    county([duty("rural", [("2026-01-01", 600)])], sites),
+    "--on 2026-03-05",
+    """
+      As of 2026-03-05
+      The license ends on 2035-12-31
+
+      rural (milestone 2026-01-01): 600 by 2026-04-01
+        Expected: 350
+        Restore mast by 2026-04-01: +400
+
+      """,
+  )
+}
+
+test "an aim that keeps a target comes after that day's others, and counts their jobs"
+    with scenarios {
+  var rural = duty("rural", [("2026-01-01", 600)])
+  rural.scope = :districts(["Birchdale", "Cole"])
+  sites: List<Site> = [
+    site("mast", ["Ashby"], [("2025-01-01", :opened)]),
+    struck("ridge", "Birchdale", "2026-03-01", "2026-03-31"),
+    struck("hill", "Cole", "2026-03-01", "2026-03-31"),
+  ]
+
+  expect_plan(
+    county([rural, duty("national", [("2026-04-01", 750)])], sites),
+    "--on 2026-03-15",
+    """
+      As of 2026-03-15
+      The license ends on 2035-12-31
+
+      national (milestone 2026-04-01): 750 by 2026-04-01
+        Expected: 400
+        Restore ridge by 2026-04-01: +350
+
+      rural (milestone 2026-01-01): 600 by 2026-04-01
+        Expected: 350
+        Restore hill by 2026-04-01: +250
+
+      """,
+  )
+}
