@@ -235,6 +235,7 @@ test "in stormy worlds, excuses run out between aims, and the model agrees there
       if sites.is_empty() { continue }
       expect found == expected_plan(given, day)
       check_targets_are_reached(given, found, u64(seed))
+      check_targets_are_kept(given, found, u64(seed))
       between += 1
       jobs = found.aims.flat_map(aim => aim.jobs)
       if jobs.any(job => sites.any(site => site.id == job.id)) { restored += 1 }
@@ -291,4 +292,34 @@ test "once the jobs are done, an audit finds each target reached on its day" (
 ) {
   given = each(both_dossiers(seed))
   check_targets_are_reached(given, plan(License.new(given), date(day)), seed)
+}
+
+// Every target that's due and reached on the report's day, or reached by an aim, is still reached
+// on each later day of the license.
+fn check_targets_are_kept(given: Dossier, found: Plan, seed: u64) {
+  var rng = random.new(seed)
+  done = carried_out(given, found, edit rng)
+  world = model_on(given, found.on.day_number() - date(0).day_number())
+  for day in world.today..=world.ends {
+    later = audit(done, date(day))
+    if later.term.has_ended { return }
+    for index, duty in given.license.obligations {
+      credited = later.obligations[index].credited
+      for milestone in duty.milestones {
+        required = world.required(duty, milestone)
+        expect milestone.due > found.on or world.credited(duty) < required or credited >= required
+      }
+
+      for aim in found.aims {
+        if aim.obligation == duty.id and aim.reached_by is some(own) and own <= later.on {
+          expect credited >= aim.required
+        }
+      }
+    }
+  }
+}
+
+test "once the jobs are done, no audit finds a target lost" (seed: u64, day: AuditDay) {
+  given = each(both_dossiers(seed) + both_dossiers(seed, scale: 3))
+  check_targets_are_kept(given, plan(License.new(given), date(day)), seed)
 }

@@ -7,7 +7,7 @@ import ./license { License }
 import ./outlook { Outlook }
 import ./promises {
   carries_out, excuses_last, has_every_milestone, is_calm_sequel, is_never_put_off, is_reached,
-  is_sequel, leaves_time, names,
+  is_sequel, keeps_targets, leaves_time, names,
 }
 import ./replay { people_on }
 import ./schedule { Schedule }
@@ -30,6 +30,13 @@ pub fn plan(license: License, on: Date) -> Plan {
   claim every later: License {
     if carries_out(later, result.aims, license, today) {
       every aim in result.aims { is_reached(aim, later, license, today) }
+    }
+  }
+
+  // Then no target that's reached today or by an aim is lost while the license lasts.
+  claim every later: License, day: Day {
+    if carries_out(later, result.aims, license, today) and today <= day <= last {
+      keeps_targets(later, result.aims, license, today, day)
     }
   }
 

@@ -130,6 +130,32 @@ pub spec fn is_reached(aim: Aim, later: License, license: License, today: Day) -
   }
 }
 
+// The milestone's target is due and reached today, or else an aim has reached it by the day.
+pub spec fn is_held(
+  milestone: Milestone,
+  index: Int,
+  aims: [Aim],
+  license: License,
+  today: Day,
+  day: Day,
+) -> Bool {
+  (milestone.due <= today and people_on(license, index, today) >= milestone.required.units)
+    or any aim in aims {
+      names(aim, license, index, milestone) and aim.reached_by is some(own) and own.day_number() <= day
+    }
+}
+
+// On the day, each obligation has every target that it holds.
+pub spec fn keeps_targets(later: License, aims: [Aim], license: License, today: Day, day: Day) -> Bool {
+  every index, obligation in license.obligations {
+    every milestone in obligation.milestones {
+      if is_held(milestone, index, aims, license, today, day) {
+        people_on(later, index, day) >= milestone.required.units
+      }
+    }
+  }
+}
+
 // There's time for each of its jobs, after today and by the aim's day.
 pub spec fn leaves_time(aim: Aim, today: Day) -> Bool {
   every job in aim.jobs {
