@@ -1,11 +1,7 @@
 # Notes
 
 ## Open questions for the owner
-- Should an excuse that's about to run out be an aim? For now it isn't. A plan restores an excused site
-  only if an aim's day needs it, so it can say "Nothing to plan" the day before a shortfall begins.
-- Should a plan unshare an excused site without restoring it? For now it doesn't, since `unshare` is
-  for a site whose status would be `shared`. The job is `restore_and_unshare`, even where unsharing
-  alone would do until the excuse runs out.
+None.
 
 ## Rules that must always hold
 1. A district's people count once, however many transmitters reach them. If only shared sites
@@ -31,6 +27,8 @@
 14. Only `excused_through` excuses an outage, so it changes nothing in a dossier that doesn't use it.
 15. Every milestone that's still to come within the term is in the plan.
 16. An excuse gives no credit to a site that still has to prove itself.
+17. If every job is done by its day and nothing else happens, a target that's due and reached on the
+    report's day, or reached on an aim's day, stays reached while the license lasts.
 
 ## Other rules
 - A day counts as whatever a site is at its end. Events of one day happen in the order listed, and a
@@ -80,10 +78,13 @@
   list work for after the license will really have ended.
 - A plan for the license's last day, or a later one, lists each open shortfall as out of reach.
 - A cut of 0 days is a deadline like any other. A cut on the report's own day is past.
-- A shortfall whose cure could still be undone isn't an aim. A milestone to come is, even if it's met.
+- A shortfall whose cure could still be undone isn't an aim, though its target is held like any other.
+  A milestone to come is an aim, even if it's met.
 - Aims that are out of reach tie with each other, whatever their deadlines.
 - A plan counts an excused site for an aim whose day is within its excuse. For a later aim it's a site
-  that's down, so a target that's reached on its day may be missed again afterward.
+  that's down.
+- A plan never unshares an excused site without restoring it. The job is `restore_and_unshare`, even
+  where unsharing alone would do until the excuse runs out.
 - A job stays in the plan even if later ones would reach the target without it.
 - Ids are compared without regard to case or outer spaces. A district that's named twice in a scope
   or in a site's list counts once. Ids that differ by an invisible character are different.

@@ -62,11 +62,15 @@ can start the next day.
 
 - **Aims.** Each open shortfall is an aim, with its next cut as the deadline if one is to come within
   the term. So is every milestone that's still to come within the term, with its due date.
+- **Keeping a target.** An obligation holds the target of its latest milestone that's due and reached on
+  the report's day, or reached by an earlier aim. If it would be below that on the day after an excuse
+  runs out, within the term, that milestone is an aim, with that day as its deadline.
 - **An aim's day** is its deadline, if jobs can reach the target by then. Otherwise it's the first day
   on which they can, and the aim is marked "too late for" its deadline or "with no cut to come". If
   that's after the term, the aim is out of reach and has no jobs.
-- **Their order** is by day, with those out of reach last. Ties go to the obligation with fewer people,
-  then to the dossier's order, then to the earlier milestone.
+- **Their order** is by day, with those out of reach last. Aims that keep a target come after their
+  day's other aims. Ties go to the obligation with fewer people, then to the dossier's order, then to
+  the earlier milestone.
 - **Expected** is the obligation's credit on the aim's day, with the sites that finish proving by then
   and the jobs of earlier aims. An excused site counts only if its excuse covers that day.
 - **Jobs** are added until the target is reached. Restores come first and then the rest, each with the
@@ -228,7 +232,7 @@ districts, and the days with an event or an excuse's end and the obligations or 
 also lists every further cut of every shortfall.
 
 Whole plans are compared with a model that tries every day and every job. The first script also plans
-some 6,000 jobs for its country, and 16,000 after the storm, in about two seconds each, and the second
+some 6,000 jobs for its country, and 23,000 after the storm, in about two seconds each, and the second
 checks how a plan's time grows. Its time and memory go with the districts that the sites serve, times
 the obligations that each is in, however many excuses run out. A test holds it to one limit on memory,
 with excuses and without, for each kind of site that serves a whole country.

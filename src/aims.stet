@@ -1,9 +1,10 @@
 // Finds the targets that a plan has to reach, and the day for each.
 import ./enforcement { Milestone }
+import ./license { License }
 import ./obligations { Obligation }
 import ./outlook { Outlook }
 import ./timeline { Timeline }
-import ./units { Day, People }
+import ./units { Day, People, Population }
 
 // It has no day if it's out of reach.
 pub data Aim { obligation: Size, milestone: Milestone, deadline: Day?, day: Day? }
@@ -55,9 +56,19 @@ pub fn aims_of(ahead: Outlook, timelines: [Timeline], ends: Day) -> List<Aim> {
   }
 
   aims.sorted_by(aim => {
-    people = ahead.license.populations[aim.obligation]
-    (aim.day else ends + 1, people, aim.obligation, aim.milestone.due)
+    (aim.day else ends + 1, priority(ahead.license, aim.obligation), aim.milestone.due)
   })
+}
+
+// On one day, the obligation with fewer people comes first, and then the one that's listed first.
+fn priority(license: License, obligation: Size) -> (Population, Size) {
+  (license.populations[obligation], obligation)
+}
+
+pub fn obligations_in_order(license: License) -> List<Size> {
+  List
+    .filled_by(license.obligations.size, index => Size(index))
+    .sorted_by(index => priority(license, index))
 }
 
 // Returns the milestone of each open shortfall with its next cut, and each to come with its date.

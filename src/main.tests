@@ -975,7 +975,8 @@ test "a site that was still proving is down, whatever its excuse" with scenarios
   })
 }
 
-test "a plan counts a site while it's excused, and restores it for a later aim" with scenarios {
+test "a plan counts a site while it's excused, and then restores it to keep that target"
+    with scenarios {
   first = duty("first", [("2026-03-31", 400)])
   second = duty("second", [("2026-04-20", 400)])
   expect_plan(
@@ -988,7 +989,27 @@ test "a plan counts a site while it's excused, and restores it for a later aim" 
       first (milestone 2026-03-31): 400 by 2026-03-31
         Expected: 400
 
+      first (milestone 2026-03-31): 400 by 2026-04-01
+        Expected: 0
+        Restore mast by 2026-04-01: +400
+
       second (milestone 2026-04-20): 400 by 2026-04-20
+        Expected: 400
+
+      """,
+  )
+}
+
+test "with no target to keep, it's restored only for a later aim" with scenarios {
+  rural = duty("rural", [("2026-04-20", 400)])
+  expect_plan(
+    county([rural], [struck("mast", "Ashby", "2026-03-01", "2026-03-31")]),
+    "--on 2026-03-15",
+    """
+      As of 2026-03-15
+      The license ends on 2035-12-31
+
+      rural (milestone 2026-04-20): 400 by 2026-04-20
         Expected: 0
         Restore mast by 2026-04-11: +400
 
@@ -1036,9 +1057,12 @@ test "once an excuse has run out, another site gains what the excused one had" w
       first (milestone 2026-03-20): 400 by 2026-03-20
         Expected: 400
 
-      second (milestone 2026-06-01): 650 by 2026-06-01
+      first (milestone 2026-03-20): 400 by 2026-04-01
         Expected: 0
-        Restore ridge by 2026-05-02: +650
+        Restore ridge by 2026-03-20: +650
+
+      second (milestone 2026-06-01): 650 by 2026-06-01
+        Expected: 650
 
       """,
   )
@@ -1250,6 +1274,27 @@ test "an aim that keeps a target comes after that day's others, and counts their
       rural (milestone 2026-01-01): 600 by 2026-04-01
         Expected: 350
         Restore hill by 2026-04-01: +250
+
+      """,
+  )
+}
+
+test "an obligation that's short keeps the earlier target that it has" with scenarios {
+  rural = duty("rural", [("2026-01-01", 400), ("2026-03-10", 650)])
+  var given = hamlet([rural], [struck("mast", "Ashby", "2026-03-01", "2026-03-31")])
+  given.license.ends = date("2026-04-01")
+  expect_plan(
+    given,
+    "--on 2026-03-15",
+    """
+      As of 2026-03-15
+      The license ends on 2026-04-01
+
+      rural (milestone 2026-01-01): 400 by 2026-04-01
+        Expected: 0
+        Restore mast by 2026-04-01: +400
+
+      rural (milestone 2026-03-10): 650 can't be reached within the term
 
       """,
   )

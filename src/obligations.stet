@@ -355,6 +355,14 @@ pub fn Obligation.milestone_after(self, day: Day) -> Milestone? {
   @milestones.first_where(milestone => milestone.due > day)
 }
 
+// Returns the latest milestone that's due and reached on the day, which may not be the one in
+// force.
+pub fn Obligation.milestone_reached(self, timeline: Timeline, day: Day) -> Milestone? {
+  @milestones.last_where(
+    milestone => milestone.due <= day and not timeline.is_short(day, milestone.required)
+  )
+}
+
 // A shortfall is open on the day, and has had at least that many days below its target before it.
 spec fn Obligation.is_short_for(self, timeline: Timeline, day: Day, days: Int) -> Bool {
   any began: Day {

@@ -92,6 +92,11 @@ pub fn Outlook.lapses_between(self, from: Day, day: Day) -> [Turn] {
   @lapses[first..@lapses.partition_point(turn => turn.on <= day)]
 }
 
+// Returns the first day after this one that follows the end of an excuse.
+pub fn Outlook.next_lapse(self, from: Day) -> Day? {
+  @lapses.get(@lapses.partition_point(turn => turn.on <= from))?.on
+}
+
 pub fn Outlook.no_coverage(self) -> Coverage {
   Coverage.new(@license.districts, @reach, @license.obligations.size, @license.shared_percent)
 }

@@ -167,18 +167,62 @@ fn aim_for(world: Model, target: Target, edit done: List<Errand>) -> Aim {
   aim
 }
 
+// Returns the latest milestone that's due and reached today, or that one of the aims has reached.
+fn held(world: Model, obligation: Int, aims: [Aim]) -> dossier.Milestone? {
+  duty = world.given.license.obligations[obligation]
+  reached = duty.milestones.filter(milestone => {
+    (milestone.due <= date(world.today) and world.credited(duty) >= world.required(duty, milestone))
+      or aims.any(aim => {
+        aim.obligation == duty.id and aim.milestone == milestone.due and aim.reached_by is not none
+      })
+  })
+
+  reached.max_by(milestone => milestone.due)
+}
+
+// Returns the targets that are held, if the day is the first after an excuse.
+fn targets_to_keep(world: Model, day: Int, aims: [Aim]) -> List<Target> {
+  var found = List<Target>()
+  if not world.masts.any(mast => mast.is_down and world.today + mast.days_excused == day) {
+    return found
+  }
+
+  for obligation, duty in world.given.license.obligations {
+    milestone = held(world, obligation, aims) else continue
+    required = world.required(duty, milestone)
+    found.push(Target { obligation, due: milestone.due, required, deadline: day, day })
+  }
+
+  found
+}
+
+fn with_ties_broken(world: Model, tied: [Target]) -> List<Target> {
+  tied.sorted_by(target => {
+    scope = world.scope(world.given.license.obligations[target.obligation])
+    (scope.sum(district => district.population), target.obligation, target.due)
+  })
+}
+
 fn expected_plan(given: Dossier, day: Int) -> Plan {
   world = with_plots(model_on(given, day))
-  in_order = targets(world)
-    .map(target => Target { ..target, day: day_for(world, target) })
-    .sorted_by(target => {
-      scope = world.scope(given.license.obligations[target.obligation])
-      people = scope.sum(district => district.population)
-      (target.day is none, target.day else 0, people, target.obligation, target.due)
-    })
-
+  dated = targets(world).map(target => Target { ..target, day: day_for(world, target) })
   var done = List<Errand>(), aims = List<Aim>()
-  for target in in_order { aims.push(aim_for(world, target, edit done)) }
+  for on in world.today + 1..=world.ends {
+    for target in with_ties_broken(world, dated.filter(each => each.day == on)) {
+      aims.push(aim_for(world, target, edit done))
+    }
+
+    for target in with_ties_broken(world, targets_to_keep(world, on, aims)) {
+      duty = given.license.obligations[target.obligation]
+      if after(world, done, on).credited(duty) < target.required {
+        aims.push(aim_for(world, target, edit done))
+      }
+    }
+  }
+
+  for target in with_ties_broken(world, dated.filter(each => each.day is none)) {
+    aims.push(aim_for(world, target, edit done))
+  }
 
   found = expected_report(given, day)
   Plan { on: found.on, term: found.term, aims }

@@ -3,6 +3,7 @@ import time { Date }
 import ./accuracy { is_last_day }
 import ./aims { Aim, aims_of }
 import ./audit { date_of, last_day, term_of }
+import ./draft { Draft, shows }
 import ./license { License }
 import ./outlook { Outlook }
 import ./promises {
@@ -47,74 +48,19 @@ pub fn plan(license: License, on: Date) -> Plan {
   timelines = replay.timelines(license)
   ends = last_day(license, timelines, asked)
   ahead = Outlook.new(license, min(asked, ends))
-  var scheduled = Schedule.new(ahead), rows = List<work.Aim>()
+  var planned = Draft.new(ahead, timelines, ends)
   aims = aims_of(ahead, timelines, ends)
   for at, aim in aims {
     invariant every done in aims[..at] {
-      any row in rows { shows(row, done, license) }
+      any row in planned.rows { shows(row, done, license) }
     }
 
-    // Each claim holds of the aims so far, and doing their jobs gives all that's been counted on.
-    invariant every row in rows { is_never_put_off(row, license, ahead.today, ends) }
-    invariant every row in rows { leaves_time(row, ahead.today) }
-    invariant identical(scheduled.ahead, ahead) and every later: License {
-      if carries_out(later, rows, license, ahead.today) {
-        scheduled.is_kept_by(later)
-          and every row in rows { is_reached(row, later, license, ahead.today) }
-      }
-    }
-
-    var row = row_for(aim, license)
-    if aim.day is some(day) {
-      scheduled.advance(day)
-      row.expected = scheduled.credited(aim.obligation)
-      row.jobs = scheduled.reach(aim.obligation, row.required)
-    }
-
-    prove is_never_put_off(row, license, ahead.today, ends) by {
-      prove every later: License, day: Day {
-        if is_sequel(later, license, ahead.today) and ahead.today < day {
-          people_on(later, aim.obligation, day) <= ahead.most_people(aim.obligation, day)
-        }
-      } by {
-        outlook.no_work_reaches_more(ahead, later, aim.obligation, day)
-      }
-    }
-
-    prove every later: License {
-      if is_calm_sequel(later, license, ahead.today) and scheduled.is_kept_by(later) {
-        is_reached(row, later, license, ahead.today)
-      }
-    } by {
-      prove every day: Day {
-        if aim.day is some(own) and own <= day and excuses_last(license, ahead.today, own, day) {
-          people_on(later, aim.obligation, day) >= row.required.units
-        }
-      } by {
-        schedule.its_credit_is_real(scheduled, later, aim.obligation, day)
-      }
-    }
-
-    rows.push(row)
+    // Aims that keep a target come after their day's other aims, and before any that's out of
+    // reach.
+    planned.keep_targets_through(if aim.day is some(day) { day - 1 } else { ends })
+    planned.add(aim)
   }
 
-  Plan { on: date_of(ahead.today), term: term_of(license, ends, asked), aims: rows }
-}
-
-spec fn shows(row: work.Aim, aim: Aim, license: License) -> Bool {
-  names(row, license, aim.obligation, aim.milestone)
-    and row.deadline.map(date => date.day_number()) == aim.deadline
-}
-
-// Returns the aim as it's shown, before any jobs are chosen.
-fn row_for(aim: Aim, license: License) -> work.Aim {
-  work.Aim {
-    obligation: license.obligation_ids[aim.obligation],
-    milestone: date_of(aim.milestone.due),
-    required: aim.milestone.required,
-    deadline: aim.deadline.map(day => date_of(day)),
-    reached_by: aim.day.map(day => date_of(day)),
-    expected: none,
-    jobs: [],
-  }
+  planned.keep_targets_through(ends)
+  Plan { on: date_of(ahead.today), term: term_of(license, ends, asked), aims: planned.rows }
 }

@@ -141,12 +141,20 @@ pub spec fn is_held(
 ) -> Bool {
   (milestone.due <= today and people_on(license, index, today) >= milestone.required.units)
     or any aim in aims {
-      names(aim, license, index, milestone) and aim.reached_by is some(own) and own.day_number() <= day
+      names(aim, license, index, milestone)
+        and aim.reached_by is some(own)
+        and own.day_number() <= day
     }
 }
 
 // On the day, each obligation has every target that it holds.
-pub spec fn keeps_targets(later: License, aims: [Aim], license: License, today: Day, day: Day) -> Bool {
+pub spec fn keeps_targets(
+  later: License,
+  aims: [Aim],
+  license: License,
+  today: Day,
+  day: Day,
+) -> Bool {
   every index, obligation in license.obligations {
     every milestone in obligation.milestones {
       if is_held(milestone, index, aims, license, today, day) {

@@ -7,8 +7,8 @@ import ./units { People }
 // It has the day and the term of the report.
 pub data Plan is Json { on: Date, term: Term, aims: List<Aim> }
 
-// An open shortfall, or a milestone that's still to come. One that's out of reach has no day, no
-// expected credit and no jobs.
+// An open shortfall, a milestone that's still to come, or a target that would be lost when an
+// excuse runs out. One that's out of reach has no day, no expected credit and no jobs.
 pub data Aim {
   obligation: Text,
   milestone: Date,

@@ -129,6 +129,11 @@ def an_aim_on_each_day_that_an_excuse_runs_out(count):
     return [national], districts(count), [excused_site(n, REPORT_DAY + n) for n in range(count)]
 
 
+def a_target_to_keep_after_each_excuse(count):
+    sites = [excused_site(n, REPORT_DAY + n) for n in range(count)]
+    return [obligation("national", "all")], districts(count), sites
+
+
 PLAN_SHAPES = [
     an_obligation_for_each_district,
     unserved_districts,
@@ -139,6 +144,7 @@ PLAN_SHAPES = [
     excuses_that_run_out_between_aims,
     excuses_that_run_out_beside_a_wide_site,
     an_aim_on_each_day_that_an_excuse_runs_out,
+    a_target_to_keep_after_each_excuse,
 ]
 
 AUDIT_SHAPES = [

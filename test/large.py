@@ -1,6 +1,8 @@
 #!/usr/bin/env python3
 """Audits a large country and plans for it, and checks the figures against a count made here."""
+import collections
 import datetime
+import decimal
 import json
 import os
 import random
@@ -125,7 +127,8 @@ assert [row for row in stormy["sites"] if row["status"] != "off"] == [
 ]
 
 began = time.monotonic()
-aims = json.loads(subprocess.check_output(command + ["--plan"], input=dossier))["aims"]
+output = subprocess.check_output(command + ["--plan"], input=dossier)
+aims = json.loads(output, parse_float=decimal.Decimal)["aims"]
 jobs = [job for aim in aims for job in aim["jobs"]]
 print(f"planned {len(jobs)} jobs after a storm in {time.monotonic() - began:.1f} s")
 
@@ -137,22 +140,41 @@ for site in struck:
         credits[int(name[1:])].append((percent, site["history"][-1]["excused_through"]))
 
 
-def hundredths_on(day, scope):
-    return sum(
-        populations[d] * max((percent for percent, last in credits[d] if day <= last), default=0)
-        for d in scope
-    )
+def worth_on(day, district):
+    percents = (percent for percent, last in credits[district] if day <= last)
+    return populations[district] * max(percents, default=0)
 
 
+def hundredths_in(name):
+    return sum(worth[scopes[name].start :: scopes[name].step])
+
+
+# The days go by one at a time, and no target may be lost once it's been reached.
 assert sum(job["action"] == "restore" for job in jobs) > 1000
-for aim in aims:
-    day, scope = aim["reached_by"], scopes[aim["obligation"]]
-    assert aim["expected"] * 100 == hundredths_on(day, scope), aim["obligation"]
-    for job in aim["jobs"]:
-        names = [job["id"]] if job["action"] == "build" else sites[int(job["id"][1:])]["serves"]
-        for name in names:
-            credits[int(name[1:])].append((100, "9999-12-31"))
-    assert hundredths_on(day, scope) >= aim["required"] * 100, aim["obligation"]
+held = {}
+for found, each in zip(stormy["obligations"], obligations):
+    targets = [found["population"] * due["target"]["percent"] for due in each["milestones"][:-1]]
+    held[found["id"]] = max(target for target in targets if target <= found["credited"] * 100)
+worth = [worth_on("2030-01-01", d) for d in range(DISTRICTS)]
+lapsing = collections.defaultdict(list)
+for site in struck:
+    lapsing[site["history"][-1]["excused_through"]] += site["serves"]
+for number in range(STORM + 2, STORM + 302):
+    day = date(number)
+    for name in lapsing[date(number - 1)]:
+        worth[int(name[1:])] = worth_on(day, int(name[1:]))
+    while aims and aims[0]["reached_by"] == day:
+        aim = aims.pop(0)
+        assert aim["expected"] * 100 == hundredths_in(aim["obligation"]), aim["obligation"]
+        for job in aim["jobs"]:
+            names = [job["id"]] if job["action"] == "build" else sites[int(job["id"][1:])]["serves"]
+            for district in (int(name[1:]) for name in names):
+                credits[district].append((100, "9999-12-31"))
+                worth[district] = worth_on(day, district)
+        assert hundredths_in(aim["obligation"]) >= aim["required"] * 100, aim["obligation"]
+        held[aim["obligation"]] = max(held[aim["obligation"]], aim["required"] * 100)
+    assert all(hundredths_in(name) >= target for name, target in held.items()), day
+assert not aims
 
 # The longest list of cuts that a shortfall can have is one for every day of the calendar.
 daily = obligation("daily", "all")
