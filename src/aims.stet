@@ -66,6 +66,8 @@ fn priority(license: License, obligation: Size) -> (Population, Size) {
 }
 
 pub fn obligations_in_order(license: License) -> List<Size> {
+  claim every index in 0..license.obligations.size { result.has(index) }
+
   List
     .filled_by(license.obligations.size, index => Size(index))
     .sorted_by(index => priority(license, index))

@@ -66,7 +66,7 @@ pub type License {
   claim @district_ids.size == @districts.size and @obligation_ids.size == @obligations.size
   claim @site_ids.size == @histories.size and @reach.size == @histories.size
   claim every history in @histories { history.rules == @rules }
-  claim are_distinct(@district_ids)
+  claim are_distinct(@district_ids) and are_distinct(@obligation_ids)
   claim @populations.size == @obligations.size
   claim every index, population in @populations { population == population_of(@districts, index) }
 

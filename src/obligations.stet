@@ -358,6 +358,13 @@ pub fn Obligation.milestone_after(self, day: Day) -> Milestone? {
 // Returns the latest milestone that's due and reached on the day, which may not be the one in
 // force.
 pub fn Obligation.milestone_reached(self, timeline: Timeline, day: Day) -> Milestone? {
+  claim if result is some(latest) { @milestones.has(latest) }
+  claim every milestone in @milestones {
+    if milestone.due <= day and not timeline.is_short(day, milestone.required) {
+      result is some(latest) and milestone.required <= latest.required
+    }
+  }
+
   @milestones.last_where(
     milestone => milestone.due <= day and not timeline.is_short(day, milestone.required)
   )

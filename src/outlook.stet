@@ -5,7 +5,7 @@ import ./accuracy { credit_on }
 import ./audit { date_of }
 import ./coverage { Coverage, best_credit, is_as_good, people_reached }
 import ./license { License }
-import ./promises { is_calm_sequel, is_done, is_sequel }
+import ./promises { excuses_last, is_calm_sequel, is_done, is_sequel }
 import ./replay { Turn, people_on, record_all, sites_on }
 import ./sites { Credit, Rules, State }
 import ./timeline { Timeline }
@@ -94,6 +94,11 @@ pub fn Outlook.lapses_between(self, from: Day, day: Day) -> [Turn] {
 
 // Returns the first day after this one that follows the end of an excuse.
 pub fn Outlook.next_lapse(self, from: Day) -> Day? {
+  claim result is not some(lapse) or from < lapse
+  claim every day: Day {
+    if result is not some(lapse) or day < lapse { excuses_last(@license, @today, from, day) }
+  }
+
   @lapses.get(@lapses.partition_point(turn => turn.on <= from))?.on
 }
 
@@ -216,6 +221,43 @@ pub spec fn Outlook.is_assured(
       }
     }
   }
+}
+
+// If nothing goes wrong, an obligation has all that it has today until an excuse runs out.
+pub proof fn only_lapses_lose_people(
+  license: License,
+  later: License,
+  obligation: Int,
+  today: Day,
+  day: Day,
+) {
+  require is_calm_sequel(later, license, today),
+    today <= day,
+    excuses_last(license, today, today, day)
+  claim people_on(later, obligation, day) >= people_on(license, obligation, today)
+
+  prove every site, history in license.histories {
+    is_as_good(
+      later.histories[site].credit_on(day),
+      history.credit_on(today),
+      license.shared_percent,
+    )
+  } by {
+    sites.same_past_same_state(later.histories[site], history, today)
+    sites.calm_days_keep_credit(later.histories[site], today, day)
+  }
+
+  prove every site in 0..license.histories.size {
+    sites_on(later, day)[site].credit == later.histories[site].credit_on(day)
+  }
+
+  coverage.more_credit_reaches_more(
+    license.districts,
+    sites_on(later, day),
+    sites_on(license, today),
+    obligation,
+    license.shared_percent,
+  )
 }
 
 // These jobs are done in `later`, and nothing goes wrong.

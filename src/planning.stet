@@ -51,6 +51,7 @@ pub fn plan(license: License, on: Date) -> Plan {
   var planned = Draft.new(ahead, timelines, ends)
   aims = aims_of(ahead, timelines, ends)
   for at, aim in aims {
+    invariant identical(planned.ahead, ahead) and planned.ends == ends
     invariant every done in aims[..at] {
       any row in planned.rows { shows(row, done, license) }
     }
@@ -62,5 +63,19 @@ pub fn plan(license: License, on: Date) -> Plan {
   }
 
   planned.keep_targets_through(ends)
+  prove every aim in aims {
+    any row in planned.rows { shows(row, aim, license) }
+  }
+
+  prove every index, obligation in license.obligations {
+    every milestone in obligation.milestones {
+      if ahead.today < milestone.due <= ends {
+        any aim in aims {
+          aim.obligation == index and aim.milestone == milestone and aim.deadline == milestone.due
+        }
+      }
+    }
+  }
+
   Plan { on: date_of(ahead.today), term: term_of(license, ends, asked), aims: planned.rows }
 }

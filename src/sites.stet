@@ -517,3 +517,18 @@ pub proof fn timely_work_counts(history: History, today: Day, day: Day, later: D
 
   calm_days_undo_nothing(history, today, history.count_by(later))
 }
+
+// An undisturbed site has at least today's credit, unless its excuse runs out.
+pub proof fn calm_days_keep_credit(history: History, today: Day, day: Day) {
+  spec state = history.state_on(today)
+
+  require history.is_undisturbed(today), today <= day
+  require state.is_excused(day) or not state.is_excused(today)
+
+  claim if history.credit_on(today) is not :nothing { history.credit_on(day) is not :nothing }
+  claim if history.credit_on(today) is :full { history.credit_on(day) is :full }
+
+  if today < day and history.credit_on(today) is not :nothing {
+    timely_work_counts(history, today, today + 1, day)
+  }
+}
