@@ -186,11 +186,7 @@ pub fn Draft.keep_targets_through(edit self, last: Day) {
     if day <= last { is_checked(@ahead, @checked, day) }
   }
 
-  while @ahead.next_lapse(@checked) is some(day) and day <= last {
-    invariant @extends(old self)
-
-    @keep_targets_on(day)
-  }
+  while @ahead.next_lapse(@checked) is some(day) and day <= last { @keep_targets_on(day) }
 }
 
 fn Draft.keep_targets_on(edit self, lapse: Day) {

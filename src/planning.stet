@@ -51,7 +51,6 @@ pub fn plan(license: License, on: Date) -> Plan {
   var planned = Draft.new(ahead, timelines, ends)
   aims = aims_of(ahead, timelines, ends)
   for at, aim in aims {
-    invariant identical(planned.ahead, ahead) and planned.ends == ends
     invariant every done in aims[..at] {
       any row in planned.rows { shows(row, done, license) }
     }

@@ -61,13 +61,6 @@ proof fn standing_trials_were_run(history: History, start: Int, day: Day) {
   claim history.has_proved_itself(history.events[start].on, day)
 
   first = history.events[start].on
-  prove runs_since(history.events, start, history.count_by(first))
-  prove every each: Day {
-    if first < each < first + history.rules.proving_days {
-      runs_since(history.events, start, history.count_by(each))
-    }
-  }
-
   prove every last: Day {
     if first <= last <= day and history.is_long_out(last) {
       not history.runs_on(day) and not history.has_excuse(day, day)
