@@ -1,7 +1,11 @@
 # Notes
 
 ## Open questions for the owner
-None.
+- Should a plan keep a target that's reached by itself before its aim's day? For now it doesn't, since
+  only the report's day and aims make a target held. That can cost a cut if `repeat_days` is longer than
+  notice and cure. Say that it's 200, and 650 has been missed since 2026-01-01. `mast` (400) is excused
+  through 03-31, and `hill` (250) counts from 03-03. The plan for 02-02 restores `mast` by 07-20, for the
+  cut of 08-19. But the shortfall is cured on 03-03, and a new one begins on 04-01 and is cut on 05-01.
 
 ## Rules that must always hold
 1. A district's people count once, however many transmitters reach them. If only shared sites

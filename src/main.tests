@@ -1299,3 +1299,27 @@ test "an obligation that's short keeps the earlier target that it has" with scen
       """,
   )
 }
+
+test "the smaller obligation keeps its target first, which may keep the larger's too"
+    with scenarios {
+  var rural = duty("rural", [("2026-01-01", 250)])
+  rural.scope = :districts(["Cole"])
+  sites: List<Site> = [
+    struck("mast", "Ashby", "2026-03-01", "2026-03-31"),
+    struck("hill", "Cole", "2026-03-01", "2026-03-31"),
+  ]
+
+  expect_plan(
+    hamlet([duty("national", [("2026-01-01", 250)]), rural], sites),
+    "--on 2026-03-15",
+    """
+      As of 2026-03-15
+      The license ends on 2035-12-31
+
+      rural (milestone 2026-01-01): 250 by 2026-04-01
+        Expected: 0
+        Restore hill by 2026-04-01: +250
+
+      """,
+  )
+}

@@ -367,3 +367,23 @@ test "once the jobs are done, no audit finds a target lost" (seed: u64, day: Aud
   given = each(both_dossiers(seed) + both_dossiers(seed, scale: 3))
   check_targets_are_kept(given, plan(License.new(given), date(day)), seed)
 }
+
+// A shortfall could be cured before its aim's day and relapse, and then be cut sooner than it would
+// have been cut again. NOTES.md asks the owner about that.
+fn can_relapse_sooner(duty: dossier.Obligation) -> Bool {
+  sanctions = duty.sanctions
+  sanctions.repeat_days is some(days) and days > sanctions.notice_days + sanctions.cure_days
+}
+
+test "following a plan that meets every deadline costs no more of the term" (
+  seed: u64,
+  day: AuditDay,
+) {
+  given = each(both_dossiers(seed) + both_dossiers(seed, scale: 3))
+  found = plan(License.new(given), date(day))
+  if found.aims.any(aim => aim.deadline is not none and aim.reached_by != aim.deadline) { return }
+  if given.license.obligations.any(duty => can_relapse_sooner(duty)) { return }
+
+  var rng = random.new(seed)
+  expect audit(carried_out(given, found, edit rng), found.term.ends).term.ends == found.term.ends
+}
