@@ -193,16 +193,22 @@ dossier.
 These hold for every `Plan` that `plan` returns. src/promises.stet defines their terms.
 
 - **Its day and term.** It has the report's day, and the license's last day.
+- **No milestone is left out.** Each one that's still to come within the term is an aim, with its due
+  date as the deadline.
 - **The jobs reach each target on its day.** If each job is done between the day after the report and
   its `by` date, and no site fails, closes or becomes shared, an audit on an aim's day finds its target
   reached, unless the license has ended. Each `by` date is after the report's day, and no later than
   its aim's. That there are enough jobs to choose from is checked on every call, and tested.
+- **No target is lost.** If the jobs are done that way, a target that's due and reached on the report's
+  day, or that an aim reaches, is still reached on every later day of the term, whichever excuses run
+  out.
 - **No aim is put off.** If an aim is late or has no deadline, no work could reach its target sooner.
   If it's out of reach, none could within the term. "Work" is any new sites, and any events at the
   dossier's sites after the report's day.
 
-Doing every job doesn't rule out a cut. A target can be missed before or after its aim's day if an
-excuse runs out, and the plan doesn't warn of that.
+Doing every job doesn't rule out a cut. An aim may be late or out of reach. And if `repeat_days` is
+longer than notice and cure, a shortfall that's cured before its aim's day can relapse when an excuse
+runs out, and be cut before that day. NOTES.md has an example.
 
 The proofs start at a `Dossier` and stop at a `Report` or a `Plan`. They take std's
 `unicode.name_key` as the meaning of "the same id", and say nothing of a call that panics or runs out
@@ -216,8 +222,10 @@ of memory.
 - Whether a site without credit is shown as `off`, `down` or `proving`, and the day it would count.
 - That events after a report's day don't change it, or a plan.
 - That a dossier with no `excused_through` gets the answers that it did before there were excuses.
-- Which aims a plan has, their deadlines and their order, and that a deadline which can be met is the
-  aim's day.
+- That each open shortfall is an aim with the right deadline, and that an excuse adds an aim only where
+  a target would be lost. The order of the aims, and that a deadline which can be met is the aim's day.
+- That following a plan which meets every deadline costs no further cut, unless `repeat_days` is longer
+  than notice and cure.
 - An aim's `expected`, which jobs are chosen, their order and gains, that each is possible, and that
   its `by` is the last day that would do.
 
@@ -235,7 +243,8 @@ Whole plans are compared with a model that tries every day and every job. The fi
 some 6,000 jobs for its country, and 23,000 after the storm, in about two seconds each, and the second
 checks how a plan's time grows. Its time and memory go with the districts that the sites serve, times
 the obligations that each is in, however many excuses run out. A test holds it to one limit on memory,
-with excuses and without, for each kind of site that serves a whole country.
+with excuses and without, beside a site that serves a whole country. Like an audit, it looks at each
+obligation on each day that follows an excuse.
 
 Indexes and arithmetic that aren't proved safe are checked at run time, as is the order in which a
 timeline's days are recorded.
