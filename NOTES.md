@@ -1,38 +1,27 @@
 # Notes
 
-## Open questions for the owner
-- Should a plan keep a target that's reached by itself before its aim's day? For now it doesn't, since
-  only the report's day and aims make a target held. That can cost a cut if `repeat_days` is longer than
-  notice and cure. Say that it's 200, and 650 has been missed since 2026-01-01. `mast` (400) is excused
-  through 03-31, and `hill` (250) counts from 03-03. The plan for 02-02 restores `mast` by 07-20, for the
-  cut of 08-19. But the shortfall is cured on 03-03, and a new one begins on 04-01 and is cut on 05-01.
-
 ## Rules that must always hold
 1. A district's people count once, however many transmitters reach them. If only shared sites
    reach them, they count at the discount.
-2. A site earns nothing until it has run for the whole proving period, and nothing while it's off,
-   or down without an excuse. After a closure or a long outage, its earlier proving periods count for
-   nothing. An outage's length is counted from the day after its excuse, if it has one.
+2. A site earns nothing until it has run for the whole proving period, and nothing while it's off, or
+   down without an excuse. For as long as it's excused, an outage costs a site none of the credit that
+   it had, and gives none to a site that still has to prove itself. After a closure or a long outage,
+   its earlier proving periods count for nothing. An outage's length is counted from the day after its
+   excuse, if it has one.
 3. Only an obligation's own districts count toward it, so surplus city coverage never cures a
    rural obligation.
 4. No shortfall goes unnoticed, whether it starts at a deadline or years afterward.
 5. The term is cut only on a day below the target, after a warning and a whole notice and cure period
-   of such days. A shortfall is cut once, and again only for each further `repeat_days` of such days.
+   of such days. A shortfall is cut once, and again only for each further `repeat_days` of such days, if
+   the license has them. Reaching the target for `hold_days` days or fewer at a time puts off a warning
+   or a cut by just those days, and never escapes it. A cure that lasts longer is final.
 6. A cut never lengthens the term, or ends it before the day of the cut.
 7. The districts that a report suggests really would close the gap, now or at the next milestone.
-8. Reaching the target for `hold_days` days or fewer at a time puts off a warning or a cut by just
-   those days, and never escapes it.
-9. Without `hold_days` and `repeat_days`, a cure is final and a shortfall is cut at most once.
-10. If every job of a plan is done by its day and nothing else happens, an audit finds each aim's
-    target reached on the aim's day, while the license lasts.
-11. An aim is late or out of reach only if no work could reach its target in time.
-12. A plan is made only when it's asked for, and changes nothing in a report.
-13. For as long as it's excused, an outage costs a site none of the credit that it had.
-14. Only `excused_through` excuses an outage, so it changes nothing in a dossier that doesn't use it.
-15. Every milestone that's still to come within the term is in the plan.
-16. An excuse gives no credit to a site that still has to prove itself.
-17. If every job is done by its day and nothing else happens, a target that's due and reached on the
-    report's day, or reached on an aim's day, stays reached while the license lasts.
+8. Every milestone that's still to come within the term is in the plan.
+9. If every job of a plan is done by its day and nothing else happens, then while the license lasts, an
+   audit finds each aim's target reached on the aim's day and on every day after it. A target that's due
+   and reached on the report's day stays reached too.
+10. An aim is late or out of reach only if no work could reach its target in time.
 
 ## Other rules
 - A day counts as whatever a site is at its end. Events of one day happen in the order listed, and a

@@ -149,7 +149,7 @@ Excused sites
   mast: through 2026-03-31
 ```
 
-NOTES.md has the finer rules, and what the specification leaves open.
+NOTES.md has the finer rules.
 
 ## What's proved
 These hold for every `Dossier` that `License.new` accepts, and every `Report` that `audit` returns.
@@ -206,9 +206,10 @@ These hold for every `Plan` that `plan` returns. src/promises.stet defines their
   If it's out of reach, none could within the term. "Work" is any new sites, and any events at the
   dossier's sites after the report's day.
 
-Doing every job doesn't rule out a cut. An aim may be late or out of reach. And if `repeat_days` is
-longer than notice and cure, a shortfall that's cured before its aim's day can relapse when an excuse
-runs out, and be cut before that day. NOTES.md has an example.
+Doing every job doesn't rule out a cut. An aim may be late or out of reach. And a target that's reached
+by itself before its aim's day isn't held. So if `repeat_days` is longer than notice and cure, the
+shortfall can relapse when an excuse runs out, and be cut before that day. Planning again once the
+shortfall is cured shows the job that keeps the target.
 
 The proofs start at a `Dossier` and stop at a `Report` or a `Plan`. They take std's
 `unicode.name_key` as the meaning of "the same id", and say nothing of a call that panics or runs out

@@ -369,7 +369,7 @@ test "once the jobs are done, no audit finds a target lost" (seed: u64, day: Aud
 }
 
 // A shortfall could be cured before its aim's day and relapse, and then be cut sooner than it would
-// have been cut again. NOTES.md asks the owner about that.
+// have been cut again. README.md gives that as a limit of plans.
 fn can_relapse_sooner(duty: dossier.Obligation) -> Bool {
   sanctions = duty.sanctions
   sanctions.repeat_days is some(days) and days > sanctions.notice_days + sanctions.cure_days
