@@ -6,12 +6,13 @@ import ./outlook { Outlook }
 import ./timeline { Timeline }
 import ./units { Day, People, Population }
 
-// It has no day if it's out of reach.
-pub data Aim { obligation: Size, milestone: Milestone, deadline: Day?, day: Day? }
+// An aim before its jobs are chosen, which makes it a `work.Aim`. It has no day if it's out of
+// reach.
+pub data UnplannedAim { obligation: Size, milestone: Milestone, deadline: Day?, day: Day? }
 
 // It's one of its obligation's milestones. Unless its day is its deadline, no earlier day in the
 // term would do.
-pub spec fn Aim.is_timely(self, ahead: Outlook, ends: Day) -> Bool {
+pub spec fn UnplannedAim.is_timely(self, ahead: Outlook, ends: Day) -> Bool {
   @obligation < ahead.license.obligations.size
     and ahead.license.obligations[@obligation].milestones.has(@milestone)
     and every day: Day {
@@ -23,7 +24,7 @@ pub spec fn Aim.is_timely(self, ahead: Outlook, ends: Day) -> Bool {
 }
 
 // Each of the obligation's milestones after today and within the term is an aim, by its date.
-pub spec fn has_milestones_of(aims: [Aim], index: Int, ahead: Outlook, ends: Day) -> Bool {
+pub spec fn has_milestones_of(aims: [UnplannedAim], index: Int, ahead: Outlook, ends: Day) -> Bool {
   obligation = ahead.license.obligations.get(index) else return false
   every milestone in obligation.milestones {
     if ahead.today < milestone.due <= ends {
@@ -36,14 +37,14 @@ pub spec fn has_milestones_of(aims: [Aim], index: Int, ahead: Outlook, ends: Day
 
 // Returns the aims in the order in which they're to be taken. `timelines` has each obligation's
 // people so far, and `ends` is the license's last day.
-pub fn aims_of(ahead: Outlook, timelines: [Timeline], ends: Day) -> List<Aim> {
+pub fn aims_of(ahead: Outlook, timelines: [Timeline], ends: Day) -> List<UnplannedAim> {
   claim every aim in result { aim.is_timely(ahead, ends) }
   claim every index in 0..ahead.license.obligations.size {
     has_milestones_of(result, index, ahead, ends)
   }
 
   best = ahead.best_timelines()
-  var aims = List<Aim>()
+  var aims = List<UnplannedAim>()
   for index, obligation in ahead.license.obligations {
     invariant every aim in aims { aim.is_timely(ahead, ends) }
     invariant every done in 0..index { has_milestones_of(aims, done, ahead, ends) }
@@ -51,7 +52,7 @@ pub fn aims_of(ahead: Outlook, timelines: [Timeline], ends: Day) -> List<Aim> {
     due = deadlines(obligation, timelines[index], ahead.today, ends)
     aims += due.map(((milestone, deadline)) => {
       day = day_to_reach(milestone.required, deadline, best[index], ahead.today, ends)
-      Aim { obligation: index, milestone, deadline, day }
+      UnplannedAim { obligation: index, milestone, deadline, day }
     })
   }
 

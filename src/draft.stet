@@ -1,23 +1,23 @@
 // Builds up a plan's aims in order of date, and adds one wherever an excuse would lose a target.
-import ./aims { Aim, obligations_in_order }
+import ./aims { UnplannedAim, obligations_in_order }
 import ./audit { date_of }
 import ./enforcement { Milestone }
 import ./license { License }
 import ./outlook { Outlook }
 import ./promises {
   carries_out, excuses_last, is_calm_sequel, is_held, is_never_put_off, is_reached, is_sequel,
-  keeps_targets, leaves_time, names,
+  has_held_targets, leaves_time, names,
 }
 import ./replay { people_on }
 import ./schedule { Schedule }
 import ./timeline { Timeline }
 import ./units { Day }
-import ./work
+import ./work { Aim }
 
 pub type Draft {
   pub readonly ahead: read Outlook,
   pub readonly ends: Day,
-  pub readonly rows: List<work.Aim>,
+  pub readonly aims: List<Aim>,
   scheduled: Schedule,
   held: List<Milestone?>,     // The latest milestone that each obligation has reached.
   order: List<Size>,          // The obligations, in the order that breaks ties.
@@ -26,33 +26,33 @@ pub type Draft {
   claim identical(@scheduled.ahead, @ahead) and @ahead.today <= @checked <= @scheduled.day
   claim @held.size == @ahead.license.obligations.size
   claim every index in 0..@held.size { @order.has(index) }
-  claim every index in 0..@held.size { holds_latest(@held[index], index, @rows, @ahead) }
-  claim every row in @rows { is_never_put_off(row, @ahead.license, @ahead.today, @ends) }
-  claim every row in @rows { leaves_time(row, @ahead.today) }
+  claim every index in 0..@held.size { holds_latest(@held[index], index, @aims, @ahead) }
+  claim every aim in @aims { is_never_put_off(aim, @ahead.license, @ahead.today, @ends) }
+  claim every aim in @aims { leaves_time(aim, @ahead.today) }
 
   // Doing the jobs gives all that's been counted on, reaches each aim, and keeps each target as far
   // as has been checked.
   claim every later: License {
-    if carries_out(later, @rows, @ahead.license, @ahead.today) {
+    if carries_out(later, @aims, @ahead.license, @ahead.today) {
       @scheduled.is_kept_by(later)
-        and every row in @rows { is_reached(row, later, @ahead.license, @ahead.today) }
+        and every aim in @aims { is_reached(aim, later, @ahead.license, @ahead.today) }
     }
   }
   claim every later: License, day: Day {
-    if carries_out(later, @rows, @ahead.license, @ahead.today)
+    if carries_out(later, @aims, @ahead.license, @ahead.today)
         and @ahead.today <= day
         and is_checked(@ahead, @checked, day) {
-      keeps_targets(later, @rows, @ahead.license, @ahead.today, day)
+      has_held_targets(later, @aims, @ahead.license, @ahead.today, day)
     }
   }
 
 // It's one of the obligation's milestones, and none that the obligation holds asks for more.
-spec fn holds_latest(held: Milestone?, index: Int, rows: [work.Aim], ahead: Outlook) -> Bool {
+spec fn holds_latest(held: Milestone?, index: Int, aims: [Aim], ahead: Outlook) -> Bool {
   obligation = ahead.license.obligations.get(index) else return false
   (held is not some(latest) or obligation.milestones.has(latest))
     and every milestone in obligation.milestones {
       every day: Day {
-        if is_held(milestone, index, rows, ahead.license, ahead.today, day) {
+        if is_held(milestone, index, aims, ahead.license, ahead.today, day) {
           held is some(latest) and milestone.required <= latest.required
         }
       }
@@ -68,7 +68,7 @@ pub spec fn is_checked(ahead: Outlook, checked: Day, day: Day) -> Bool {
 pub spec fn Draft.extends(self, earlier: Draft) -> Bool {
   identical(@ahead, earlier.ahead)
     and @ends == earlier.ends
-    and every row in earlier.rows { @rows.has(row) }
+    and every aim in earlier.aims { @aims.has(aim) }
 }
 
 // `timelines` has each obligation's people so far, and `ends` is the license's last day.
@@ -97,7 +97,7 @@ pub fn Draft.new(ahead: Outlook, timelines: [Timeline], ends: Day) -> Draft {
   Draft {
     ahead,
     ends,
-    rows: [],
+    aims: [],
     scheduled: Schedule.new(ahead),
     held,
     order: obligations_in_order(ahead.license),
@@ -106,90 +106,91 @@ pub fn Draft.new(ahead: Outlook, timelines: [Timeline], ends: Day) -> Draft {
 }
 
 // Adds the aim, with the jobs that it needs. Its obligation then holds its target.
-pub fn Draft.add(edit self, aim: Aim) {
-  proved require aim.is_timely(@ahead, @ends)
+pub fn Draft.add(edit self, unplanned: UnplannedAim) {
+  proved require unplanned.is_timely(@ahead, @ends)
   claim @extends(old self) and @checked == old @checked
-  claim if (old @held)[aim.obligation] == aim.milestone { @held == old @held }
-  claim any row in @rows { shows(row, aim, @ahead.license) }
-  claim if aim.day is some(day) {
-    @scheduled.day == day and @scheduled.credited(aim.obligation) >= aim.milestone.required
+  claim if (old @held)[unplanned.obligation] == unplanned.milestone { @held == old @held }
+  claim any aim in @aims { is_planned_as(unplanned, aim, @ahead.license) }
+  claim if unplanned.day is some(day) {
+    @scheduled.day == day
+      and @scheduled.credited(unplanned.obligation) >= unplanned.milestone.required
   }
 
   spec license = @ahead.license
   spec today = @ahead.today
-  var row = row_for(aim, @ahead.license)
-  if aim.day is some(day) {
+  var aim = without_jobs(unplanned, @ahead.license)
+  if unplanned.day is some(day) {
     @scheduled.advance(day)
-    row.expected = @scheduled.credited(aim.obligation)
-    row.jobs = @scheduled.reach(aim.obligation, row.required)
-    if @held[aim.obligation] is not some(held) or held.due < aim.milestone.due {
-      @held[aim.obligation] = aim.milestone
+    aim.expected = @scheduled.credited(unplanned.obligation)
+    aim.jobs = @scheduled.reach(unplanned.obligation, aim.required)
+    if @held[unplanned.obligation] is not some(held) or held.due < unplanned.milestone.due {
+      @held[unplanned.obligation] = unplanned.milestone
     }
   }
 
-  prove is_never_put_off(row, license, today, @ends) by {
+  prove is_never_put_off(aim, license, today, @ends) by {
     prove every later: License, day: Day {
       if is_sequel(later, license, today) and today < day {
-        people_on(later, aim.obligation, day) <= @ahead.most_people(aim.obligation, day)
+        people_on(later, unplanned.obligation, day) <= @ahead.most_people(unplanned.obligation, day)
       }
     } by {
-      outlook.no_work_reaches_more(@ahead, later, aim.obligation, day)
+      outlook.no_work_reaches_more(@ahead, later, unplanned.obligation, day)
     }
   }
 
   prove every later: License, day: Day {
     if is_calm_sequel(later, license, today)
         and @scheduled.is_kept_by(later)
-        and aim.day is some(own)
+        and unplanned.day is some(own)
         and own <= day
         and excuses_last(license, today, own, day) {
-      people_on(later, aim.obligation, day) >= row.required.units
+      people_on(later, unplanned.obligation, day) >= aim.required.units
     }
   } by {
-    schedule.its_credit_is_real(@scheduled, later, aim.obligation, day)
+    schedule.its_credit_is_real(@scheduled, later, unplanned.obligation, day)
   }
 
   prove every later: License {
     if is_calm_sequel(later, license, today) and @scheduled.is_kept_by(later) {
-      is_reached(row, later, license, today)
+      is_reached(aim, later, license, today)
     }
   }
 
   // No other obligation has its id, so the aim's target is the only one that's newly held.
   prove every index, id in license.obligation_ids {
-    id != row.obligation or index == aim.obligation
+    id != aim.obligation or index == unplanned.obligation
   }
 
   prove every later: License, day: Day {
-    if carries_out(later, @rows + [row], license, today)
+    if carries_out(later, @aims + [aim], license, today)
         and today <= day
         and is_checked(@ahead, @checked, day) {
-      keeps_targets(later, @rows + [row], license, today, day)
+      has_held_targets(later, @aims + [aim], license, today, day)
     }
   } by {
-    prove carries_out(later, @rows, license, today) and @scheduled.is_kept_by(later)
-    prove keeps_targets(later, @rows, license, today, day)
-    prove if aim.day is some(own) and own <= day { excuses_last(license, today, own, day) }
-    prove if aim.day is some(own) and own <= day {
-      people_on(later, aim.obligation, day) >= row.required.units
+    prove carries_out(later, @aims, license, today) and @scheduled.is_kept_by(later)
+    prove has_held_targets(later, @aims, license, today, day)
+    prove if unplanned.day is some(own) and own <= day { excuses_last(license, today, own, day) }
+    prove if unplanned.day is some(own) and own <= day {
+      people_on(later, unplanned.obligation, day) >= aim.required.units
     }
   }
 
-  @rows.push(row)
+  @aims.push(aim)
 }
 
 // Adds an aim for each target that would be lost by the last day. Only the day after an excuse can
 // lose one, and restoring the excused sites would always win it back that day.
-pub fn Draft.keep_targets_through(edit self, last: Day) {
+pub fn Draft.allow_for_lapses_through(edit self, last: Day) {
   claim @extends(old self)
   claim every day: Day {
     if day <= last { is_checked(@ahead, @checked, day) }
   }
 
-  while @ahead.next_lapse(@checked) is some(day) and day <= last { @keep_targets_on(day) }
+  while @ahead.next_lapse(@checked) is some(day) and day <= last { @allow_for_lapse(day) }
 }
 
-fn Draft.keep_targets_on(edit self, lapse: Day) {
+fn Draft.allow_for_lapse(edit self, lapse: Day) {
   proved require @checked < lapse
   proved require every day: Day {
     if day < lapse { is_checked(@ahead, @checked, day) }
@@ -201,17 +202,17 @@ fn Draft.keep_targets_on(edit self, lapse: Day) {
   order = copy @order
   for at, index in order {
     invariant @extends(old self) and @checked == old @checked and @scheduled.day == lapse
-    invariant every done in order[..at] { @keeps_target(done) }
+    invariant every done in order[..at] { @is_target_safe(done) }
 
-    @keep_target(index)
+    @add_aim_if_lost(index)
   }
 
-  prove every index in 0..@held.size { @keeps_target(index) }
+  prove every index in 0..@held.size { @is_target_safe(index) }
   prove every later: License, day: Day {
-    if carries_out(later, @rows, @ahead.license, @ahead.today)
+    if carries_out(later, @aims, @ahead.license, @ahead.today)
         and lapse <= day
         and excuses_last(@ahead.license, @ahead.today, lapse, day) {
-      keeps_targets(later, @rows, @ahead.license, @ahead.today, day)
+      has_held_targets(later, @aims, @ahead.license, @ahead.today, day)
     }
   }
 
@@ -219,10 +220,10 @@ fn Draft.keep_targets_on(edit self, lapse: Day) {
 }
 
 // Doing the jobs keeps the obligation's target from the schedule's day, until an excuse runs out.
-spec fn Draft.keeps_target(self, index: Int) -> Bool {
+spec fn Draft.is_target_safe(self, index: Int) -> Bool {
   0 <= index < @held.size and every later: License, day: Day {
     if @held[index] is some(milestone)
-        and carries_out(later, @rows, @ahead.license, @ahead.today)
+        and carries_out(later, @aims, @ahead.license, @ahead.today)
         and @scheduled.day <= day
         and excuses_last(@ahead.license, @ahead.today, @scheduled.day, day) {
       people_on(later, index, day) >= milestone.required.units
@@ -230,17 +231,23 @@ spec fn Draft.keeps_target(self, index: Int) -> Bool {
   }
 }
 
-fn Draft.keep_target(edit self, index: Size) {
+// Makes an aim of the target that the obligation holds, if it's below that on the schedule's day.
+fn Draft.add_aim_if_lost(edit self, index: Size) {
   claim @extends(old self) and @checked == old @checked and @scheduled.day == old @scheduled.day
-  claim @held == old @held and @keeps_target(index)
+  claim @held == old @held and @is_target_safe(index)
 
   if @held[index] is some(milestone) and @scheduled.credited(index) < milestone.required {
-    @add(Aim { obligation: index, milestone, deadline: @scheduled.day, day: @scheduled.day })
+    @add(UnplannedAim {
+      obligation: index,
+      milestone,
+      deadline: @scheduled.day,
+      day: @scheduled.day,
+    })
   }
 
   prove every later: License, day: Day {
     if @held[index] is some(milestone)
-        and carries_out(later, @rows, @ahead.license, @ahead.today)
+        and carries_out(later, @aims, @ahead.license, @ahead.today)
         and @scheduled.day <= day
         and excuses_last(@ahead.license, @ahead.today, @scheduled.day, day) {
       people_on(later, index, day) >= milestone.required.units
@@ -250,19 +257,20 @@ fn Draft.keep_target(edit self, index: Size) {
   }
 }
 
-pub spec fn shows(row: work.Aim, aim: Aim, license: License) -> Bool {
-  names(row, license, aim.obligation, aim.milestone)
-    and row.deadline.map(date => date.day_number()) == aim.deadline
+// The two have the same obligation, milestone and deadline.
+pub spec fn is_planned_as(unplanned: UnplannedAim, aim: Aim, license: License) -> Bool {
+  names(aim, license, unplanned.obligation, unplanned.milestone)
+    and aim.deadline.map(date => date.day_number()) == unplanned.deadline
 }
 
-// Returns the aim as it's shown, before any jobs are chosen.
-fn row_for(aim: Aim, license: License) -> work.Aim {
-  work.Aim {
-    obligation: license.obligation_ids[aim.obligation],
-    milestone: date_of(aim.milestone.due),
-    required: aim.milestone.required,
-    deadline: aim.deadline.map(day => date_of(day)),
-    reached_by: aim.day.map(day => date_of(day)),
+// Returns the aim as a plan shows it, before any jobs are chosen.
+fn without_jobs(unplanned: UnplannedAim, license: License) -> Aim {
+  Aim {
+    obligation: license.obligation_ids[unplanned.obligation],
+    milestone: date_of(unplanned.milestone.due),
+    required: unplanned.milestone.required,
+    deadline: unplanned.deadline.map(day => date_of(day)),
+    reached_by: unplanned.day.map(day => date_of(day)),
     expected: none,
     jobs: [],
   }

@@ -1,14 +1,14 @@
 // Plans the work for a whole license, from the day of a report.
 import time { Date }
 import ./accuracy { is_last_day }
-import ./aims { Aim, aims_of }
+import ./aims { UnplannedAim, aims_of }
 import ./audit { date_of, last_day, term_of }
-import ./draft { Draft, shows }
+import ./draft { Draft, is_planned_as }
 import ./license { License }
 import ./outlook { Outlook }
 import ./promises {
   carries_out, excuses_last, has_every_milestone, is_calm_sequel, is_never_put_off, is_reached,
-  is_sequel, keeps_targets, leaves_time, names,
+  is_sequel, has_held_targets, leaves_time, names,
 }
 import ./replay { people_on }
 import ./schedule { Schedule }
@@ -37,7 +37,7 @@ pub fn plan(license: License, on: Date) -> Plan {
   // Then no target that's reached today or by an aim is lost while the license lasts.
   claim every later: License, day: Day {
     if carries_out(later, result.aims, license, today) and today <= day <= last {
-      keeps_targets(later, result.aims, license, today, day)
+      has_held_targets(later, result.aims, license, today, day)
     }
   }
 
@@ -52,18 +52,18 @@ pub fn plan(license: License, on: Date) -> Plan {
   aims = aims_of(ahead, timelines, ends)
   for at, aim in aims {
     invariant every done in aims[..at] {
-      any row in planned.rows { shows(row, done, license) }
+      any each in planned.aims { is_planned_as(done, each, license) }
     }
 
     // Aims that keep a target come after their day's other aims, and before any that's out of
     // reach.
-    planned.keep_targets_through(if aim.day is some(day) { day - 1 } else { ends })
+    planned.allow_for_lapses_through(if aim.day is some(day) { day - 1 } else { ends })
     planned.add(aim)
   }
 
-  planned.keep_targets_through(ends)
+  planned.allow_for_lapses_through(ends)
   prove every aim in aims {
-    any row in planned.rows { shows(row, aim, license) }
+    any each in planned.aims { is_planned_as(aim, each, license) }
   }
 
   prove every index, obligation in license.obligations {
@@ -76,5 +76,5 @@ pub fn plan(license: License, on: Date) -> Plan {
     }
   }
 
-  Plan { on: date_of(ahead.today), term: term_of(license, ends, asked), aims: planned.rows }
+  Plan { on: date_of(ahead.today), term: term_of(license, ends, asked), aims: planned.aims }
 }

@@ -148,7 +148,7 @@ pub spec fn is_held(
 }
 
 // On the day, each obligation has every target that it holds.
-pub spec fn keeps_targets(
+pub spec fn has_held_targets(
   later: License,
   aims: [Aim],
   license: License,

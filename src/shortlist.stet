@@ -18,9 +18,23 @@ fn Candidate.order(self) -> (Bool, Int, Int, Size) {
 
 fn comes_first(a: Candidate, b: Candidate) -> Bool { a.order() < b.order() }
 
-// `queued` is the gain of the site's entry in the queue, which is never less than its real one.
-// It's none while the site waits for a new entry.
-pub data Score { gain: People = 0, queued: People? = 0 }
+// A site's place in the queue.
+pub type Entry =
+  | absent          // It has nothing to add, as every site has at first, so it needs no entry.
+  | waiting         // It needs a new entry before the next site is chosen.
+  | queued(People)  // The gain that it was queued with, which is never less than its real one.
+
+pub data Score { gain: People = 0, entry: Entry = :absent }
+
+// An entry whose gain is too high is put right when it comes first. One that's too low might never
+// come first.
+fn Score.has_outgrown_entry(self) -> Bool {
+  match @entry {
+    :absent => @gain > 0
+    :waiting => false
+    :queued(gain) => @gain > gain
+  }
+}
 
 // Nothing is queued until a site has to be chosen, so many changes to a wide site queue it once.
 pub type Shortlist {
@@ -34,8 +48,8 @@ pub fn Shortlist.new() -> Shortlist { Shortlist { scores: Map(), waiting: [], qu
 pub fn Shortlist.add(edit self, site: Size, change: People) {
   edit score = @scores.get_or_insert(site, Score {})
   score.gain += change
-  if score.queued is some(queued) and score.gain > queued {
-    score.queued = none
+  if score.has_outgrown_entry() {
+    score.entry = :waiting
     @waiting.push(site)
   }
 }
@@ -53,7 +67,7 @@ pub fn Shortlist.best(edit self, ahead: Outlook) -> Candidate? {
 
     // Its gain has fallen, or else a later entry has replaced this one.
     @queue.pop(comes_first)
-    if first.gain == score.queued { @enqueue(first.site, first.action) }
+    if score.entry == :queued(first.gain) { @enqueue(first.site, first.action) }
   }
 
   none
@@ -61,8 +75,10 @@ pub fn Shortlist.best(edit self, ahead: Outlook) -> Candidate? {
 
 fn Shortlist.enqueue(edit self, site: Size, action: Action) {
   edit score = @scores[site]
-  score.queued = score.gain
   if score.gain > 0 {
+    score.entry = :queued(score.gain)
     @queue.push(Candidate { site, action, gain: score.gain }, comes_first)
+  } else {
+    score.entry = :absent
   }
 }
