@@ -1,10 +1,9 @@
 // Finds the targets that a plan has to reach, and the day for each.
 import ./enforcement { Milestone }
-import ./license { License }
 import ./obligations { Obligation }
 import ./outlook { Outlook }
 import ./timeline { Timeline }
-import ./units { Day, People, Population }
+import ./units { Day, People }
 
 // An aim before its jobs are chosen, which makes it a `work.Aim`. It has no day if it's out of
 // reach.
@@ -35,8 +34,8 @@ pub spec fn has_milestones_of(aims: [UnplannedAim], index: Int, ahead: Outlook, 
   }
 }
 
-// Returns the aims in the order in which they're to be taken. `timelines` has each obligation's
-// people so far, and `ends` is the license's last day.
+// Returns an aim for each open shortfall, and each milestone to come. `timelines` has each
+// obligation's people so far, and `ends` is the license's last day.
 pub fn aims_of(ahead: Outlook, timelines: [Timeline], ends: Day) -> List<UnplannedAim> {
   claim every aim in result { aim.is_timely(ahead, ends) }
   claim every index in 0..ahead.license.obligations.size {
@@ -56,22 +55,7 @@ pub fn aims_of(ahead: Outlook, timelines: [Timeline], ends: Day) -> List<Unplann
     })
   }
 
-  aims.sorted_by(aim => {
-    (aim.day else ends + 1, priority(ahead.license, aim.obligation), aim.milestone.due)
-  })
-}
-
-// On one day, the obligation with fewer people comes first, and then the one that's listed first.
-fn priority(license: License, obligation: Size) -> (Population, Size) {
-  (license.populations[obligation], obligation)
-}
-
-pub fn obligations_in_order(license: License) -> List<Size> {
-  claim every index in 0..license.obligations.size { result.has(index) }
-
-  List
-    .filled_by(license.obligations.size, index => Size(index))
-    .sorted_by(index => priority(license, index))
+  aims
 }
 
 // Returns the milestone of each open shortfall with its next cut, and each to come with its date.

@@ -1,6 +1,7 @@
 import time { Date }
 import ./dossier { Dossier }
 import ./license { License }
+import ./order { aims_in_order }
 import ./replay
 
 const valley: Str = embed "../examples/valley.json"
@@ -13,10 +14,11 @@ fn shown(on: Day?) -> Text {
   if on is some(number) { "{Date.from_day_number(number)}" } else { "none" }
 }
 
-// Returns each aim's obligation, deadline and day.
+// Returns each aim's obligation, deadline and day, in the order that a plan takes them.
 fn aims(today: Str, ends: Str = "2038-12-31", source: Str = valley) -> List<Text> {
   checked = License.new(Dossier.from_json(source))
-  aims_of(Outlook.new(checked, day(today)), replay.timelines(checked), day(ends)).map(aim => {
+  found = aims_of(Outlook.new(checked, day(today)), replay.timelines(checked), day(ends))
+  aims_in_order(found, checked, day(ends)).map(aim => {
     "{checked.obligation_ids[aim.obligation]} {shown(aim.deadline)} {shown(aim.day)}"
   })
 }

@@ -1,5 +1,5 @@
 // Builds up a plan's aims in order of date, and adds one wherever an excuse would lose a target.
-import ./aims { UnplannedAim, obligations_in_order }
+import ./aims { UnplannedAim }
 import ./audit { date_of }
 import ./enforcement { Milestone }
 import ./license { License }
@@ -20,12 +20,10 @@ pub type Draft {
   pub readonly aims: List<Aim>,
   scheduled: Schedule,
   held: List<Milestone?>,     // The latest milestone that each obligation has reached.
-  order: List<Size>,          // The obligations, in the order that breaks ties.
   pub readonly checked: Day,  // Every excuse that runs out before this day has been allowed for.
 }
   claim identical(@scheduled.ahead, @ahead) and @ahead.today <= @checked <= @scheduled.day
   claim @held.size == @ahead.license.obligations.size
-  claim every index in 0..@held.size { @order.has(index) }
   claim every index in 0..@held.size { holds_latest(@held[index], index, @aims, @ahead) }
   claim every aim in @aims { is_never_put_off(aim, @ahead.license, @ahead.today, @ends) }
   claim every aim in @aims { leaves_time(aim, @ahead.today) }
@@ -94,15 +92,7 @@ pub fn Draft.new(ahead: Outlook, timelines: [Timeline], ends: Day) -> Draft {
     ahead.license.obligations[index].milestone_reached(timelines[index], ahead.today)
   })
 
-  Draft {
-    ahead,
-    ends,
-    aims: [],
-    scheduled: Schedule.new(ahead),
-    held,
-    order: obligations_in_order(ahead.license),
-    checked: ahead.today,
-  }
+  Draft { ahead, ends, aims: [], scheduled: Schedule.new(ahead), held, checked: ahead.today }
 }
 
 // Adds the aim, with the jobs that it needs. Its obligation then holds its target.
@@ -179,18 +169,21 @@ pub fn Draft.add(edit self, unplanned: UnplannedAim) {
   @aims.push(aim)
 }
 
-// Adds an aim for each target that would be lost by the last day. Only the day after an excuse can
-// lose one, and restoring the excused sites would always win it back that day.
-pub fn Draft.allow_for_lapses_through(edit self, last: Day) {
+// Adds an aim for each target that would be lost before the limit. Only the day after an excuse can
+// lose one, and restoring the excused sites would always win it back that day. `order` has all the
+// obligations, as they're to be taken on one day.
+pub fn Draft.allow_for_lapses_before(edit self, limit: Int, order: [Size]) {
+  proved require every index in 0..@ahead.license.obligations.size { order.has(index) }
   claim @extends(old self)
   claim every day: Day {
-    if day <= last { is_checked(@ahead, @checked, day) }
+    if day < limit { is_checked(@ahead, @checked, day) }
   }
 
-  while @ahead.next_lapse(@checked) is some(day) and day <= last { @allow_for_lapse(day) }
+  while @ahead.next_lapse(@checked) is some(day) and day < limit { @allow_for_lapse(day, order) }
 }
 
-fn Draft.allow_for_lapse(edit self, lapse: Day) {
+fn Draft.allow_for_lapse(edit self, lapse: Day, order: [Size]) {
+  proved require every index in 0..@ahead.license.obligations.size { order.has(index) }
   proved require @checked < lapse
   proved require every day: Day {
     if day < lapse { is_checked(@ahead, @checked, day) }
@@ -199,7 +192,6 @@ fn Draft.allow_for_lapse(edit self, lapse: Day) {
   claim @extends(old self)
 
   @scheduled.advance(lapse)
-  order = copy @order
   for at, index in order {
     invariant @extends(old self) and @checked == old @checked and @scheduled.day == lapse
     invariant every done in order[..at] { @is_target_safe(done) }

@@ -3,8 +3,9 @@ import time { Date }
 import ./accuracy { is_last_day }
 import ./aims { UnplannedAim, aims_of }
 import ./audit { date_of, last_day, term_of }
-import ./draft { Draft, is_planned_as }
+import ./draft { Draft }
 import ./license { License }
+import ./order
 import ./outlook { Outlook }
 import ./promises {
   carries_out, excuses_last, has_every_milestone, is_calm_sequel, is_never_put_off, is_reached,
@@ -50,22 +51,7 @@ pub fn plan(license: License, on: Date) -> Plan {
   ahead = Outlook.new(license, min(asked, ends))
   var planned = Draft.new(ahead, timelines, ends)
   aims = aims_of(ahead, timelines, ends)
-  for at, aim in aims {
-    invariant every done in aims[..at] {
-      any each in planned.aims { is_planned_as(done, each, license) }
-    }
-
-    // Aims that keep a target come after their day's other aims, and before any that's out of
-    // reach.
-    planned.allow_for_lapses_through(if aim.day is some(day) { day - 1 } else { ends })
-    planned.add(aim)
-  }
-
-  planned.allow_for_lapses_through(ends)
-  prove every aim in aims {
-    any each in planned.aims { is_planned_as(aim, each, license) }
-  }
-
+  order.add_in_order(edit planned, aims)
   prove every index, obligation in license.obligations {
     every milestone in obligation.milestones {
       if ahead.today < milestone.due <= ends {
