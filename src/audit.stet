@@ -3,80 +3,36 @@ part proofs/audit
 
 import time { Date }
 import ./accuracy {
-  are_further_cuts, are_reopenings, are_right_shortfalls, cost_before, credit_on, gain_on,
-  is_last_day, is_right_goal, is_right_obligation, is_right_report, is_right_shortfall,
-  is_right_site, people_if_served,
+  are_further_cuts, are_reopenings, are_right_shortfalls, credit_on, gain_on, is_right_goal,
+  is_right_obligation, is_right_report, is_right_shortfall, is_right_site, people_if_served,
 }
+import ./basis { Basis }
 import ./coverage { Coverage }
-import ./enforcement { Milestone, Shortfall, days_lost_before }
+import ./enforcement { Milestone, Shortfall }
 import ./gap { Opening, districts_to_close, total_gain }
 import ./license { License, population_of }
 import ./obligations { Obligation }
 import ./replay { people_on, sites_on }
 import ./report { Report }
-import ./term
 import ./timeline { Timeline }
-import ./units { Day, People }
+import ./units { Day, People, date_of }
 
 // Events after the day are ignored, and so is everything after the license has ended.
 pub fn audit(license: License, on: Date) -> Report {
   claim is_right_report(result, license, replay.timelines(license), on.day_number())
 
-  asked = on.day_number()
-  timelines = replay.timelines(license)
-  ends = last_day(license, timelines, asked)
-  day = min(asked, ends)
-  view = View { license, day, ends, covered: replay.coverage_on(license, day) }
+  basis = Basis.new(license, on)
+  covered = replay.coverage_on(license, basis.today)
+  view = View { license, day: basis.today, ends: basis.ends, covered }
   openings = view.openings()
   Report {
-    on: date_of(day),
-    term: term_of(license, ends, asked),
-    obligations: List.filled_by(timelines.size, index => {
-      view.obligation(index, timelines[index], openings[index])
+    on: date_of(basis.today),
+    term: basis.term,
+    obligations: List.filled_by(basis.timelines.size, index => {
+      view.obligation(index, basis.timelines[index], openings[index])
     }),
     sites: List.filled_by(license.histories.size, index => view.site(index)),
   }
-}
-
-pub fn term_of(license: License, ends: Day, asked: Day) -> report.Term {
-  report.Term {
-    granted_until: date_of(license.granted_until),
-    ends: date_of(ends),
-    has_ended: asked > ends,
-  }
-}
-
-// Returns the license's last day, once the cuts of all its obligations are taken off.
-pub fn last_day(license: License, timelines: [Timeline], asked: Day) -> Day {
-  proved require timelines.size == license.obligations.size
-  claim is_last_day(result, license, timelines, asked)
-
-  var sanctioned = List<Shortfall>()
-  for index, obligation in license.obligations {
-    invariant every limit: Int {
-      days_lost_before(sanctioned, limit)
-        == cost_before(license.obligations[..index], timelines, min(limit, asked + 1))
-    }
-
-    found = obligation.shortfalls(timelines[index], asked)
-    prove every limit: Int {
-      days_lost_before(found, limit)
-        == obligation.cost_before(timelines[index], min(limit, asked + 1))
-    } by {
-      obligations.cuts_add_up(obligation, found, timelines[index], asked, limit)
-    }
-
-    earned = found.filter(shortfall => shortfall.is_sanctioned())
-    prove every limit: Int {
-      days_lost_before(earned, limit) == days_lost_before(found, limit)
-    } by {
-      only_the_sanctioned_cost(obligation, found, timelines[index], asked, limit)
-    }
-
-    sanctioned.append(earned)
-  }
-
-  term.last_day(license.granted_until, sanctioned)
 }
 
 // The license as it stands on the report's day.
@@ -270,10 +226,4 @@ fn View.site(self, index: Size) -> report.Site {
 
 fn View.date_in_term(self, day: Int) -> Date? {
   if day <= @ends { date_of(day) } else { none }
-}
-
-pub fn date_of(day: Day) -> Date {
-  claim result.day_number() == day
-
-  Date.from_day_number(day)
 }

@@ -1,17 +1,16 @@
 // Builds up a plan's aims in order of date, and adds one wherever an excuse would lose a target.
 import ./aims { UnplannedAim }
-import ./audit { date_of }
 import ./enforcement { Milestone }
 import ./license { License }
 import ./outlook { Outlook }
 import ./promises {
-  carries_out, excuses_last, is_calm_sequel, is_held, is_never_put_off, is_reached, is_sequel,
-  has_held_targets, leaves_time, names,
+  carries_out, excuses_last, has_held_targets, is_calm_sequel, is_held, is_never_put_off,
+  is_reached, is_sequel, leaves_time, names,
 }
 import ./replay { people_on }
 import ./schedule { Schedule }
 import ./timeline { Timeline }
-import ./units { Day }
+import ./units { Day, date_of }
 import ./work { Aim }
 
 pub type Draft {

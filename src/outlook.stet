@@ -2,14 +2,13 @@
 part proofs/outlook
 
 import ./accuracy { credit_on }
-import ./audit { date_of }
 import ./coverage { Coverage, best_credit, is_as_good, people_reached }
 import ./license { License }
 import ./promises { excuses_last, is_calm_sequel, is_done, is_sequel }
 import ./replay { Turn, people_on, record_all, sites_on }
 import ./sites { Credit, Rules, State }
 import ./timeline { Timeline }
-import ./units { Day, People }
+import ./units { Day, People, date_of }
 import ./work { Action, Job }
 
 // Its sites are the dossier's, followed by one for each district that could be built there. Those

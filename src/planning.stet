@@ -1,19 +1,17 @@
 // Plans the work for a whole license, from the day of a report.
 import time { Date }
 import ./accuracy { is_last_day }
-import ./aims { UnplannedAim, aims_of }
-import ./audit { date_of, last_day, term_of }
+import ./aims { aims_of }
+import ./basis { Basis }
 import ./draft { Draft }
 import ./license { License }
 import ./order
 import ./outlook { Outlook }
 import ./promises {
-  carries_out, excuses_last, has_every_milestone, is_calm_sequel, is_never_put_off, is_reached,
-  is_sequel, has_held_targets, leaves_time, names,
+  carries_out, has_every_milestone, has_held_targets, is_never_put_off, is_reached, leaves_time,
 }
-import ./replay { people_on }
-import ./schedule { Schedule }
-import ./units { Day }
+import ./replay
+import ./units { Day, date_of }
 import ./work { Plan }
 
 pub fn plan(license: License, on: Date) -> Plan {
@@ -45,16 +43,14 @@ pub fn plan(license: License, on: Date) -> Plan {
   // An aim is late or out of reach only if no work could reach its target in time.
   claim every aim in result.aims { is_never_put_off(aim, license, today, last) }
 
-  asked = on.day_number()
-  timelines = replay.timelines(license)
-  ends = last_day(license, timelines, asked)
-  ahead = Outlook.new(license, min(asked, ends))
-  var planned = Draft.new(ahead, timelines, ends)
-  aims = aims_of(ahead, timelines, ends)
+  basis = Basis.new(license, on)
+  ahead = Outlook.new(license, basis.today)
+  var planned = Draft.new(ahead, basis.timelines, basis.ends)
+  aims = aims_of(ahead, basis.timelines, basis.ends)
   order.add_in_order(edit planned, aims)
   prove every index, obligation in license.obligations {
     every milestone in obligation.milestones {
-      if ahead.today < milestone.due <= ends {
+      if basis.today < milestone.due <= basis.ends {
         any aim in aims {
           aim.obligation == index and aim.milestone == milestone and aim.deadline == milestone.due
         }
@@ -62,5 +58,5 @@ pub fn plan(license: License, on: Date) -> Plan {
     }
   }
 
-  Plan { on: date_of(ahead.today), term: term_of(license, ends, asked), aims: planned.aims }
+  Plan { on: date_of(basis.today), term: basis.term, aims: planned.aims }
 }

@@ -4,7 +4,7 @@ import ./units { Day, earliest_day }
 
 // Returns the license's last day. A cut that's longer than what's left ends the license on the day
 // of the cut, and one that's dated after the license has ended does nothing.
-pub fn last_day(granted_until: Day, shortfalls: [Shortfall]) -> Day {
+pub fn end_after_cuts(granted_until: Day, shortfalls: [Shortfall]) -> Day {
   // The license lasts for exactly as long as the cuts already made allow.
   claim result <= granted_until - days_lost_before(shortfalls, result)
   claim result + 1 > granted_until - days_lost_before(shortfalls, result + 1)

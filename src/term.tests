@@ -3,7 +3,7 @@ import ./units { Days }
 
 // Each cut is for a shortfall that had no notice or cure period.
 fn end_after(cuts: [(Day, Days)]) -> Day {
-  last_day(1000, cuts.map(((on, days)) => Shortfall {
+  end_after_cuts(1000, cuts.map(((on, days)) => Shortfall {
     milestone: Milestone { due: on, required: 1 },
     sanctions: Sanctions { notice_days: 0, cure_days: 0, term_cut_days: days },
     spells: [Spell { first: on, last: on, clock: 0 }],

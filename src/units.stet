@@ -1,8 +1,14 @@
 // The quantities that the rules work with. All of them are exact, so no verdict turns on rounding.
-import time
+import time { Date }
 
 // A date, as the number of days since 1970-01-01.
 pub type Day = time.DayNumber
+
+pub fn date_of(day: Day) -> Date {
+  claim result.day_number() == day
+
+  Date.from_day_number(day)
+}
 
 // This is 0000-01-01, where the calendar begins.
 pub const earliest_day = -719_528
