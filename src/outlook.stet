@@ -2,14 +2,21 @@
 part proofs/outlook
 
 import ./accuracy { credit_on }
-import ./coverage { Coverage, best_credit, is_as_good, people_reached }
+import ./coverage { best_credit, is_as_good, people_reached }
 import ./license { License }
 import ./promises { excuses_last, is_calm_sequel, is_done, is_sequel }
-import ./replay { Turn, people_on, record_all, sites_on }
+import ./replay { people_on, sites_on }
 import ./sites { Credit, Rules, State }
 import ./timeline { Timeline }
+import ./turns { Turn, sites_by, timelines_from }
 import ./units { Day, People, date_of }
 import ./work { Action, Job }
+
+// The first day on which the site can count, with whatever work it needs.
+pub data ReadyDay { on: Day, site: Size }
+
+// The day after the site's excuse runs out.
+pub data Lapse { on: Day, site: Size }
 
 // Its sites are the dossier's, followed by one for each district that could be built there. Those
 // are off and unshared, so building one follows the same rules as opening any other.
@@ -18,9 +25,8 @@ pub type Outlook {
   pub readonly today: Day,
   pub readonly states: List<State>,
   pub readonly reach: List<Set<Size>>,
-  // The first day on which each site can count, in order of date.
-  pub readonly agenda: List<Turn>,
-  lapses: List<Turn>,  // The day after each site's excuse, in order of date.
+  pub readonly ready_days: List<ReadyDay>,  // In order of date.
+  lapses: List<Lapse>,                      // In order of date.
 }
   claim @states.size == @reach.size == @license.histories.size + @license.districts.size
   claim every site, state in @states {
@@ -33,27 +39,28 @@ pub type Outlook {
         and every district: Size { @reach[site].has(district) == (district == built) }
     }
   }
-  claim every j in 0..@agenda.size {
-    every i in 0..j { @agenda[i].on <= @agenda[j].on }
+  claim every j in 0..@ready_days.size {
+    every i in 0..j { @ready_days[i].on <= @ready_days[j].on }
   }
-  claim has_ready_days(@agenda, @states, @today, @license.rules)
+  claim has_ready_days(@ready_days, @states, @today, @license.rules)
   claim every j in 0..@lapses.size {
     every i in 0..j { @lapses[i].on <= @lapses[j].on }
   }
   claim has_lapse_days(@lapses, @states)
 
-spec fn has_ready_days(agenda: [Turn], states: [State], today: Day, rules: Rules) -> Bool {
-  (every turn in agenda {
-    turn.site < states.size and states[turn.site].ready_day(today, rules) == turn.on
+spec fn has_ready_days(ready_days: [ReadyDay], states: [State], today: Day, rules: Rules) -> Bool {
+  (every ready in ready_days {
+    ready.site < states.size and states[ready.site].ready_day(today, rules) == ready.on
   })
     and every site, state in states {
-      state.ready_day(today, rules) is none or any turn in agenda { turn.site == site }
+      state.ready_day(today, rules) is none or any ready in ready_days { ready.site == site }
     }
 }
 
-spec fn has_lapse_days(lapses: [Turn], states: [State]) -> Bool {
+spec fn has_lapse_days(lapses: [Lapse], states: [State]) -> Bool {
   every site, state in states {
-    state.lapse_day() is not some(on) or any turn in lapses { turn.site == site and turn.on == on }
+    state.lapse_day() is not some(on)
+      or any lapse in lapses { lapse.site == site and lapse.on == on }
   }
 }
 
@@ -64,31 +71,31 @@ pub fn Outlook.new(license: License, today: Day) -> Outlook {
     + List.filled(license.districts.size, State {})
   reach = license.reach + List.filled_by(license.districts.size, index => Set.of([Size(index)]))
 
-  var agenda = List<Turn>(), lapses = List<Turn>()
+  var ready_days = List<ReadyDay>(), lapses = List<Lapse>()
   for site, state in states {
-    invariant has_ready_days(agenda, states[..site], today, license.rules)
+    invariant has_ready_days(ready_days, states[..site], today, license.rules)
     invariant has_lapse_days(lapses, states[..site])
 
-    if state.ready_day(today, license.rules) is some(on) { agenda.push(Turn { on, site }) }
-    if state.lapse_day() is some(on) { lapses.push(Turn { on, site }) }
+    if state.ready_day(today, license.rules) is some(on) { ready_days.push(ReadyDay { on, site }) }
+    if state.lapse_day() is some(on) { lapses.push(Lapse { on, site }) }
   }
 
-  agenda.sort_by_int(turn => turn.on)
-  lapses.sort_by_int(turn => turn.on)
-  Outlook { license, today, states, reach, agenda, lapses }
+  ready_days.sort_by_int(ready => ready.on)
+  lapses.sort_by_int(lapse => lapse.on)
+  Outlook { license, today, states, reach, ready_days, lapses }
 }
 
 // Returns the lapses of the sites that are excused on the one day, and not on the other.
-pub fn Outlook.lapses_between(self, from: Day, day: Day) -> [Turn] {
+pub fn Outlook.lapses_between(self, from: Day, day: Day) -> [Lapse] {
   require from <= day
   claim every site, state in @states {
     if state.is_excused(from) and not state.is_excused(day) {
-      any turn in result { turn.site == site }
+      any lapse in result { lapse.site == site }
     }
   }
 
-  first = @lapses.partition_point(turn => turn.on <= from)
-  @lapses[first..@lapses.partition_point(turn => turn.on <= day)]
+  first = @lapses.partition_point(lapse => lapse.on <= from)
+  @lapses[first..@lapses.partition_point(lapse => lapse.on <= day)]
 }
 
 // Returns the first day after this one that follows the end of an excuse.
@@ -98,11 +105,7 @@ pub fn Outlook.next_lapse(self, from: Day) -> Day? {
     if result is not some(lapse) or day < lapse { excuses_last(@license, @today, from, day) }
   }
 
-  @lapses.get(@lapses.partition_point(turn => turn.on <= from))?.on
-}
-
-pub fn Outlook.no_coverage(self) -> Coverage {
-  Coverage.new(@license.districts, @reach, @license.obligations.size, @license.shared_percent)
+  @lapses.get(@lapses.partition_point(lapse => lapse.on <= from))?.on
 }
 
 pub spec fn Outlook.is_ready(self, site: Int, day: Day) -> Bool {
@@ -132,42 +135,9 @@ pub fn Outlook.best_timelines(self) -> List<Timeline> {
     every day: Day { line.on(day).units == @most_people(obligation, day) }
   }
 
-  var covered = @no_coverage()
-  var lines = List.filled(@license.obligations.size, Timeline.new())
-  prove every obligation: Int, day: Day {
-    if @agenda.is_empty() or day < @agenda[0].on { @most_people(obligation, day) == 0 }
-  }
-
-  for at, turn in @agenda {
-    invariant identical(covered.districts(), @license.districts)
-      and covered.shared_percent == @license.shared_percent
-    invariant covered.sites.size == @reach.size and lines.size == @license.obligations.size
-    invariant every site, each in covered.sites {
-      has_come = any done in 0..at { @agenda[done].site == site }
-      identical(each.serves, @reach[site])
-        and each.credit == if has_come { :full } else { :nothing }
-    }
-
-    invariant every obligation, line in lines {
-      every day: Day {
-        if at == @agenda.size or day < @agenda[at].on {
-          line.on(day).units == @most_people(obligation, day)
-        }
-      }
-    }
-
-    covered.set_credit(turn.site, :full)
-    is_last_of_day = at + 1 == @agenda.size or @agenda[at + 1].on > turn.on
-    prove every day: Day {
-      if turn.on <= day and (at + 1 == @agenda.size or day < @agenda[at + 1].on) {
-        identical(covered.sites, @best_sites(day))
-      }
-    }
-
-    if is_last_of_day { record_all(edit lines, covered, turn.on) }
-  }
-
-  lines
+  turns = @ready_days.map(ready => Turn { on: ready.on, site: ready.site, credit: :full })
+  prove every day: Day { identical(sites_by(turns, @reach, day), @best_sites(day)) }
+  timelines_from(turns, @license, @reach)
 }
 
 // No work beats the best timelines, whatever is done to the sites and whatever else is built.

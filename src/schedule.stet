@@ -5,9 +5,10 @@ import ./accuracy { credit_on }
 import ./coverage { Coverage, best_credit, is_as_good }
 import ./license { License }
 import ./outlook { Outlook }
-import ./promises { excuses_last, is_calm_sequel, is_done }
+import ./promises { excuses_last, is_calm_sequel }
 import ./replay { people_on }
 import ./shortlist { Shortlist }
+import ./turns { no_coverage }
 import ./units { Day, People }
 import ./work { Job }
 
@@ -17,7 +18,7 @@ data Need { gain: People = 0, sites: List<Size> = [] }
 pub type Schedule {
   pub readonly ahead: read Outlook,
   pub readonly day: Day,
-  done: Size,  // How many of the outlook's turns have come by that day.
+  done: Size,  // How many of the outlook's ready days have come by that day.
   covered: Coverage,
   excused: Set<Size>,           // The sites that are excused on that day, and that no job restores.
   needs: List<Need>,            // One for each district.
@@ -33,7 +34,7 @@ pub type Schedule {
   claim every shortlist in @shortlists {
     every site, _ in shortlist.scores { @ahead.is_ready(site, @day) }
   }
-  claim every at, turn in @ahead.agenda { at >= @done or turn.on <= @day }
+  claim every at, ready in @ahead.ready_days { at >= @done or ready.on <= @day }
   claim every site in @excused {
     site < @ahead.states.size and @ahead.states[site].is_excused(@day)
   }
@@ -54,7 +55,7 @@ pub fn Schedule.new(ahead: Outlook) -> Schedule {
     ahead,
     day: ahead.today,
     done: 0,
-    covered: ahead.no_coverage(),
+    covered: no_coverage(ahead.license, ahead.reach),
     excused: Set(),
     needs: List.filled(ahead.license.districts.size, Need {}),
     shortlists: List.filled_by(ahead.license.obligations.size, _ => Shortlist.new()),
@@ -76,18 +77,18 @@ pub fn Schedule.advance(edit self, day: Day) {
 
   if day == @day { return }
   @end_excuses(day)
-  agenda = @ahead.agenda
-  turns = agenda[@done..agenda.partition_point(turn => turn.on <= day)]
+  ready_days = @ahead.ready_days
+  newly_ready = ready_days[@done..ready_days.partition_point(ready => ready.on <= day)]
   @day = day
-  @done += turns.size
-  for turn in turns {
-    @covered.set_credit(turn.site, @ahead.credit_if_left_alone(turn.site, day))
-    if @ahead.states[turn.site].is_excused(day) { @excused.add(turn.site) }
+  @done += newly_ready.size
+  for ready in newly_ready {
+    @covered.set_credit(ready.site, @ahead.credit_if_left_alone(ready.site, day))
+    if @ahead.states[ready.site].is_excused(day) { @excused.add(ready.site) }
   }
 
-  for turn in turns {
-    @recount(turn.site)
-    @offer(turn.site)
+  for ready in newly_ready {
+    @recount(ready.site)
+    @offer(ready.site)
   }
 }
 
@@ -102,7 +103,7 @@ fn Schedule.end_excuses(edit self, day: Day) {
   lapses = @ahead.lapses_between(@day, day)
   for at, lapse in lapses {
     invariant every site in @excused {
-      @ahead.states[site].is_excused(day) or any turn in lapses[at..] { turn.site == site }
+      @ahead.states[site].is_excused(day) or any each in lapses[at..] { each.site == site }
     }
 
     if not @excused.has(lapse.site) { continue }
