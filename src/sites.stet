@@ -1,5 +1,5 @@
 // Follows one transmitter through its operating history, and says what it earns on each day.
-part proofs/sites
+part sites/definitions, sites/harms, sites/readiness, proofs/sites
 
 import ./units { Day, Days }
 
@@ -14,8 +14,6 @@ pub table Action | is_start: Bool | is_stop: Bool {
 
 // Only a failure's excuse has any effect.
 pub data Event { on: Day, action: Action, excused_through: Day? = none }
-
-pub spec fn Event.is_well_dated(self) -> Bool { @excused_through is not some(last) or @on <= last }
 
 pub data Rules {
   proving_days: Days,  // How long a site has to run without a break before it counts.
@@ -83,31 +81,6 @@ pub fn State.credit_on(self, day: Day, rules: Rules) -> Credit {
   if @is_shared { :discounted } else { :full }
 }
 
-// Returns the first day after today on which the site can count, if one that isn't running is
-// switched on tomorrow. This is none if the calendar ends first.
-pub fn State.ready_day(self, today: Day, rules: Rules) -> Day? {
-  tomorrow = try Day.of(today + 1)
-  started = match @power {
-    :running(_) => self
-    :down => @after(Event { on: tomorrow, action: :restored }, rules)
-    :off => @after(Event { on: tomorrow, action: :opened }, rules)
-  }
-
-  max(tomorrow, try started.proven_from(rules))
-}
-
-// Returns the last day on which the site can be switched on, or unshared if it's running, and still
-// count on `day`.
-pub fn State.last_day_to_work(self, day: Day, rules: Rules) -> Int {
-  if @power is :running(_) { return day }
-  in_time_to_prove = day - rules.proving_days
-  if @is_proven(day, rules) and @last_day_to_repair(rules) is some(last) {
-    max(in_time_to_prove, min(day, last))
-  } else {
-    in_time_to_prove
-  }
-}
-
 fn State.after(self, event: Event, rules: Rules) -> State {
   match event.action {
     :opened => State { ..self, power: :running(event.on), trial_began: event.on }
@@ -138,144 +111,6 @@ fn later_of(a: Day?, b: Day?) -> Day? {
   if a is some(first) and b is some(second) { max(first, second) } else { a else b }
 }
 
-// The event at `at` undoes a proving period that began on that day: it's a closure or a new
-// opening, a failure that day or before the period is over, or the end of an outage that lasted too
-// long.
-spec fn voids_trial(events: [Event], at: Int, began: Day, rules: Rules) -> Bool {
-  0 <= at < events.size and match events[at].action {
-    :closed | :opened => true
-    :failed => events[at].on < began + max(rules.proving_days, 1)
-    :restored => not is_prompt_repair(events, at, rules)
-    :shared | :unshared => false
-  }
-}
-
-// It comes at most `repair_days` after its outage began, or after the day that follows its excuse.
-spec fn is_prompt_repair(events: [Event], at: Int, rules: Rules) -> Bool {
-  0 <= at < events.size
-    and (is_excused(events, at, events[at].on - rules.repair_days - 1) or any failure in 0..at {
-      begins_outage(events, failure) and events[at].on - events[failure].on <= rules.repair_days
-    })
-}
-
-// The site failed at `failure`, and none of the first `count` events has since closed it or begun
-// another outage.
-spec fn is_in_latest_outage(events: [Event], failure: Int, count: Int) -> Bool {
-  0 <= failure < count <= events.size
-    and events[failure].action is :failed
-    and every later in failure + 1..count {
-      events[later].action is not :closed and not begins_outage(events, later)
-    }
-}
-
-// After the first `count` events, the latest outage has an excuse through this day or a later one.
-spec fn is_excused(events: [Event], count: Int, day: Int) -> Bool {
-  any failure in 0..count {
-    is_in_latest_outage(events, failure, count)
-      and events[failure].excused_through is some(last)
-      and day <= last
-  }
-}
-
-// The site fails, having been running since an earlier day. If it only came back that day, the
-// failure is part of the outage before.
-spec fn begins_outage(events: [Event], at: Int) -> Bool {
-  0 <= at < events.size and events[at].action is :failed and any start in 0..at {
-    runs_since(events, start, at) and events[start].on < events[at].on
-  }
-}
-
-// The event at `start` switched the site on, and none of the first `count` has voided the proving
-// period that it began.
-spec fn trial_stands(events: [Event], start: Int, count: Int, rules: Rules) -> Bool {
-  0 <= start < count <= events.size
-    and events[start].action.is_start
-    and every later in start + 1..count { not voids_trial(events, later, events[start].on, rules) }
-}
-
-// The event at `start` switched the site on, and none of the first `count` has stopped it since.
-spec fn runs_since(events: [Event], start: Int, count: Int) -> Bool {
-  0 <= start < count <= events.size
-    and events[start].action.is_start
-    and every later in start + 1..count { not events[later].action.is_stop }
-}
-
-// The event at `start` shared the site, and none of the first `count` has undone that.
-spec fn shared_since(events: [Event], start: Int, count: Int) -> Bool {
-  0 <= start < count <= events.size
-    and events[start].action is :shared
-    and every later in start + 1..count { events[later].action is not :unshared }
-}
-
-// The first `count` events bear out the state.
-spec fn State.follows_from(self, events: [Event], count: Int, rules: Rules) -> Bool {
-  0 <= count <= events.size
-    and @has_oldest_trial(events, count, rules)
-    and (@power is :running(_)) == (any start in 0..count { runs_since(events, start, count) })
-    and (every start in 0..count {
-      if runs_since(events, start, count) {
-        @power == :running(events[start].on) and trial_stands(events, start, count, rules)
-      }
-    })
-    and @is_shared == (any start in 0..count { shared_since(events, start, count) })
-    and (if @power is :off { @trial_began is none and @excused_through is none })
-    and @has_latest_outage(events, count)
-    and @has_longest_excuse(events, count)
-}
-
-// The state has the first day of the oldest proving period that still stands, if any does.
-spec fn State.has_oldest_trial(self, events: [Event], count: Int, rules: Rules) -> Bool {
-  (if @trial_began is some(began) {
-    any start in 0..count {
-      trial_stands(events, start, count, rules) and events[start].on == began
-    }
-  })
-    and every start in 0..count {
-      if trial_stands(events, start, count, rules) {
-        @trial_began is some(began) and began <= events[start].on
-      }
-    }
-}
-
-spec fn State.has_latest_outage(self, events: [Event], count: Int) -> Bool {
-  (if @outage_began is some(began) {
-    any at in 0..count { begins_outage(events, at) and events[at].on == began }
-  })
-    and every at in 0..count {
-      if begins_outage(events, at) { @outage_began is some(began) and events[at].on <= began }
-    }
-}
-
-// The state has the latest date that its latest outage is excused through, if there's any.
-spec fn State.has_longest_excuse(self, events: [Event], count: Int) -> Bool {
-  (if @excused_through is some(last) {
-    any at in 0..count {
-      is_in_latest_outage(events, at, count) and events[at].excused_through == last
-    }
-  })
-    and (every at in 0..count {
-      if is_in_latest_outage(events, at, count) and events[at].excused_through is some(own) {
-        @excused_through is some(last) and own <= last
-      }
-    })
-    and (if @excused_through is some(last) and @outage_began is some(began) { began <= last })
-}
-
-// The state that the first `count` events lead to.
-spec fn state_after(events: [Event], count: Int, rules: Rules) -> State {
-  if count <= 0 or count > events.size { return State {} }
-  state_after(events, count - 1, rules).after(events[count - 1], rules)
-}
-
-// Each event was possible, and the states are those that they led to.
-spec fn are_states_of(states: [State], events: [Event], rules: Rules) -> Bool {
-  opaque
-  states.size <= events.size and every i in 0..states.size {
-    state_after(events, i, rules).allows(events[i].action)
-      and states[i] == state_after(events, i + 1, rules)
-  }
-}
-
 // A site's events in order of date, with the state that each one left it in.
 pub type History {
   pub readonly rules: Rules,
@@ -289,11 +124,6 @@ pub type History {
   claim every event in @events { event.is_well_dated() }
   claim every i in 0..@events.size { @states[i].follows_from(@events, i + 1, @rules) }
   claim are_states_of(@states, @events, @rules)
-
-// These are the listed events in order of date, with those of one day as they were listed.
-pub spec fn is_by_date(events: [Event], listed: [Event]) -> Bool {
-  events.sorted((a, b) => a.on < b.on) and keeps_ties(events, listed, (a, b) => a.on < b.on)
-}
 
 // Events may come in any order, but those of one day are taken as they're listed.
 pub fn History.new(events: [Event], rules: Rules) -> History fails ImpossibleEvent {
@@ -362,89 +192,6 @@ pub fn History.credit_on(self, day: Day) -> Credit {
   @state_on(day).credit_on(day, @rules)
 }
 
-// The site is running at the end of the day.
-pub spec fn History.runs_on(self, day: Day) -> Bool {
-  count = @count_by(day)
-  any start in 0..count { runs_since(@events, start, count) }
-}
-
-// As things stand at the end of `today`, its latest outage has an excuse that reaches the day.
-pub spec fn History.has_excuse(self, today: Day, day: Int) -> Bool {
-  is_excused(@events, @count_by(today), day)
-}
-
-// The site has been out without an excuse for more than `repair_days` days in a row, up to and
-// including this one.
-spec fn History.is_long_out(self, last: Day) -> Bool {
-  every day: Day {
-    if last - @rules.repair_days <= day <= last { not @runs_on(day) and not @has_excuse(day, day) }
-  }
-}
-
-// Whatever its events were, a site that has been out for that long earns nothing until a whole new
-// proving period has gone by.
-pub proof fn long_outages_void_credit(history: History, last: Day, day: Day) {
-  require history.is_long_out(last), last < day <= last + history.rules.proving_days
-  claim history.credit_on(day) is :nothing
-
-  count = history.count_by(day)
-  prove every start in 0..count {
-    if trial_stands(history.events, start, count, history.rules)
-        and history.events[start].on <= last {
-      not history.runs_on(day) and not history.has_excuse(day, day)
-    }
-  } by {
-    no_restart_keeps_the_trial(history, last, start, count)
-    no_excuse_reaches_it(history, last, count)
-  }
-}
-
-// The site was running at the end of the first day, and of each other day of a proving period that
-// began then. It hasn't been closed since, or out for long.
-spec fn History.has_proved_itself(self, first: Day, day: Day) -> Bool {
-  first + @rules.proving_days <= day
-    and @runs_on(first)
-    and (every each: Day {
-      if first < each < first + @rules.proving_days { @runs_on(each) }
-    })
-    and not @has_event(:closed, first, day)
-    and every last: Day {
-      if first <= last <= day { not @is_long_out(last) }
-    }
-}
-
-// Nothing gives credit to a site that still has to prove itself, whatever its events and excuses.
-pub proof fn only_proven_sites_count(history: History, day: Day) {
-  require history.credit_on(day) is not :nothing
-  claim any first: Day { history.has_proved_itself(first, day) }
-
-  count = history.count_by(day)
-  prove every start in 0..count {
-    if trial_stands(history.events, start, count, history.rules)
-        and history.events[start].on + history.rules.proving_days <= day {
-      history.has_proved_itself(history.events[start].on, day)
-    }
-  } by {
-    standing_trials_were_run(history, start, day)
-  }
-}
-
-// A site that had credit the day before an excused failure has it on each day of the excuse, up to
-// and including one on which it's restored, unless it has been closed.
-pub proof fn excused_outages_cost_nothing(history: History, failure: Event, eve: Day, day: Day) {
-  require history.events.has(failure), failure.action is :failed
-  require failure.excused_through is some(last) and failure.on <= day <= last
-  require eve + 1 == failure.on, history.credit_on(eve) is not :nothing
-  require not history.has_event(:closed, eve, day)
-  require every earlier: Day {
-    if eve < earlier < day { not history.runs_on(earlier) }
-  }
-
-  claim history.credit_on(day) is not :nothing
-
-  excuses_keep_the_trial(history, failure, eve, day, history.count_by(day))
-}
-
 // Returns the days on which the site's credit may change: those of its events, those on which a
 // proving period would end, and those just after an excuse.
 pub fn History.turning_days(self) -> List<Day> {
@@ -472,63 +219,4 @@ pub fn History.turning_days(self) -> List<Day> {
   @events.map(event => event.on)
     + @states.filter_map(state => state.proven_from(@rules))
     + @states.filter_map(state => state.lapse_day())
-}
-
-// Its events up to the end of the day.
-pub spec fn History.past(self, today: Day) -> [Event] { @events[..@count_by(today)] }
-
-// The site doesn't fail, close or become shared after today.
-pub spec fn History.is_undisturbed(self, today: Day) -> Bool {
-  every event in @events {
-    event.on <= today or event.action is :opened | :restored | :unshared
-  }
-}
-
-// This happens to the site after today, and by the last day.
-pub spec fn History.has_event(self, action: Action, today: Day, last: Int) -> Bool {
-  any event in @events { event.action == action and today < event.on <= last }
-}
-
-// Whatever is done to a site after today, it doesn't count before its ready day.
-pub proof fn no_site_counts_sooner(history: History, today: Day, day: Day) {
-  require today < day, history.credit_on(day) is not :nothing
-  claim history.state_on(today).ready_day(today, history.rules) is some(ready) and ready <= day
-
-  old_trials_need_prompt_repairs(history, today, history.count_by(day))
-}
-
-// A site that's ready by a day counts from then on, if it's running or is switched on in time. One
-// that's proven also counts while it's excused. Neither is discounted if it's unshared by then.
-pub proof fn timely_work_counts(history: History, today: Day, day: Day, later: Day) {
-  spec state = history.state_on(today)
-  spec last = state.last_day_to_work(day, history.rules)
-
-  require history.is_undisturbed(today), day <= later
-  require state.ready_day(today, history.rules) is some(ready) and ready <= day
-  require state.power is :running(_)
-    or (state.is_excused(later) and state.credit_on(day, history.rules) is not :nothing)
-    or history.has_event(:opened, today, last)
-    or history.has_event(:restored, today, last)
-
-  claim history.credit_on(later) is not :nothing
-  claim if not state.is_shared or history.has_event(:unshared, today, day) {
-    history.credit_on(later) is :full
-  }
-
-  calm_days_undo_nothing(history, today, history.count_by(later))
-}
-
-// An undisturbed site has at least today's credit, unless its excuse runs out.
-pub proof fn calm_days_keep_credit(history: History, today: Day, day: Day) {
-  spec state = history.state_on(today)
-
-  require history.is_undisturbed(today), today <= day
-  require state.is_excused(day) or not state.is_excused(today)
-
-  claim if history.credit_on(today) is not :nothing { history.credit_on(day) is not :nothing }
-  claim if history.credit_on(today) is :full { history.credit_on(day) is :full }
-
-  if today < day and history.credit_on(today) is not :nothing {
-    timely_work_counts(history, today, today + 1, day)
-  }
 }
