@@ -57,8 +57,8 @@ pub spec fn is_right_site(found: report.Site, license: License, index: Int, day:
     and (found.status is :excused) == (not is_running and credit is not :nothing)
     and (found.status is :excused) == (found.excused_through is not none)
     and if found.excused_through is some(last) {
-      history.has_excuse(day, last.day_number())
-        and not history.has_excuse(day, last.day_number() + 1)
+      history.has_excuse_as_of(day, last.day_number())
+        and not history.has_excuse_as_of(day, last.day_number() + 1)
     }
 }
 

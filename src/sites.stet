@@ -28,8 +28,8 @@ pub type Power = off | running(since: Day) | down
 pub data State {
   power: Power = :off,
   is_shared: Bool = false,
-  trial_began: Day? = none,   // The first day of the run that proved the site, or is proving it.
-  outage_began: Day? = none,  // The first day of its latest outage.
+  proving_began: Day? = none,  // The first day of the run that proved the site, or is proving it.
+  outage_began: Day? = none,   // The first day of its latest outage.
   // The last day of that outage's excuse, unless it has closed since.
   excused_through: Day? = none,
 }
@@ -47,9 +47,9 @@ fn State.allows(self, action: Action) -> Bool {
   }
 }
 
-// This is none if no trial is under way or complete, or if it would outlast the calendar.
+// This is none if no proving period is under way or complete, or if it would outlast the calendar.
 pub fn State.proven_from(self, rules: Rules) -> Day? {
-  Day.of((try @trial_began) + rules.proving_days)
+  Day.of((try @proving_began) + rules.proving_days)
 }
 
 fn State.is_proven(self, day: Day, rules: Rules) -> Bool {
@@ -68,7 +68,7 @@ pub fn State.is_excused(self, day: Day) -> Bool {
   @last_excused_day() is some(last) and day <= last
 }
 
-// Returns the last day on which a site that's down can be restored without a new trial.
+// Returns the last day on which a site that's down can be restored without a new proving period.
 fn State.last_day_to_repair(self, rules: Rules) -> Int? {
   began: Int = if @excused_through is some(last) { last + 1 } else { try @outage_began }
   began + rules.repair_days
@@ -83,28 +83,42 @@ pub fn State.credit_on(self, day: Day, rules: Rules) -> Credit {
 
 fn State.after(self, event: Event, rules: Rules) -> State {
   match event.action {
-    :opened => State { ..self, power: :running(event.on), trial_began: event.on }
-    :failed => {
-      // Even with no proving period, a trial has to last to the end of its first day.
-      has_passed = @is_proven(event.on, rules) and @trial_began != event.on
-      trial_began = if has_passed { @trial_began } else { none }
-
-      // An outage isn't over until the site has been running at the end of a day.
-      is_new = @power is :running(since) and since < event.on
-      outage_began = if is_new { event.on } else { @outage_began }
-      standing = if is_new { none } else { @excused_through }
-      excused_through = later_of(standing, event.excused_through)
-      State { ..self, power: :down, trial_began, outage_began, excused_through }
+    :opened => State { ..self, power: :running(event.on), proving_began: event.on }
+    :failed => State {
+      ..self,
+      power: :down,
+      proving_began: @proving_after_failure(event.on, rules),
+      outage_began: @outage_after_failure(event.on),
+      excused_through: @excuse_after_failure(event),
     }
     :restored => {
       is_prompt = @last_day_to_repair(rules) is some(last) and event.on <= last
-      trial_began = if is_prompt { @trial_began else event.on } else { event.on }
-      State { ..self, power: :running(event.on), trial_began }
+      proving_began = if is_prompt { @proving_began else event.on } else { event.on }
+      State { ..self, power: :running(event.on), proving_began }
     }
-    :closed => State { ..self, power: :off, trial_began: none, excused_through: none }
+    :closed => State { ..self, power: :off, proving_began: none, excused_through: none }
     :shared => State { ..self, is_shared: true }
     :unshared => State { ..self, is_shared: false }
   }
+}
+
+// A failure voids a proving period that isn't over. Even one of no days has to last to the end of
+// the day on which it began.
+fn State.proving_after_failure(self, on: Day, rules: Rules) -> Day? {
+  if @is_proven(on, rules) and @proving_began != on { @proving_began } else { none }
+}
+
+// An outage isn't over until the site has been running at the end of a day.
+fn State.is_new_outage(self, on: Day) -> Bool { @power is :running(since) and since < on }
+
+fn State.outage_after_failure(self, on: Day) -> Day? {
+  if @is_new_outage(on) { on } else { @outage_began }
+}
+
+// An excuse covers only its own outage. If that has two, the later date holds.
+fn State.excuse_after_failure(self, failure: Event) -> Day? {
+  if @is_new_outage(failure.on) { return failure.excused_through }
+  later_of(@excused_through, failure.excused_through)
 }
 
 fn later_of(a: Day?, b: Day?) -> Day? {
@@ -163,12 +177,13 @@ pub fn History.credit_on(self, day: Day) -> Credit {
   spec count = @count_by(day)
   spec is_running = any start in 0..count { runs_since(@events, start, count) }
   spec is_proven = any start in 0..count {
-    trial_stands(@events, start, count, @rules) and @events[start].on + @rules.proving_days <= day
+    proving_stands(@events, start, count, @rules) and @events[start].on + @rules.proving_days <= day
   }
 
   // A site counts just when it's running or excused, and has completed a proving period that still
   // stands.
-  claim (result is not :nothing) == ((is_running or is_excused(@events, count, day)) and is_proven)
+  claim (result is not :nothing)
+    == ((is_running or has_excuse_among(@events, count, day)) and is_proven)
 
   // One that has been running for the whole period always counts.
   claim every start in 0..count {

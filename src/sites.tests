@@ -1,6 +1,6 @@
-const ten_day_trial = Rules { proving_days: 10, repair_days: 3 }
+const ten_day_proving = Rules { proving_days: 10, repair_days: 3 }
 
-fn history(events: [(Day, Action)], rules: Rules = ten_day_trial) -> History {
+fn history(events: [(Day, Action)], rules: Rules = ten_day_proving) -> History {
   History.new(events.map(((on, action)) => Event { on, action }), rules)
 }
 
@@ -131,11 +131,11 @@ test "every history of up to five events is accepted just if it could have happe
 }
 
 fn ready_day(events: [(Day, Action)], today: Day) -> Day? {
-  history(events).state_on(today).ready_day(today, ten_day_trial)
+  history(events).state_on(today).ready_day(today, ten_day_proving)
 }
 
 fn last_day_to_work(events: [(Day, Action)], day: Day) -> Int {
-  history(events).state_on(day).last_day_to_work(day, ten_day_trial)
+  history(events).state_on(day).last_day_to_work(day, ten_day_proving)
 }
 
 test "a running site is ready once it's proven, and can be unshared on the day itself" {
@@ -170,7 +170,11 @@ test "no site is ready after the calendar has ended" {
 fn storm(on: Day, through: Day) -> Event { Event { on, action: :failed, excused_through: through } }
 
 // The site opened on day 100. The events of one day come before that day's storms.
-fn stormy(storms: [Event], events: [(Day, Action)] = [], rules: Rules = ten_day_trial) -> History {
+fn stormy(
+  storms: [Event],
+  events: [(Day, Action)] = [],
+  rules: Rules = ten_day_proving,
+) -> History {
   ordinary = events.map(((on, action)) => Event { on, action })
   History.new([Event { on: 100, action: :opened }] + ordinary + storms, rules)
 }
@@ -260,8 +264,9 @@ test "nor does a prompt repair help it, unless that lasts the day" {
 
 test "an excused site is ready tomorrow, until it's too late to repair it after its excuse" {
   state = stormy([storm(200, 230)]).state_on(200)
-  expect state.ready_day(233, ten_day_trial) == 234 and state.ready_day(234, ten_day_trial) == 245
-  expect [220, 234, 235, 244, 245].map(day => state.last_day_to_work(day, ten_day_trial))
+  expect state.ready_day(233, ten_day_proving) == 234
+    and state.ready_day(234, ten_day_proving) == 245
+  expect [220, 234, 235, 244, 245].map(day => state.last_day_to_work(day, ten_day_proving))
     == [220, 234, 234, 234, 235]
 }
 

@@ -1,17 +1,18 @@
 // Lemmas for the claims in ../sites.stet.
 part of sites
 
-// If a trial from before the end of a long outage still stands, the site hasn't been restarted.
-proof fn no_restart_keeps_the_trial(history: History, last: Day, start: Int, count: Int) {
+// If a proving period from before the end of a long outage still stands, the site hasn't been
+// restarted.
+proof fn no_restart_keeps_old_proving(history: History, last: Day, start: Int, count: Int) {
   require history.is_long_out(last)
-  require trial_stands(history.events, start, count, history.rules),
+  require proving_stands(history.events, start, count, history.rules),
     history.events[start].on <= last
   claim every at in 0..count {
     if history.events[at].action is :opened | :restored | :failed { history.events[at].on <= last }
   }
 
   if count > start + 1 {
-    no_restart_keeps_the_trial(history, last, start, count - 1)
+    no_restart_keeps_old_proving(history, last, start, count - 1)
 
     // No repair after it is prompt, since an outage begins only after a day of running.
     events = history.events
@@ -27,7 +28,7 @@ proof fn no_restart_keeps_the_trial(history: History, last: Day, start: Int, cou
 
     // Nor does an excuse make it prompt, since that would have covered one of those days.
     prove if last < events[count - 1].on {
-      not is_excused(events, count - 1, last - history.rules.repair_days)
+      not has_excuse_among(events, count - 1, last - history.rules.repair_days)
     } by {
       no_excuse_reaches_it(history, last, count - 1)
     }
@@ -40,22 +41,22 @@ proof fn no_excuse_reaches_it(history: History, last: Day, count: Int) {
     if history.events[at].action is :failed { history.events[at].on <= last }
   }
 
-  claim not is_excused(history.events, count, last - history.rules.repair_days)
+  claim not has_excuse_among(history.events, count, last - history.rules.repair_days)
 
   prove every failure in 0..count {
     if is_in_latest_outage(history.events, failure, count)
         and history.events[failure].excused_through is some(through)
         and last - history.rules.repair_days <= through {
-      history.has_excuse(min(through, last), min(through, last))
+      history.has_excuse_as_of(min(through, last), min(through, last))
     }
   }
 }
 
-proof fn standing_trials_were_run(history: History, start: Int, day: Day) {
+proof fn counted_proving_was_run(history: History, start: Int, day: Day) {
   spec count = history.count_by(day)
 
   require history.credit_on(day) is not :nothing
-  require trial_stands(history.events, start, count, history.rules)
+  require proving_stands(history.events, start, count, history.rules)
   require history.events[start].on + history.rules.proving_days <= day
 
   claim history.has_proved_itself(history.events[start].on, day)
@@ -63,16 +64,23 @@ proof fn standing_trials_were_run(history: History, start: Int, day: Day) {
   first = history.events[start].on
   prove every last: Day {
     if first <= last <= day and history.is_long_out(last) {
-      not history.runs_on(day) and not history.has_excuse(day, day)
+      not history.runs_on(day) and not history.has_excuse_as_of(day, day)
     }
   } by {
-    no_restart_keeps_the_trial(history, last, start, count)
+    no_restart_keeps_old_proving(history, last, start, count)
     no_excuse_reaches_it(history, last, count)
   }
 }
 
-// From the eve of an excused failure to the day, the site keeps its trial, and then that excuse.
-proof fn excuses_keep_the_trial(history: History, failure: Event, eve: Day, day: Day, count: Int) {
+// From the eve of an excused failure to the day, the site keeps its proving period, and then that
+// excuse.
+proof fn excuses_keep_sites_proven(
+  history: History,
+  failure: Event,
+  eve: Day,
+  day: Day,
+  count: Int,
+) {
   require failure.action is :failed
   require failure.excused_through is some(last) and failure.on <= day <= last
   require history.events.has(failure)
@@ -87,7 +95,7 @@ proof fn excuses_keep_the_trial(history: History, failure: Event, eve: Day, day:
   spec was = state_after(history.events, history.count_by(eve), history.rules)
   spec now = state_after(history.events, count, history.rules)
 
-  claim now.trial_began == was.trial_began and now.power is not :off
+  claim now.proving_began == was.proving_began and now.power is not :off
   claim now.power is :running(_)
     or (now.last_day_to_repair(history.rules) is some(limit) and failure.on <= limit)
   claim if now.power is :running(since) and failure.on <= since {
@@ -103,7 +111,7 @@ proof fn excuses_keep_the_trial(history: History, failure: Event, eve: Day, day:
   }
 
   if count > history.count_by(eve) {
-    excuses_keep_the_trial(history, failure, eve, day, count - 1)
+    excuses_keep_sites_proven(history, failure, eve, day, count - 1)
     before = state_after(history.events, count - 1, history.rules)
     event = history.events[count - 1]
     prove if before.power is :running(since) and failure.on <= since < event.on {
@@ -126,15 +134,15 @@ pub proof fn same_past_same_state(a: History, b: History, today: Day) {
   same_events_same_state(a.events, b.events, a.count_by(today), a.rules)
 }
 
-// A site that's down keeps today's trial only if a repair tomorrow would have been prompt.
-proof fn old_trials_need_prompt_repairs(history: History, today: Day, count: Int) {
+// A site that's down keeps today's proving period only if a repair tomorrow would have been prompt.
+proof fn old_proving_needs_prompt_repair(history: History, today: Day, count: Int) {
   require history.count_by(today) <= count <= history.events.size
 
   spec was = state_after(history.events, history.count_by(today), history.rules)
   spec now = state_after(history.events, count, history.rules)
 
-  claim if now.trial_began is some(began) and began <= today {
-    now.trial_began == was.trial_began
+  claim if now.proving_began is some(began) and began <= today {
+    now.proving_began == was.proving_began
       and (was.power is :running(_)
         or (was.last_day_to_repair(history.rules) is some(last) and today < last)
         or (now.power is not :running(_)
@@ -142,7 +150,7 @@ proof fn old_trials_need_prompt_repairs(history: History, today: Day, count: Int
           and now.excused_through == was.excused_through))
   }
 
-  if count > history.count_by(today) { old_trials_need_prompt_repairs(history, today, count - 1) }
+  if count > history.count_by(today) { old_proving_needs_prompt_repair(history, today, count - 1) }
 }
 
 // If nothing disturbs a site, it's switched on at most once, and stays unshared once it is.
@@ -160,14 +168,14 @@ proof fn calm_days_undo_nothing(history: History, today: Day, count: Int) {
   }
 
   claim if was.power is :running(_) or now.power is not :running(_) {
-    now.power == was.power and now.trial_began == was.trial_began
+    now.power == was.power and now.proving_began == was.proving_began
   }
 
   claim every at in first..count {
     if events[at].action.is_start {
       now.power is :running(_)
         and was.allows(events[at].action)
-        and now.trial_began == was.after(events[at], history.rules).trial_began
+        and now.proving_began == was.after(events[at], history.rules).proving_began
     }
   }
 

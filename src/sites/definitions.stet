@@ -12,7 +12,7 @@ pub spec fn is_by_date(events: [Event], listed: [Event]) -> Bool {
 // The event at `at` undoes a proving period that began on that day: it's a closure or a new
 // opening, a failure that day or before the period is over, or the end of an outage that lasted too
 // long.
-spec fn voids_trial(events: [Event], at: Int, began: Day, rules: Rules) -> Bool {
+spec fn voids_proving(events: [Event], at: Int, began: Day, rules: Rules) -> Bool {
   0 <= at < events.size and match events[at].action {
     :closed | :opened => true
     :failed => events[at].on < began + max(rules.proving_days, 1)
@@ -24,9 +24,10 @@ spec fn voids_trial(events: [Event], at: Int, began: Day, rules: Rules) -> Bool 
 // It comes at most `repair_days` after its outage began, or after the day that follows its excuse.
 spec fn is_prompt_repair(events: [Event], at: Int, rules: Rules) -> Bool {
   0 <= at < events.size
-    and (is_excused(events, at, events[at].on - rules.repair_days - 1) or any failure in 0..at {
-      begins_outage(events, failure) and events[at].on - events[failure].on <= rules.repair_days
-    })
+    and (has_excuse_among(events, at, events[at].on - rules.repair_days - 1)
+      or any failure in 0..at {
+        begins_outage(events, failure) and events[at].on - events[failure].on <= rules.repair_days
+      })
 }
 
 // The site failed at `failure`, and none of the first `count` events has since closed it or begun
@@ -40,7 +41,7 @@ spec fn is_in_latest_outage(events: [Event], failure: Int, count: Int) -> Bool {
 }
 
 // After the first `count` events, the latest outage has an excuse through this day or a later one.
-spec fn is_excused(events: [Event], count: Int, day: Int) -> Bool {
+spec fn has_excuse_among(events: [Event], count: Int, day: Int) -> Bool {
   any failure in 0..count {
     is_in_latest_outage(events, failure, count)
       and events[failure].excused_through is some(last)
@@ -58,10 +59,12 @@ spec fn begins_outage(events: [Event], at: Int) -> Bool {
 
 // The event at `start` switched the site on, and none of the first `count` has voided the proving
 // period that it began.
-spec fn trial_stands(events: [Event], start: Int, count: Int, rules: Rules) -> Bool {
+spec fn proving_stands(events: [Event], start: Int, count: Int, rules: Rules) -> Bool {
   0 <= start < count <= events.size
     and events[start].action.is_start
-    and every later in start + 1..count { not voids_trial(events, later, events[start].on, rules) }
+    and every later in start + 1..count {
+      not voids_proving(events, later, events[start].on, rules)
+    }
 }
 
 // The event at `start` switched the site on, and none of the first `count` has stopped it since.
@@ -85,36 +88,36 @@ pub spec fn History.runs_on(self, day: Day) -> Bool {
 }
 
 // As things stand at the end of `today`, its latest outage has an excuse that reaches the day.
-pub spec fn History.has_excuse(self, today: Day, day: Int) -> Bool {
-  is_excused(@events, @count_by(today), day)
+pub spec fn History.has_excuse_as_of(self, today: Day, day: Int) -> Bool {
+  has_excuse_among(@events, @count_by(today), day)
 }
 
 // The first `count` events bear out the state.
 spec fn State.follows_from(self, events: [Event], count: Int, rules: Rules) -> Bool {
   0 <= count <= events.size
-    and @has_oldest_trial(events, count, rules)
+    and @has_oldest_proving(events, count, rules)
     and (@power is :running(_)) == (any start in 0..count { runs_since(events, start, count) })
     and (every start in 0..count {
       if runs_since(events, start, count) {
-        @power == :running(events[start].on) and trial_stands(events, start, count, rules)
+        @power == :running(events[start].on) and proving_stands(events, start, count, rules)
       }
     })
     and @is_shared == (any start in 0..count { shared_since(events, start, count) })
-    and (if @power is :off { @trial_began is none and @excused_through is none })
+    and (if @power is :off { @proving_began is none and @excused_through is none })
     and @has_latest_outage(events, count)
     and @has_longest_excuse(events, count)
 }
 
 // The state has the first day of the oldest proving period that still stands, if any does.
-spec fn State.has_oldest_trial(self, events: [Event], count: Int, rules: Rules) -> Bool {
-  (if @trial_began is some(began) {
+spec fn State.has_oldest_proving(self, events: [Event], count: Int, rules: Rules) -> Bool {
+  (if @proving_began is some(began) {
     any start in 0..count {
-      trial_stands(events, start, count, rules) and events[start].on == began
+      proving_stands(events, start, count, rules) and events[start].on == began
     }
   })
     and every start in 0..count {
-      if trial_stands(events, start, count, rules) {
-        @trial_began is some(began) and began <= events[start].on
+      if proving_stands(events, start, count, rules) {
+        @proving_began is some(began) and began <= events[start].on
       }
     }
 }

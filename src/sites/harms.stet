@@ -5,7 +5,9 @@ part of sites
 // including this one.
 spec fn History.is_long_out(self, last: Day) -> Bool {
   every day: Day {
-    if last - @rules.repair_days <= day <= last { not @runs_on(day) and not @has_excuse(day, day) }
+    if last - @rules.repair_days <= day <= last {
+      not @runs_on(day) and not @has_excuse_as_of(day, day)
+    }
   }
 }
 
@@ -17,12 +19,12 @@ pub proof fn long_outages_void_credit(history: History, last: Day, day: Day) {
 
   count = history.count_by(day)
   prove every start in 0..count {
-    if trial_stands(history.events, start, count, history.rules)
+    if proving_stands(history.events, start, count, history.rules)
         and history.events[start].on <= last {
-      not history.runs_on(day) and not history.has_excuse(day, day)
+      not history.runs_on(day) and not history.has_excuse_as_of(day, day)
     }
   } by {
-    no_restart_keeps_the_trial(history, last, start, count)
+    no_restart_keeps_old_proving(history, last, start, count)
     no_excuse_reaches_it(history, last, count)
   }
 }
@@ -48,12 +50,12 @@ pub proof fn only_proven_sites_count(history: History, day: Day) {
 
   count = history.count_by(day)
   prove every start in 0..count {
-    if trial_stands(history.events, start, count, history.rules)
+    if proving_stands(history.events, start, count, history.rules)
         and history.events[start].on + history.rules.proving_days <= day {
       history.has_proved_itself(history.events[start].on, day)
     }
   } by {
-    standing_trials_were_run(history, start, day)
+    counted_proving_was_run(history, start, day)
   }
 }
 
@@ -70,5 +72,5 @@ pub proof fn excused_outages_cost_nothing(history: History, failure: Event, eve:
 
   claim history.credit_on(day) is not :nothing
 
-  excuses_keep_the_trial(history, failure, eve, day, history.count_by(day))
+  excuses_keep_sites_proven(history, failure, eve, day, history.count_by(day))
 }

@@ -46,7 +46,7 @@ pub proof fn no_site_counts_sooner(history: History, today: Day, day: Day) {
   require today < day, history.credit_on(day) is not :nothing
   claim history.state_on(today).ready_day(today, history.rules) is some(ready) and ready <= day
 
-  old_trials_need_prompt_repairs(history, today, history.count_by(day))
+  old_proving_needs_prompt_repair(history, today, history.count_by(day))
 }
 
 // A site that's ready by a day counts from then on, if it's running or is switched on in time. One
