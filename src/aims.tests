@@ -1,14 +1,9 @@
 import time { Date }
 import ./dossier { Dossier }
+import ./fixtures { day_of, valley }
 import ./license { License }
 import ./order { aims_in_order }
 import ./replay
-
-const valley: Str = embed "../examples/valley.json"
-
-fn day(text: Str) -> Day {
-  (Date.read(text) else panic("a test's date is valid")).day_number()
-}
 
 fn shown(on: Day?) -> Text {
   if on is some(number) { "{Date.from_day_number(number)}" } else { "none" }
@@ -17,8 +12,8 @@ fn shown(on: Day?) -> Text {
 // Returns each aim's obligation, deadline and day, in the order that a plan takes them.
 fn aims(today: Str, ends: Str = "2038-12-31", source: Str = valley) -> List<Text> {
   checked = License.new(Dossier.from_json(source))
-  found = aims_of(Outlook.new(checked, day(today)), replay.timelines(checked), day(ends))
-  aims_in_order(found, checked, day(ends)).map(aim => {
+  found = aims_of(Outlook.new(checked, day_of(today)), replay.timelines(checked), day_of(ends))
+  aims_in_order(found, checked, day_of(ends)).map(aim => {
     "{checked.obligation_ids[aim.obligation]} {shown(aim.deadline)} {shown(aim.day)}"
   })
 }

@@ -1,8 +1,5 @@
 import ./dossier { Dossier }
-
-const valley: Str = embed "../examples/valley.json"
-
-fn date(text: Str) -> Date { Date.read(text) else panic("a test's date is valid") }
+import ./fixtures { date, valley }
 
 fn audited(source: Str, on: Str) -> Report {
   audit(License.new(Dossier.from_json(source)), date(on))

@@ -1,6 +1,5 @@
 import json
-
-const valley: Str = embed "../examples/valley.json"
+import ./fixtures { valley }
 
 // Reads the example with one piece of its text replaced.
 fn edited(from: Str, to: Str) -> License {

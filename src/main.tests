@@ -3,8 +3,8 @@ import rollout {
   Action, District, Event, Milestone, Obligation, Population, Report, Sanctions, Site, Terms,
 }
 import server/scenarios { CommandResult, run_command }
+import ./fixtures { date, valley }
 
-const valley: Str = embed "../examples/valley.json"
 const valley_summary: Str = embed "../examples/valley.txt"
 const valley_report: Str = embed "../examples/valley.report.json"
 
@@ -22,7 +22,7 @@ test "the example's summary, from a file or from standard input" with scenarios 
 
 test "--json writes the library's whole report" with scenarios {
   with_tool(() => {
-    on = Date.of(2027, 1, 8) else panic("that's a date")
+    on = date("2027-01-08")
     written = run_command("valley.json --on {on} --json").stdout
     expect json.decode_strict<Report>(written) == audit(License.new(Dossier.from_json(valley)), on)
 
@@ -381,8 +381,6 @@ test "a repeat_days of 0 is refused by name" with scenarios {
     expect found.exit_code == 1 and found.stdout == "" and found.stderr.contains("repeat_days")
   })
 }
-
-fn date(text: Str) -> Date { Date.read(text) else panic("a test's date is valid") }
 
 // The dossiers of the ticket on plans are built from these.
 fn duty(id: rollout.Id, milestones: [(Str, Population)]) -> Obligation {

@@ -1,17 +1,11 @@
-import time { Date }
 import ./dossier { Dossier }
+import ./fixtures { day_of, valley }
 import ./units { People }
-
-const valley: Str = embed "../examples/valley.json"
-
-fn day(text: Str) -> Day {
-  (Date.read(text) else panic("a test's date is valid")).day_number()
-}
 
 // Returns the most that the national and the rural obligation could reach.
 fn best(today: Str, on: Str, source: Str = valley) -> List<People> {
   checked = License.new(Dossier.from_json(source))
-  Outlook.new(checked, day(today)).best_timelines().map(line => line.on(day(on)))
+  Outlook.new(checked, day_of(today)).best_timelines().map(line => line.on(day_of(on)))
 }
 
 test "unsharing helps at once, a proving site in its own time, and a new one last" {

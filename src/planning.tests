@@ -1,9 +1,6 @@
 import ./dossier { Dossier }
+import ./fixtures { date, valley }
 import ./units
-
-const valley: Str = embed "../examples/valley.json"
-
-fn date(text: Str) -> Date { Date.read(text) else panic("a test's date is valid") }
 
 fn planned(source: Str, on: Str) -> Plan { plan(License.new(Dossier.from_json(source)), date(on)) }
 

@@ -1,11 +1,5 @@
-import time { Date }
 import ./dossier { Dossier }
-
-const valley: Str = embed "../examples/valley.json"
-
-fn day_of(date: Str) -> Day {
-  (Date.read(date) else panic("a test's date is valid")).day_number()
-}
+import ./fixtures { day_of, valley }
 
 test "the rural timeline rises as each site proves itself, and ignores the trailer" {
   rural = timelines(License.new(Dossier.from_json(valley)))[1]
