@@ -105,6 +105,11 @@ test "a misspelled field or a number out of range is refused where it's read" {
   expect refusal(`"cure_days": 120`, `"cure_days": -1`).contains("cure_days")
 }
 
+test "hold_days and repeat_days are read by name" {
+  rural = edited(`: 365`, `: 365, "hold_days": 30, "repeat_days": 20`).obligations[1]
+  expect rural.sanctions.hold_days == 30 and rural.sanctions.repeat_days == 20
+}
+
 test "a bad hold_days is refused by name" {
   value = each("-1", "1.5", `"30"`, "null", "3652426")
   expect refusal(`: 365`, `: 365, "hold_days": ` + value).contains("sanctions.hold_days")

@@ -3,13 +3,18 @@ import rollout {
   Action, District, Event, Milestone, Obligation, Population, Report, Sanctions, Site, Terms,
 }
 import server/scenarios { CommandResult, run_command }
-import ./fixtures { date, valley }
+import ./fixtures { date, district, dossier_of, opened, shared, valley }
 
 const valley_summary: Str = embed "../examples/valley.txt"
 const valley_report: Str = embed "../examples/valley.report.json"
 
-fn with_tool(scene: fn()) {
+pub fn with_tool(scene: fn()) {
   scenarios.run(main, autostart: false, files: [("valley.json", valley)], scene)
+}
+
+// Gives the command this dossier on its standard input.
+pub fn run_on(given: Dossier, options: Str) -> CommandResult {
+  run_command("- {options}", input: json.encode(given))
 }
 
 test "the example's summary, from a file or from standard input" with scenarios {
@@ -127,25 +132,21 @@ test "a damaged dossier is refused, or audited and planned for, without a panic"
   expect plan_summary(plan(checked, on)).starts_with("As of ")
 }
 
-// The ticket's dossiers: one obligation to serve all of Ashby from 2026, and a mast that opened
-// there a year before. `more_sanctions` is JSON, and `events` follow the opening.
-fn ashby(more_sanctions: Str, events: [(Str, Str)]) -> Text {
-  history = events.map(((on, event)) => `, {"on": "` + on + `", "event": "` + event + `"}`).join("")
-  """
-    \{"license": \{"ends": "2035-12-31", "proving_days": 30, "repair_days": 60,
-      "shared_credit_percent": 50, "obligations": [\{"id": "rural", "scope": "all",
-        "milestones": [\{"due": "2026-01-01", "target": \{"percent": 100}}],
-        "sanctions": \{"notice_days": 10, "cure_days": 20, "term_cut_days": 365{more_sanctions}}}]},
-     "districts": [\{"id": "Ashby", "population": 1000}],
-     "sites": [\{"id": "mast", "serves": ["Ashby"],
-       "history": [\{"on": "2025-01-01", "event": "opened"}{history}]}]}
-    """
+test "a repeat_days of 0 is refused by name" with scenarios {
+  with_tool(() => {
+    source = valley.replace(`: 365`, `: 365, "repeat_days": 0`)
+    found = run_command("- --on 2026-06-01", input: source)
+    expect found.exit_code == 1 and found.stdout == "" and found.stderr.contains("repeat_days")
+  })
 }
 
 test "a shared site isn't said to lack credit if the license gives it all" with scenarios {
   with_tool(() => {
-    given = ashby("", [("2025-06-01", "shared")])
-    expect run_command("- --on 2026-06-01", input: given.replace(": 50,", ": 100,")).stdout == """
+    rural = fixtures.duty("rural", [("2026-01-01", :percent(100))])
+    mast = fixtures.site("mast", ["Ashby"], [opened("2025-01-01"), shared("2025-06-01")])
+    var given = dossier_of([district("Ashby", 1000)], [rural], [mast])
+    given.license.shared_credit_percent = 100
+    expect run_on(given, "--on 2026-06-01").stdout == """
       As of 2026-06-01
       The license ends on 2035-12-31
 
@@ -155,230 +156,9 @@ test "a shared site isn't said to lack credit if the license gives it all" with 
 
       """
 
-    expect run_command("- --on 2026-06-01", input: given.replace(": 50,", ": 99.99,")).stdout
+    given.license.shared_credit_percent = 99.99
+    expect run_on(given, "--on 2026-06-01").stdout
       .ends_with("Sites without full credit\n  mast: shared\n")
-  })
-}
-
-test "a day on the air now and then only puts off the cut" with scenarios {
-  with_tool(() => {
-    given = ashby(`, "hold_days": 30`, [
-      ("2026-03-01", "failed"),
-      ("2026-03-15", "restored"),
-      ("2026-03-16", "failed"),
-      ("2026-03-30", "restored"),
-      ("2026-03-31", "failed"),
-      ("2026-04-14", "restored"),
-    ])
-    expect run_command("- --on 2026-04-20", input: given).stdout == """
-      As of 2026-04-20
-      The license ends on 2034-12-31, shortened from 2035-12-31
-
-      rural: met
-        Credited: 1,000 of 1,000 people
-        Required since 2026-01-01: 1,000
-        Shortfall from 2026-03-01 (milestone 2026-01-01): warned on 2026-03-11, term cut by 365 days on 2026-04-02, cured on 2026-04-14 if it holds through 2026-05-14
-          Reopened on 2026-03-16, 2026-03-31
-
-      """
-  })
-}
-
-test "a cure is undone on the last of its hold_days, and not on the day after" with scenarios {
-  with_tool(() => {
-    given = ashby(`, "hold_days": 30`, [
-      ("2026-03-01", "failed"),
-      ("2026-03-06", "restored"),
-      ("2026-04-05", "failed"),
-      ("2026-04-07", "restored"),
-      ("2026-05-08", "failed"),
-    ])
-    expect run_command("- --on 2026-05-09", input: given).stdout == """
-      As of 2026-05-09
-      The license ends on 2035-12-31
-
-      rural: short, not yet warned
-        Credited: 0 of 1,000 people
-        Required since 2026-01-01: 1,000, a gap of 1,000, which these districts would close:
-          Ashby +1,000 (unserved)
-        Shortfall from 2026-03-01 (milestone 2026-01-01): no warning, cured on 2026-04-07
-          Reopened on 2026-04-05
-        Shortfall from 2026-05-08 (milestone 2026-01-01): warning due on 2026-05-18
-
-      Sites without full credit
-        mast: down
-
-      """
-  })
-}
-
-test "a pause in sharing only puts off the warning" with scenarios {
-  with_tool(() => {
-    given = ashby(`, "hold_days": 30`, [
-      ("2026-03-01", "shared"),
-      ("2026-03-06", "unshared"),
-      ("2026-03-26", "shared"),
-    ])
-    expect run_command("- --on 2026-03-27", input: given).stdout == """
-      As of 2026-03-27
-      The license ends on 2035-12-31
-
-      rural: short, not yet warned
-        Credited: 500 of 1,000 people
-        Required since 2026-01-01: 1,000, a gap of 500, which these districts would close:
-          Ashby +500 (shared sites only)
-        Shortfall from 2026-03-01 (milestone 2026-01-01): warning due on 2026-03-31
-          Reopened on 2026-03-26
-
-      Sites without full credit
-        mast: shared
-
-      """
-  })
-}
-
-test "a shortfall reopens beside a new one of a later milestone" with scenarios {
-  given = """
-    \{"license": \{"ends": "2035-12-31", "proving_days": 30, "repair_days": 60,
-      "shared_credit_percent": 50, "obligations": [\{"id": "rural", "scope": "all",
-        "milestones": [\{"due": "2026-01-01", "target": \{"percent": 60}},
-          \{"due": "2026-06-01", "target": \{"percent": 100}}],
-        "sanctions": \{"notice_days": 10, "cure_days": 20, "term_cut_days": 365, "hold_days": 30}}]},
-     "districts": [\{"id": "Ashby", "population": 600}, \{"id": "Birchdale", "population": 400}],
-     "sites": [
-       \{"id": "mast", "serves": ["Ashby"], "history": [
-         \{"on": "2025-01-01", "event": "opened"}, \{"on": "2026-05-20", "event": "failed"},
-         \{"on": "2026-05-25", "event": "restored"}, \{"on": "2026-06-10", "event": "failed"}]},
-       \{"id": "ridge", "serves": ["Birchdale"], "history": [
-         \{"on": "2026-04-28", "event": "opened"}, \{"on": "2026-06-10", "event": "failed"}]}]}
-    """
-
-  with_tool(() => {
-    expect run_command("- --on 2026-06-16", input: given).stdout == """
-      As of 2026-06-16
-      The license ends on 2035-12-31
-
-      rural: warned, in its cure period
-        Credited: 0 of 1,000 people
-        Required since 2026-06-01: 1,000, a gap of 1,000, which these districts would close:
-          Ashby +600 (unserved)
-          Birchdale +400 (unserved)
-        Shortfall from 2026-05-20 (milestone 2026-01-01): warned on 2026-06-15, cure period ending on 2026-07-05
-          Reopened on 2026-06-10
-        Shortfall from 2026-06-10 (milestone 2026-06-01): warning due on 2026-06-20
-
-      Sites without full credit
-        mast: down
-        ridge: down
-
-      """
-  })
-}
-
-test "a cure has to hold only within the term, and is final once it has" with scenarios {
-  (ends, on, ending) = each(
-    ("2035-12-31", "2026-04-04", "cured on 2026-03-06 if it holds through 2026-04-05\n"),
-    ("2035-12-31", "2026-04-05", "cured on 2026-03-06\n"),
-    ("2026-03-20", "2026-03-19", "cured on 2026-03-06 if it holds through 2026-03-20\n"),
-    ("2026-03-20", "2026-03-21", "cured on 2026-03-06\n"),
-  )
-
-  with_tool(() => {
-    given = ashby(`, "hold_days": 30`, [("2026-03-01", "failed"), ("2026-03-06", "restored")])
-    expect run_command("- --on {on}", input: given.replace("2035-12-31", ends)).stdout
-      .ends_with(ending)
-  })
-}
-
-test "never building goes on costing, until the license ends" with scenarios {
-  with_tool(() => {
-    var given =
-      Dossier.from_json(ashby(`, "repeat_days": 100`, []).replace("2035-12-31", "2029-06-30"))
-    given.sites.clear()
-    expect run_command("- --on 2027-01-09", input: json.encode(given)).stdout == """
-      As of 2026-08-19
-      The license ended on 2026-08-19, shortened from 2029-06-30
-
-      rural: in breach
-        Credited: 0 of 1,000 people
-        Required since 2026-01-01: 1,000, a gap of 1,000, which these districts would close:
-          Ashby +1,000 (unserved)
-        Shortfall from 2026-01-01 (milestone 2026-01-01): warned on 2026-01-11, term cut by 365 days on 2026-01-31
-          Cut again on 2026-05-11, 2026-08-19
-
-      """
-  })
-}
-
-test "a shortfall's reopenings, further cuts and unheld cure are shown in that order"
-    with scenarios {
-  with_tool(() => {
-    given = ashby(`, "hold_days": 30, "repeat_days": 20`, [
-      ("2026-03-01", "failed"),
-      ("2026-04-10", "restored"),
-      ("2026-04-15", "failed"),
-      ("2026-05-20", "restored"),
-    ])
-    expect run_command("- --on 2026-06-01", input: given).stdout.ends_with(
-      "2026-06-19\n    Reopened on 2026-04-15\n    Cut again on 2026-04-25, 2026-05-15\n"
-    )
-    expect run_command("- --on 2026-06-01 --json", input: given).stdout == """
-      \{
-        "on": "2026-06-01",
-        "term": \{
-          "granted_until": "2035-12-31",
-          "ends": "2032-12-31",
-          "has_ended": false
-        },
-        "obligations": [
-          \{
-            "id": "rural",
-            "standing": "met",
-            "population": 1000,
-            "credited": 1000.0000,
-            "current": \{
-              "due": "2026-01-01",
-              "required": 1000.0000,
-              "gap": 0.0000,
-              "districts": []
-            },
-            "shortfalls": [
-              \{
-                "milestone": "2026-01-01",
-                "began": "2026-03-01",
-                "stage": "sanctioned",
-                "warning_on": "2026-03-11",
-                "cure_by": "2026-03-31",
-                "cured_on": "2026-05-20",
-                "term_cut_days": 365,
-                "reopened_on": [
-                  "2026-04-15"
-                ],
-                "cut_again_on": [
-                  "2026-04-25",
-                  "2026-05-15"
-                ],
-                "must_hold_through": "2026-06-19"
-              }
-            ]
-          }
-        ],
-        "sites": [
-          \{
-            "id": "mast",
-            "status": "credited"
-          }
-        ]
-      }
-
-      """
-  })
-}
-
-test "a repeat_days of 0 is refused by name" with scenarios {
-  with_tool(() => {
-    found = run_command("- --on 2026-06-01", input: ashby(`, "repeat_days": 0`, []))
-    expect found.exit_code == 1 and found.stdout == "" and found.stderr.contains("repeat_days")
   })
 }
 
