@@ -10,6 +10,12 @@ pub fn date(text: Str) -> Date { Date.read(text) else panic("a test's date is va
 
 pub fn day_of(text: Str) -> Day { date(text).day_number() }
 
+pub const ashby = district("Ashby", 400)
+pub const birchdale = district("Birchdale", 350)
+pub const cole = district("Cole", 250)
+
+pub const county: List<District> = [ashby, birchdale, cole]
+
 // A test that needs other terms or sanctions sets those fields afterward.
 pub fn dossier_of(
   districts: List<District>,
@@ -40,9 +46,19 @@ pub fn duty(id: Id, milestones: [(Str, Target)], scope: Scope = :all) -> Obligat
 
 pub fn site(id: Id, serves: List<Id>, history: List<Event>) -> Site { Site { id, serves, history } }
 
+// It opened on 2025-01-01, and has these events afterward.
+pub fn proven_site(id: Id, serves: List<Id>, later: [Event] = []) -> Site {
+  site(id, serves, [opened("2025-01-01")] + later)
+}
+
 pub fn opened(on: Str) -> Event { Event { on: date(on), event: :opened } }
 
 pub fn failed(on: Str) -> Event { Event { on: date(on), event: :failed } }
+
+// A failure that has an excuse.
+pub fn excused(on: Str, through: Str) -> Event {
+  Event { ..failed(on), excused_through: date(through) }
+}
 
 pub fn restored(on: Str) -> Event { Event { on: date(on), event: :restored } }
 

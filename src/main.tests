@@ -17,6 +17,11 @@ pub fn run_on(given: Dossier, options: Str) -> CommandResult {
   run_command("- {options}", input: json.encode(given))
 }
 
+// The command succeeds on this dossier, and prints just this.
+pub fn expect_output(given: Dossier, options: Str, stdout: Str) {
+  with_tool(() => { expect run_on(given, options) == CommandResult { stdout } })
+}
+
 test "the example's summary, from a file or from standard input" with scenarios {
   with_tool(() => {
     expected = CommandResult { stdout: valley_summary }
@@ -536,223 +541,6 @@ fn struck(
   found
 }
 
-fn run_storm(people: Population, sites: List<Site>, options: Str) -> CommandResult {
-  given = county([duty("rural", [("2026-01-01", people)])], sites)
-  run_command("- {options}", input: json.encode(given))
-}
-
-test "a site that's restored within its excuse loses nothing" with scenarios {
-  sites: List<Site> = [
-    struck("mast", "Ashby", "2026-03-01", "2026-03-31", [("2026-03-25", :restored)]),
-  ]
-  stdout = """
-    As of 2026-04-10
-    The license ends on 2035-12-31
-
-    rural: met
-      Credited: 400 of 1,000 people
-      Required since 2026-01-01: 400
-
-    """
-
-  with_tool(() => {
-    expect run_storm(400, sites, "--on 2026-04-10") == CommandResult { stdout }
-  })
-}
-
-test "excused sites are listed last and apart, and sharing still discounts them" with scenarios {
-  sites: List<Site> = [
-    struck("ridge", "Birchdale", "2026-03-01", "2026-03-31", [("2026-03-10", :shared)]),
-    site("tower", ["Cole"], [("2025-01-01", :opened), ("2026-03-01", :failed)]),
-    struck("mast", "Ashby", "2026-03-02", "2026-04-15"),
-  ]
-
-  stdout = """
-    As of 2026-03-15
-    The license ends on 2035-12-31
-
-    rural: short, not yet warned
-      Credited: 575 of 1,000 people
-      Required since 2026-01-01: 750, a gap of 175, which these districts would close:
-        Cole +250 (unserved)
-      Shortfall from 2026-03-10 (milestone 2026-01-01): warning due on 2026-03-20
-
-    Sites without full credit
-      tower: down
-
-    Excused sites
-      ridge: through 2026-03-31
-      mast: through 2026-04-15
-
-    """
-
-  with_tool(() => {
-    expect run_storm(750, sites, "--on 2026-03-15") == CommandResult { stdout }
-  })
-}
-
-test "in JSON, an excused site has its date, and one whose excuse is over is down" with scenarios {
-  sites: List<Site> = [
-    struck("mast", "Ashby", "2026-03-01", "2026-03-31"),
-    struck("ridge", "Birchdale", "2026-03-30", "2026-03-30"),
-  ]
-
-  stdout = """
-    \{
-      "on": "2026-03-31",
-      "term": \{
-        "granted_until": "2035-12-31",
-        "ends": "2035-12-31",
-        "has_ended": false
-      },
-      "obligations": [
-        \{
-          "id": "rural",
-          "standing": "met",
-          "population": 1000,
-          "credited": 400.0000,
-          "current": \{
-            "due": "2026-01-01",
-            "required": 400.0000,
-            "gap": 0.0000,
-            "districts": []
-          },
-          "shortfalls": []
-        }
-      ],
-      "sites": [
-        \{
-          "id": "mast",
-          "status": "excused",
-          "excused_through": "2026-03-31"
-        },
-        \{
-          "id": "ridge",
-          "status": "down"
-        }
-      ]
-    }
-
-    """
-
-  with_tool(() => {
-    expect run_storm(400, sites, "--on 2026-03-31 --json") == CommandResult { stdout }
-  })
-}
-
-test "a shortfall begins on the day after the excuse" with scenarios {
-  sites: List<Site> = [struck("mast", "Ashby", "2026-03-01", "2026-03-31")]
-  stdout = """
-    As of 2026-05-01
-    The license ends on 2034-12-31, shortened from 2035-12-31
-
-    rural: in breach
-      Credited: 0 of 1,000 people
-      Required since 2026-01-01: 400, a gap of 400, which these districts would close:
-        Ashby +400 (unserved)
-      Shortfall from 2026-04-01 (milestone 2026-01-01): warned on 2026-04-11, term cut by 365 days on 2026-05-01
-
-    Sites without full credit
-      mast: down
-
-    """
-
-  with_tool(() => {
-    expect run_storm(400, sites, "--on 2026-05-01") == CommandResult { stdout }
-  })
-}
-
-test "after an excuse, a site has its repair_days and no more" with scenarios {
-  sites: List<Site> = [
-    struck("mast", "Ashby", "2026-03-01", "2026-03-31", [("2026-04-11", :restored)]),
-    struck("ridge", "Birchdale", "2026-03-01", "2026-03-31", [("2026-04-12", :restored)]),
-  ]
-
-  stdout = """
-    As of 2026-04-20
-    The license ends on 2035-12-31
-
-    rural: met
-      Credited: 400 of 1,000 people
-      Required since 2026-01-01: 400
-      Shortfall from 2026-04-01 (milestone 2026-01-01): no warning, cured on 2026-04-11
-
-    Sites without full credit
-      ridge: proving, counts from 2026-05-12
-
-    """
-
-  with_tool(() => {
-    expect run_storm(400, sites, "--on 2026-04-20") == CommandResult { stdout }
-  })
-}
-
-test "an excuse covers neither a closure nor a later outage" with scenarios {
-  sites: List<Site> = [
-    struck("mast", "Ashby", "2026-03-01", "2026-03-31", [("2026-03-10", :closed)]),
-    struck("ridge", "Birchdale", "2026-03-01", "2026-03-31", [
-      ("2026-03-05", :restored),
-      ("2026-03-12", :failed),
-    ]),
-  ]
-
-  stdout = """
-    As of 2026-03-15
-    The license ends on 2035-12-31
-
-    rural: short, not yet warned
-      Credited: 0 of 1,000 people
-      Required since 2026-01-01: 750, a gap of 750, which these districts would close:
-        Ashby +400 (unserved)
-        Birchdale +350 (unserved)
-      Shortfall from 2026-03-10 (milestone 2026-01-01): warning due on 2026-03-20
-
-    Sites without full credit
-      mast: off
-      ridge: down
-
-    """
-
-  with_tool(() => {
-    expect run_storm(750, sites, "--on 2026-03-15") == CommandResult { stdout }
-  })
-}
-
-test "an excuse that ends before its failure is refused" with scenarios {
-  sites: List<Site> = [struck("mast", "Ashby", "2026-03-01", "2026-02-28")]
-  stderr =
-    "rollout: site \"mast\" failed on 2026-03-01, which is after its excused_through, 2026-02-28\n"
-  with_tool(() => {
-    expect run_storm(400, sites, "--on 2026-03-15") == CommandResult { exit_code: 1, stderr }
-  })
-}
-
-test "so is one on a closure, even after the report's day" with scenarios {
-  var sites: List<Site> = [struck("mast", "Ashby", "2026-03-01", "2026-03-31")]
-  sites[0].history[1].event = :closed
-  stderr =
-    "rollout: site \"mast\" was closed on 2026-03-01, and only a failure can have excused_through\n"
-  with_tool(() => {
-    expect run_storm(400, sites, "--on 2026-02-01") == CommandResult { exit_code: 1, stderr }
-  })
-}
-
-test "an excused site's date may be after the term, and its id can't forge a line" with scenarios {
-  sites: List<Site> = [struck("x\nrural: met", "Ashby", "2026-03-01", "9999-12-31")]
-  with_tool(() => {
-    expect run_storm(400, sites, "--on 2040-01-01").stdout
-      .ends_with("2026-01-01: 400\n\nExcused sites\n  x\u{fffd}rural: met: through 9999-12-31\n")
-  })
-}
-
-test "a site that was still proving is down, whatever its excuse" with scenarios {
-  sites: List<Site> = [struck("mast", "Ashby", "2025-01-30", "2026-03-31")]
-  with_tool(() => {
-    expect run_storm(400, sites, "--on 2025-06-01").stdout
-      .ends_with("\nSites without full credit\n  mast: down\n")
-  })
-}
-
 test "a plan counts a site while it's excused, and then restores it to keep that target"
     with scenarios {
   first = duty("first", [("2026-03-31", 400)])
@@ -873,52 +661,6 @@ test "a plan sees past the next milestone, in time to build for the one after" w
 
       """,
   )
-}
-
-test "with no proving period, an excuse helps only a site that has run for a day" with scenarios {
-  var sites: List<Site> = [
-    site(
-      "mast",
-      ["Ashby"],
-      [("2025-01-01", :opened), ("2025-02-01", :failed), ("2026-01-01", :restored)],
-    ),
-    site("ridge", ["Birchdale"], [("2026-01-01", :opened)]),
-    site("hill", ["Cole"], [("2025-12-31", :opened)]),
-    site(
-      "tower",
-      ["Cole"],
-      [("2025-01-01", :opened), ("2025-12-22", :failed), ("2026-01-01", :restored)],
-    ),
-  ]
-
-  storm = Event { on: date("2026-01-01"), event: :failed, excused_through: date("2026-12-31") }
-  for edit each in sites { each.history.push(storm) }
-  var given = county([duty("rural", [("2026-01-01", 1000)])], sites)
-  given.license.proving_days = 0
-  stdout = """
-    As of 2026-01-05
-    The license ends on 2035-12-31
-
-    rural: short, not yet warned
-      Credited: 250 of 1,000 people
-      Required since 2026-01-01: 1,000, a gap of 750, which these districts would close:
-        Ashby +400 (unserved)
-        Birchdale +350 (unserved)
-      Shortfall from 2026-01-01 (milestone 2026-01-01): warning due on 2026-01-11
-
-    Sites without full credit
-      mast: down
-      ridge: down
-
-    Excused sites
-      hill: through 2026-12-31
-      tower: through 2026-12-31
-
-    """
-
-  with_tool(() => {
-    expect run_command("- --on 2026-01-05", input: json.encode(given)) == CommandResult { stdout }
-  })
 }
 
 test "a plan restores a site before its excuse runs out, and not just for a milestone"

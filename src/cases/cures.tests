@@ -2,7 +2,7 @@
 import server/scenarios
 import ../dossier { Dossier, Event }
 import ../fixtures {
-  date, district, dossier_of, duty, failed, opened, restored, shared, site, unshared,
+  date, district, dossier_of, duty, failed, opened, proven_site, restored, shared, site, unshared,
 }
 import ../main { run_on, with_tool }
 import ../units { Days, Interval }
@@ -13,7 +13,7 @@ fn one_mast(events: [Event], hold_days: Days = 0, repeat_days: Interval? = none)
   var rural = duty("rural", [("2026-01-01", :percent(100))])
   rural.sanctions.hold_days = hold_days
   rural.sanctions.repeat_days = repeat_days
-  mast = site("mast", ["Ashby"], [opened("2025-01-01")] + events)
+  mast = proven_site("mast", ["Ashby"], events)
   var given = dossier_of([district("Ashby", 1000)], [rural], [mast])
   given.license.repair_days = 60
   given
@@ -101,10 +101,10 @@ test "a shortfall reopens beside a new one of a later milestone" with scenarios 
   var rural = duty("rural", [("2026-01-01", :percent(60)), ("2026-06-01", :percent(100))])
   rural.sanctions.hold_days = 30
   sites = [
-    site(
+    proven_site(
       "mast",
       ["Ashby"],
-      [opened("2025-01-01"), failed("2026-05-20"), restored("2026-05-25"), failed("2026-06-10")],
+      [failed("2026-05-20"), restored("2026-05-25"), failed("2026-06-10")],
     ),
     site("ridge", ["Birchdale"], [opened("2026-04-28"), failed("2026-06-10")]),
   ]
