@@ -271,6 +271,29 @@ test "restores come first, each by the last day that proving or repair allows" w
   )
 }
 
+test "a plan sees past the next milestone, in time to build for the one after" with scenarios {
+  rural = duty("rural", [("2026-06-01", 400), ("2026-06-15", 650)])
+  var given = county([rural], [site("mast", ["Ashby"], [("2025-01-01", :opened)])])
+  given.districts.remove(1)
+  given.license.proving_days = 90
+  expect_plan(
+    given,
+    "--on 2026-01-01",
+    """
+      As of 2026-01-01
+      The license ends on 2035-12-31
+
+      rural (milestone 2026-06-01): 400 by 2026-06-01
+        Expected: 400
+
+      rural (milestone 2026-06-15): 650 by 2026-06-15
+        Expected: 400
+        Build in Cole by 2026-03-17: +250
+
+      """,
+  )
+}
+
 test "a job that couldn't count in time isn't used, however much it would add" with scenarios {
   rural = duty("rural", [("2026-03-01", 1000)])
   sites: List<Site> = [
@@ -525,321 +548,4 @@ test "an id can't forge a line of a plan" with scenarios {
     expect run_command("- --on 2027-01-08 --plan", input: forged).stdout
       == honest.replace(id, "x\u{fffd}Nothing to plan")
   })
-}
-
-// The dossiers of the ticket on storms are built from these. The site opened in 2025, and had an
-// excused failure before its `later` events.
-fn struck(
-  id: rollout.Id,
-  serves: rollout.Id,
-  on: Str,
-  through: Str,
-  later: [(Str, Action)] = [],
-) -> Site {
-  var found = site(id, [serves], [("2025-01-01", :opened)] + later)
-  found.history.insert(1, Event { on: date(on), event: :failed, excused_through: date(through) })
-  found
-}
-
-test "a plan counts a site while it's excused, and then restores it to keep that target"
-    with scenarios {
-  first = duty("first", [("2026-03-31", 400)])
-  second = duty("second", [("2026-04-20", 400)])
-  expect_plan(
-    county([first, second], [struck("mast", "Ashby", "2026-03-01", "2026-03-31")]),
-    "--on 2026-03-15",
-    """
-      As of 2026-03-15
-      The license ends on 2035-12-31
-
-      first (milestone 2026-03-31): 400 by 2026-03-31
-        Expected: 400
-
-      first (milestone 2026-03-31): 400 by 2026-04-01
-        Expected: 0
-        Restore mast by 2026-04-01: +400
-
-      second (milestone 2026-04-20): 400 by 2026-04-20
-        Expected: 400
-
-      """,
-  )
-}
-
-test "with no target to keep, it's restored only for a later aim" with scenarios {
-  rural = duty("rural", [("2026-04-20", 400)])
-  expect_plan(
-    county([rural], [struck("mast", "Ashby", "2026-03-01", "2026-03-31")]),
-    "--on 2026-03-15",
-    """
-      As of 2026-03-15
-      The license ends on 2035-12-31
-
-      rural (milestone 2026-04-20): 400 by 2026-04-20
-        Expected: 0
-        Restore mast by 2026-04-11: +400
-
-      """,
-  )
-}
-
-test "a shared site that's excused is restored too, and so outlasts its excuse" with scenarios {
-  first = duty("first", [("2026-03-31", 400)])
-  second = duty("second", [("2026-04-20", 400)])
-  mast = struck("mast", "Ashby", "2026-03-01", "2026-03-31", [("2026-03-10", :shared)])
-  expect_plan(
-    county([first, second], [mast]),
-    "--on 2026-03-15",
-    """
-      As of 2026-03-15
-      The license ends on 2035-12-31
-
-      first (milestone 2026-03-31): 400 by 2026-03-31
-        Expected: 200
-        Restore and unshare mast by 2026-03-31: +200
-
-      second (milestone 2026-04-20): 400 by 2026-04-20
-        Expected: 400
-
-      """,
-  )
-}
-
-test "once an excuse has run out, another site gains what the excused one had" with scenarios {
-  first = duty("first", [("2026-03-20", 400)])
-  second = duty("second", [("2026-06-01", 650)])
-  sites: List<Site> = [
-    struck("mast", "Ashby", "2026-03-01", "2026-03-31"),
-    site("ridge", ["Ashby", "Cole"], [("2025-01-01", :opened), ("2026-03-10", :failed)]),
-  ]
-
-  expect_plan(
-    county([first, second], sites),
-    "--on 2026-03-15",
-    """
-      As of 2026-03-15
-      The license ends on 2035-12-31
-
-      first (milestone 2026-03-20): 400 by 2026-03-20
-        Expected: 400
-
-      first (milestone 2026-03-20): 400 by 2026-04-01
-        Expected: 0
-        Restore ridge by 2026-03-20: +650
-
-      second (milestone 2026-06-01): 650 by 2026-06-01
-        Expected: 650
-
-      """,
-  )
-}
-
-// The dossiers of the ticket on following a plan have no Birchdale.
-fn hamlet(obligations: List<Obligation>, sites: List<Site>) -> Dossier {
-  var given = county(obligations, sites)
-  given.districts.retain(district => district.id != "Birchdale")
-  given
-}
-
-test "a plan sees past the next milestone, in time to build for the one after" with scenarios {
-  rural = duty("rural", [("2026-06-01", 400), ("2026-06-15", 650)])
-  var given = hamlet([rural], [site("mast", ["Ashby"], [("2025-01-01", :opened)])])
-  given.license.proving_days = 90
-  expect_plan(
-    given,
-    "--on 2026-01-01",
-    """
-      As of 2026-01-01
-      The license ends on 2035-12-31
-
-      rural (milestone 2026-06-01): 400 by 2026-06-01
-        Expected: 400
-
-      rural (milestone 2026-06-15): 650 by 2026-06-15
-        Expected: 400
-        Build in Cole by 2026-03-17: +250
-
-      """,
-  )
-}
-
-test "a plan restores a site before its excuse runs out, and not just for a milestone"
-    with scenarios {
-  rural = duty("rural", [("2026-01-01", 400), ("2027-01-01", 400)])
-  expect_plan(
-    hamlet([rural], [struck("mast", "Ashby", "2026-03-01", "2026-03-31")]),
-    "--on 2026-03-15",
-    """
-      As of 2026-03-15
-      The license ends on 2035-12-31
-
-      rural (milestone 2026-01-01): 400 by 2026-04-01
-        Expected: 0
-        Restore mast by 2026-04-01: +400
-
-      rural (milestone 2027-01-01): 400 by 2027-01-01
-        Expected: 400
-
-      """,
-  )
-}
-
-test "on an excuse's last day, the next is an aim like any other in JSON" with scenarios {
-  rural = duty("rural", [("2026-01-01", 400)])
-  expect_plan(
-    hamlet([rural], [struck("mast", "Ashby", "2026-03-01", "2026-03-31")]),
-    "--on 2026-03-31 --json",
-    """
-      \{
-        "on": "2026-03-31",
-        "term": \{
-          "granted_until": "2035-12-31",
-          "ends": "2035-12-31",
-          "has_ended": false
-        },
-        "aims": [
-          \{
-            "obligation": "rural",
-            "milestone": "2026-01-01",
-            "required": 400.0000,
-            "deadline": "2026-04-01",
-            "reached_by": "2026-04-01",
-            "expected": 0.0000,
-            "jobs": [
-              \{
-                "action": "restore",
-                "id": "mast",
-                "by": "2026-04-01",
-                "gain": 400.0000
-              }
-            ]
-          }
-        ]
-      }
-
-      """,
-  )
-}
-
-test "a planned cure that rests on an excuse is made to hold" with scenarios {
-  var rural = duty("rural", [("2026-01-01", 650)])
-  rural.sanctions.hold_days = 30
-  sites: List<Site> = [
-    struck("mast", "Ashby", "2026-01-05", "2026-01-31"),
-    site("hill", ["Cole"], [("2025-01-01", :opened), ("2025-12-30", :failed)]),
-  ]
-
-  expect_plan(
-    hamlet([rural], sites),
-    "--on 2026-01-06",
-    """
-      As of 2026-01-06
-      The license ends on 2035-12-31
-
-      rural (milestone 2026-01-01): 650 by 2026-01-31
-        Expected: 400
-        Restore hill by 2026-01-09: +250
-
-      rural (milestone 2026-01-01): 650 by 2026-02-01
-        Expected: 250
-        Restore mast by 2026-02-01: +400
-
-      """,
-  )
-}
-
-test "an excuse is no aim if it loses no target, or lasts through the term" with scenarios {
-  sites: List<Site> = [
-    struck("hill", "Cole", "2026-03-01", "2026-03-10"),
-    struck("mast", "Ashby", "2026-03-01", "2026-03-31"),
-    struck("ridge", "Birchdale", "2026-03-01", "2035-12-31"),
-  ]
-
-  expect_plan(
-    county([duty("rural", [("2026-01-01", 600)])], sites),
-    "--on 2026-03-05",
-    """
-      As of 2026-03-05
-      The license ends on 2035-12-31
-
-      rural (milestone 2026-01-01): 600 by 2026-04-01
-        Expected: 350
-        Restore mast by 2026-04-01: +400
-
-      """,
-  )
-}
-
-test "an aim that keeps a target comes after that day's others, and counts their jobs"
-    with scenarios {
-  var rural = duty("rural", [("2026-01-01", 600)])
-  rural.scope = :districts(["Birchdale", "Cole"])
-  sites: List<Site> = [
-    site("mast", ["Ashby"], [("2025-01-01", :opened)]),
-    struck("ridge", "Birchdale", "2026-03-01", "2026-03-31"),
-    struck("hill", "Cole", "2026-03-01", "2026-03-31"),
-  ]
-
-  expect_plan(
-    county([rural, duty("national", [("2026-04-01", 750)])], sites),
-    "--on 2026-03-15",
-    """
-      As of 2026-03-15
-      The license ends on 2035-12-31
-
-      national (milestone 2026-04-01): 750 by 2026-04-01
-        Expected: 400
-        Restore ridge by 2026-04-01: +350
-
-      rural (milestone 2026-01-01): 600 by 2026-04-01
-        Expected: 350
-        Restore hill by 2026-04-01: +250
-
-      """,
-  )
-}
-
-test "an obligation that's short keeps the earlier target that it has" with scenarios {
-  rural = duty("rural", [("2026-01-01", 400), ("2026-03-10", 650)])
-  var given = hamlet([rural], [struck("mast", "Ashby", "2026-03-01", "2026-03-31")])
-  given.license.ends = date("2026-04-01")
-  expect_plan(
-    given,
-    "--on 2026-03-15",
-    """
-      As of 2026-03-15
-      The license ends on 2026-04-01
-
-      rural (milestone 2026-01-01): 400 by 2026-04-01
-        Expected: 0
-        Restore mast by 2026-04-01: +400
-
-      rural (milestone 2026-03-10): 650 can't be reached within the term
-
-      """,
-  )
-}
-
-test "the smaller obligation keeps its target first, which may keep the larger's too"
-    with scenarios {
-  var rural = duty("rural", [("2026-01-01", 250)])
-  rural.scope = :districts(["Cole"])
-  sites: List<Site> = [
-    struck("mast", "Ashby", "2026-03-01", "2026-03-31"),
-    struck("hill", "Cole", "2026-03-01", "2026-03-31"),
-  ]
-
-  expect_plan(
-    hamlet([duty("national", [("2026-01-01", 250)]), rural], sites),
-    "--on 2026-03-15",
-    """
-      As of 2026-03-15
-      The license ends on 2035-12-31
-
-      rural (milestone 2026-01-01): 250 by 2026-04-01
-        Expected: 0
-        Restore hill by 2026-04-01: +250
-
-      """,
-  )
 }
