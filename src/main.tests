@@ -1,9 +1,7 @@
 // These tests run the real main on a simulated machine.
-import rollout {
-  Action, District, Event, Milestone, Obligation, Population, Report, Sanctions, Site, Terms,
-}
+import rollout { Report }
 import server/scenarios { CommandResult, run_command }
-import ./fixtures { date, district, dossier_of, opened, shared, valley }
+import ./fixtures { date, district, dossier_of, duty, proven_site, shared, valley }
 
 const valley_summary: Str = embed "../examples/valley.txt"
 const valley_report: Str = embed "../examples/valley.report.json"
@@ -147,8 +145,8 @@ test "a repeat_days of 0 is refused by name" with scenarios {
 
 test "a shared site isn't said to lack credit if the license gives it all" with scenarios {
   with_tool(() => {
-    rural = fixtures.duty("rural", [("2026-01-01", :percent(100))])
-    mast = fixtures.site("mast", ["Ashby"], [opened("2025-01-01"), shared("2025-06-01")])
+    rural = duty("rural", [("2026-01-01", :percent(100))])
+    mast = proven_site("mast", ["Ashby"], [shared("2025-06-01")])
     var given = dossier_of([district("Ashby", 1000)], [rural], [mast])
     given.license.shared_credit_percent = 100
     expect run_on(given, "--on 2026-06-01").stdout == """
@@ -164,377 +162,6 @@ test "a shared site isn't said to lack credit if the license gives it all" with 
     given.license.shared_credit_percent = 99.99
     expect run_on(given, "--on 2026-06-01").stdout
       .ends_with("Sites without full credit\n  mast: shared\n")
-  })
-}
-
-// The dossiers of the ticket on plans are built from these.
-fn duty(id: rollout.Id, milestones: [(Str, Population)]) -> Obligation {
-  Obligation {
-    id,
-    scope: :all,
-    milestones: milestones.map(((due, people)) => Milestone {
-      due: date(due),
-      target: :people(people),
-    }),
-    sanctions: Sanctions { notice_days: 10, cure_days: 20, term_cut_days: 365 },
-  }
-}
-
-fn site(id: rollout.Id, serves: List<rollout.Id>, events: [(Str, Action)]) -> Site {
-  Site { id, serves, history: events.map(((on, event)) => Event { on: date(on), event }) }
-}
-
-// Its districts are Ashby, Birchdale and Cole, and then any others.
-fn county(
-  obligations: List<Obligation>,
-  sites: List<Site>,
-  others: [(rollout.Id, Population)] = [],
-) -> Dossier {
-  var districts: List<(rollout.Id, Population)> = [
-    ("Ashby", 400),
-    ("Birchdale", 350),
-    ("Cole", 250),
-  ]
-  districts.extend(others)
-  Dossier {
-    license: Terms {
-      ends: date("2035-12-31"),
-      proving_days: 30,
-      repair_days: 10,
-      shared_credit_percent: 50,
-      obligations,
-    },
-    districts: districts.map(((id, population)) => District { id, population }),
-    sites,
-  }
-}
-
-fn expect_plan(given: Dossier, options: Str, stdout: Str) {
-  with_tool(() => {
-    expect run_command("- --plan {options}", input: json.encode(given)) == CommandResult { stdout }
-  })
-}
-
-test "a plan counts a site that's proving, and ignores a later failure" with scenarios {
-  rural = duty("rural", [("2026-03-01", 750), ("2026-12-31", 1000)])
-  sites: List<Site> = [
-    site("mast", ["Ashby"], [("2025-01-01", :opened), ("2026-04-01", :failed)]),
-    site("ridge", ["Birchdale"], [("2026-03-01", :opened)]),
-  ]
-
-  given = county([rural], sites)
-  expect_plan(
-    given,
-    "--on 2026-03-12",
-    """
-      As of 2026-03-12
-      The license ends on 2035-12-31
-
-      rural (milestone 2026-03-01): 750 by 2026-03-31
-        Expected: 750
-
-      rural (milestone 2026-12-31): 1,000 by 2026-12-31
-        Expected: 750
-        Build in Cole by 2026-12-01: +250
-
-      """,
-  )
-}
-
-test "restores come first, each by the last day that proving or repair allows" with scenarios {
-  rural = duty("rural", [("2026-04-05", 3500)])
-  sites: List<Site> = [
-    site("mast", ["Ashby"], [("2025-01-01", :opened), ("2026-02-01", :failed)]),
-    site(
-      "ridge",
-      ["Ashby", "Cole"],
-      [("2025-01-01", :opened), ("2025-01-01", :shared), ("2026-03-01", :failed)],
-    ),
-    site("tower", ["Birchdale"], [("2025-01-01", :opened), ("2026-02-01", :failed)]),
-  ]
-
-  given = county([rural], sites, [("Dale", 300), ("Eton", 2500)])
-  expect_plan(
-    given,
-    "--on 2026-03-02",
-    """
-      As of 2026-03-02
-      The license ends on 2035-12-31
-
-      rural (milestone 2026-04-05): 3,500 by 2026-04-05
-        Expected: 0
-        Restore and unshare ridge by 2026-03-11: +650
-        Restore tower by 2026-03-06: +350
-        Build in Eton by 2026-03-06: +2,500
-
-      """,
-  )
-}
-
-test "a plan sees past the next milestone, in time to build for the one after" with scenarios {
-  rural = duty("rural", [("2026-06-01", 400), ("2026-06-15", 650)])
-  var given = county([rural], [site("mast", ["Ashby"], [("2025-01-01", :opened)])])
-  given.districts.remove(1)
-  given.license.proving_days = 90
-  expect_plan(
-    given,
-    "--on 2026-01-01",
-    """
-      As of 2026-01-01
-      The license ends on 2035-12-31
-
-      rural (milestone 2026-06-01): 400 by 2026-06-01
-        Expected: 400
-
-      rural (milestone 2026-06-15): 650 by 2026-06-15
-        Expected: 400
-        Build in Cole by 2026-03-17: +250
-
-      """,
-  )
-}
-
-test "a job that couldn't count in time isn't used, however much it would add" with scenarios {
-  rural = duty("rural", [("2026-03-01", 1000)])
-  sites: List<Site> = [
-    site("mast", ["Ashby"], [("2025-01-01", :opened), ("2025-01-01", :shared)]),
-    site("ridge", ["Birchdale"], [("2025-01-01", :opened), ("2026-03-22", :failed)]),
-    site("tower", ["Cole"], [("2025-01-01", :opened)]),
-    site("trailer", ["Dale"], [("2025-01-01", :opened), ("2026-02-01", :failed)]),
-  ]
-
-  given = county([rural], sites, [("Dale", 5000)])
-  expect_plan(
-    given,
-    "--on 2026-03-25",
-    """
-      As of 2026-03-25
-      The license ends on 2035-12-31
-
-      rural (milestone 2026-03-01): 1,000 by 2026-03-31
-        Expected: 450
-        Restore ridge by 2026-03-31: +350
-        Unshare mast by 2026-03-31: +200
-
-      """,
-  )
-}
-
-test "a late aim has the first day on which it can be reached" with scenarios {
-  rural = duty("rural", [("2026-03-01", 750), ("2026-04-15", 1000)])
-  sites: List<Site> = [
-    site("mast", ["Ashby"], [("2025-01-01", :opened)]),
-    site("ridge", ["Birchdale"], [("2026-03-10", :opened)]),
-  ]
-
-  given = county([rural], sites)
-  expect_plan(
-    given,
-    "--on 2026-03-20",
-    """
-      As of 2026-03-20
-      The license ends on 2035-12-31
-
-      rural (milestone 2026-03-01): 750 by 2026-04-09, too late for 2026-03-31
-        Expected: 750
-
-      rural (milestone 2026-04-15): 1,000 by 2026-04-20, too late for 2026-04-15
-        Expected: 750
-        Build in Cole by 2026-03-21: +250
-
-      """,
-  )
-}
-
-test "the smaller obligation goes first, and its jobs count for the larger" with scenarios {
-  national = duty("national", [("2026-12-31", 3400)])
-  var rural = duty("rural", [("2026-12-31", 1000)])
-  rural.scope = :districts(["Ashby", "Birchdale", "Cole"])
-  sites: List<Site> = [
-    site("planned", ["Birchdale", "Cole", "Dale"], []),
-    site(
-      "spare",
-      ["Ford"],
-      [("2025-01-01", :opened), ("2025-01-01", :shared), ("2025-06-01", :closed)],
-    ),
-    site("city", ["Eton"], [("2025-01-01", :opened), ("2025-01-01", :shared)]),
-  ]
-
-  given = county([national, rural], sites, [("Dale", 600), ("Eton", 1200), ("Ford", 600)])
-  expect_plan(
-    given,
-    "--on 2026-06-01",
-    """
-      As of 2026-06-01
-      The license ends on 2035-12-31
-
-      rural (milestone 2026-12-31): 1,000 by 2026-12-31
-        Expected: 0
-        Open planned by 2026-12-01: +600
-        Build in Ashby by 2026-12-01: +400
-
-      national (milestone 2026-12-31): 3,400 by 2026-12-31
-        Expected: 2,200
-        Unshare city by 2026-12-31: +600
-        Open and unshare spare by 2026-12-01: +600
-
-      """,
-  )
-}
-
-test "a plan in JSON has a repeated cut as a deadline, and an aim that's out of reach"
-    with scenarios {
-  var rural = duty("rural", [("2026-01-01", 400)])
-  rural.scope = :districts(["Ashby"])
-  rural.sanctions.term_cut_days = 1
-  rural.sanctions.hold_days = 30
-  rural.sanctions.repeat_days = 20
-  var national = duty("national", [("2026-05-10", 1000)])
-  national.sanctions.term_cut_days = 1
-  sites: List<Site> = [
-    site(
-      "mast",
-      ["Ashby"],
-      [
-        ("2025-01-01", :opened),
-        ("2026-03-01", :shared),
-        ("2026-04-10", :unshared),
-        ("2026-04-15", :shared),
-      ],
-    ),
-  ]
-
-  var given = county([rural, national], sites)
-  given.license.ends = date("2026-05-15")
-  expect_plan(
-    given,
-    "--on 2026-04-16 --json",
-    """
-      \{
-        "on": "2026-04-16",
-        "term": \{
-          "granted_until": "2026-05-15",
-          "ends": "2026-05-14",
-          "has_ended": false
-        },
-        "aims": [
-          \{
-            "obligation": "rural",
-            "milestone": "2026-01-01",
-            "required": 400.0000,
-            "deadline": "2026-04-25",
-            "reached_by": "2026-04-25",
-            "expected": 200.0000,
-            "jobs": [
-              \{
-                "action": "unshare",
-                "id": "mast",
-                "by": "2026-04-25",
-                "gain": 200.0000
-              }
-            ]
-          },
-          \{
-            "obligation": "national",
-            "milestone": "2026-05-10",
-            "required": 1000.0000,
-            "deadline": "2026-05-10",
-            "jobs": []
-          }
-        ]
-      }
-
-      """,
-  )
-}
-
-test "nothing is unshared if shared sites earn 100%, and a past cut is no deadline" with scenarios {
-  rural = duty("rural", [("2026-01-01", 750)])
-  sites: List<Site> = [
-    site("mast", ["Ashby"], [("2025-01-01", :opened), ("2025-01-01", :shared)]),
-    site(
-      "ridge",
-      ["Birchdale"],
-      [("2025-01-01", :opened), ("2025-01-01", :shared), ("2026-03-01", :failed)],
-    ),
-  ]
-
-  var given = county([rural], sites)
-  given.license.shared_credit_percent = 100
-  expect_plan(
-    given,
-    "--on 2026-06-01",
-    """
-      As of 2026-06-01
-      The license ends on 2034-12-31, shortened from 2035-12-31
-
-      rural (milestone 2026-01-01): 750 by 2026-07-02, with no cut to come
-        Expected: 400
-        Restore ridge by 2026-06-02: +350
-
-      """,
-  )
-}
-
-test "a cure that has yet to hold leaves nothing to plan" with scenarios {
-  var rural = duty("rural", [("2026-01-01", 400)])
-  rural.sanctions.hold_days = 30
-  sites: List<Site> = [
-    site(
-      "mast",
-      ["Ashby"],
-      [("2025-01-01", :opened), ("2026-03-01", :failed), ("2026-03-06", :restored)],
-    ),
-  ]
-
-  given = county([rural], sites)
-  expect_plan(
-    given,
-    "--on 2026-03-10",
-    """
-      As of 2026-03-10
-      The license ends on 2035-12-31
-
-      Nothing to plan
-
-      """,
-  )
-}
-
-test "the summary gives one line to an aim that's out of reach" with scenarios {
-  var given = county([duty("rural", [("2026-01-01", 1000)])], [])
-  given.license.ends = date("2026-01-20")
-  expect_plan(
-    given,
-    "--on 2026-01-05",
-    """
-      As of 2026-01-05
-      The license ends on 2026-01-20
-
-      rural (milestone 2026-01-01): 1,000 can't be reached within the term
-
-      """,
-  )
-}
-
-test "a plan in JSON names each action, and leaves out a deadline that isn't to come"
-    with scenarios {
-  sites: List<Site> = [
-    site(
-      "mast",
-      ["Ashby"],
-      [("2025-01-01", :opened), ("2025-01-01", :shared), ("2025-02-01", :failed)],
-    ),
-    site("ridge", ["Birchdale"], [("2025-01-01", :shared)]),
-  ]
-
-  given = json.encode(county([duty("rural", [("2026-01-01", 1000)])], sites))
-  with_tool(() => {
-    written = run_command("- --on 2026-06-01 --json --plan", input: given).stdout
-    expect ["restore_and_unshare", "open_and_unshare", "build"].all(
-      name => written.contains("\"action\": \"{name}\"")
-    )
-    expect written.contains(`"reached_by": "2026-07-02"`) and not written.contains("deadline")
   })
 }
 
