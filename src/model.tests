@@ -5,13 +5,17 @@ import time { Date }
 import ./audit { audit }
 import ./dossier { Dossier }
 import ./enforcement { Sanctions }
+import ./fixtures {
+  closed, date, district, dossier_of, duty, failed, opened, restored, shared, site, unshared,
+}
 import ./license { License }
 import ./report { Report }
 import ./sites { Action }
 import ./obligations { Standing }
 import ./units { People }
 
-pub fn date(day: Int) -> Date {
+// The model numbers its days, from a day 0 that has a leap day soon after it.
+pub fn date_at(day: Int) -> Date {
   Date.of(2028, 2, 1)?.plus_days(day) else panic("it's in the calendar")
 }
 
@@ -120,7 +124,7 @@ pub fn Model.required(
 }
 
 fn Model.in_force(self, obligation: dossier.Obligation) -> dossier.Milestone? {
-  obligation.milestones.filter(each => each.due <= date(@today)).max_by(each => each.due)
+  obligation.milestones.filter(each => each.due <= date_at(@today)).max_by(each => each.due)
 }
 
 pub fn Model.enforce(edit self, index: Int) {
@@ -129,7 +133,7 @@ pub fn Model.enforce(edit self, index: Int) {
   sanctions = obligation.sanctions
   for edit case in @cases[index] {
     if case.row.cured_on is none {
-      if credited >= case.required { case.row.cured_on = date(@today) }
+      if credited >= case.required { case.row.cured_on = date_at(@today) }
       continue
     }
 
@@ -138,7 +142,7 @@ pub fn Model.enforce(edit self, index: Int) {
       if case.row.stage is :in_notice { case.warning += case.days_held }
       if case.row.stage is not :sanctioned { case.deadline += case.days_held }
       case.row.cured_on = none
-      case.row.reopened_on.push(date(@today))
+      case.row.reopened_on.push(date_at(@today))
       case.days_held = 0
     }
   }
@@ -150,7 +154,7 @@ pub fn Model.enforce(edit self, index: Int) {
     if credited < required and not is_known {
       row = report.Shortfall {
         milestone: milestone.due,
-        began: date(@today),
+        began: date_at(@today),
         stage: :in_notice,
         warning_on: none,
         cure_by: none,
@@ -168,7 +172,7 @@ pub fn Model.enforce(edit self, index: Int) {
     if case.row.stage is :sanctioned {
       case.days_since_cut += 1
       if case.days_since_cut == sanctions.repeat_days {
-        case.row.cut_again_on.push(date(@today))
+        case.row.cut_again_on.push(date_at(@today))
         case.days_since_cut = 0
         @ends = max(@ends - sanctions.term_cut_days, @today)
       }
@@ -188,7 +192,7 @@ fn Model.live_one_day(edit self) {
   for index, edit mast in @masts {
     mast.age()
     for event in @given.sites[index].history {
-      if event.on != date(@today) { continue }
+      if event.on != date_at(@today) { continue }
       mast.apply(event.event, @given.license)
       if event.excused_through is some(last) {
         mast.days_excused = max(mast.days_excused, last.day_number() - event.on.day_number() + 1)
@@ -200,7 +204,7 @@ fn Model.live_one_day(edit self) {
 }
 
 pub fn Model.in_term(self, day: Int) -> Date? {
-  if day <= @ends { date(day) } else { none }
+  if day <= @ends { date_at(day) } else { none }
 }
 
 fn Model.goal(self, obligation: dossier.Obligation, milestone: dossier.Milestone) -> report.Goal {
@@ -230,7 +234,7 @@ fn Model.obligation(self, index: Int) -> report.Obligation {
   if open.has(:warned) { standing = :in_cure }
   if open.has(:sanctioned) { standing = :in_breach }
 
-  coming = obligation.milestones.filter(each => date(@today) < each.due <= date(@ends))
+  coming = obligation.milestones.filter(each => date_at(@today) < each.due <= date_at(@ends))
   report.Obligation {
     id: obligation.id,
     standing,
@@ -250,7 +254,10 @@ fn Model.shortfall(self, case: Case, sanctions: Sanctions) -> report.Shortfall {
   }
 
   days_left = min(sanctions.hold_days - case.days_held, @ends - @today)
-  if row.cured_on is not none and days_left > 0 { row.must_hold_through = date(@today + days_left) }
+  if row.cured_on is not none and days_left > 0 {
+    row.must_hold_through = date_at(@today + days_left)
+  }
+
   row
 }
 
@@ -259,7 +266,7 @@ pub fn Model.site(self, index: Int) -> report.Site {
   mast = @masts[index]
   days_left = @given.license.proving_days - mast.days_run
   if mast.is_excused(@given.license) {
-    excused_through = date(@today + mast.days_excused - 1)
+    excused_through = date_at(@today + mast.days_excused - 1)
     return report.Site { id, status: :excused, excused_through }
   }
 
@@ -294,10 +301,10 @@ pub fn model_on(given: Dossier, day: Int) -> Model {
 pub fn expected_report(given: Dossier, day: Int) -> Report {
   model = model_on(given, day)
   Report {
-    on: date(model.today),
+    on: date_at(model.today),
     term: report.Term {
-      granted_until: date(granted_days),
-      ends: date(model.ends),
+      granted_until: date_at(granted_days),
+      ends: date_at(model.ends),
       has_ended: day > model.ends,
     },
     obligations: List.filled_by(model.cases.size, index => model.obligation(index)),
@@ -338,7 +345,7 @@ fn random_site(
     )
     action = choices[rng.below(choices.size)]
     mast.apply(action, terms)
-    history.push(dossier.Event { on: date(day), event: action })
+    history.push(dossier.Event { on: date_at(day), event: action })
   }
 
   dossier.Site {
@@ -375,7 +382,7 @@ fn random_obligation(
       target = :people(people)
     }
 
-    milestones.push(dossier.Milestone { due: date(day), target })
+    milestones.push(dossier.Milestone { due: date_at(day), target })
   }
 
   rng.shuffle(edit milestones)
@@ -401,7 +408,7 @@ fn plain_dossier(seed: u64, scale: Int = 1) -> Dossier {
   // Somebody has to live somewhere.
   districts[rng.below(districts.size)].population += 1
   terms = dossier.Terms {
-    ends: date(granted_days),
+    ends: date_at(granted_days),
     proving_days: rng.below(6),
     repair_days: rng.below(4),
     shared_credit_percent: units.Hundredths.units([0, 3333, 5000, 10_000][rng.below(4)]),
@@ -450,24 +457,24 @@ pub type AuditDay = Int where 0 <= it <= 60
 
 test "a report matches the model's" (seed: u64, day: AuditDay) {
   given = each(both_dossiers(seed))
-  expect audit(License.new(given), date(day)) == expected_report(given, day)
+  expect audit(License.new(given), date_at(day)) == expected_report(given, day)
 }
 
 test "so does one whose sanctions have no optional fields" (seed: u64, day: AuditDay) {
   given = plain_dossier(seed)
-  expect audit(License.new(given), date(day)) == expected_report(given, day)
+  expect audit(License.new(given), date_at(day)) == expected_report(given, day)
 }
 
 test "later events never change a report" (seed: u64, day: AuditDay) {
   given = each(both_dossiers(seed))
   var known = copy given
-  for edit site in known.sites { site.history.retain(event => event.on <= date(day)) }
-  expect audit(License.new(given), date(day)) == audit(License.new(known), date(day))
+  for edit site in known.sites { site.history.retain(event => event.on <= date_at(day)) }
+  expect audit(License.new(given), date_at(day)) == audit(License.new(known), date_at(day))
 }
 
 // Adds a site that was proved long ago, and has been running ever since.
 fn with_site(take given: Dossier, serves: List<dossier.Id>) -> Dossier {
-  history = [dossier.Event { on: date(-10), event: :opened }]
+  history = [dossier.Event { on: date_at(-10), event: :opened }]
   given.sites.push(dossier.Site { id: "new site", serves, history })
   given
 }
@@ -479,8 +486,8 @@ fn without_cuts(take given: Dossier) -> Dossier {
   given
 }
 
-fn check_suggestions(given: Dossier, day: Int) {
-  found = audit(License.new(given), date(day))
+fn check_suggestions(given: Dossier, on: Date) {
+  found = audit(License.new(given), on)
   for index, obligation in found.obligations {
     for goal in [obligation.current, obligation.next].filter_map(each => each) {
       built = with_site(without_cuts(given), goal.districts.map(district => district.id))
@@ -497,21 +504,66 @@ test "serving the suggested districts closes the gap, now or at the next milesto
   seed: u64,
   day: AuditDay,
 ) {
-  check_suggestions(each(both_dossiers(seed)), day)
+  check_suggestions(each(both_dossiers(seed)), date_at(day))
 }
 
 test "they close it even where serving them earlier would have ended the license sooner" {
-  check_suggestions(plain_dossier(1179), 49)
+  var national = duty("national", [("2028-02-16", :percent(50)), ("2028-03-03", :percent(50))])
+  national.sanctions = Sanctions { notice_days: 2, cure_days: 0, term_cut_days: 10 }
+  mast = site(
+    "mast",
+    ["b", "a"],
+    [
+      opened("2028-02-02"),
+      failed("2028-02-10"),
+      restored("2028-02-11"),
+      closed("2028-02-11"),
+      shared("2028-02-15"),
+      opened("2028-02-17"),
+      unshared("2028-02-25"),
+      failed("2028-02-29"),
+      restored("2028-03-03"),
+    ],
+  )
+
+  tower = site(
+    "tower",
+    ["d", "c", "b"],
+    [opened("2028-02-02"), closed("2028-02-08"), opened("2028-02-12"), failed("2028-02-14")],
+  )
+
+  districts = [
+    district("a", 1),
+    district("b", 1),
+    district("c", 3),
+    district("d", 1),
+    district("e", 1),
+  ]
+  var given = dossier_of(districts, [national], [mast, tower])
+  given.license.ends = date("2028-03-22")
+  given.license.proving_days = 5
+  given.license.repair_days = 3
+  given.license.shared_credit_percent = 0
+
+  // With "c" served, the mast cures the shortfall on 02-25, and its relapse on 02-29 is cut anew.
+  on = date("2028-03-21")
+  found = audit(License.new(given), on)
+  goal = found.obligations[0].current else panic("a milestone is due")
+  expect goal.districts.map(suggested => suggested.id) == ["c"]
+  expect found.term.ends == date("2028-03-05")
+  expect audit(License.new(with_site(given, ["c"])), on).term.ends == date("2028-03-02")
+
+  check_suggestions(given, on)
 }
 
 test "serving every other district changes nothing in an obligation" (seed: u64, day: AuditDay) {
   given = without_cuts(each(both_dossiers(seed)))
-  found = audit(License.new(given), date(day))
+  found = audit(License.new(given), date_at(day))
   for index, obligation in given.license.obligations {
     own = in_scope(given.districts, obligation.scope)
     others = given.districts.filter(district => not own.has(district))
     built = with_site(given, others.map(district => district.id))
-    expect audit(License.new(built), date(day)).obligations[index] == found.obligations[index]
+    expect audit(License.new(built), date_at(day)).obligations[index] == found.obligations[index]
   }
 }
 
@@ -519,7 +571,7 @@ test "the random worlds reach every standing and status, and the model agrees th
   var standings = Set<Standing>(), statuses = Set<report.Status>(), ended_early = 0
   for seed in 0..300 {
     for given in both_dossiers(u64(seed)) {
-      found = audit(License.new(given), date(seed % 50))
+      found = audit(License.new(given), date_at(seed % 50))
       expect found == expected_report(given, seed % 50)
       for obligation in found.obligations { standings.add(obligation.standing) }
       for site in found.sites { statuses.add(site.status) }
@@ -535,7 +587,7 @@ test "the random worlds reopen shortfalls and cut them again, and the model agre
   var rows = List<report.Shortfall>()
   for seed in 0..1000 {
     given = random_dossier(u64(seed))
-    found = audit(License.new(given), date(20 + seed % 30))
+    found = audit(License.new(given), date_at(20 + seed % 30))
     expect found == expected_report(given, 20 + seed % 30)
     for obligation in found.obligations { rows.extend(obligation.shortfalls) }
   }
@@ -553,9 +605,9 @@ test "in stormy worlds, the model agrees on each day that a site is excused, and
     given = stormy_dossier(u64(seed))
     checked = License.new(given)
     for day in 0..granted_days {
-      found = audit(checked, date(day))
+      found = audit(checked, date_at(day))
       if not found.sites.any(site => site.status is :excused) { continue }
-      next = audit(checked, date(day + 1))
+      next = audit(checked, date_at(day + 1))
       expect found == expected_report(given, day) and next == expected_report(given, day + 1)
       for index, site in found.sites {
         if site.status is :excused { excused += 1 }

@@ -6,7 +6,7 @@ import ./audit { audit }
 import ./dossier { Dossier }
 import ./license { License }
 import ./model {
-  AuditDay, Mast, Model, both_dossiers, date, expected_report, model_on, random_dossier,
+  AuditDay, Mast, Model, both_dossiers, date_at, expected_report, model_on, random_dossier,
   stormy_dossier,
 }
 import ./planning { plan }
@@ -109,7 +109,7 @@ fn targets(world: Model) -> List<Target> {
     }
 
     for day in world.today + 1..=world.ends {
-      next = duty.milestones.first_where(each => each.due == date(day)) else continue
+      next = duty.milestones.first_where(each => each.due == date_at(day)) else continue
       required = world.required(duty, next)
       found.push(Target { obligation, due: next.due, required, deadline: day })
     }
@@ -139,8 +139,8 @@ fn aim_for(world: Model, target: Target, edit done: List<Errand>) -> Aim {
     obligation: duty.id,
     milestone: target.due,
     required: target.required,
-    deadline: target.deadline.map(day => date(day)),
-    reached_by: target.day.map(day => date(day)),
+    deadline: target.deadline.map(day => date_at(day)),
+    reached_by: target.day.map(day => date_at(day)),
     expected: none,
     jobs: [],
   }
@@ -160,7 +160,7 @@ fn aim_for(world: Model, target: Target, edit done: List<Errand>) -> Aim {
     }) else panic("the target can be reached")
 
     id = world.given.sites[best.mast].id
-    aim.jobs.push(Job { action: best.action, id, by: date(best.on), gain })
+    aim.jobs.push(Job { action: best.action, id, by: date_at(best.on), gain })
     done.push(best)
   }
 
@@ -171,7 +171,8 @@ fn aim_for(world: Model, target: Target, edit done: List<Errand>) -> Aim {
 fn held(world: Model, obligation: Int, aims: [Aim]) -> dossier.Milestone? {
   duty = world.given.license.obligations[obligation]
   reached = duty.milestones.filter(milestone => {
-    (milestone.due <= date(world.today) and world.credited(duty) >= world.required(duty, milestone))
+    (milestone.due <= date_at(world.today)
+        and world.credited(duty) >= world.required(duty, milestone))
       or aims.any(aim => {
         aim.obligation == duty.id and aim.milestone == milestone.due and aim.reached_by is not none
       })
@@ -230,7 +231,7 @@ fn expected_plan(given: Dossier, day: Int) -> Plan {
 
 test "a plan matches the model's" (seed: u64, day: AuditDay) {
   given = each(both_dossiers(seed))
-  expect plan(License.new(given), date(day)) == expected_plan(given, day)
+  expect plan(License.new(given), date_at(day)) == expected_plan(given, day)
 }
 
 test "so does one for a crowded country, where jobs often take from each other's gains" (
@@ -238,14 +239,14 @@ test "so does one for a crowded country, where jobs often take from each other's
   day: AuditDay,
 ) {
   given = each(both_dossiers(seed, scale: 4))
-  expect plan(License.new(given), date(day)) == expected_plan(given, day)
+  expect plan(License.new(given), date_at(day)) == expected_plan(given, day)
 }
 
 test "the random worlds have every kind of aim and job, and the model agrees there" {
   var aims = List<Aim>()
   for seed in 0..1000 {
     given = random_dossier(u64(seed))
-    found = plan(License.new(given), date(seed % 50))
+    found = plan(License.new(given), date_at(seed % 50))
     expect found == expected_plan(given, seed % 50)
     aims.extend(found.aims)
   }
@@ -274,8 +275,8 @@ test "in stormy worlds, excuses run out between aims, and the model agrees there
     given = stormy_dossier(u64(seed), scale: 1 + seed % 3)
     checked = License.new(given)
     for day in 5..40 by 2 {
-      found = plan(checked, date(day))
-      sites = audit(checked, date(day)).sites.filter(site => runs_out_between(site, found.aims))
+      found = plan(checked, date_at(day))
+      sites = audit(checked, date_at(day)).sites.filter(site => runs_out_between(site, found.aims))
       if sites.is_empty() { continue }
       expect found == expected_plan(given, day)
       check_targets_are_reached(given, found, u64(seed))
@@ -296,8 +297,8 @@ fn known_on(take given: Dossier, on: Date) -> Dossier {
 
 test "later events never change a plan" (seed: u64, day: AuditDay) {
   given = each(both_dossiers(seed))
-  expect plan(License.new(given), date(day))
-    == plan(License.new(known_on(given, date(day))), date(day))
+  expect plan(License.new(given), date_at(day))
+    == plan(License.new(known_on(given, date_at(day))), date_at(day))
 }
 
 // Does each job on its last day, or on any day before that. `License.new` refuses an impossible
@@ -335,7 +336,7 @@ test "once the jobs are done, an audit finds each target reached on its day" (
   day: AuditDay,
 ) {
   given = each(both_dossiers(seed))
-  check_targets_are_reached(given, plan(License.new(given), date(day)), seed)
+  check_targets_are_reached(given, plan(License.new(given), date_at(day)), seed)
 }
 
 // Every target that's due and reached on the report's day, or reached by an aim, is still reached
@@ -343,9 +344,9 @@ test "once the jobs are done, an audit finds each target reached on its day" (
 fn check_targets_are_kept(given: Dossier, found: Plan, seed: u64) {
   var rng = random.new(seed)
   done = carried_out(given, found, edit rng)
-  world = model_on(given, found.on.day_number() - date(0).day_number())
+  world = model_on(given, found.on.day_number() - date_at(0).day_number())
   for day in world.today..=world.ends {
-    later = audit(done, date(day))
+    later = audit(done, date_at(day))
     if later.term.has_ended { return }
     for index, duty in given.license.obligations {
       credited = later.obligations[index].credited
@@ -365,7 +366,7 @@ fn check_targets_are_kept(given: Dossier, found: Plan, seed: u64) {
 
 test "once the jobs are done, no audit finds a target lost" (seed: u64, day: AuditDay) {
   given = each(both_dossiers(seed) + both_dossiers(seed, scale: 3))
-  check_targets_are_kept(given, plan(License.new(given), date(day)), seed)
+  check_targets_are_kept(given, plan(License.new(given), date_at(day)), seed)
 }
 
 // A shortfall could be cured before its aim's day and relapse, and then be cut sooner than it would
@@ -380,7 +381,7 @@ test "following a plan that meets every deadline costs no more of the term" (
   day: AuditDay,
 ) {
   given = each(both_dossiers(seed) + both_dossiers(seed, scale: 3))
-  found = plan(License.new(given), date(day))
+  found = plan(License.new(given), date_at(day))
   if found.aims.any(aim => aim.deadline is not none and aim.reached_by != aim.deadline) { return }
   if given.license.obligations.any(duty => can_relapse_sooner(duty)) { return }
 
