@@ -5,11 +5,9 @@ import time { Date }
 import ./audit { audit }
 import ./dossier { Dossier }
 import ./license { License }
-import ./model {
-  AuditDay, Mast, Model, both_dossiers, date_at, expected_report, model_on, random_dossier,
-  stormy_dossier,
-}
+import ./model { Mast, Model, date_at, expected_report, model_on }
 import ./planning { plan }
+import ./random_dossiers { AuditDay, both_dossiers, random_dossier, stormy_dossier }
 import ./report
 import ./sites { Action }
 import ./work { Aim, Job, Plan }
