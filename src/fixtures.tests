@@ -67,3 +67,11 @@ pub fn closed(on: Str) -> Event { Event { on: date(on), event: :closed } }
 pub fn shared(on: Str) -> Event { Event { on: date(on), event: :shared } }
 
 pub fn unshared(on: Str) -> Event { Event { on: date(on), event: :unshared } }
+
+pub fn without_excuses(take given: Dossier) -> Dossier {
+  for edit each in given.sites {
+    for edit event in each.history { event.excused_through = none }
+  }
+
+  given
+}

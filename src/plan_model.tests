@@ -4,10 +4,11 @@ import random
 import time { Date }
 import ./audit { audit }
 import ./dossier { Dossier }
+import ./fixtures { without_excuses }
 import ./license { License }
 import ./model { Mast, Model, date_at, expected_report, model_on }
 import ./planning { plan }
-import ./random_dossiers { AuditDay, both_dossiers, random_dossier, stormy_dossier }
+import ./random_dossiers { AuditDay, random_dossier, with_and_without_excuses }
 import ./report
 import ./sites { Action }
 import ./work { Aim, Job, Plan }
@@ -228,7 +229,7 @@ fn expected_plan(given: Dossier, day: Int) -> Plan {
 }
 
 test "a plan matches the model's" (seed: u64, day: AuditDay) {
-  given = each(both_dossiers(seed))
+  given = each(with_and_without_excuses(random_dossier(seed)))
   expect plan(License.new(given), date_at(day)) == expected_plan(given, day)
 }
 
@@ -236,14 +237,14 @@ test "so does one for a crowded country, where jobs often take from each other's
   seed: u64,
   day: AuditDay,
 ) {
-  given = each(both_dossiers(seed, scale: 4))
+  given = each(with_and_without_excuses(random_dossier(seed, scale: 4)))
   expect plan(License.new(given), date_at(day)) == expected_plan(given, day)
 }
 
 test "the random worlds have every kind of aim and job, and the model agrees there" {
   var aims = List<Aim>()
   for seed in 0..1000 {
-    given = random_dossier(u64(seed))
+    given = without_excuses(random_dossier(u64(seed)))
     found = plan(License.new(given), date_at(seed % 50))
     expect found == expected_plan(given, seed % 50)
     aims.extend(found.aims)
@@ -270,7 +271,7 @@ fn runs_out_between(site: report.Site, aims: [Aim]) -> Bool {
 test "in stormy worlds, excuses run out between aims, and the model agrees there" {
   var between = 0, restored = 0
   for seed in 0..400 {
-    given = stormy_dossier(u64(seed), scale: 1 + seed % 3)
+    given = random_dossier(u64(seed), scale: 1 + seed % 3)
     checked = License.new(given)
     for day in 5..40 by 2 {
       found = plan(checked, date_at(day))
@@ -294,7 +295,7 @@ fn known_on(take given: Dossier, on: Date) -> Dossier {
 }
 
 test "later events never change a plan" (seed: u64, day: AuditDay) {
-  given = each(both_dossiers(seed))
+  given = each(with_and_without_excuses(random_dossier(seed)))
   expect plan(License.new(given), date_at(day))
     == plan(License.new(known_on(given, date_at(day))), date_at(day))
 }
@@ -333,7 +334,7 @@ test "once the jobs are done, an audit finds each target reached on its day" (
   seed: u64,
   day: AuditDay,
 ) {
-  given = each(both_dossiers(seed))
+  given = each(with_and_without_excuses(random_dossier(seed)))
   check_targets_are_reached(given, plan(License.new(given), date_at(day)), seed)
 }
 
@@ -363,7 +364,7 @@ fn check_targets_are_kept(given: Dossier, found: Plan, seed: u64) {
 }
 
 test "once the jobs are done, no audit finds a target lost" (seed: u64, day: AuditDay) {
-  given = each(both_dossiers(seed) + both_dossiers(seed, scale: 3))
+  given = each(with_and_without_excuses(random_dossier(seed, scale: each(1, 3))))
   check_targets_are_kept(given, plan(License.new(given), date_at(day)), seed)
 }
 
@@ -378,7 +379,7 @@ test "following a plan that meets every deadline costs no more of the term" (
   seed: u64,
   day: AuditDay,
 ) {
-  given = each(both_dossiers(seed) + both_dossiers(seed, scale: 3))
+  given = each(with_and_without_excuses(random_dossier(seed, scale: each(1, 3))))
   found = plan(License.new(given), date_at(day))
   if found.aims.any(aim => aim.deadline is not none and aim.reached_by != aim.deadline) { return }
   if given.license.obligations.any(duty => can_relapse_sooner(duty)) { return }

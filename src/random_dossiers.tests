@@ -1,7 +1,9 @@
 // Draws small random dossiers, for the tests that compare reports and plans with their models.
 import random
+import time { Date }
 import ./dossier { Dossier }
 import ./enforcement { Sanctions }
+import ./fixtures { without_excuses }
 import ./model { Mast, date_at, granted_days, in_scope }
 import ./sites { Action }
 import ./units
@@ -24,6 +26,12 @@ fn out_of_order(edit rng: random.Rng, take history: List<dossier.Event>) -> List
   )
 }
 
+// Most failures are excused, some for a few days and some until after the term.
+fn random_excuse(edit rng: random.Rng, failed_on: Int) -> Date? {
+  if rng.below(4) == 0 { return none }
+  date_at(failed_on + rng.below([3, 12, 40][rng.below(3)]))
+}
+
 // Everything in these worlds is small, so that periods, deadlines and events often coincide.
 fn random_site(
   edit rng: random.Rng,
@@ -42,7 +50,9 @@ fn random_site(
     )
     action = choices[rng.below(choices.size)]
     mast.apply(action, terms)
-    history.push(dossier.Event { on: date_at(day), event: action })
+    var event = dossier.Event { on: date_at(day), event: action }
+    if action is :failed { event.excused_through = random_excuse(edit rng, day) }
+    history.push(event)
   }
 
   dossier.Site {
@@ -83,20 +93,23 @@ fn random_obligation(
   }
 
   rng.shuffle(edit milestones)
-  dossier.Obligation {
-    id,
-    scope,
-    milestones,
-    sanctions: Sanctions {
-      notice_days: rng.below(4),
-      cure_days: rng.below(8),
-      term_cut_days: rng.below(12),
-    },
-  }
+  dossier.Obligation { id, scope, milestones, sanctions: random_sanctions(edit rng) }
 }
 
-// Its sanctions have no optional fields. `scale` multiplies its districts and sites.
-pub fn plain_dossier(seed: u64, scale: Int = 1) -> Dossier {
+fn random_sanctions(edit rng: random.Rng) -> Sanctions {
+  var sanctions = Sanctions {
+    notice_days: rng.below(4),
+    cure_days: rng.below(8),
+    term_cut_days: rng.below(12),
+  }
+
+  if rng.below(3) > 0 { sanctions.hold_days = rng.below(15) }
+  if rng.below(2) > 0 { sanctions.repeat_days = 1 + rng.below(9) }
+  sanctions
+}
+
+// It may use every field that a dossier has. `scale` multiplies its districts and sites.
+pub fn random_dossier(seed: u64, scale: Int = 1) -> Dossier {
   var rng = random.new(seed)
   var districts = List.filled_by(scale * (1 + rng.below(5)), index => {
     dossier.District { id: "district {index}", population: rng.below(4) }
@@ -122,33 +135,7 @@ pub fn plain_dossier(seed: u64, scale: Int = 1) -> Dossier {
   Dossier { license: terms, districts, sites }
 }
 
-pub fn random_dossier(seed: u64, scale: Int = 1) -> Dossier {
-  var given = plain_dossier(seed, scale), rng = random.new(~seed)
-  for edit obligation in given.license.obligations {
-    if rng.below(3) > 0 { obligation.sanctions.hold_days = rng.below(15) }
-    if rng.below(2) > 0 { obligation.sanctions.repeat_days = 1 + rng.below(9) }
-  }
-
-  given
-}
-
-// Excuses most of the failures, some for a few days and some until after the term.
-pub fn stormy_dossier(seed: u64, scale: Int = 1) -> Dossier {
-  var given = random_dossier(seed, scale), rng = random.new(seed +% 1)
-  for edit site in given.sites {
-    for edit event in site.history {
-      if event.event is not :failed or rng.below(4) == 0 { continue }
-      event.excused_through = event.on.plus_days(rng.below([3, 12, 40][rng.below(3)]))
-    }
-  }
-
-  given
-}
-
-// The same world, without excuses and with them.
-pub fn both_dossiers(seed: u64, scale: Int = 1) -> List<Dossier> {
-  [random_dossier(seed, scale), stormy_dossier(seed, scale)]
-}
+pub fn with_and_without_excuses(given: Dossier) -> List<Dossier> { [given, without_excuses(given)] }
 
 fn are_apart(given: Dossier, a: dossier.Obligation, b: dossier.Obligation) -> Bool {
   in_scope(in_scope(given.districts, a.scope), b.scope).is_empty()

@@ -5,25 +5,31 @@ import ./dossier { Dossier }
 import ./enforcement { Sanctions }
 import ./fixtures {
   closed, date, district, dossier_of, duty, failed, opened, restored, shared, site, unshared,
+  without_excuses,
 }
 import ./license { License }
 import ./model { date_at, expected_report, granted_days, in_scope }
 import ./obligations { Standing }
-import ./random_dossiers { AuditDay, both_dossiers, plain_dossier, random_dossier, stormy_dossier }
+import ./random_dossiers { AuditDay, random_dossier, with_and_without_excuses }
 import ./report
 
 test "a report matches the model's" (seed: u64, day: AuditDay) {
-  given = each(both_dossiers(seed))
+  given = each(with_and_without_excuses(random_dossier(seed)))
   expect audit(License.new(given), date_at(day)) == expected_report(given, day)
 }
 
 test "so does one whose sanctions have no optional fields" (seed: u64, day: AuditDay) {
-  given = plain_dossier(seed)
+  var given = without_excuses(random_dossier(seed))
+  for edit obligation in given.license.obligations {
+    obligation.sanctions.hold_days = 0
+    obligation.sanctions.repeat_days = none
+  }
+
   expect audit(License.new(given), date_at(day)) == expected_report(given, day)
 }
 
 test "later events never change a report" (seed: u64, day: AuditDay) {
-  given = each(both_dossiers(seed))
+  given = each(with_and_without_excuses(random_dossier(seed)))
   var known = copy given
   for edit site in known.sites { site.history.retain(event => event.on <= date_at(day)) }
   expect audit(License.new(given), date_at(day)) == audit(License.new(known), date_at(day))
@@ -61,7 +67,7 @@ test "serving the suggested districts closes the gap, now or at the next milesto
   seed: u64,
   day: AuditDay,
 ) {
-  check_suggestions(each(both_dossiers(seed)), date_at(day))
+  check_suggestions(each(with_and_without_excuses(random_dossier(seed))), date_at(day))
 }
 
 test "they close it even where serving them earlier would have ended the license sooner" {
@@ -114,7 +120,7 @@ test "they close it even where serving them earlier would have ended the license
 }
 
 test "serving every other district changes nothing in an obligation" (seed: u64, day: AuditDay) {
-  given = without_cuts(each(both_dossiers(seed)))
+  given = without_cuts(each(with_and_without_excuses(random_dossier(seed))))
   found = audit(License.new(given), date_at(day))
   for index, obligation in given.license.obligations {
     own = in_scope(given.districts, obligation.scope)
@@ -127,7 +133,7 @@ test "serving every other district changes nothing in an obligation" (seed: u64,
 test "the random worlds reach every standing and status, and the model agrees there" {
   var standings = Set<Standing>(), statuses = Set<report.Status>(), ended_early = 0
   for seed in 0..300 {
-    for given in both_dossiers(u64(seed)) {
+    for given in with_and_without_excuses(random_dossier(u64(seed))) {
       found = audit(License.new(given), date_at(seed % 50))
       expect found == expected_report(given, seed % 50)
       for obligation in found.obligations { standings.add(obligation.standing) }
@@ -143,7 +149,7 @@ test "the random worlds reach every standing and status, and the model agrees th
 test "the random worlds reopen shortfalls and cut them again, and the model agrees there" {
   var rows = List<report.Shortfall>()
   for seed in 0..1000 {
-    given = random_dossier(u64(seed))
+    given = without_excuses(random_dossier(u64(seed)))
     found = audit(License.new(given), date_at(20 + seed % 30))
     expect found == expected_report(given, 20 + seed % 30)
     for obligation in found.obligations { rows.extend(obligation.shortfalls) }
@@ -159,7 +165,7 @@ test "the random worlds reopen shortfalls and cut them again, and the model agre
 test "in stormy worlds, the model agrees on each day that a site is excused, and the day after" {
   var excused = 0, ran_out = 0
   for seed in 0..200 {
-    given = stormy_dossier(u64(seed))
+    given = random_dossier(u64(seed))
     checked = License.new(given)
     for day in 0..granted_days {
       found = audit(checked, date_at(day))

@@ -3,6 +3,7 @@ import tasks
 import ./dossier { Dossier, Event, Id, Milestone, Site }
 import ./fixtures {
   closed, date, district, dossier_of, duty, excused, failed, opened, proven_site, shared,
+  without_excuses,
 }
 import ./planning { plan }
 
@@ -38,14 +39,6 @@ fn jobs_in_little_memory(given: Dossier) -> Int {
 
 test "a wide shared site takes no more memory for each day on which an excuse runs out" {
   expect jobs_in_little_memory(country([shared("2025-01-01")])) == 500
-}
-
-fn without_excuses(take given: Dossier) -> Dossier {
-  for edit each in given.sites {
-    for edit event in each.history { event.excused_through = none }
-  }
-
-  given
 }
 
 // Has the first national obligation ask for a little more on each day of the storm.
