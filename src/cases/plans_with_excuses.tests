@@ -1,7 +1,8 @@
 // Runs the command for plans in which an excuse runs out.
 import server/scenarios
+import ../dossier { Dossier }
 import ../fixtures {
-  ashby, cole, county, date, dossier_of, duty, excused, failed, proven_site, shared,
+  ashby, cole, county, date, dossier_of, duty, excused, failed, opened, proven_site, shared, site,
 }
 import ../main { expect_output }
 
@@ -281,6 +282,51 @@ test "the smaller obligation keeps its target first, which may keep the larger's
       rural (milestone 2026-01-01): 250 by 2026-04-01
         Expected: 0
         Restore hill by 2026-04-01: +250
+
+      """,
+  )
+}
+
+// The shortfall was cut on 01-31, and its next cut is on 08-19. The hill cures it by itself on
+// 03-03, but the mast's excuse runs out on 03-31, and a new shortfall would then be cut on 05-01.
+fn curing_itself() -> Dossier {
+  var rural = duty("rural", [("2026-01-01", :people(650))])
+  rural.sanctions.repeat_days = 200
+  sites = [
+    proven_site("mast", ["Ashby"], [excused("2026-01-20", through: "2026-03-31")]),
+    site("hill", ["Cole"], [opened("2026-02-01")]),
+  ]
+
+  dossier_of([ashby, cole], [rural], sites)
+}
+
+test "a target that's reached by itself before its aim's day isn't held" with scenarios {
+  expect_output(
+    curing_itself(),
+    "--on 2026-02-02 --plan",
+    """
+      As of 2026-02-02
+      The license ends on 2034-12-31, shortened from 2035-12-31
+
+      rural (milestone 2026-01-01): 650 by 2026-08-19
+        Expected: 250
+        Restore mast by 2026-07-20: +400
+
+      """,
+  )
+}
+
+test "planning again once it's reached shows the job that keeps it" with scenarios {
+  expect_output(
+    curing_itself(),
+    "--on 2026-03-03 --plan",
+    """
+      As of 2026-03-03
+      The license ends on 2034-12-31, shortened from 2035-12-31
+
+      rural (milestone 2026-01-01): 650 by 2026-04-01
+        Expected: 250
+        Restore mast by 2026-04-01: +400
 
       """,
   )
