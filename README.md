@@ -1,11 +1,30 @@
 # Network Rollout Obligations
 
-A library, and a small command, that audits a telecom license. It replays each transmitter's history
-into the license's coverage milestones, and says when warnings, cure periods and shortened terms
-apply. It reports how each obligation stands, and which districts would close its gap. It can also plan
-what to do, and by when.
+A mobile operator's license requires it to reach more people by set dates, and then to keep serving
+them. This library, and the small command that drives it, audits such a license. It reports how the
+operator stands on a given day, which warnings and penalties it has earned, and which districts would
+close a gap. It can also plan what the operator should do, and by when.
 
-## The command
+## How a license works
+An auditor supplies a *dossier*, which is a JSON file with the license's terms, the districts and their
+populations, and the operator's transmitters. Each transmitter is called a *site*, and has a list of the
+districts that it serves and a dated history.
+
+A license has *obligations*, such as a national one and a rural one. Each covers some of the
+districts, and has *milestones*, which are targets for how many of their people have to be served from
+a given date.
+
+A new site has to run without a break for a *proving period* before it counts. After that, the
+obligation is *credited* with the people in the site's districts. A district counts once, however many
+sites reach it, and counts at a discount if all of those are shared with another operator.
+
+A *shortfall* begins when an obligation is below its target, and is *cured* when it's back at that
+target. If the shortfall lasts through a notice period, the operator is warned. If it lasts through a
+cure period after that, days are *cut* from the license's term. Cuts add up, and one that's longer than
+what's left ends the license that day.
+
+## Auditing a license
+Build the command, and give it a dossier and a day:
 
     stet build
     tmp/main examples/valley.json --on 2027-01-08
@@ -34,14 +53,69 @@ Sites without full credit
   birchdale-mast: proving, counts from 2027-03-01
 ```
 
-`--json` writes the report as JSON, in the shape of src/report.stet
-([an example](examples/valley.report.json)), and a file of `-` is standard input. The exit code is
-0 for any report or plan, 1 for a dossier that's refused, 2 for a bad option or an unreadable file,
-and 3 if the output couldn't be written.
+The report ignores events after that day. If the license had ended by then, the report describes its
+last day.
 
-## A plan
-The report's suggestions ignore the calendar. `--plan` prints a work list for the whole license in
-place of the report, and with `--json` it has the shape of src/work.stet.
+`--json` writes the report as JSON, in the shape of src/report.stet
+([an example](examples/valley.report.json)). There an obligation's standing is `pending` until its first
+milestone is due, and then `met`, `short` before a warning, `in_cure` after one, or `in_breach` after a
+cut. A file of `-` is standard input. The exit code is 0 for any report or plan, 1 for a dossier that's
+refused, 2 for a bad option or an unreadable file, and 3 if the output couldn't be written.
+
+## Writing a dossier
+Start from [examples/valley.json](examples/valley.json). Every field is required, except for
+`repair_days`, `hold_days`, `repeat_days` and `excused_through`.
+
+| Field | Meaning |
+|-|-|
+| `license.ends` | This is the last day of the term, before any cuts. |
+| `license.proving_days` | This is the proving period. With 90, a site that opens on 1 June counts from 30 August. |
+| `license.repair_days` | After an outage of up to this many days, a proven site counts again at once. After a longer one it has to prove itself again. The default is 0. |
+| `license.shared_credit_percent` | This much of a district counts if only shared sites serve it. |
+| An obligation's `scope` | It's `"all"`, or a list such as `{"districts": ["Ashby"]}`. |
+| A milestone's `target` | It's `{"percent": 97.5}` of the scope, or `{"people": 10000}`. It holds from `due` until the next milestone. |
+| `notice_days` | The warning comes this many days after a shortfall's first day. |
+| `cure_days` | The last day to cure the shortfall comes this many days after the warning. |
+| `term_cut_days` | The term loses this many days on that last day, if the target is still missed. |
+| `hold_days` | A cure has to hold for this long. With 30, a cure on 6 March is undone by a relapse on 5 April, and the same shortfall reopens. The default is 0. |
+| `repeat_days` | A shortfall is cut again this many days after each cut. It has to be 1 or more. If it's left out, a shortfall is cut once. |
+| A site's `history` | It lists dated events, which are `opened`, `failed`, `restored`, `closed`, `shared` and `unshared`. |
+| A failure's `excused_through` | The regulator excuses the outage through this day, which may be the failure's own day, or after the term. |
+
+`notice_days`, `cure_days` and `repeat_days` count only a shortfall's days below its target.
+
+A regulator may *excuse* an outage, such as one that a storm caused. The site keeps its credit through
+the excuse's last day, and doesn't have to prove itself again if it's restored by then. Otherwise an
+ordinary outage begins the next day. So with an excuse through 31 March and a `repair_days` of 10, the
+site can be restored on 11 April and count at once. A failure on a day after it was restored needs its
+own excuse.
+
+[examples/storm.json](examples/storm.json) has an excuse, a cure that didn't hold, and repeated cuts:
+
+    tmp/main examples/storm.json --on 2026-06-01
+
+```text
+As of 2026-06-01
+The license ends on 2032-12-31, shortened from 2035-12-31
+
+rural: met
+  Credited: 1,000 of 1,000 people
+  Required since 2026-01-01: 1,000
+  Shortfall from 2026-03-01 (milestone 2026-01-01): warned on 2026-03-11, term cut by 365 days on 2026-03-31, cured on 2026-05-20 if it holds through 2026-06-19
+    Reopened on 2026-04-15
+    Cut again on 2026-04-25, 2026-05-15
+
+Excused sites
+  ridge: through 2026-06-30
+```
+
+In JSON, that shortfall has `must_hold_through`, `reopened_on` and `cut_again_on`, and that site's status
+is `excused`. NOTES.md has the finer rules, and the reasons for which a dossier is refused.
+
+## Planning the work
+`--plan` prints a work list for the rest of the license in place of the report, and with `--json` it has
+the shape of src/work.stet. A plan is a list of *aims*. Each aim is a target to reach on a certain day,
+with the *jobs* that would reach it.
 
     tmp/main examples/valley.json --on 2026-07-01 --plan
 
@@ -57,38 +131,39 @@ national (milestone 2027-12-31): 195,000 by 2027-12-31
   Expected: 196,000
 ```
 
-It takes the report's day and term, ignores later events, and assumes that nothing else changes. Work
-can start the next day.
+A plan takes the report's day and term, ignores later events, and assumes that nothing else changes.
+Work can start the next day.
 
-- **Aims.** Each open shortfall is an aim, with its next cut as the deadline if one is to come within
-  the term. So is every milestone that's still to come within the term, with its due date.
-- **Keeping a target.** An obligation holds the target of its latest milestone that's due and reached on
-  the report's day, or reached by an earlier aim. If it would be below that on the day after an excuse
-  runs out, within the term, that milestone is an aim, with that day as its deadline.
-- **An aim's day** is its deadline, if jobs can reach the target by then. Otherwise it's the first day
-  on which they can, and the aim is marked "too late for" its deadline or "with no cut to come". If
-  that's after the term, the aim is out of reach and has no jobs.
-- **Their order** is by day, with those out of reach last. Aims that keep a target come after their
+- Each open shortfall is an aim, with its next cut as the deadline if one is to come within the term.
+  So is every milestone that's still to come within the term, with its due date.
+- An obligation *holds* the target of its latest milestone that's due and reached on the report's day,
+  or reached by an earlier aim. If it would be below that on the day after an excuse runs out, within
+  the term, the plan adds an aim to keep the target, with that day as its deadline.
+- An aim's day is its deadline, if jobs can reach the target by then. Otherwise it's the first day on
+  which they can, and the aim is marked "too late for" its deadline or "with no cut to come". If that's
+  after the term, the aim is out of reach and has no jobs.
+- Aims are in order of day, with those out of reach last. Aims that keep a target come after their
   day's other aims. Ties go to the obligation with fewer people, then to the dossier's order, then to
   the earlier milestone.
-- **Expected** is the obligation's credit on the aim's day, with the sites that finish proving by then
-  and the jobs of earlier aims. An excused site counts only if its excuse covers that day.
-- **Jobs** are added until the target is reached. Restores come first and then the rest, each with the
-  largest gain next. Ties go to `unshare`, `open` and `build`, then to the dossier's order. A job's
-  gain is what it adds to that obligation after the jobs before it, and its `by` is the last day on
-  which it can be done and still count, given proving and repair.
+- "Expected" is the obligation's credit on the aim's day, with the sites that finish proving by then
+  and the jobs of earlier aims. An excused site counts only if its excuse covers that day, and is
+  otherwise a site that's down.
+- Jobs are added until the target is reached. Restores come first and then the rest, each with the
+  largest gain next. Ties go to `unshare`, `open` and `build`, then to the dossier's order.
+- A job's gain is what it adds to that obligation after the jobs before it. Its `by` date is the last
+  day on which it can be done and still count, given proving and repair.
 
-| Job | What it does |
+| Job | What the operator does |
 |-|-|
-| `restore` | Restores a site that's down, excused or not |
-| `unshare` | Unshares a site that would be `shared` on the aim's day |
-| `open` | Opens a site that's off |
-| `restore_and_unshare`, `open_and_unshare` | The same for a shared site, unless shared sites earn 100% |
-| `build` | Opens a new, unshared site for one district |
+| `restore` | It restores a site that's down, excused or not. |
+| `unshare` | It unshares a site that would be `shared` on the aim's day. |
+| `open` | It opens a site that's off. |
+| `restore_and_unshare`, `open_and_unshare` | It does both to a shared site, unless shared sites earn 100%. |
+| `build` | It opens a new, unshared site for one district. |
 
-## The library
-In another Stet project, run `stet add DIR acme/rollout` with this folder and a scope of your own.
-rollout.stet lists what it offers.
+## Using the library
+In another Stet project, run `stet add DIR acme/rollout`, with this folder as DIR and a scope of your
+own in place of `acme`. rollout.stet lists what the library offers.
 
 ```stet
 import acme/rollout { Dossier, License, audit }
@@ -103,57 +178,42 @@ pub fn is_in_breach(source: Str, on: Date) -> Bool {
 A `Dossier` can also be built in code. `License.new` fails with a `Problem` if it makes no sense.
 `plan(checked, on)` returns a `Plan`. The library uses no files and no clock.
 
-## The dossier
-[examples/valley.json](examples/valley.json) has every field but `hold_days`, `repeat_days` and
-`excused_through`. Only those three and `repair_days` may be left out.
-
-| Field | Meaning |
-|-|-|
-| `license.ends` | The last day of the term, before any cuts |
-| `license.proving_days` | How long a site has to run without a break. With 90, one opened on 1 June counts from 30 August |
-| `license.repair_days` | The longest outage after which a proven site counts again at once (0 by default) |
-| `license.shared_credit_percent` | How much of a district counts if only shared sites serve it |
-| An obligation's `scope` | `"all"`, or `{"districts": [...]}` |
-| A milestone's `target` | `{"percent": 97.5}` of the scope, or `{"people": 10000}`. It holds from `due` until the next milestone |
-| `notice_days` | From the first day of a shortfall to its warning |
-| `cure_days` | From the warning to the last day on which the shortfall can be cured |
-| `term_cut_days` | What the term loses on that last day, if the target is still missed |
-| `hold_days` | How long a cure has to hold (0 by default). With 30, a cure on 6 March is undone by a relapse on 5 April, and the same shortfall reopens |
-| `repeat_days` | From each of a shortfall's cuts to its next (1 or more). If it's left out, a shortfall is cut once |
-| A site's `history` | Dated events: `opened`, `failed`, `restored`, `closed`, `shared` and `unshared` |
-| A failure's `excused_through` | The last day on which the regulator excuses that outage. It may be the failure's own day, or after the term |
-
-`notice_days`, `cure_days` and `repeat_days` count only a shortfall's days below its target.
-
-An obligation's standing is `pending`, `met`, `short`, `in_cure` or `in_breach`. Where they apply, a
-shortfall also has the days on which it reopened (`reopened_on`), those of its further cuts
-(`cut_again_on`), and the last day on which its cure could still be undone (`must_hold_through`):
-
-```text
-  Shortfall from 2026-03-01 (milestone 2026-01-01): warned on 2026-03-11, term cut by 365 days on 2026-03-31, cured on 2026-05-20 if it holds through 2026-06-19
-    Reopened on 2026-04-15
-    Cut again on 2026-04-25, 2026-05-15
-```
-
-A regulator may excuse an outage, such as one that a storm caused:
-
-    {"on": "2026-03-01", "event": "failed", "excused_through": "2026-03-31"}
-
-The site keeps its credit through that day, and doesn't have to prove itself again if it's restored by
-then. Otherwise an ordinary outage begins the next day, so with a `repair_days` of 10 it can be restored
-on 11 April and count at once. A failure on a day after it was restored needs its own excuse. While it's
-down and keeps its credit, its status is `excused`, and the summary ends by listing it:
-
-```text
-Excused sites
-  mast: through 2026-03-31
-```
-
-NOTES.md has the finer rules.
+## Known limits
+- **Doing every job doesn't rule out a cut.** An aim may be late or out of reach. And a target that's
+  reached by itself before its aim's day isn't held, which can cost a cut if `repeat_days` is longer
+  than notice and cure. Say that a shortfall's next cut is on 19 August, so the plan restores an excused
+  site by 20 July. Another site finishes proving on 3 March and cures the shortfall. The excuse runs out
+  on 31 March, and a new shortfall is cut on 1 May. Planning again once the shortfall is cured shows the
+  job that keeps the target, which here is to restore the site by 1 April.
+- **A restore's `by` date can be after the last day for a prompt repair.** The site then has to prove
+  itself again. It still counts on the aim's day, but the wait can earn a warning that a quick repair
+  would avoid.
+- **A plan can ask for needless work.** A job stays in the plan even if later ones would reach the
+  target without it. An excused site is never unshared without being restored, even where unsharing
+  alone would do until the excuse runs out. And a plan keeps to the report's term, so if a late aim
+  means that a cut will shorten that, it can list work for after the license will really have ended.
+- **A report's suggested districts ignore the calendar.** They're measured against the coverage on the
+  report's day, so they allow neither for the proving period nor for later failures. A district with an
+  excused site counts as served, even for a next milestone that falls after the excuse.
+- **Curing and relapsing can cost more than staying short.** Once a cure has held, a relapse is cut
+  after its own notice and cure period, and doesn't wait for `repeat_days`. So a site that's added to
+  the past can even end a license sooner.
+- **Two ids that look alike can be different.** Ids are compared without regard to case or outer spaces,
+  but ignoring case doesn't cover Turkish, so `Iğdır` and `IĞDIR` are different ids. So are two that
+  differ by an invisible character. A district that's listed both ways counts twice.
+- **Numbers have upper limits.** A period is a whole number of at most 3,652,425 days, which is the
+  length of the calendar. An obligation can have at most some 922 trillion people.
+- **Some sizes multiply.** An audit's time goes with a site's events times its districts, with the
+  obligations of scope `"all"` times the districts, and with the days that have an event or an excuse's
+  end times the obligations or milestones. A report also lists every further cut of every shortfall. A
+  plan's time and memory go with the districts that the sites serve, times the obligations that each is
+  in, and it too looks at each obligation on each day that follows an excuse.
 
 ## What's proved
-These hold for every `Dossier` that `License.new` accepts, and every `Report` that `audit` returns.
-src/accuracy.stet says what a right report is, and src/guarantees.stet follows one back to its
+`stet prove` checks these statements for all inputs, and not just for examples.
+
+The first group holds for every `Dossier` that `License.new` accepts, and every `Report` that `audit`
+returns. src/accuracy.stet says what a right report is, and src/guarantees.stet follows one back to its
 dossier.
 
 - **The dossier.** The audit uses its populations, scopes, histories, excuses, periods and milestones
@@ -187,10 +247,9 @@ dossier.
   earned. A cut never ends it before the day of that cut.
 - **Suggested districts.** For the milestone in force and for the next, a proven, unshared site in
   each of them would add just the gains that are shown, and would reach the target. Without the last
-  of them it wouldn't. That's measured against the coverage on the report's day, so it allows
-  neither for the proving period, nor for later failures or an excuse that runs out.
+  of them it wouldn't. That's measured against the coverage on the report's day.
 
-These hold for every `Plan` that `plan` returns. src/promises.stet defines their terms.
+The second group holds for every `Plan` that `plan` returns. src/promises.stet defines their terms.
 
 - **Its day and term.** It has the report's day, and the license's last day.
 - **No milestone is left out.** Each one that's still to come within the term is an aim, with its due
@@ -206,46 +265,45 @@ These hold for every `Plan` that `plan` returns. src/promises.stet defines their
   If it's out of reach, none could within the term. "Work" is any new sites, and any events at the
   dossier's sites after the report's day.
 
-Doing every job doesn't rule out a cut. An aim may be late or out of reach. And a target that's reached
-by itself before its aim's day isn't held. So if `repeat_days` is longer than notice and cure, the
-shortfall can relapse when an excuse runs out, and be cut before that day. Planning again once the
-shortfall is cured shows the job that keeps the target.
-
 The proofs start at a `Dossier` and stop at a `Report` or a `Plan`. They take std's
 `unicode.name_key` as the meaning of "the same id", and say nothing of a call that panics or runs out
-of memory.
+of memory. Indexes and arithmetic that aren't proved safe are checked at run time, as is the order in
+which a timeline's days are recorded.
 
 ## What's only tested
-- Reading a dossier from JSON, and printing a report or a plan as a summary or as JSON.
-- That a sensible dossier is accepted, and that others are refused for the reasons in NOTES.md.
-- The order of the suggested districts. The function that chooses them is proved to prefer unserved
-  and then larger ones, but its ties, and the order in the report, are only tested.
-- Whether a site without credit is shown as `off`, `down` or `proving`, and the day it would count.
-- That events after a report's day don't change it, or a plan.
-- That a dossier with no `excused_through` gets the answers that it did before there were excuses.
-- That each open shortfall is an aim with the right deadline, and that an excuse adds an aim only where
-  a target would be lost. The order of the aims, and that a deadline which can be met is the aim's day.
-- That following a plan which meets every deadline costs no further cut, unless `repeat_days` is longer
-  than notice and cure.
-- An aim's `expected`, which jobs are chosen, their order and gains, that each is possible, and that
-  its `by` is the last day that would do.
+`stet test --scripts` runs the tests. Only they check the following.
 
-Whole reports are compared with a separate day-by-day model, on random dossiers that include
-separate scopes, both kinds of target, unsorted histories, reopened shortfalls, repeated cuts and
-excuses. A script audits 100,000 districts and 50,000 sites with a million events, which takes one or
-two seconds and 250 MB, then the same after a storm, and then a shortfall that's cut on every day of the
-calendar. Another checks that the time stays in proportion as the districts, obligations, sites, events,
-excuses, milestones or reopenings grow, and that cuts after the license has ended add nothing to it.
-Some pairs of them do multiply: a site's events and its districts, obligations of scope `"all"` and the
-districts, and the days with an event or an excuse's end and the obligations or milestones. A report
-also lists every further cut of every shortfall.
+- A dossier is read rightly from JSON, and a report or a plan is printed rightly, as a summary or as
+  JSON.
+- A sensible dossier is accepted, and others are refused for the reasons in NOTES.md.
+- The suggested districts are in the right order. The function that chooses them is proved to prefer
+  unserved and then larger ones, but its ties, and the order in the report, are only tested.
+- A site without credit is rightly shown as `off`, `down` or `proving`, with the day that it would
+  count from.
+- Events after a report's day change neither the report nor a plan.
+- Each open shortfall is an aim with the right deadline, and an excuse adds an aim only where a target
+  would be lost. The aims are in order, and a deadline that can be met is the aim's day.
+- Following a plan that meets every deadline costs no further cut, unless `repeat_days` is longer than
+  notice and cure.
+- An aim has the right `expected` figure, and the right jobs, in order and with their gains. Each job is
+  possible, and its `by` date is the last day that would do.
 
-Whole plans are compared with a model that tries every day and every job. The first script also plans
-some 6,000 jobs for its country, and 23,000 after the storm, in about two seconds each, and the second
-checks how a plan's time grows. Its time and memory go with the districts that the sites serve, times
-the obligations that each is in, however many excuses run out. A test holds it to one limit on memory,
-with excuses and without, beside a site that serves a whole country. Like an audit, it looks at each
-obligation on each day that follows an excuse.
+Whole reports are compared with a separate day-by-day model, and whole plans with one that tries every
+day and every job. Both run on random dossiers that include separate scopes, both kinds of target,
+unsorted histories, reopened shortfalls, repeated cuts and excuses.
 
-Indexes and arithmetic that aren't proved safe are checked at run time, as is the order in which a
-timeline's days are recorded.
+test/large.py audits 100,000 districts and 50,000 sites with a million events, and plans thousands of
+jobs for them, both before a storm and after one. Each run takes one or two seconds and about 250 MB. It
+also audits a shortfall that's cut on every day of the calendar. test/growth.py checks that the time of
+an audit or a plan stays in proportion as the districts, obligations, sites, events, excuses, milestones
+or reopenings grow, and that cuts after the license has ended add nothing to it. Another test holds a
+plan to one limit on memory, with excuses and without, beside a site that serves a whole country.
+
+## Finding your way in src/
+- license.stet checks a dossier, and sites.stet says what one site earns on each day.
+- replay.stet turns the sites' histories into each obligation's people on every day. obligations.stet
+  and enforcement.stet find the shortfalls in those, and basis.stet works out the term and the day.
+- audit.stet makes a report from that basis, and planning.stet makes a plan. For a plan, aims.stet finds
+  the aims, order.stet orders them, draft.stet adds them one by one, and schedule.stet chooses the jobs.
+- Most modules have their tests beside them. cases/ has whole runs of the command by topic,
+  fixtures.tests builds their dossiers, and model.tests and plan_model.tests are the slow models.

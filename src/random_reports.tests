@@ -42,7 +42,7 @@ fn with_site(take given: Dossier, serves: List<dossier.Id>) -> Dossier {
   given
 }
 
-// A new site changes the past cuts too, and can even end the license sooner (see NOTES.md).
+// A new site changes the past cuts too, and can even end the license sooner (see README.md).
 // Without them, two reports for one day within the term describe that same day.
 fn without_cuts(take given: Dossier) -> Dossier {
   for edit obligation in given.license.obligations { obligation.sanctions.term_cut_days = 0 }

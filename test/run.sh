@@ -6,6 +6,9 @@ examples=$(dirname "$0")/../examples
 "$PROGRAM" - --on 2027-01-08 < "$examples/valley.json" > out
 diff "$examples/valley.txt" out
 
+"$PROGRAM" "$examples/storm.json" --on 2026-06-01 > out
+diff "$examples/storm.txt" out
+
 "$PROGRAM" "$examples/valley.json" --on 2026-07-01 --plan > out
 diff "$examples/valley.plan.txt" out
 
