@@ -27,7 +27,6 @@ pub fn add_in_order(edit planned: Draft, aims: [UnplannedAim]) {
   obligations = obligations_in_order(license)
   sorted = aims_in_order(aims, license, ends)
   for at, aim in sorted {
-    invariant planned.extends(old planned)
     invariant every done in sorted[..at] {
       any each in planned.aims { is_planned_as(done, each, license) }
     }

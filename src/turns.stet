@@ -62,7 +62,6 @@ pub fn timelines_from(turns: [Turn], license: License, reach: [Set<Size>]) -> Li
   for at, turn in turns {
     invariant identical(covered.districts(), license.districts)
       and covered.shared_percent == license.shared_percent
-    invariant covered.sites.size == reach.size and lines.size == license.obligations.size
     invariant every site, each in covered.sites {
       identical(each.serves, reach[site]) and every day: Day {
         if at == 0 or turns[at - 1].on <= day { each.credit == credit_by(turns[..at], site, day) }

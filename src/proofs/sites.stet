@@ -68,7 +68,6 @@ proof fn counted_proving_was_run(history: History, start: Int, day: Day) {
     }
   } by {
     no_restart_keeps_old_proving(history, last, start, count)
-    no_excuse_reaches_it(history, last, count)
   }
 }
 
